@@ -1,0 +1,88 @@
+// Spreads the increases or decreases of one slope over its permitted rows.
+
+// No count in a design comes near this. It keeps the arithmetic from overflowing.
+pub const max_count = 1_000_000
+
+pub type Count = Int where 0 <= it <= max_count
+pub type PositiveCount = Int where 1 <= it <= max_count
+
+// How a slope may be shaped. Row r is permitted if `r % period == offset`, where the cast-on is
+// row 0. So a period of 2 with an offset of 1 permits rows 1, 3, 5 and so on.
+pub data SlopeRule {
+  period: PositiveCount,
+  offset: Count,
+  // The most stitches that one row may add or remove at each side.
+  max_step: PositiveCount,
+} where offset < period
+
+// One instruction, such as "from row 5, increase 1 stitch at each side of every 6th row, 4 times".
+pub data Rhythm {
+  // The stitches to add at each side, which is negative for a decrease.
+  step: Int,
+  first_row: Int,
+  // The rows from one shaping row to the next.
+  interval: Int,
+  times: Int,
+} where interval >= 1 and times >= 1
+
+// Returns the first permitted row above `row`.
+pub fn SlopeRule.next_row(self, row: Int) -> Int { (@cycle(row) + 1) * @period + @offset }
+
+// Counts the permitted rows above `from`, up to and including `to`.
+fn SlopeRule.rows_between(self, from: Int, to: Int) -> Int { @cycle(to) - @cycle(from) }
+
+// Numbers the permitted rows, and returns the number of the last one at or below `row`.
+fn SlopeRule.cycle(self, row: Int) -> Int { (row - @offset).floor_div(@period) }
+
+// Returns the most stitches that each side can gain or lose between two rows.
+pub fn SlopeRule.capacity(self, from: Int, to: Int) -> Int { @rows_between(from, to) * @max_step }
+
+// Returns the rhythms that add `change` stitches to each side above row `from`, as evenly as
+// possible. The steeper one comes first, and the last ends on the last permitted row up to `to`.
+pub fn spread(rule: SlopeRule, from: Int, to: Int, change: Int) -> List<Rhythm> {
+  require change.abs() <= rule.capacity(from, to)
+
+  if change == 0 { return [] }
+  rows = rule.rows_between(from, to)
+  if change.abs() <= rows {
+    vary_interval(rule.next_row(from), rule.period, rows, change)
+  } else {
+    vary_step(rule.next_row(from), rule.period, rows, change)
+  }
+}
+
+// A gentle slope takes one stitch at a time, at two intervals that are one period apart.
+fn vary_interval(first_permitted: Int, period: Int, rows: Int, change: Int) -> List<Rhythm> {
+  (step, stitches) = (change.sign(), change.abs())
+  interval = rows / stitches * period
+  slow_times = rows % stitches
+  first_row = first_permitted - period + interval
+  fast = Rhythm { step, first_row, interval, times: stitches - slow_times }
+  if slow_times == 0 {
+    [fast]
+  } else {
+    [fast, fast.followed_by(step, interval + period, slow_times)]
+  }
+}
+
+// A steep slope uses every permitted row, with two steps that are one stitch apart.
+fn vary_step(first_row: Int, interval: Int, rows: Int, change: Int) -> List<Rhythm> {
+  step = change / rows
+  large_times = change.abs() % rows
+  if large_times == 0 { return [Rhythm { step, first_row, interval, times: rows }] }
+
+  large = Rhythm { step: step + change.sign(), first_row, interval, times: large_times }
+  [large, large.followed_by(step, interval, rows - large_times)]
+}
+
+// Returns a rhythm that starts counting its rows where this one ends.
+fn Rhythm.followed_by(self, step: Int, interval: Int, times: Int) -> Rhythm {
+  Rhythm { step, first_row: @last_row() + interval, interval, times }
+}
+
+fn Rhythm.last_row(self) -> Int { @first_row + (@times - 1) * @interval }
+
+// Returns the stitches that this rhythm adds to each side of a row.
+pub fn Rhythm.shaping_on(self, row: Int) -> Int {
+  if @first_row <= row <= @last_row() and (row - @first_row) % @interval == 0 { @step } else { 0 }
+}
