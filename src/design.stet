@@ -1,0 +1,121 @@
+// What the designer draws, the rows that her heights fall on, and why a design can be refused.
+
+import ./shaping { Count, PositiveCount, SlopeRule }
+
+// Four places hold a sixteenth of an inch exactly.
+pub type Inches = Decimal(4)
+pub type PerInch = Decimal(4)
+
+// At these limits, a piece is a million stitches wide and a million rows high.
+pub type Length = Inches where 0 <= it <= 10_000
+pub type Density = PerInch where 0 < it <= 100
+
+pub data Gauge { stitches_per_inch: Density, rows_per_inch: Density }
+
+// A pattern over "a multiple of 6 stitches plus 3" has 6 `stitches` and 3 `edge_stitches`.
+pub data Repeat {
+  stitches: PositiveCount,
+  // The stitches outside the repeats, at both edges together.
+  edge_stitches: Count,
+}
+
+// The full width of the piece, at a height above the cast-on.
+pub data Measurement { height: Length, width: Length }
+
+// One symmetrical piece, such as a back or a sleeve, in all of its sizes.
+pub data Design {
+  gauge: Gauge,
+  repeat: Repeat,
+  // Slope n runs from measuring point n up to point n + 1, and point 0 is the cast-on.
+  slopes: List<SlopeRule>,
+  // The measuring points whose rows must hold whole repeats.
+  marked_points: List<Size>,
+  // Each size's outline, with a measurement for each point. The sizes can be in any order.
+  sizes: List<List<Measurement>>,
+}
+
+// Why a design was refused. Sizes, points and slopes are numbered from 0.
+pub type Problem =
+  | no_such_point(point: Size)
+  | wrong_point_count(size: Size, expected: Size, found: Size)
+  | cast_on_not_at_zero(size: Size)
+  | height_goes_down(size: Size, point: Size)
+  // `needed` and `possible` count the stitches at one side.
+  | too_steep(size: Size, slope: Size, needed: Int, possible: Int)
+
+pub Problem is Shown {
+  fn text(self) -> Text {
+    match self {
+      :no_such_point(point) => "point {point} is marked, but there's no such measuring point"
+      :wrong_point_count(size, expected, found) =>
+        "size {size} needs {expected.with_noun("measurement")}, but has {found}"
+      :cast_on_not_at_zero(size) => "size {size} doesn't start at height 0"
+      :height_goes_down(size, point) => "size {size}: point {point} is below the point before it"
+      :too_steep(size, slope, needed, possible) =>
+        "size {size}: slope {slope} needs {needed.with_noun("stitch", "stitches")} of shaping "
+          + "at each side, but its rows allow {possible}"
+    }
+  }
+}
+
+// A length times a density has eight decimal places. So what's drawn is a whole number of these
+// parts of a stitch or a row.
+pub const parts = 100_000_000
+
+// Returns the width that's drawn, in `parts` of a stitch.
+pub fn Design.drawn_stitches(self, size: Size, point: Size) -> Int {
+  @sizes[size][point].width.units * @gauge.stitches_per_inch.units
+}
+
+// Returns the row of each measuring point, for each size, or fails if the design can't be knitted.
+pub fn Design.place_points(self) -> List<List<Int>> fails Problem {
+  for point in @marked_points {
+    if point > @slopes.size { fail :no_such_point(point) }
+  }
+
+  var point_rows = List<List<Int>>()
+  for size in 0..@sizes.size {
+    @check_outline(size)
+    rows = @rows_of_points(@sizes[size])
+    @check_steepness(size, rows)
+    point_rows.push(rows)
+  }
+
+  point_rows
+}
+
+fn Design.check_outline(self, size: Size) fails Problem {
+  outline = @sizes[size]
+  if outline.size != @slopes.size + 1 {
+    fail :wrong_point_count(size, @slopes.size + 1, outline.size)
+  }
+
+  if outline[0].height != 0 { fail :cast_on_not_at_zero(size) }
+  for point in 1..outline.size {
+    if outline[point].height < outline[point - 1].height { fail :height_goes_down(size, point) }
+  }
+}
+
+// Each point goes on the nearest row. But a change of width needs a permitted row, so the top of a
+// ledge, such as an underarm that's drawn as two widths at one height, moves up to the next one.
+fn Design.rows_of_points(self, outline: [Measurement]) -> List<Int> {
+  var rows: List<Int> = [0]
+  for slope, rule in @slopes {
+    top = outline[slope + 1]
+    nearest = (top.height.units * @gauge.rows_per_inch.units + parts / 2) / parts
+    is_straight = top.width == outline[slope].width
+    rows.push(max(nearest, if is_straight { rows[slope] } else { rule.next_row(rows[slope]) }))
+  }
+
+  rows
+}
+
+// Less than a whole stitch too many at each side is only rounding, which the counts absorb.
+fn Design.check_steepness(self, size: Size, rows: [Int]) fails Problem {
+  for slope, rule in @slopes {
+    change = @drawn_stitches(size, slope + 1) - @drawn_stitches(size, slope)
+    needed = change.abs() / (2 * parts)
+    possible = rule.capacity(rows[slope], rows[slope + 1])
+    if needed > possible { fail :too_steep(size, slope, needed, possible) }
+  }
+}

@@ -1,0 +1,32 @@
+import ./samples { drawing }
+
+test "a point goes on the nearest row, and on the higher of two that are as near" {
+  var design = drawing([[(0, 20), (1, 20), (2.05, 20), (14.25, 20)]])
+  design.gauge.rows_per_inch = 7.5
+  expect design.place_points() == [[0, 8, 15, 107]]
+}
+
+test "a ledge waits for the next permitted row, without moving the points far above it" {
+  design = drawing([[(0, 20), (11, 20), (11, 18), (12, 18), (20, 18)]])
+  expect design.place_points() == [[0, 11, 13, 13, 20]]
+}
+
+test "a slope is too steep once it needs a whole stitch more than its rows allow" {
+  expect drawing([[(0, 20), (10, 31.9999)]]).place_points() == [[0, 10]]
+  expect drawing([[(0, 20), (10, 32)]]).place_points() fails :too_steep(0, 0, 6, 5)
+  expect drawing([[(0, 20), (10, 8)]]).place_points() fails :too_steep(0, 0, 6, 5)
+}
+
+test "a malformed outline is refused" {
+  expect drawing([[(0, 9), (5, 9)], []]).place_points() fails :wrong_point_count(1, 2, 0)
+  expect drawing([[(1, 9), (5, 9)]]).place_points() fails :cast_on_not_at_zero(0)
+  expect drawing([[(0, 9), (5, 9), (4, 9)]]).place_points() fails :height_goes_down(0, 2)
+}
+
+test "only a point that exists can be marked" {
+  design = Design { ..drawing([[(0, 9), (5, 9)]]), marked_points: [1, 2] }
+  expect design.place_points() fails :no_such_point(2)
+}
+
+expect "{Problem.too_steep(3, 1, 6, 5)}"
+  == "size 3: slope 1 needs 6 stitches of shaping at each side, but its rows allow 5"
