@@ -1,0 +1,114 @@
+// Finds stitch counts that are near their ideals, under limits on how far one may exceed another.
+//
+// If two sets of counts meet such limits, so do the larger of each pair, and so do the smaller.
+// That's why moving one count, and pushing others along only as far as they have to go, can't get
+// stuck short of the smallest possible worst error.
+
+import ./design { parts }
+
+// A count to choose, from `least`, `least + step` and so on. `ideal` is in `parts` of a stitch.
+pub data Cell { ideal: Int, least: Int, step: Int } where step >= 1
+
+// Returns how badly a count fits. Of two that are equally far off, the roomier fits better.
+pub fn Cell.misfit(self, count: Int) -> Int {
+  excess = count * parts - @ideal
+  if excess >= 0 { 2 * excess } else { 1 - 2 * excess }
+}
+
+fn Cell.round_up(self, count: Int) -> Int { @least + (count - @least).round_up(@step) }
+
+fn Cell.round_down(self, count: Int) -> Int? {
+  if count < @least { none } else { @least + (count - @least).round_down(@step) }
+}
+
+// The count of `cell` may be at most `slack` more than that of `other`.
+pub data Limit { cell: Size, other: Size, slack: Int }
+
+type Direction = up | down
+
+pub type Solver {
+  limits: List<Limit>,
+  // For each cell, the positions of the limits that name it.
+  limits_on: List<List<Size>>,
+}
+
+pub fn Solver.new(cell_count: Size, take limits: List<Limit>) -> Solver {
+  var limits_on = List.filled(cell_count, List<Size>())
+  for position, limit in limits {
+    limits_on[limit.cell].push(position)
+    limits_on[limit.other].push(position)
+  }
+
+  Solver { limits, limits_on }
+}
+
+// Returns counts that meet the limits, of which none can fit better unless another comes to fit as
+// badly. It may give up, and return none, if no such counts have every misfit below `tolerance`.
+pub fn Solver.solve(self, cells: [Cell], tolerance: Int) -> List<Int>? {
+  all_limits: List<Size> = List.filled_by(@limits.size, position => position)
+  var counts = try @settle(cells, cells.map(cell => cell.least), all_limits, :up, tolerance)
+
+  // This ends, since each move lowers the list of misfits, when that's compared worst first.
+  var has_moved = true
+  while has_moved {
+    has_moved = false
+    for at in 0..cells.size {
+      if @improve(cells, counts, at) is some(better) { (counts, has_moved) = (better, true) }
+    }
+  }
+
+  counts
+}
+
+// Moves one count toward its ideal, by the whole way, or else by half of it, and so on.
+fn Solver.improve(self, cells: [Cell], counts: [Int], at: Size) -> List<Int>? {
+  cell = cells[at]
+  misfit = cell.misfit(counts[at])
+  shortfall = cell.ideal - counts[at] * parts
+  direction: Direction = if shortfall > 0 { :up } else { :down }
+
+  var distance = shortfall.abs().ceil_div(parts)
+  while distance > 0 {
+    target = match direction {
+      :up => some(cell.round_up(counts[at] + distance))
+      :down => cell.round_down(counts[at] - distance)
+    }
+
+    if target is some(count) and cell.misfit(count) < misfit {
+      var moved = copy counts
+      moved[at] = count
+      if @settle(cells, moved, @limits_on[at], direction, misfit) is some(better) { return better }
+    }
+
+    distance /= 2
+  }
+
+  none
+}
+
+// Pushes counts in one direction until they meet the limits, of which only those in `pending` can
+// be broken so far. Returns none if that would make a misfit grow to `tolerance` or beyond.
+fn Solver.settle(
+  self,
+  cells: [Cell],
+  take counts: List<Int>,
+  take pending: List<Size>,
+  direction: Direction,
+  tolerance: Int,
+) -> List<Int>? {
+  while pending.pop() is some(position) {
+    Limit { cell, other, slack } = @limits[position]
+    if counts[cell] <= counts[other] + slack { continue }
+
+    (at, count) = match direction {
+      :up => (other, cells[other].round_up(counts[cell] - slack))
+      :down => (cell, try cells[cell].round_down(counts[other] + slack))
+    }
+
+    if cells[at].misfit(count) >= max(tolerance, cells[at].misfit(counts[at])) { return none }
+    counts[at] = count
+    pending.extend(@limits_on[at])
+  }
+
+  counts
+}

@@ -1,0 +1,58 @@
+fn even_cell(ideal: Int) -> Cell { Cell { ideal: ideal * parts, least: 2, step: 2 } }
+
+const tied: List<Limit> = [
+  Limit { cell: 0, other: 1, slack: 0 },
+  Limit { cell: 1, other: 0, slack: 0 },
+]
+
+test "a free count is the nearest, and the roomier of two that are as near" {
+  cells = [even_cell(0), even_cell(40), even_cell(41)]
+  expect Solver.new(3, []).solve(cells, Int.max_value()) == [2, 40, 42]
+}
+
+test "two counts that are tied share the error" {
+  cells = [even_cell(0), even_cell(1_000_000)]
+  expect Solver.new(2, tied).solve(cells, Int.max_value()) == [500_000, 500_000]
+}
+
+test "it gives up on an odd count that's tied to an even one" {
+  cells = [even_cell(40), Cell { ..even_cell(40), least: 1 }]
+  expect Solver.new(2, tied).solve(cells, 20 * parts) is none
+}
+
+type Position = Size where it < 3
+type Small = Int where 1 <= it <= 5
+type Quarters = Int where 0 <= it <= 60
+
+test "no counts have a smaller worst misfit" (
+  drawn: [(Quarters, Small, Small); 3],
+  links: List<(Position, Position, Small)>,
+) {
+  cells = drawn.map(((quarters, least, step)) => Cell { ideal: quarters * parts / 4, least, step })
+  limits = links.map(((cell, other, slack)) => Limit { cell, other, slack: slack - 1 })
+  tolerance = 20 * parts
+
+  var best = tolerance
+  for a in cells[0].least..30 by cells[0].step {
+    for b in cells[1].least..30 by cells[1].step {
+      for c in cells[2].least..30 by cells[2].step {
+        if meets_all(limits, [a, b, c]) { best = min(best, worst_misfit(cells, [a, b, c])) }
+      }
+    }
+  }
+
+  if Solver.new(3, limits).solve(cells, tolerance) is some(counts) {
+    expect meets_all(limits, counts)
+    expect min(worst_misfit(cells, counts), tolerance) == best
+  } else {
+    expect best == tolerance
+  }
+}
+
+fn meets_all(limits: [Limit], counts: [Int]) -> Bool {
+  limits.all(limit => counts[limit.cell] - counts[limit.other] <= limit.slack)
+}
+
+fn worst_misfit(cells: [Cell], counts: [Int]) -> Int {
+  max(cells[0].misfit(counts[0]), max(cells[1].misfit(counts[1]), cells[2].misfit(counts[2])))
+}
