@@ -62,6 +62,8 @@ pub Problem is Shown {
 // parts of a stitch or a row.
 pub const parts = 100_000_000
 
+pub fn Design.point_count(self) -> Size { @slopes.size + 1 }
+
 // Returns the width that's drawn, in `parts` of a stitch.
 pub fn Design.drawn_stitches(self, size: Size, point: Size) -> Int {
   @sizes[size][point].width.units * @gauge.stitches_per_inch.units
@@ -70,7 +72,7 @@ pub fn Design.drawn_stitches(self, size: Size, point: Size) -> Int {
 // Returns the row of each measuring point, for each size, or fails if the design can't be knitted.
 pub fn Design.place_points(self) -> List<List<Int>> fails Problem {
   for point in @marked_points {
-    if point > @slopes.size { fail :no_such_point(point) }
+    if point >= @point_count() { fail :no_such_point(point) }
   }
 
   var point_rows = List<List<Int>>()
@@ -86,9 +88,7 @@ pub fn Design.place_points(self) -> List<List<Int>> fails Problem {
 
 fn Design.check_outline(self, size: Size) fails Problem {
   outline = @sizes[size]
-  if outline.size != @slopes.size + 1 {
-    fail :wrong_point_count(size, @slopes.size + 1, outline.size)
-  }
+  if outline.size != @point_count() { fail :wrong_point_count(size, @point_count(), outline.size) }
 
   if outline[0].height != 0 { fail :cast_on_not_at_zero(size) }
   for point in 1..outline.size {

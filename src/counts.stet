@@ -1,0 +1,119 @@
+// Chooses the stitch count at each measuring point, for all of the sizes together.
+//
+// Shaping is the same on both sides, so a size's counts are all odd or all even. That's its parity,
+// which is 1 or 0. Once each size has one, the solver finds the best counts.
+
+import ./design { Design }
+import ./solver { Cell, Limit, Solver }
+
+data Candidate {
+  parities: List<Int>,
+  counts: List<Int>,
+  // The worst comes first, so the lesser of two such lists is the better fit.
+  misfits: List<Int>,
+}
+
+// Takes the row of each measuring point, for each size, and returns the count there.
+pub fn choose_counts(design: Design, point_rows: [List<Int>]) -> List<List<Int>> {
+  solver = Solver.new(design.sizes.size * design.point_count(), list_limits(design, point_rows))
+
+  // Any number of even repeats is even, so the edge stitches may leave no choice.
+  best = if design.repeat.stitches % 2 == 0 and not design.marked_points.is_empty() {
+    fit_one_parity(design, solver, design.repeat.edge_stitches % 2)
+  } else {
+    from_even = mix_parities(design, solver, fit_one_parity(design, solver, 0))
+    from_odd = mix_parities(design, solver, fit_one_parity(design, solver, 1))
+    if from_odd.misfits < from_even.misfits { from_odd } else { from_even }
+  }
+
+  List.filled_by(design.sizes.size, size => {
+    List.filled_by(design.point_count(), point => best.counts[cell_at(design, size, point)])
+  })
+}
+
+fn cell_at(design: Design, size: Size, point: Size) -> Size { size * design.point_count() + point }
+
+fn list_limits(design: Design, point_rows: [List<Int>]) -> List<Limit> {
+  var limits = List<Limit>()
+  for size in 0..design.sizes.size {
+    limits.append(slope_limits(design, size, point_rows[size]))
+    for other in 0..design.sizes.size { limits.append(order_limits(design, size, other)) }
+  }
+
+  limits
+}
+
+// One end of a slope may have more stitches only if it's drawn wider, and only as many more as the
+// rows between can shape.
+fn slope_limits(design: Design, size: Size, rows: [Int]) -> List<Limit> {
+  outline = design.sizes[size]
+  var limits = List<Limit>()
+  for slope, rule in design.slopes {
+    (bottom, top) = (cell_at(design, size, slope), cell_at(design, size, slope + 1))
+    reach = 2 * rule.capacity(rows[slope], rows[slope + 1])
+    gain = if outline[slope + 1].width > outline[slope].width { reach } else { 0 }
+    loss = if outline[slope + 1].width < outline[slope].width { reach } else { 0 }
+    limits.push(Limit { cell: top, other: bottom, slack: gain })
+    limits.push(Limit { cell: bottom, other: top, slack: loss })
+  }
+
+  limits
+}
+
+// A size can't have more stitches than another, wherever it's drawn narrower.
+fn order_limits(design: Design, size: Size, other: Size) -> List<Limit> {
+  var limits = List<Limit>()
+  for point in 0..design.point_count() {
+    if design.sizes[size][point].width < design.sizes[other][point].width {
+      (narrower, wider) = (cell_at(design, size, point), cell_at(design, other, point))
+      limits.push(Limit { cell: narrower, other: wider, slack: 0 })
+    }
+  }
+
+  limits
+}
+
+fn fit_one_parity(design: Design, solver: Solver, parity: Int) -> Candidate {
+  fit(design, solver, List.filled(design.sizes.size, parity), Int.max_value())
+    else panic("the same count at every point meets every limit")
+}
+
+// Changes the parity of one size at a time, for as long as that improves the fit.
+fn mix_parities(design: Design, solver: Solver, take best: Candidate) -> Candidate {
+  var has_improved = true
+  while has_improved {
+    has_improved = false
+    for size in 0..design.sizes.size {
+      var parities = copy best.parities
+      parities[size] = 1 - parities[size]
+      candidate = fit(design, solver, parities, best.misfits[0] + 1) else continue
+      if candidate.misfits < best.misfits { (best, has_improved) = (candidate, true) }
+    }
+  }
+
+  best
+}
+
+fn fit(design: Design, solver: Solver, take parities: List<Int>, tolerance: Int) -> Candidate? {
+  points = design.point_count()
+  cells = List.filled_by(design.sizes.size * points, at => {
+    make_cell(design, at / points, at % points, parities[at / points])
+  })
+
+  counts = try solver.solve(cells, tolerance)
+  var misfits = List.filled_by(cells.size, at => cells[at].misfit(counts[at]))
+  misfits.sort_by_int(misfit => -misfit)
+  Candidate { parities, counts, misfits }
+}
+
+// A marked row has at least one repeat. Any other keeps its edge stitches, and is never empty.
+fn make_cell(design: Design, size: Size, point: Size, parity: Int) -> Cell {
+  (repeat, edges) = (design.repeat.stitches, design.repeat.edge_stitches)
+  is_marked = design.marked_points.has(point)
+  (fewest, unit) = if is_marked { (edges + repeat, repeat) } else { (max(edges, 1), 1) }
+  Cell {
+    ideal: design.drawn_stitches(size, point),
+    least: if fewest % 2 == parity { fewest } else { fewest + unit },
+    step: if unit % 2 == 0 { unit } else { 2 * unit },
+  }
+}

@@ -1,0 +1,46 @@
+import ./design { Repeat }
+import ./samples { drawing }
+
+fn counts_of(design: Design) -> List<List<Int>> { choose_counts(design, design.place_points()) }
+
+fn patterned(design: Design, stitches: Int, edge_stitches: Int, marked_points: [Size]) -> Design {
+  Design { ..design, repeat: Repeat { stitches, edge_stitches }, marked_points }
+}
+
+test "only a marked point is rounded to whole repeats" {
+  design = drawing([[(0, 41), (40, 61)]])
+  expect counts_of(patterned(design, 6, 3, [0])) == [[39, 61]]
+  expect counts_of(patterned(design, 6, 3, [0, 1])) == [[39, 63]]
+}
+
+test "with an odd repeat, each size is odd or even as suits it" {
+  design = drawing([[(0, 72), (9, 76)], [(0, 79), (9, 83)], [(0, 86), (9, 90)]])
+  expect counts_of(patterned(design, 7, 2, [0])) == [[72, 76], [79, 83], [86, 90]]
+}
+
+test "a straight side stays straight when one end is rounded to the repeat" {
+  expect counts_of(patterned(drawing([[(0, 44), (20, 44)]]), 10, 0, [1])) == [[40, 40]]
+}
+
+test "rounding to the repeat doesn't make a slope too steep" {
+  // The nearest are 40 and 50, but two rows can only add 4 stitches.
+  expect counts_of(patterned(drawing([[(0, 44), (4, 47)]]), 10, 0, [0, 1])) == [[50, 50]]
+}
+
+test "a wider size doesn't fall behind one that was rounded up" {
+  // Alone, the second size would cast on 48.
+  design = drawing([[(0, 46), (20, 46)], [(0, 48), (20, 60)]])
+  expect counts_of(patterned(design, 10, 0, [1])) == [[50, 50], [50, 60]]
+}
+
+test "sizes whose outlines cross are ordered at each point" {
+  design = drawing([[(0, 41), (20, 51)], [(0, 44), (20, 48)]])
+  expect counts_of(design) == [[41, 51], [44, 48]]
+}
+
+test "a tip keeps a stitch, its edge stitches, or one repeat if it's marked" {
+  design = drawing([[(0, 21), (40, 0)]])
+  expect counts_of(design) == [[21, 1]]
+  expect counts_of(patterned(design, 6, 3, [0])) == [[21, 3]]
+  expect counts_of(patterned(design, 6, 3, [0, 1])) == [[21, 9]]
+}
