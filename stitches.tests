@@ -1,0 +1,37 @@
+import ./src/chart { Point }
+import ./src/design { Gauge, Repeat }
+import ./src/samples { drawing }
+import ./src/shaping { Rhythm }
+
+test "each size has a count for every one of its rows" {
+  charts = grade(drawing([[(0, 10), (4, 14), (6, 12)], [(0, 12), (6, 14), (8, 14)]]))
+  expect charts[0].rows.map(row => row.stitches) == [10, 12, 12, 14, 14, 12, 12]
+  expect charts[0].rows.map(row => row.shaping) == [0, 1, 0, 1, 0, -1, 0]
+  expect charts[1].rows.map(row => row.stitches) == [12, 12, 12, 12, 12, 14, 14, 14, 14]
+}
+
+test "the errors are in inches, and positive where the knitting is larger" {
+  piece = Design {
+    ..drawing([[(0, 8.25), (10.1, 12)]]),
+    gauge: Gauge { stitches_per_inch: 5.5, rows_per_inch: 7 },
+    repeat: Repeat { stitches: 6, edge_stitches: 3 },
+    marked_points: [0],
+  }
+
+  expect grade(piece)[0].points == [
+    Point { row: 0, stitches: 45, width_error: -0.0682, height_error: 0 },
+    Point { row: 71, stitches: 67, width_error: 0.1818, height_error: 0.0429 },
+  ]
+}
+
+test "an underarm is bound off on one row" {
+  var piece = drawing([[(0, 40), (10, 40), (10, 30)]])
+  piece.slopes[1].max_step = 8
+  expect grade(piece)[0].slopes == [[], [Rhythm { step: -5, first_row: 11, interval: 2, times: 1 }]]
+}
+
+test "a design may have no sizes, or only a cast-on" {
+  piece = drawing([[(0, 7)]])
+  expect grade(piece)[0].rows.map(row => row.stitches) == [7]
+  expect grade(Design { ..piece, sizes: [] }).is_empty()
+}
