@@ -6,6 +6,9 @@
 import ./design { Design }
 import ./solver { Cell, Limit, Solver }
 
+// Each size doubles the time that it takes to try every choice of parities.
+const max_sizes_for_full_search = 12
+
 data Candidate {
   parities: List<Int>,
   counts: List<Int>,
@@ -20,6 +23,8 @@ pub fn choose_counts(design: Design, point_rows: [List<Int>]) -> List<List<Int>>
   // Any number of even repeats is even, so the edge stitches may leave no choice.
   best = if design.repeat.stitches % 2 == 0 and not design.marked_points.is_empty() {
     fit_one_parity(design, solver, design.repeat.edge_stitches % 2)
+  } else if design.sizes.size <= max_sizes_for_full_search {
+    try_all_parities(design, solver)
   } else {
     from_even = mix_parities(design, solver, fit_one_parity(design, solver, 0))
     from_odd = mix_parities(design, solver, fit_one_parity(design, solver, 1))
@@ -78,7 +83,18 @@ fn fit_one_parity(design: Design, solver: Solver, parity: Int) -> Candidate {
     else panic("the same count at every point meets every limit")
 }
 
-// Changes the parity of one size at a time, for as long as that improves the fit.
+fn try_all_parities(design: Design, solver: Solver) -> Candidate {
+  var best = fit_one_parity(design, solver, 0)
+  for bits in 1..(1 << design.sizes.size) {
+    parities = List.filled_by(design.sizes.size, size => (bits >> size) % 2)
+    if fit_better(design, solver, parities, best) is some(better) { best = better }
+  }
+
+  best
+}
+
+// Changes the parity of one size at a time, for as long as that improves the fit. This misses a
+// better fit that needs two sizes to change together.
 fn mix_parities(design: Design, solver: Solver, take best: Candidate) -> Candidate {
   var has_improved = true
   while has_improved {
@@ -86,15 +102,20 @@ fn mix_parities(design: Design, solver: Solver, take best: Candidate) -> Candida
     for size in 0..design.sizes.size {
       var parities = copy best.parities
       parities[size] = 1 - parities[size]
-      candidate = fit(design, solver, parities, best.misfits[0] + 1) else continue
-      if candidate.misfits < best.misfits { (best, has_improved) = (candidate, true) }
+      best = fit_better(design, solver, parities, best) else continue
+      has_improved = true
     }
   }
 
   best
 }
 
-fn fit(design: Design, solver: Solver, take parities: List<Int>, tolerance: Int) -> Candidate? {
+fn fit_better(design: Design, solver: Solver, parities: [Int], best: Candidate) -> Candidate? {
+  candidate = try fit(design, solver, parities, best.misfits[0] + 1)
+  if candidate.misfits < best.misfits { candidate } else { none }
+}
+
+fn fit(design: Design, solver: Solver, parities: [Int], tolerance: Int) -> Candidate? {
   points = design.point_count()
   cells = List.filled_by(design.sizes.size * points, at => {
     make_cell(design, at / points, at % points, parities[at / points])

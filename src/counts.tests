@@ -1,4 +1,4 @@
-import ./design { Repeat }
+import ./design { Inches, Length, Repeat }
 import ./samples { drawing }
 
 fn counts_of(design: Design) -> List<List<Int>> { choose_counts(design, design.place_points()) }
@@ -44,3 +44,11 @@ test "a tip keeps a stitch, its edge stitches, or one repeat if it's marked" {
   expect counts_of(patterned(design, 6, 3, [0])) == [[21, 3]]
   expect counts_of(patterned(design, 6, 3, [0, 1])) == [[21, 9]]
 }
+
+test "parities are still mixed when there are too many sizes to try every choice" {
+  design = drawing(List.filled_by(20, size => cast_on_only(72 + 7 * size)))
+  expect counts_of(patterned(design, 7, 2, [0])).map(counts => counts[0])
+    == List.filled_by(20, size => 72 + 7 * size)
+}
+
+fn cast_on_only(width: Int) -> List<(Length, Length)> { [(0, Inches.units(10_000 * width))] }

@@ -1,0 +1,194 @@
+// Checks generated designs against the rules as a knitter would, and against trying every count.
+// Nothing here calls the library, apart from `grade`.
+
+import random
+import /src/chart { Chart }
+import /src/design { Design, Gauge, Inches, Measurement, PerInch, Repeat }
+import /src/shaping { Rhythm, SlopeRule }
+import /stitches { grade }
+
+// The sizes are close together, so that they often tie, cross and compete for one count.
+fn random_design(seed: u64, most_sizes: Int, most_slopes: Int) -> Design {
+  var rng = random.new(seed)
+  slopes = List.filled_by(rng.below(most_slopes + 1), _ => {
+    period = 1 + rng.below(4)
+    SlopeRule { period, offset: rng.below(period), max_step: 1 + rng.below(3) }
+  })
+
+  Design {
+    gauge: Gauge {
+      stitches_per_inch: PerInch.units(10_000 + 2500 * rng.below(5)),
+      rows_per_inch: PerInch.units(10_000 + 2500 * rng.below(9)),
+    },
+    repeat: Repeat { stitches: 1 + rng.below(7), edge_stitches: rng.below(4) },
+    marked_points: List.filled_by(rng.below(4), _ => Size(rng.below(slopes.size + 1))),
+    sizes: List.filled_by(1 + rng.below(most_sizes), _ => random_outline(edit rng, slopes.size)),
+    slopes,
+  }
+}
+
+fn random_outline(edit rng: random.Rng, slope_count: Int) -> List<Measurement> {
+  var height = 0, width = rng.below(24)  // These are in half inches.
+  var outline = List<Measurement>()
+  for _ in 0..=slope_count {
+    outline.push(Measurement {
+      height: Inches.units(5000 * height),
+      width: Inches.units(5000 * width),
+    })
+
+    rise = rng.below(12)
+    swing = 3 + rise / 3
+    height += rise
+    width = max(0, width + rng.below(2 * swing + 1) - swing)
+  }
+
+  outline
+}
+
+test "the charts keep every rule" (seed: u64) {
+  piece = random_design(seed, 16, 4)
+  charts = grade(piece) catch :too_steep(_, _, _, _) { return }
+  expect charts.size == piece.sizes.size
+  for size, graded in charts {
+    expect_knittable(piece, piece.sizes[size], graded)
+    expect_true_points(piece, piece.sizes[size], graded)
+    for other, outline in piece.sizes {
+      for point, drawn in outline {
+        if drawn.width > piece.sizes[size][point].width {
+          expect charts[other].points[point].stitches >= graded.points[point].stitches
+        }
+      }
+    }
+  }
+}
+
+// Knits the piece from its cast-on and its rhythms, and compares each row with the chart.
+fn expect_knittable(piece: Design, outline: [Measurement], graded: Chart) {
+  var on_needle = graded.rows[0].stitches, row = 0
+  for slope, rule in piece.slopes {
+    var steps = write_out(graded.slopes[slope])
+    direction = (outline[slope + 1].width.units - outline[slope].width.units).sign()
+    while row < graded.points[slope + 1].row {
+      row += 1
+      step = steps.swap_remove(row) else 0
+      expect step == 0
+        or (row % rule.period == rule.offset and 1 <= step * direction <= rule.max_step)
+      on_needle += 2 * step
+      expect graded.rows[row].shaping == step and graded.rows[row].stitches == on_needle
+      expect on_needle >= max(1, piece.repeat.edge_stitches)
+    }
+
+    expect steps.is_empty() and graded.slopes[slope].size <= 2
+  }
+
+  expect graded.rows.size == row + 1
+}
+
+// Returns each shaping row's step. The second rhythm is counted on from the first, as "then" says.
+fn write_out(rhythms: [Rhythm]) -> Map<Int, Int> {
+  var steps = Map<Int, Int>()
+  first = rhythms.first() else return steps
+  var row = first.first_row - first.interval
+  for rhythm in rhythms {
+    expect rhythm.first_row == row + rhythm.interval
+    for _ in 0..rhythm.times {
+      row += rhythm.interval
+      steps[row] = rhythm.step
+    }
+  }
+
+  steps
+}
+
+fn expect_true_points(piece: Design, outline: [Measurement], graded: Chart) {
+  for point, drawn in outline {
+    knitted = graded.points[point]
+    count = graded.rows[knitted.row].stitches
+    expect knitted.stitches == count
+    expect measures(count, piece.gauge.stitches_per_inch, drawn.width + knitted.width_error)
+    expect measures(knitted.row, piece.gauge.rows_per_inch, drawn.height + knitted.height_error)
+    if piece.marked_points.has(point) { expect is_whole(piece.repeat, count) }
+  }
+}
+
+fn measures(count: Int, per_inch: PerInch, length: Inches) -> Bool {
+  (F64(count) / (F64(per_inch.units) / 1e4) - F64(length.units) / 1e4).abs() <= 0.00005
+}
+
+fn is_whole(repeat: Repeat, count: Int) -> Bool {
+  count > repeat.edge_stitches and (count - repeat.edge_stitches) % repeat.stitches == 0
+}
+
+test "most generated designs are graded, and not refused" {
+  var refused = 0
+  for seed in 0..100 {
+    _ = grade(random_design(u64(seed), 16, 4)) catch _ { refused += 1 }
+  }
+
+  expect refused < 40
+}
+
+test "no other counts have a smaller worst error" (seed: u64) {
+  expect_best_fit(random_design(seed, 6, 2)) catch :too_steep(_, _, _, _) {}
+}
+
+test "the best fit is found where changing one size's parity at a time would miss it" {
+  expect_best_fit(random_design(each(684, 1511, 1665), 6, 2))
+}
+
+fn expect_best_fit(piece: Design) {
+  charts = grade(piece)
+  var worst = 0
+  for size, graded in charts {
+    for point, knitted in graded.points {
+      worst = max(worst, distance(piece, size, point, knitted.stitches))
+    }
+  }
+
+  expect can_beat(piece, charts, worst + 1, []) and not can_beat(piece, charts, worst, [])
+}
+
+// Returns how far a count is from the drawing, in hundred-millionths of a stitch.
+fn distance(piece: Design, size: Int, point: Int, count: Int) -> Int {
+  drawn = piece.sizes[size][point].width.units * piece.gauge.stitches_per_inch.units
+  (count * 100_000_000 - drawn).abs()
+}
+
+// Tries every way to go on from `chosen`, which lists the counts of one size after another.
+fn can_beat(piece: Design, charts: [Chart], worst: Int, chosen: List<Int>) -> Bool {
+  points = piece.slopes.size + 1
+  (size, point) = (chosen.size / points, chosen.size % points)
+  if size == piece.sizes.size { return true }
+
+  for count in max(1, piece.repeat.edge_stitches)..60 {
+    if distance(piece, size, point, count) >= worst { continue }
+    if piece.marked_points.has(point) and not is_whole(piece.repeat, count) { continue }
+
+    width = piece.sizes[size][point].width
+    if point > 0 {
+      change = count - chosen[chosen.size - 1]
+      direction = (width.units - piece.sizes[size][point - 1].width.units).sign()
+      if change % 2 != 0 or change * direction != change.abs() { continue }
+      if change.abs() > most_change(piece, charts[size], point - 1) { continue }
+    }
+
+    is_ordered = size.all_below(other => {
+      wider_by = width.units - piece.sizes[other][point].width.units
+      wider_by * (count - chosen[other * points + point]) >= 0
+    })
+
+    if is_ordered and can_beat(piece, charts, worst, chosen + [count]) { return true }
+  }
+
+  false
+}
+
+fn most_change(piece: Design, graded: Chart, slope: Int) -> Int {
+  rule = piece.slopes[slope]
+  var total = 0
+  for row in graded.points[slope].row + 1..=graded.points[slope + 1].row {
+    if row % rule.period == rule.offset { total += 2 * rule.max_step }
+  }
+
+  total
+}
