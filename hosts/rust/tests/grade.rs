@@ -1,0 +1,92 @@
+use std::process::Command;
+use stet_stitches::{
+    grade, stet, Design, Gauge, Inches, Measurement, PerInch, Problem, Repeat, SlopeRule,
+};
+
+/// Takes each size's heights and widths, in whole inches.
+fn design(per_inch: i64, max_step: i64, sizes: &[Vec<(i64, i64)>]) -> Design {
+    let per_inch = PerInch::from_units(per_inch * 10_000);
+    let measure = |&(height, width): &(i64, i64)| Measurement {
+        height: Inches::from_units(height * 10_000),
+        width: Inches::from_units(width * 10_000),
+    };
+    Design {
+        gauge: Gauge { stitches_per_inch: per_inch, rows_per_inch: per_inch },
+        repeat: Repeat { stitches: 7, edge_stitches: 2 },
+        slopes: vec![SlopeRule { period: 2, offset: 1, max_step }; sizes[0].len() - 1],
+        marked_points: vec![0],
+        sizes: sizes.iter().map(|outline| outline.iter().map(measure).collect()).collect(),
+    }
+}
+
+#[test]
+fn the_charts_make_a_size_by_row_matrix() {
+    let charts = grade(&design(2, 1, &[vec![(0, 8), (2, 10)], vec![(0, 12), (3, 10)]])).unwrap();
+    let matrix: Vec<Vec<i64>> =
+        charts.iter().map(|chart| chart.rows.iter().map(|row| row.stitches).collect()).collect();
+    assert_eq!(matrix, [vec![16, 18, 18, 20, 20], vec![23, 23, 23, 23, 23, 21, 21]]);
+    assert_eq!(charts[1].points[0].width_error, "-0.5".parse().unwrap());
+}
+
+#[test]
+fn a_steep_slope_is_refused_with_its_size() {
+    let result = grade(&design(2, 1, &[vec![(0, 8), (2, 10)], vec![(0, 8), (2, 11)]]));
+    let Err(stet::Error::Failed(problem)) = result else { panic!("got {result:?}") };
+    assert_eq!(problem, Problem::TooSteep { size: 1, slope: 0, needed: 3, possible: 2 });
+}
+
+#[test]
+fn a_number_out_of_range_is_rejected() {
+    let mistakes: [fn(&mut Design); 6] = [
+        |piece| piece.gauge.rows_per_inch = PerInch::from_units(0),
+        |piece| piece.repeat.stitches = 0,
+        |piece| piece.slopes[0].offset = 2,
+        |piece| piece.slopes[0].max_step = 0,
+        |piece| piece.sizes[0][1].width = Inches::from_units(-1),
+        |piece| piece.sizes[0][1].height = Inches::from_units(i64::MAX),
+    ];
+    for mistake in mistakes {
+        let mut piece = design(2, 1, &[vec![(0, 8), (2, 10)]]);
+        mistake(&mut piece);
+        let Err(stet::Error::Call(error)) = grade(&piece) else { panic!("accepted {piece:?}") };
+        assert_eq!(error.kind, stet::ErrorKind::InvalidArgument);
+    }
+}
+
+#[test]
+fn ten_sizes_at_the_largest_length_and_gauge() {
+    let sizes: Vec<_> =
+        (0..10).map(|size| vec![(0, 10_000 - size), (5_000, size), (10_000, 10_000)]).collect();
+    for (stitches, edge_stitches) in [(7, 2), (999_999, 0), (1_000_000, 1_000_000)] {
+        let mut piece = design(100, 1_000_000, &sizes);
+        piece.repeat = Repeat { stitches, edge_stitches };
+        for chart in grade(&piece).unwrap() {
+            assert_eq!(chart.rows.len(), 1_000_001);
+            assert_eq!((chart.rows[0].stitches - edge_stitches) % stitches, 0);
+            assert!((chart.rows[1_000_000].stitches - 1_000_000).abs() <= 1);
+        }
+    }
+}
+
+#[test]
+fn a_hundred_sizes_stay_in_order() {
+    let sizes: Vec<Vec<_>> = (0..100)
+        .map(|size| (0..10).map(|point| (3 * point, 14 + size + point % 3)).collect())
+        .collect();
+    let charts = grade(&design(5, 1, &sizes)).unwrap();
+    for pair in charts.windows(2) {
+        for (narrower, wider) in pair[0].points.iter().zip(&pair[1].points) {
+            assert!(narrower.stitches <= wider.stitches);
+        }
+    }
+}
+
+#[test]
+fn the_caller_prints_ten_sizes() {
+    let output = Command::new(env!("CARGO_BIN_EXE_sweater")).output().unwrap();
+    let text = String::from_utf8(output.stdout).unwrap();
+    assert!(output.status.success());
+    assert_eq!(text.matches("Size ").count(), 10);
+    assert!(text.starts_with("Size XXS\n  cast on 86\n"));
+    assert!(text.contains("  dec 1 each side on row 21 and every 12 rows, 3 times in all\n"));
+}
