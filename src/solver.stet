@@ -9,32 +9,67 @@ import ./design { parts }
 // A count to choose, from `least`, `least + step` and so on. `ideal` is in `parts` of a stitch.
 pub data Cell { ideal: Int, least: Int, step: Int } where step >= 1
 
+pub spec fn Cell.allows(self, count: Int) -> Bool {
+  count >= @least and (count - @least) % @step == 0
+}
+
+pub spec fn are_allowed(cells: [Cell], counts: [Int]) -> Bool {
+  counts.size == cells.size and every at in 0..cells.size { cells[at].allows(counts[at]) }
+}
+
 // Returns how badly a count fits. Of two that are equally far off, the roomier fits better.
 pub fn Cell.misfit(self, count: Int) -> Int {
   excess = count * parts - @ideal
   if excess >= 0 { 2 * excess } else { 1 - 2 * excess }
 }
 
-fn Cell.round_up(self, count: Int) -> Int { @least + (count - @least).round_up(@step) }
+fn Cell.round_up(self, count: Int) -> Int {
+  claim if count >= @least { @allows(result) }
+  claim result >= count
+
+  @least + (count - @least).round_up(@step)
+}
 
 fn Cell.round_down(self, count: Int) -> Int? {
+  claim if result is some(rounded) { @allows(rounded) }
+
   if count < @least { none } else { @least + (count - @least).round_down(@step) }
 }
 
 // The count of `cell` may be at most `slack` more than that of `other`.
 pub data Limit { cell: Size, other: Size, slack: Int }
 
+pub spec fn Limit.is_met(self, counts: [Int]) -> Bool {
+  @cell < counts.size and @other < counts.size and counts[@cell] <= counts[@other] + @slack
+}
+
 type Direction = up | down
 
 pub type Solver {
-  limits: List<Limit>,
+  pub readonly limits: List<Limit>,
   // For each cell, the positions of the limits that name it.
   limits_on: List<List<Size>>,
 }
+  claim every position, limit in @limits { is_indexed(@limits_on, limit, position) }
+
+spec fn is_indexed(limits_on: [List<Size>], limit: Limit, position: Int) -> Bool {
+  limit.cell < limits_on.size
+    and limits_on[limit.cell].has(position)
+    and limit.other < limits_on.size
+    and limits_on[limit.other].has(position)
+}
+
+pub spec fn Solver.accepts(self, cells: [Cell], counts: [Int]) -> Bool {
+  are_allowed(cells, counts) and every limit in @limits { limit.is_met(counts) }
+}
 
 pub fn Solver.new(cell_count: Size, take limits: List<Limit>) -> Solver {
+  claim result.limits == old limits
+
   var limits_on = List.filled(cell_count, List<Size>())
   for position, limit in limits {
+    invariant every done in 0..position { is_indexed(limits_on, limits[done], done) }
+
     limits_on[limit.cell].push(position)
     limits_on[limit.other].push(position)
   }
@@ -45,14 +80,20 @@ pub fn Solver.new(cell_count: Size, take limits: List<Limit>) -> Solver {
 // Returns counts that meet the limits, of which none can fit better unless another comes to fit as
 // badly. It may give up, and return none, if no such counts have every misfit below `tolerance`.
 pub fn Solver.solve(self, cells: [Cell], tolerance: Int) -> List<Int>? {
+  claim if result is some(found) { @accepts(cells, found) }
+
   all_limits: List<Size> = List.filled_by(@limits.size, position => position)
   var counts = try @settle(cells, cells.map(cell => cell.least), all_limits, :up, tolerance)
 
   // This ends, since each move lowers the list of misfits, when that's compared worst first.
   var has_moved = true
   while has_moved {
+    invariant @accepts(cells, counts)
+
     has_moved = false
     for at in 0..cells.size {
+      invariant @accepts(cells, counts)
+
       if @improve(cells, counts, at) is some(better) { (counts, has_moved) = (better, true) }
     }
   }
@@ -62,6 +103,9 @@ pub fn Solver.solve(self, cells: [Cell], tolerance: Int) -> List<Int>? {
 
 // Moves one count toward its ideal, by the whole way, or else by half of it, and so on.
 fn Solver.improve(self, cells: [Cell], counts: [Int], at: Size) -> List<Int>? {
+  proved require @accepts(cells, counts)
+  claim if result is some(found) { @accepts(cells, found) }
+
   cell = cells[at]
   misfit = cell.misfit(counts[at])
   shortfall = cell.ideal - counts[at] * parts
@@ -96,7 +140,14 @@ fn Solver.settle(
   direction: Direction,
   tolerance: Int,
 ) -> List<Int>? {
+  proved require are_allowed(cells, counts)
+  proved require every index, limit in @limits { limit.is_met(counts) or pending.has(index) }
+  claim if result is some(found) { @accepts(cells, found) }
+
   while pending.pop() is some(position) {
+    invariant are_allowed(cells, counts)
+    invariant every index, limit in @limits { limit.is_met(counts) or pending.has(index) }
+
     Limit { cell, other, slack } = @limits[position]
     if counts[cell] <= counts[other] + slack { continue }
 
