@@ -25,6 +25,35 @@ pub data Rhythm {
   times: Int,
 } where interval >= 1 and times >= 1
 
+spec fn Rhythm.ends_on(self) -> Int { @first_row + (@times - 1) * @interval }
+
+// What a knitter who follows the rhythm does at each side of a row.
+pub spec fn Rhythm.step_on(self, row: Int) -> Int {
+  since = row - @first_row
+  if since >= 0 and since % @interval == 0 and since / @interval < @times { @step } else { 0 }
+}
+
+// What the rhythm has added to each side once a row has been worked.
+pub spec fn Rhythm.total_by(self, row: Int) -> Int {
+  if row < @first_row { 0 } else { @step * min((row - @first_row) / @interval + 1, @times) }
+}
+
+pub spec fn Rhythm.lies_between(self, from: Int, to: Int) -> Bool {
+  from < @first_row and @ends_on() <= to
+}
+
+pub spec fn Rhythm.obeys(self, rule: SlopeRule) -> Bool {
+  @first_row % rule.period == rule.offset
+    and @interval % rule.period == 0
+    and 1 <= @step.abs() <= rule.max_step
+}
+
+// There are two at most, and the second counts its rows from where the first ends.
+pub spec fn are_easy_to_follow(rhythms: [Rhythm]) -> Bool {
+  rhythms.size <= 1
+    or (rhythms.size == 2 and rhythms[1].first_row == rhythms[0].ends_on() + rhythms[1].interval)
+}
+
 // Returns the first permitted row above `row`.
 pub fn SlopeRule.next_row(self, row: Int) -> Int { (@cycle(row) + 1) * @period + @offset }
 
@@ -40,19 +69,40 @@ pub fn SlopeRule.capacity(self, from: Int, to: Int) -> Int { @rows_between(from,
 // Returns the rhythms that add `change` stitches to each side above row `from`, as evenly as
 // possible. The steeper one comes first, and the last ends on the last permitted row up to `to`.
 pub fn spread(rule: SlopeRule, from: Int, to: Int, change: Int) -> List<Rhythm> {
-  require change.abs() <= rule.capacity(from, to)
+  require from >= 0, change.abs() <= rule.capacity(from, to)
+  claim are_easy_to_follow(result)
+  claim result.sum(rhythm => rhythm.step * rhythm.times) == change
+  claim every rhythm in result { rhythm.lies_between(from, to) }
+  claim every rhythm in result { rhythm.obeys(rule) and rhythm.step.sign() == change.sign() }
 
   if change == 0 { return [] }
   rows = rule.rows_between(from, to)
   if change.abs() <= rows {
     vary_interval(rule.next_row(from), rule.period, rows, change)
   } else {
+    prove change.abs().ceil_div(rows) <= rule.max_step
     vary_step(rule.next_row(from), rule.period, rows, change)
   }
 }
 
+// The rhythms make the whole change, on some of the `rows` rows that are a period apart from
+// `first`.
+spec fn fills(rhythms: [Rhythm], first: Int, period: Int, rows: Int, change: Int) -> Bool {
+  are_easy_to_follow(rhythms)
+    and rhythms.sum(rhythm => rhythm.step * rhythm.times) == change
+    and every rhythm in rhythms {
+      rhythm.lies_between(first - 1, first + (rows - 1) * period)
+        and (rhythm.first_row - first) % period == 0
+        and rhythm.interval % period == 0
+    }
+}
+
 // A gentle slope takes one stitch at a time, at two intervals that are one period apart.
 fn vary_interval(first_permitted: Int, period: Int, rows: Int, change: Int) -> List<Rhythm> {
+  proved require period >= 1, 1 <= change.abs() <= rows
+  claim fills(result, first_permitted, period, rows, change)
+  claim every rhythm in result { rhythm.step == change.sign() }
+
   (step, stitches) = (change.sign(), change.abs())
   interval = rows / stitches * period
   slow_times = rows % stitches
@@ -67,6 +117,12 @@ fn vary_interval(first_permitted: Int, period: Int, rows: Int, change: Int) -> L
 
 // A steep slope uses every permitted row, with two steps that are one stitch apart.
 fn vary_step(first_row: Int, interval: Int, rows: Int, change: Int) -> List<Rhythm> {
+  proved require interval >= 1, 1 <= rows < change.abs()
+  claim fills(result, first_row, interval, rows, change)
+  claim every rhythm in result {
+    rhythm.step.sign() == change.sign() and rhythm.step.abs() <= change.abs().ceil_div(rows)
+  }
+
   step = change / rows
   large_times = change.abs() % rows
   if large_times == 0 { return [Rhythm { step, first_row, interval, times: rows }] }
@@ -84,5 +140,21 @@ fn Rhythm.last_row(self) -> Int { @first_row + (@times - 1) * @interval }
 
 // Returns the stitches that this rhythm adds to each side of a row.
 pub fn Rhythm.shaping_on(self, row: Int) -> Int {
+  claim result == @step_on(row)
+
   if @first_row <= row <= @last_row() and (row - @first_row) % @interval == 0 { @step } else { 0 }
+}
+
+pub proof fn total_grows_by_step(rhythm: Rhythm, row: Int) {
+  claim rhythm.total_by(row) == rhythm.total_by(row - 1) + rhythm.step_on(row)
+}
+
+pub proof fn total_at_ends(rhythm: Rhythm, from: Int, to: Int) {
+  require rhythm.lies_between(from, to)
+  claim rhythm.total_by(from) == 0 and rhythm.total_by(to) == rhythm.step * rhythm.times
+}
+
+pub proof fn steps_are_permitted(rhythm: Rhythm, rule: SlopeRule, row: Int) {
+  require rhythm.obeys(rule), rhythm.first_row >= 0
+  claim rhythm.step_on(row) == 0 or row % rule.period == rule.offset
 }
