@@ -3,6 +3,8 @@
 // Shaping is the same on both sides, so a size's counts are all odd or all even. That's its parity,
 // which is 1 or 0. Once each size has one, the solver finds the best counts.
 
+part proofs/counts
+
 import ./design { Design }
 import ./solver { Cell, Limit, Solver }
 
@@ -16,8 +18,41 @@ data Candidate {
   misfits: List<Int>,
 }
 
+pub spec fn suits_point(design: Design, point: Int, count: Int) -> Bool {
+  count >= max(1, design.repeat.edge_stitches)
+    and (not design.marked_points.has(point) or design.repeat.fits_whole(count))
+}
+
+// A slope's rows can add `change` stitches, half at each side, without going against the drawing.
+pub spec fn can_shape(design: Design, size: Int, slope: Int, rows: [Int], change: Int) -> Bool {
+  change % 2 == 0
+    and change.abs() <= 2 * design.slopes[slope].room(rows[slope], rows[slope + 1])
+    and (change == 0 or change.sign() == design.direction(size, slope))
+}
+
+pub spec fn suits_size(design: Design, size: Int, rows: [Int], counts: [Int]) -> Bool {
+  counts.size == design.slopes.size + 1
+    and (every point, count in counts { suits_point(design, point, count) })
+    and every slope in 0..design.slopes.size {
+      can_shape(design, size, slope, rows, counts[slope + 1] - counts[slope])
+    }
+}
+
 // Takes the row of each measuring point, for each size, and returns the count there.
 pub fn choose_counts(design: Design, point_rows: [List<Int>]) -> List<List<Int>> {
+  proved require design.are_placed(point_rows)
+  claim result.size == design.sizes.size
+  claim every size, counts in result { suits_size(design, size, point_rows[size], counts) }
+  claim every size in 0..result.size {
+    every other in 0..result.size {
+      every point in 0..design.slopes.size + 1 {
+        if design.width(size, point) < design.width(other, point) {
+          result[size][point] <= result[other][point]
+        }
+      }
+    }
+  }
+
   solver = Solver.new(design.sizes.size * design.point_count(), list_limits(design, point_rows))
 
   // Any number of even repeats is even, so the edge stitches may leave no choice.
@@ -31,14 +66,38 @@ pub fn choose_counts(design: Design, point_rows: [List<Int>]) -> List<List<Int>>
     if from_odd.misfits < from_even.misfits { from_odd } else { from_even }
   }
 
-  List.filled_by(design.sizes.size, size => {
+  chosen = List.filled_by(design.sizes.size, size => {
     List.filled_by(design.point_count(), point => best.counts[cell_at(design, size, point)])
   })
+
+  prove every size, counts in chosen { best.has_counts(design, size, counts) }
+  prove every size, counts in chosen { suits_size(design, size, point_rows[size], counts) } by {
+    size_is_suited(design, solver, best, size, point_rows[size], counts)
+  }
+
+  prove every size in 0..chosen.size {
+    every other in 0..chosen.size {
+      every point in 0..design.slopes.size + 1 {
+        limits_order(solver.limits, design, size, other, point)
+      }
+    }
+  }
+
+  chosen
 }
 
-fn cell_at(design: Design, size: Size, point: Size) -> Size { size * design.point_count() + point }
+fn cell_at(design: Design, size: Size, point: Size) -> Size {
+  claim result == place(design, size, point)
+
+  size * design.point_count() + point
+}
 
 fn list_limits(design: Design, point_rows: [List<Int>]) -> List<Limit> {
+  proved require design.are_placed(point_rows)
+  claim every size in 0..design.sizes.size {
+    limits_size(result, design, size, point_rows[size], design.sizes.size)
+  }
+
   var limits = List<Limit>()
   for size in 0..design.sizes.size {
     limits.append(slope_limits(design, size, point_rows[size]))
@@ -51,6 +110,9 @@ fn list_limits(design: Design, point_rows: [List<Int>]) -> List<Limit> {
 // One end of a slope may have more stitches only if it's drawn wider, and only as many more as the
 // rows between can shape.
 fn slope_limits(design: Design, size: Size, rows: [Int]) -> List<Limit> {
+  proved require design.is_placed(size, rows)
+  claim every slope in 0..design.slopes.size { limits_slope(result, design, size, slope, rows) }
+
   outline = design.sizes[size]
   var limits = List<Limit>()
   for slope, rule in design.slopes {
@@ -67,6 +129,12 @@ fn slope_limits(design: Design, size: Size, rows: [Int]) -> List<Limit> {
 
 // A size can't have more stitches than another, wherever it's drawn narrower.
 fn order_limits(design: Design, size: Size, other: Size) -> List<Limit> {
+  proved require design.sizes[size].size == design.slopes.size + 1,
+    design.sizes[other].size == design.slopes.size + 1
+  claim every point in 0..design.slopes.size + 1 {
+    limits_order(result, design, size, other, point)
+  }
+
   var limits = List<Limit>()
   for point in 0..design.point_count() {
     if design.sizes[size][point].width < design.sizes[other][point].width {
@@ -79,11 +147,17 @@ fn order_limits(design: Design, size: Size, other: Size) -> List<Limit> {
 }
 
 fn fit_one_parity(design: Design, solver: Solver, parity: Int) -> Candidate {
+  proved require can_have(design, parity)
+  claim result.is_sound(design, solver)
+
   fit(design, solver, List.filled(design.sizes.size, parity), Int.max_value())
     else panic("the same count at every point meets every limit")
 }
 
 fn try_all_parities(design: Design, solver: Solver) -> Candidate {
+  proved require can_have(design, 0), can_have(design, 1)
+  claim result.is_sound(design, solver)
+
   var best = fit_one_parity(design, solver, 0)
   for bits in 1..(1 << design.sizes.size) {
     parities = List.filled_by(design.sizes.size, size => (bits >> size) % 2)
@@ -96,6 +170,10 @@ fn try_all_parities(design: Design, solver: Solver) -> Candidate {
 // Changes the parity of one size at a time, for as long as that improves the fit. This misses a
 // better fit that needs two sizes to change together.
 fn mix_parities(design: Design, solver: Solver, take best: Candidate) -> Candidate {
+  proved require can_have(design, 0), can_have(design, 1)
+  proved require best.is_sound(design, solver)
+  claim result.is_sound(design, solver)
+
   var has_improved = true
   while has_improved {
     has_improved = false
@@ -111,11 +189,17 @@ fn mix_parities(design: Design, solver: Solver, take best: Candidate) -> Candida
 }
 
 fn fit_better(design: Design, solver: Solver, parities: [Int], best: Candidate) -> Candidate? {
+  proved require every parity in parities { can_have(design, parity) }
+  claim if result is some(found) { found.is_sound(design, solver) }
+
   candidate = try fit(design, solver, parities, best.misfits[0] + 1)
   if candidate.misfits < best.misfits { candidate } else { none }
 }
 
 fn fit(design: Design, solver: Solver, parities: [Int], tolerance: Int) -> Candidate? {
+  proved require every parity in parities { can_have(design, parity) }
+  claim if result is some(found) { found.is_sound(design, solver) }
+
   points = design.point_count()
   cells = List.filled_by(design.sizes.size * points, at => {
     make_cell(design, at / points, at % points, parities[at / points])
@@ -129,6 +213,11 @@ fn fit(design: Design, solver: Solver, parities: [Int], tolerance: Int) -> Candi
 
 // A marked row has at least one repeat. Any other keeps its edge stitches, and is never empty.
 fn make_cell(design: Design, size: Size, point: Size, parity: Int) -> Cell {
+  proved require can_have(design, parity)
+  claim every count: Int {
+    if result.allows(count) { suits_point(design, point, count) and count % 2 == parity }
+  }
+
   (repeat, edges) = (design.repeat.stitches, design.repeat.edge_stitches)
   is_marked = design.marked_points.has(point)
   (fewest, unit) = if is_marked { (edges + repeat, repeat) } else { (max(edges, 1), 1) }

@@ -19,6 +19,10 @@ pub data Repeat {
   edge_stitches: Count,
 }
 
+pub spec fn Repeat.fits_whole(self, count: Int) -> Bool {
+  count > @edge_stitches and (count - @edge_stitches) % @stitches == 0
+}
+
 // The full width of the piece, at a height above the cast-on.
 pub data Measurement { height: Length, width: Length }
 
@@ -64,6 +68,26 @@ pub const parts = 100_000_000
 
 pub fn Design.point_count(self) -> Size { @slopes.size + 1 }
 
+pub spec fn Design.width(self, size: Int, point: Int) -> Int { @sizes[size][point].width.units }
+
+// This is 1 for a slope that's drawn widening, -1 for one that narrows, and 0 for a straight one.
+pub spec fn Design.direction(self, size: Int, slope: Int) -> Int {
+  (@width(size, slope + 1) - @width(size, slope)).sign()
+}
+
+// A size has a measurement and a row for each point, and the rows go up from the cast-on.
+pub spec fn Design.is_placed(self, size: Int, rows: [Int]) -> Bool {
+  0 <= size < @sizes.size
+    and @sizes[size].size == @slopes.size + 1
+    and rows.size == @slopes.size + 1
+    and rows[0] == 0
+    and every slope in 0..@slopes.size { 0 <= rows[slope] <= rows[slope + 1] }
+}
+
+pub spec fn Design.are_placed(self, point_rows: [List<Int>]) -> Bool {
+  point_rows.size == @sizes.size and every size, rows in point_rows { @is_placed(size, rows) }
+}
+
 // Returns the width that's drawn, in `parts` of a stitch.
 pub fn Design.drawn_stitches(self, size: Size, point: Size) -> Int {
   @sizes[size][point].width.units * @gauge.stitches_per_inch.units
@@ -71,6 +95,8 @@ pub fn Design.drawn_stitches(self, size: Size, point: Size) -> Int {
 
 // Returns the row of each measuring point, for each size, or fails if the design can't be knitted.
 pub fn Design.place_points(self) -> List<List<Int>> fails Problem {
+  claim if succeeds { @are_placed(result) }
+
   for point in @marked_points {
     if point >= @point_count() { fail :no_such_point(point) }
   }
@@ -99,6 +125,9 @@ fn Design.check_outline(self, size: Size) fails Problem {
 // Each point goes on the nearest row. But a change of width needs a permitted row, so the top of a
 // ledge, such as an underarm that's drawn as two widths at one height, moves up to the next one.
 fn Design.rows_of_points(self, outline: [Measurement]) -> List<Int> {
+  claim result.size == @slopes.size + 1 and result[0] == 0
+  claim every slope in 0..@slopes.size { 0 <= result[slope] <= result[slope + 1] }
+
   var rows: List<Int> = [0]
   for slope, rule in @slopes {
     top = outline[slope + 1]

@@ -54,6 +54,11 @@ pub spec fn are_easy_to_follow(rhythms: [Rhythm]) -> Bool {
     or (rhythms.size == 2 and rhythms[1].first_row == rhythms[0].ends_on() + rhythms[1].interval)
 }
 
+// This is `capacity`, in arithmetic that can't overflow.
+pub spec fn SlopeRule.room(self, from: Int, to: Int) -> Int {
+  ((to - @offset).floor_div(@period) - (from - @offset).floor_div(@period)) * @max_step
+}
+
 // Returns the first permitted row above `row`.
 pub fn SlopeRule.next_row(self, row: Int) -> Int { (@cycle(row) + 1) * @period + @offset }
 
@@ -64,7 +69,11 @@ fn SlopeRule.rows_between(self, from: Int, to: Int) -> Int { @cycle(to) - @cycle
 fn SlopeRule.cycle(self, row: Int) -> Int { (row - @offset).floor_div(@period) }
 
 // Returns the most stitches that each side can gain or lose between two rows.
-pub fn SlopeRule.capacity(self, from: Int, to: Int) -> Int { @rows_between(from, to) * @max_step }
+pub fn SlopeRule.capacity(self, from: Int, to: Int) -> Int {
+  claim result == @room(from, to)
+
+  @rows_between(from, to) * @max_step
+}
 
 // Returns the rhythms that add `change` stitches to each side above row `from`, as evenly as
 // possible. The steeper one comes first, and the last ends on the last permitted row up to `to`.

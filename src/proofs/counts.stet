@@ -1,0 +1,109 @@
+// Why counts that meet the solver's limits suit the design.
+
+part of counts
+
+spec fn place(design: Design, size: Int, point: Int) -> Int {
+  size * (design.slopes.size + 1) + point
+}
+
+spec fn has_limit(limits: [Limit], cell: Int, other: Int, slack: Int) -> Bool {
+  any limit in limits {
+    limit.cell == cell and limit.other == other and limit.slack == slack
+  }
+}
+
+spec fn limits_slope(limits: [Limit], design: Design, size: Int, slope: Int, rows: [Int]) -> Bool {
+  (bottom, top) = (place(design, size, slope), place(design, size, slope + 1))
+  reach = 2 * design.slopes[slope].room(rows[slope], rows[slope + 1])
+  has_limit(limits, top, bottom, if design.direction(size, slope) > 0 { reach } else { 0 })
+    and has_limit(limits, bottom, top, if design.direction(size, slope) < 0 { reach } else { 0 })
+}
+
+spec fn limits_order(limits: [Limit], design: Design, size: Int, other: Int, point: Int) -> Bool {
+  design.width(size, point) >= design.width(other, point)
+    or has_limit(limits, place(design, size, point), place(design, other, point), 0)
+}
+
+// The limits cover a size's slopes, and its order against the first `others` sizes.
+spec fn limits_size(limits: [Limit], design: Design, size: Int, rows: [Int], others: Int) -> Bool {
+  (every slope in 0..design.slopes.size { limits_slope(limits, design, size, slope, rows) })
+    and every other in 0..others {
+      every point in 0..design.slopes.size + 1 { limits_order(limits, design, size, other, point) }
+    }
+}
+
+spec fn Candidate.is_sound(self, design: Design, solver: Solver) -> Bool {
+  (every limit in solver.limits { limit.is_met(@counts) })
+    and (every parity in @parities { 0 <= parity <= 1 })
+    and every size in 0..design.sizes.size {
+      every point in 0..design.slopes.size + 1 { @suits(design, size, point) }
+    }
+}
+
+spec fn Candidate.suits(self, design: Design, size: Int, point: Int) -> Bool {
+  at = place(design, size, point)
+  size < @parities.size
+    and 0 <= at < @counts.size
+    and suits_point(design, point, @counts[at])
+    and @counts[at] % 2 == @parities[size]
+}
+
+spec fn can_have(design: Design, parity: Int) -> Bool {
+  0 <= parity <= 1
+    and (design.repeat.stitches % 2 == 1
+      or design.marked_points.is_empty()
+      or parity == design.repeat.edge_stitches % 2)
+}
+
+proof fn slope_is_kept(
+  design: Design,
+  solver: Solver,
+  best: Candidate,
+  size: Int,
+  slope: Int,
+  rows: [Int],
+) {
+  require best.is_sound(design, solver),
+    design.is_placed(size, rows),
+    0 <= slope < design.slopes.size
+  require limits_slope(solver.limits, design, size, slope, rows)
+  claim can_shape(
+    design,
+    size,
+    slope,
+    rows,
+    best.count(design, size, slope + 1) - best.count(design, size, slope),
+  )
+
+  prove best.suits(design, size, slope) and best.suits(design, size, slope + 1)
+}
+
+proof fn size_is_suited(
+  design: Design,
+  solver: Solver,
+  best: Candidate,
+  size: Int,
+  rows: [Int],
+  counts: [Int],
+) {
+  require best.is_sound(design, solver), design.is_placed(size, rows)
+  require every outline in design.sizes { outline.size == design.slopes.size + 1 }
+  require limits_size(solver.limits, design, size, rows, design.sizes.size)
+  require best.has_counts(design, size, counts)
+  claim suits_size(design, size, rows, counts)
+
+  prove every slope in 0..design.slopes.size {
+    can_shape(design, size, slope, rows, counts[slope + 1] - counts[slope])
+  } by {
+    slope_is_kept(design, solver, best, size, slope, rows)
+  }
+}
+
+spec fn Candidate.count(self, design: Design, size: Int, point: Int) -> Int {
+  @counts[place(design, size, point)]
+}
+
+spec fn Candidate.has_counts(self, design: Design, size: Int, counts: [Int]) -> Bool {
+  counts.size == design.slopes.size + 1
+    and every point, count in counts { count == @count(design, size, point) }
+}
