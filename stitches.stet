@@ -1,15 +1,55 @@
 // Turns a garment piece's outlines into row-by-row stitch counts for a range of sizes.
 
-import ./src/chart { Chart, make_chart }
+import ./src/chart { Chart, add_up, make_chart }
 import ./src/counts { choose_counts }
 import ./src/design { Design, Problem }
 
 // Returns a chart for each size, in the design's order. Together they're the size-by-row matrix,
 // in which each size has as many rows as its own height needs.
 export fn grade(piece: Design) -> List<Chart> fails Problem {
+  claim if succeeds { result.size == piece.sizes.size }
+  claim if succeeds {
+    every size, graded in result { is_knittable(piece, size, graded) }
+  }
+
+  claim if succeeds {
+    every size in 0..result.size {
+      every other in 0..result.size { keeps_order(piece, result, size, other) }
+    }
+  }
+
   point_rows = piece.place_points()
   point_counts = choose_counts(piece, point_rows)
   List.filled_by(piece.sizes.size, size => {
     make_chart(piece, size, point_rows[size], point_counts[size])
   })
+}
+
+// The numbers are those of the rules in NOTES.md.
+spec fn is_knittable(piece: Design, size: Int, graded: Chart) -> Bool {
+  graded.is_complete(piece)
+    and piece.sizes[size].size == graded.points.size
+    // 1. Each count follows from the one before.
+    and add_up(graded.rows)
+    // 2. Marked rows hold whole repeats.
+    and (every point in piece.marked_points {
+      point < graded.points.size and piece.repeat.fits_whole(graded.points[point].stitches)
+    })
+    // 4, 5 and 6. Two rhythms at most give the shaping, which is permitted and goes the right way.
+    and (every slope in 0..piece.slopes.size { graded.shapes_slope(piece, size, slope) })
+    // 6. No row runs out of stitches.
+    and (every row in graded.rows { row.stitches >= max(1, piece.repeat.edge_stitches) })
+    // 7. The errors are those of the rows.
+    and every point, knitted in graded.points {
+      knitted.is_true(graded.rows, piece.gauge, piece.sizes[size][point])
+    }
+}
+
+// 3. Wherever `other` is drawn wider than `size`, it has at least as many stitches.
+spec fn keeps_order(piece: Design, charts: [Chart], size: Int, other: Int) -> Bool {
+  every point in 0..piece.slopes.size + 1 {
+    if piece.width(other, point) > piece.width(size, point) {
+      charts[other].points[point].stitches >= charts[size].points[point].stitches
+    }
+  }
 }

@@ -1,7 +1,10 @@
 // Fills in the rows of one size, from the counts at its measuring points.
 
-import ./design { Density, Design, Inches, Length, parts }
-import ./shaping { Rhythm, spread }
+part proofs/chart
+
+import ./counts as choice { can_shape, suits_size }
+import ./design { Density, Design, Gauge, Inches, Length, Measurement, parts }
+import ./shaping { Rhythm, SlopeRule, are_easy_to_follow, spread }
 
 pub data Row {
   // The count once the row has been worked.
@@ -23,13 +26,110 @@ pub data Chart {
   points: List<Point>,
 }
 
+pub spec fn add_up(rows: [Row]) -> Bool {
+  every row in 1..rows.size {
+    rows[row].stitches == rows[row - 1].stitches + 2 * rows[row].shaping
+  }
+}
+
+// The rhythms lie between two rows, and give exactly the shaping of each row there.
+spec fn follow(rows: [Row], rhythms: [Rhythm], from: Int, to: Int) -> Bool {
+  0 <= from <= to < rows.size
+    and (every rhythm in rhythms { rhythm.lies_between(from, to) })
+    and every row in from + 1..to + 1 { rows[row].shaping == step_on(rhythms, row) }
+}
+
+spec fn step_on(rhythms: [Rhythm], row: Int) -> Int { rhythms.sum(rhythm => rhythm.step_on(row)) }
+
+// Any shaping between two rows is on a permitted row, isn't too large, and goes the way it's drawn.
+spec fn obey(rows: [Row], rule: SlopeRule, direction: Int, from: Int, to: Int) -> Bool {
+  0 <= from <= to < rows.size
+    and every row in from + 1..to + 1 { is_permitted(rule, direction, row, rows[row].shaping) }
+}
+
+spec fn is_permitted(rule: SlopeRule, direction: Int, row: Int, step: Int) -> Bool {
+  step == 0
+    or (row % rule.period == rule.offset
+      and step.abs() <= rule.max_step
+      and step.sign() == direction)
+}
+
+// The point has its row's count, and each error makes up the difference from the drawing.
+pub spec fn Point.is_true(self, rows: [Row], gauge: Gauge, drawn: Measurement) -> Bool {
+  @row < rows.size
+    and rows[@row].stitches == @stitches
+    and measures(@stitches, gauge.stitches_per_inch, drawn.width.units + @width_error.units)
+    and measures(@row, gauge.rows_per_inch, drawn.height.units + @height_error.units)
+}
+
+// That many stitches or rows are `length` ten-thousandths of an inch long, to the nearest one.
+spec fn measures(count: Int, per_inch: Density, length: Int) -> Bool {
+  2 * (length * per_inch.units - count * 10_000 * 10_000).abs() <= per_inch.units
+}
+
+// The points run from the cast-on to the last row, with a slope between each two.
+pub spec fn Chart.is_complete(self, design: Design) -> Bool {
+  @slopes.size == design.slopes.size
+    and @points.size == @slopes.size + 1
+    and @points[0].row == 0
+    and @points[@slopes.size].row == @rows.size - 1
+}
+
+pub spec fn Chart.shapes_slope(self, design: Design, size: Int, slope: Int) -> Bool {
+  is_shaped(design, size, slope, @rows, @slopes[slope], @points[slope].row, @points[slope + 1].row)
+}
+
+spec fn is_shaped(
+  design: Design,
+  size: Int,
+  slope: Int,
+  rows: [Row],
+  rhythms: [Rhythm],
+  from: Int,
+  to: Int,
+) -> Bool {
+  are_easy_to_follow(rhythms)
+    and follow(rows, rhythms, from, to)
+    and obey(rows, design.slopes[slope], design.direction(size, slope), from, to)
+}
+
 // Takes the row and the count of each of the size's measuring points.
 pub fn make_chart(design: Design, size: Size, point_rows: [Int], counts: [Int]) -> Chart {
+  proved require design.is_placed(size, point_rows), suits_size(design, size, point_rows, counts)
+  claim result.is_complete(design) and add_up(result.rows)
+  claim every row in result.rows { row.stitches >= max(1, design.repeat.edge_stitches) }
+  claim every slope in 0..design.slopes.size { result.shapes_slope(design, size, slope) }
+  claim every point, knitted in result.points {
+    knitted.stitches == counts[point]
+      and knitted.is_true(result.rows, design.gauge, design.sizes[size][point])
+  }
+
   var rows: List<Row> = [Row { stitches: counts[0], shaping: 0 }]
   var slopes = List<List<Rhythm>>()
   for slope, rule in design.slopes {
+    invariant slopes.size == slope and rows.size == point_rows[slope] + 1 and add_up(rows)
+    invariant every row in rows { row.stitches >= max(1, design.repeat.edge_stitches) }
+    invariant every point in 0..slope + 1 {
+      0 <= point_rows[point] < rows.size and rows[point_rows[point]].stitches == counts[point]
+    }
+
+    invariant every done, worked in slopes {
+      is_shaped(design, size, done, rows, worked, point_rows[done], point_rows[done + 1])
+    }
+
     change = (counts[slope + 1] - counts[slope]) / 2
     rhythms = spread(rule, point_rows[slope], point_rows[slope + 1], change)
+    spec from = point_rows[slope]
+    spec to = point_rows[slope + 1]
+    prove can_shape(design, size, slope, point_rows, 2 * change)
+    proof totals_at_ends(rhythms, from, to)
+    prove every row in from + 1..to + 1 {
+      is_permitted(rule, design.direction(size, slope), row, step_on(rhythms, row))
+        and total_by(rhythms, row) >= min(0, change)
+    } by {
+      row_is_permitted(rhythms, rule, change, from, to, row)
+    }
+
     work_rows(edit rows, rhythms, point_rows[slope + 1])
     slopes.push(rhythms)
   }
@@ -49,7 +149,22 @@ pub fn make_chart(design: Design, size: Size, point_rows: [Int], counts: [Int]) 
 
 // Adds the rows up to and including `last_row`.
 fn work_rows(edit rows: List<Row>, rhythms: [Rhythm], last_row: Int) {
+  spec from = old rows.size - 1
+  proved require 1 <= rows.size <= last_row + 1, add_up(rows), total_by(rhythms, rows.size - 1) == 0
+  claim rows.size == last_row + 1 and (old rows).is_prefix_of(rows) and add_up(rows)
+  claim every row in from + 1..rows.size { rows[row].shaping == step_on(rhythms, row) }
+  claim every row in from..rows.size {
+    rows[row].stitches == rows[from].stitches + 2 * total_by(rhythms, row)
+  }
+
   for row in rows.size..last_row + 1 {
+    invariant rows.size == row and (old rows).is_prefix_of(rows) and add_up(rows)
+    invariant every done in from + 1..row { rows[done].shaping == step_on(rhythms, done) }
+    invariant every done in from..row {
+      rows[done].stitches == rows[from].stitches + 2 * total_by(rhythms, done)
+    }
+
+    proof totals_grow(rhythms, row)
     step = rhythms.sum(rhythm => rhythm.shaping_on(row))
     rows.push(Row { stitches: rows[row - 1].stitches + 2 * step, shaping: step })
   }
@@ -57,5 +172,7 @@ fn work_rows(edit rows: List<Row>, rhythms: [Rhythm], last_row: Int) {
 
 // Returns how much longer `count` stitches or rows are than what was drawn.
 fn error(count: Int, per_inch: Density, drawn: Length) -> Inches {
+  claim if count >= 0 { measures(count, per_inch, drawn.units + result.units) }
+
   Inches.units((2 * count * parts + per_inch.units) / (2 * per_inch.units) - drawn.units)
 }

@@ -96,6 +96,9 @@ pub fn Design.drawn_stitches(self, size: Size, point: Size) -> Int {
 // Returns the row of each measuring point, for each size, or fails if the design can't be knitted.
 pub fn Design.place_points(self) -> List<List<Int>> fails Problem {
   claim if succeeds { @are_placed(result) }
+  claim if succeeds {
+    every point in @marked_points { point <= @slopes.size }
+  }
 
   for point in @marked_points {
     if point >= @point_count() { fail :no_such_point(point) }

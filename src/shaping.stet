@@ -25,7 +25,7 @@ pub data Rhythm {
   times: Int,
 } where interval >= 1 and times >= 1
 
-spec fn Rhythm.ends_on(self) -> Int { @first_row + (@times - 1) * @interval }
+pub spec fn Rhythm.ends_on(self) -> Int { @first_row + (@times - 1) * @interval }
 
 // What a knitter who follows the rhythm does at each side of a row.
 pub spec fn Rhythm.step_on(self, row: Int) -> Int {
@@ -78,7 +78,7 @@ pub fn SlopeRule.capacity(self, from: Int, to: Int) -> Int {
 // Returns the rhythms that add `change` stitches to each side above row `from`, as evenly as
 // possible. The steeper one comes first, and the last ends on the last permitted row up to `to`.
 pub fn spread(rule: SlopeRule, from: Int, to: Int, change: Int) -> List<Rhythm> {
-  require from >= 0, change.abs() <= rule.capacity(from, to)
+  proved require from >= 0, change.abs() <= rule.room(from, to)
   claim are_easy_to_follow(result)
   claim result.sum(rhythm => rhythm.step * rhythm.times) == change
   claim every rhythm in result { rhythm.lies_between(from, to) }
@@ -152,18 +152,4 @@ pub fn Rhythm.shaping_on(self, row: Int) -> Int {
   claim result == @step_on(row)
 
   if @first_row <= row <= @last_row() and (row - @first_row) % @interval == 0 { @step } else { 0 }
-}
-
-pub proof fn total_grows_by_step(rhythm: Rhythm, row: Int) {
-  claim rhythm.total_by(row) == rhythm.total_by(row - 1) + rhythm.step_on(row)
-}
-
-pub proof fn total_at_ends(rhythm: Rhythm, from: Int, to: Int) {
-  require rhythm.lies_between(from, to)
-  claim rhythm.total_by(from) == 0 and rhythm.total_by(to) == rhythm.step * rhythm.times
-}
-
-pub proof fn steps_are_permitted(rhythm: Rhythm, rule: SlopeRule, row: Int) {
-  require rhythm.obeys(rule), rhythm.first_row >= 0
-  claim rhythm.step_on(row) == 0 or row % rule.period == rule.offset
 }
