@@ -27,10 +27,11 @@ type Quarters = Int where 0 <= it <= 60
 test "no counts have a smaller worst misfit" (
   drawn: [(Quarters, Small, Small); 3],
   links: List<(Position, Position, Small)>,
+  leeway: Small,
 ) {
   cells = drawn.map(((quarters, least, step)) => Cell { ideal: quarters * parts / 4, least, step })
   limits = links.map(((cell, other, slack)) => Limit { cell, other, slack: slack - 1 })
-  tolerance = 20 * parts
+  tolerance = 4 * leeway * parts
 
   var best = tolerance
   for a in cells[0].least..30 by cells[0].step {

@@ -119,6 +119,42 @@ fn is_whole(repeat: Repeat, count: Int) -> Bool {
   count > repeat.edge_stitches and (count - repeat.edge_stitches) % repeat.stitches == 0
 }
 
+test "points go on the right rows, and a design is refused exactly when it's too steep" (
+  seed: u64,
+) {
+  piece = random_design(seed, 6, 6)
+  expected = piece.sizes.map(outline => walk_up(piece, outline))
+  if expected.any(rows => rows is none) {
+    expect grade(piece) fails :too_steep(_, _, _, _)
+  } else {
+    for size, graded in grade(piece) {
+      expect expected[size] == graded.points.map(point => Int(point.row))
+    }
+  }
+}
+
+// Returns each point's row, or none if a slope falls a whole stitch short at each side. The
+// generated halves and quarters are exact as floats.
+fn walk_up(piece: Design, outline: [Measurement]) -> List<Int>? {
+  var rows: List<Int> = [0], row = 0
+  for slope, rule in piece.slopes {
+    (bottom, top) = (outline[slope], outline[slope + 1])
+    drawn_row = F64(top.height.units * piece.gauge.rows_per_inch.units) / 1e8
+    wanted =
+      F64((top.width.units - bottom.width.units).abs() * piece.gauge.stitches_per_inch.units) / 1e8
+    var shaped = 0
+    while F64(row) + 0.5 <= drawn_row or (wanted > 0.0 and shaped == 0) {
+      row += 1
+      if row % rule.period == rule.offset { shaped += 2 * rule.max_step }
+    }
+
+    if wanted - F64(shaped) >= 2.0 { return none }
+    rows.push(row)
+  }
+
+  rows
+}
+
 test "most generated designs are graded, and not refused" {
   var refused = 0
   for seed in 0..100 {
