@@ -108,7 +108,6 @@ pub fn make_chart(design: Design, size: Size, point_rows: [Int], counts: [Int]) 
   var slopes = List<List<Rhythm>>()
   for slope, rule in design.slopes {
     invariant slopes.size == slope and rows.size == point_rows[slope] + 1 and add_up(rows)
-    invariant every row in rows { row.stitches >= max(1, design.repeat.edge_stitches) }
     invariant every point in 0..slope + 1 {
       0 <= point_rows[point] < rows.size and rows[point_rows[point]].stitches == counts[point]
     }

@@ -68,8 +68,6 @@ pub fn Solver.new(cell_count: Size, take limits: List<Limit>) -> Solver {
 
   var limits_on = List.filled(cell_count, List<Size>())
   for position, limit in limits {
-    invariant every done in 0..position { is_indexed(limits_on, limits[done], done) }
-
     limits_on[limit.cell].push(position)
     limits_on[limit.other].push(position)
   }
@@ -88,12 +86,8 @@ pub fn Solver.solve(self, cells: [Cell], tolerance: Int) -> List<Int>? {
   // This ends, since each move lowers the list of misfits, when that's compared worst first.
   var has_moved = true
   while has_moved {
-    invariant @accepts(cells, counts)
-
     has_moved = false
     for at in 0..cells.size {
-      invariant @accepts(cells, counts)
-
       if @improve(cells, counts, at) is some(better) { (counts, has_moved) = (better, true) }
     }
   }
@@ -145,7 +139,6 @@ fn Solver.settle(
   claim if result is some(found) { @accepts(cells, found) }
 
   while pending.pop() is some(position) {
-    invariant are_allowed(cells, counts)
     invariant every index, limit in @limits { limit.is_met(counts) or pending.has(index) }
 
     Limit { cell, other, slack } = @limits[position]

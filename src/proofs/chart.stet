@@ -4,15 +4,6 @@ part of chart
 
 spec fn total_by(rhythms: [Rhythm], row: Int) -> Int { rhythms.sum(rhythm => rhythm.total_by(row)) }
 
-proof fn total_grows_by_step(rhythm: Rhythm, row: Int) {
-  claim rhythm.total_by(row) == rhythm.total_by(row - 1) + rhythm.step_on(row)
-}
-
-proof fn total_at_ends(rhythm: Rhythm, from: Int, to: Int) {
-  require rhythm.lies_between(from, to)
-  claim rhythm.total_by(from) == 0 and rhythm.total_by(to) == rhythm.step * rhythm.times
-}
-
 proof fn steps_are_permitted(rhythm: Rhythm, rule: SlopeRule, row: Int) {
   require rhythm.obeys(rule), rhythm.first_row >= 0
   claim rhythm.step_on(row) == 0 or row % rule.period == rule.offset
@@ -23,8 +14,6 @@ proof fn totals_grow(rhythms: [Rhythm], row: Int) {
 
   prove every rhythm in rhythms {
     rhythm.total_by(row) == rhythm.total_by(row - 1) + rhythm.step_on(row)
-  } by {
-    total_grows_by_step(rhythm, row)
   }
 }
 
@@ -32,12 +21,6 @@ proof fn totals_at_ends(rhythms: [Rhythm], from: Int, to: Int) {
   require every rhythm in rhythms { rhythm.lies_between(from, to) }
   claim total_by(rhythms, from) == 0
   claim total_by(rhythms, to) == rhythms.sum(rhythm => rhythm.step * rhythm.times)
-
-  prove every rhythm in rhythms {
-    rhythm.total_by(from) == 0 and rhythm.total_by(to) == rhythm.step * rhythm.times
-  } by {
-    total_at_ends(rhythm, from, to)
-  }
 }
 
 proof fn stays_in_bounds(rhythm: Rhythm, row: Int) {

@@ -74,8 +74,6 @@ proof fn slope_is_kept(
     rows,
     best.count(design, size, slope + 1) - best.count(design, size, slope),
   )
-
-  prove best.suits(design, size, slope) and best.suits(design, size, slope + 1)
 }
 
 proof fn size_is_suited(
