@@ -36,6 +36,13 @@ fn Cell.round_down(self, count: Int) -> Int? {
   if count < @least { none } else { @least + (count - @least).round_down(@step) }
 }
 
+// Any lower count has a misfit of at least `tolerance`.
+fn Cell.lowest_worth_trying(self, tolerance: Int) -> Int {
+  claim @allows(result)
+
+  @round_up(max(@least, (@ideal - tolerance / 2).floor_div(parts)))
+}
+
 // The count of `cell` may be at most `slack` more than that of `other`.
 pub data Limit { cell: Size, other: Size, slack: Int }
 
@@ -81,7 +88,8 @@ pub fn Solver.solve(self, cells: [Cell], tolerance: Int) -> List<Int>? {
   claim if result is some(found) { @accepts(cells, found) }
 
   all_limits: List<Size> = List.filled_by(@limits.size, position => position)
-  var counts = try @settle(cells, cells.map(cell => cell.least), all_limits, :up, tolerance)
+  start = cells.map(cell => cell.lowest_worth_trying(tolerance))
+  var counts = try @settle(cells, start, all_limits, :up, tolerance)
 
   // This ends, since each move lowers the list of misfits, when that's compared worst first.
   var has_moved = true
@@ -125,7 +133,7 @@ fn Solver.improve(self, cells: [Cell], counts: [Int], at: Size) -> List<Int>? {
 }
 
 // Pushes counts in one direction until they meet the limits, of which only those in `pending` can
-// be broken so far. Returns none if that would make a misfit grow to `tolerance` or beyond.
+// be broken so far. Returns none if they can't, or if a misfit would grow to `tolerance` or beyond.
 fn Solver.settle(
   self,
   cells: [Cell],
@@ -138,18 +146,29 @@ fn Solver.settle(
   proved require every index, limit in @limits { limit.is_met(counts) or pending.has(index) }
   claim if result is some(found) { @accepts(cells, found) }
 
+  // For each cell, how many pushes in a row led to its count, among cells with the same step. Once
+  // that reaches the number of cells, some cell has pushed itself, and would do so forever.
+  var chain_lengths = List.filled(cells.size, 0)
   while pending.pop() is some(position) {
     invariant every index, limit in @limits { limit.is_met(counts) or pending.has(index) }
 
     Limit { cell, other, slack } = @limits[position]
     if counts[cell] <= counts[other] + slack { continue }
 
-    (at, count) = match direction {
-      :up => (other, cells[other].round_up(counts[cell] - slack))
-      :down => (cell, try cells[cell].round_down(counts[other] + slack))
+    (pusher, at, count) = match direction {
+      :up => (cell, other, cells[other].round_up(counts[cell] - slack))
+      :down => (other, cell, try cells[cell].round_down(counts[other] + slack))
     }
 
     if cells[at].misfit(count) >= max(tolerance, cells[at].misfit(counts[at])) { return none }
+    chain_lengths[at] = if cells[at].step == cells[pusher].step {
+      chain_lengths[pusher] + 1
+    } else {
+      0
+    }
+
+    if chain_lengths[at] >= cells.size { return none }
+
     counts[at] = count
     pending.extend(@limits_on[at])
   }

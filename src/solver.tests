@@ -17,7 +17,7 @@ test "two counts that are tied share the error" {
 
 test "it gives up on an odd count that's tied to an even one" {
   cells = [even_cell(40), Cell { ..even_cell(40), least: 1 }]
-  expect Solver.new(2, tied).solve(cells, 20 * parts) is none
+  expect Solver.new(2, tied).solve(cells, each(20 * parts, Int.max_value())) is none
 }
 
 type Position = Size where it < 3

@@ -1,4 +1,5 @@
 use std::process::Command;
+use std::time::{Duration, Instant};
 use stet_stitches::{
     grade, stet, Design, Gauge, Inches, Measurement, PerInch, Problem, Repeat, SlopeRule,
 };
@@ -66,6 +67,21 @@ fn ten_sizes_at_the_largest_length_and_gauge() {
             assert!((chart.rows[1_000_000].stitches - 1_000_000).abs() <= 1);
         }
     }
+}
+
+/// Most choices of odd and even sizes are impossible here, and have to be dismissed quickly.
+#[test]
+fn very_wide_sizes_that_all_cross() {
+    let mut piece = design(100, 1, &vec![vec![(0, 0), (0, 0)]; 10]);
+    piece.marked_points.clear();
+    for (size, outline) in (0..).zip(&mut piece.sizes) {
+        outline[0].width = Inches::from_units(99_000_000 + size);
+        outline[1].width = Inches::from_units(99_000_000 - size);
+    }
+    let started = Instant::now();
+    let charts = grade(&piece).unwrap();
+    assert!(started.elapsed() < Duration::from_secs(10));
+    assert!(charts.iter().flat_map(|chart| &chart.rows).all(|row| row.stitches == 990_000));
 }
 
 #[test]
