@@ -18,3 +18,13 @@
 5. Shaping falls only on rows that I permit, and never takes more stitches at once than I allow.
 6. Shaping never goes against my drawing, and never leaves a row without stitches.
 7. The error that's reported for a measurement is the error of the piece as it's knitted.
+
+## Other rules
+- Of two counts that are equally far from the drawing, the larger is preferred. A height that's
+  halfway between two rows goes on the higher.
+- Two rhythms differ by one permitted row in their interval, or else by one stitch in their step.
+  The steeper comes first, and the last shaping falls on the slope's last permitted row.
+- A slope shapes more than one stitch at a time only if one on each permitted row isn't enough.
+- A point that a ledge has pushed past its own height shares the ledge's row, if it's as wide.
+- A design with no sizes gives no charts, and one with no slopes gives only cast-ons.
+- If a design has several problems, only the first is reported.
