@@ -11,7 +11,8 @@
   with the size and the slope, since flattening it would publish another garment.
 
 ## Rules that must always hold
-1. Each row's count is the previous count plus its shaping, which is the same on both sides.
+1. Each row's count is the previous count plus its shaping, which is the same on both sides. The
+   cast-on has no shaping.
 2. A marked row holds whole repeats plus the edge stitches.
 3. A size that I drew wider never gets fewer stitches at the same measuring point.
 4. A slope has at most two rhythms, and a knitter who follows them gets the counts in the matrix.

@@ -62,7 +62,8 @@ Ten sizes of a sweater take some milliseconds.
 
 These hold for all charts that `grade` returns:
 
-1. Each row's count is the previous count plus its shaping, once for each side.
+1. Each row's count is the previous count plus its shaping, once for each side. The cast-on has no
+   shaping.
 2. A marked row holds one or more whole repeats, plus the edge stitches.
 3. A size that's drawn wider never has fewer stitches at the same measuring point.
 4. A slope has at most two rhythms, one after the other, and they give exactly its rows' shaping.

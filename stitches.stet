@@ -29,7 +29,7 @@ export fn grade(piece: Design) -> List<Chart> fails Problem {
 spec fn is_knittable(piece: Design, size: Int, graded: Chart) -> Bool {
   graded.is_complete(piece)
     and piece.sizes[size].size == graded.points.size
-    // 1. Each count follows from the one before.
+    // 1. The cast-on has no shaping, and each later count follows from the one before.
     and add_up(graded.rows)
     // 2. Marked rows hold whole repeats.
     and (every point in piece.marked_points {

@@ -26,8 +26,9 @@ pub data Chart {
   points: List<Point>,
 }
 
+// The cast-on has no row before it, so it has no shaping.
 pub spec fn add_up(rows: [Row]) -> Bool {
-  every row in 1..rows.size {
+  rows.size >= 1 and rows[0].shaping == 0 and every row in 1..rows.size {
     rows[row].stitches == rows[row - 1].stitches + 2 * rows[row].shaping
   }
 }

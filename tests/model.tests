@@ -64,6 +64,7 @@ test "the charts keep every rule" (seed: u64) {
 
 // Knits the piece from its cast-on and its rhythms, and compares each row with the chart.
 fn expect_knittable(piece: Design, outline: [Measurement], graded: Chart) {
+  expect graded.rows[0].shaping == 0
   var on_needle = graded.rows[0].stitches, row = 0
   for slope, rule in piece.slopes {
     var steps = write_out(graded.slopes[slope])
