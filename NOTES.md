@@ -19,6 +19,8 @@
 5. Shaping falls only on rows that I permit, and never takes more stitches at once than I allow.
 6. Shaping never goes against my drawing, and never leaves a row without stitches.
 7. The error that's reported for a measurement is the error of the piece as it's knitted.
+8. Each point is on the row nearest to its height, unless a change of width at or below it had to
+   wait for a permitted row.
 
 ## Other rules
 - Of two counts that are equally far from the drawing, the larger is preferred. A height that's

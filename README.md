@@ -72,13 +72,15 @@ These hold for all charts that `grade` returns:
    Every row has at least one stitch, and at least the edge stitches.
 7. Each reported error is the knitted width or height less the drawn one, to the nearest
    ten-thousandth of an inch.
+8. Each point is on the row nearest to its height, or else higher, on the earliest row that it can
+   have: that of the point below if it's as wide, and otherwise the next permitted one.
 
 ## What's only tested
 
 - That `grade` finishes without a panic, and which designs it refuses. Indexes and overflow are
   checked at run time.
 - That the worst error is the smallest possible, by trying every count for small generated designs.
-- Which row each point goes on, and that the shaping is spread evenly.
+- That the shaping is spread evenly.
 - The Rust caller, and passing values to and from Rust.
 
 ## Where things are

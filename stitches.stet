@@ -2,7 +2,7 @@
 
 import ./src/chart { Chart, add_up, make_chart }
 import ./src/counts { choose_counts }
-import ./src/design { Design, Problem }
+import ./src/design { Design, Problem, parts }
 
 // Returns a chart for each size, in the design's order. Together they're the size-by-row matrix,
 // in which each size has as many rows as its own height needs.
@@ -15,6 +15,14 @@ export fn grade(piece: Design) -> List<Chart> fails Problem {
   claim if succeeds {
     every size in 0..result.size {
       every other in 0..result.size { keeps_order(piece, result, size, other) }
+    }
+  }
+
+  claim if succeeds {
+    every size, graded in result {
+      every slope in 0..piece.slopes.size {
+        reaches_height(piece, size, slope, graded.points[slope].row, graded.points[slope + 1].row)
+      }
     }
   }
 
@@ -52,4 +60,18 @@ spec fn keeps_order(piece: Design, charts: [Chart], size: Int, other: Int) -> Bo
       charts[other].points[point].stitches >= charts[size].points[point].stitches
     }
   }
+}
+
+// 8. A slope ends on the row nearest to its height. It only ends higher if it has to, because it's
+// straight and starts there, or because that's the first row on which it can be shaped.
+spec fn reaches_height(piece: Design, size: Int, slope: Int, from: Int, to: Int) -> Bool {
+  rule = piece.slopes[slope]
+  is_earliest = if piece.direction(size, slope) == 0 {
+    to == from
+  } else {
+    to > from and rule.permits(to) and every row in from + 1..to { not rule.permits(row) }
+  }
+
+  excess = to * parts - piece.ideal_row(size, slope + 1)
+  excess > -parts / 2 and (excess <= parts / 2 or is_earliest)
 }

@@ -101,7 +101,8 @@ pub fn make_chart(design: Design, size: Size, point_rows: [Int], counts: [Int]) 
   claim every row in result.rows { row.stitches >= max(1, design.repeat.edge_stitches) }
   claim every slope in 0..design.slopes.size { result.shapes_slope(design, size, slope) }
   claim every point, knitted in result.points {
-    knitted.stitches == counts[point]
+    knitted.row == point_rows[point]
+      and knitted.stitches == counts[point]
       and knitted.is_true(result.rows, design.gauge, design.sizes[size][point])
   }
 

@@ -75,13 +75,31 @@ pub spec fn Design.direction(self, size: Int, slope: Int) -> Int {
   (@width(size, slope + 1) - @width(size, slope)).sign()
 }
 
+// The height that's drawn, in `parts` of a row.
+pub spec fn Design.ideal_row(self, size: Int, point: Int) -> Int {
+  @sizes[size][point].height.units * @gauge.rows_per_inch.units
+}
+
+// The row that a point belongs on.
+pub spec fn Design.row_of(self, size: Int, point: Int) -> Int {
+  require 0 <= size < @sizes.size, 0 <= point < @sizes[size].size, point <= @slopes.size
+  claim result >= 0
+
+  if point == 0 { return 0 }
+  below = @row_of(size, point - 1)
+  is_straight = @direction(size, point - 1) == 0
+  earliest = if is_straight { below } else { @slopes[point - 1].first_above(below) }
+  max(earliest, (2 * @ideal_row(size, point) + parts) / (2 * parts))
+}
+
 // A size has a measurement and a row for each point, and the rows go up from the cast-on.
 pub spec fn Design.is_placed(self, size: Int, rows: [Int]) -> Bool {
   0 <= size < @sizes.size
     and @sizes[size].size == @slopes.size + 1
     and rows.size == @slopes.size + 1
     and rows[0] == 0
-    and every slope in 0..@slopes.size { 0 <= rows[slope] <= rows[slope + 1] }
+    and (every slope in 0..@slopes.size { 0 <= rows[slope] <= rows[slope + 1] })
+    and every point, row in rows { row == @row_of(size, point) }
 }
 
 pub spec fn Design.are_placed(self, point_rows: [List<Int>]) -> Bool {
@@ -107,7 +125,7 @@ pub fn Design.place_points(self) -> List<List<Int>> fails Problem {
   var point_rows = List<List<Int>>()
   for size in 0..@sizes.size {
     @check_outline(size)
-    rows = @rows_of_points(@sizes[size])
+    rows = @rows_of_points(size)
     @check_steepness(size, rows)
     point_rows.push(rows)
   }
@@ -127,10 +145,11 @@ fn Design.check_outline(self, size: Size) fails Problem {
 
 // Each point goes on the nearest row. But a change of width needs a permitted row, so the top of a
 // ledge, such as an underarm that's drawn as two widths at one height, moves up to the next one.
-fn Design.rows_of_points(self, outline: [Measurement]) -> List<Int> {
-  claim result.size == @slopes.size + 1 and result[0] == 0
-  claim every slope in 0..@slopes.size { 0 <= result[slope] <= result[slope + 1] }
+fn Design.rows_of_points(self, size: Size) -> List<Int> {
+  proved require size < @sizes.size, @sizes[size].size == @slopes.size + 1
+  claim @is_placed(size, result)
 
+  outline = @sizes[size]
   var rows: List<Int> = [0]
   for slope, rule in @slopes {
     top = outline[slope + 1]

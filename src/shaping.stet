@@ -54,13 +54,29 @@ pub spec fn are_easy_to_follow(rhythms: [Rhythm]) -> Bool {
     or (rhythms.size == 2 and rhythms[1].first_row == rhythms[0].ends_on() + rhythms[1].interval)
 }
 
+pub spec fn SlopeRule.permits(self, row: Int) -> Bool { row % @period == @offset }
+
+pub spec fn SlopeRule.first_above(self, row: Int) -> Int {
+  claim row < result <= row + @period
+  claim if row >= 0 { @permits(result) }
+  claim if row >= 0 {
+    every skipped in row + 1..result { not @permits(skipped) }
+  }
+
+  row + @period - (row - @offset).floor_mod(@period)
+}
+
 // This is `capacity`, in arithmetic that can't overflow.
 pub spec fn SlopeRule.room(self, from: Int, to: Int) -> Int {
   ((to - @offset).floor_div(@period) - (from - @offset).floor_div(@period)) * @max_step
 }
 
 // Returns the first permitted row above `row`.
-pub fn SlopeRule.next_row(self, row: Int) -> Int { (@cycle(row) + 1) * @period + @offset }
+pub fn SlopeRule.next_row(self, row: Int) -> Int {
+  claim result == @first_above(row)
+
+  (@cycle(row) + 1) * @period + @offset
+}
 
 // Counts the permitted rows above `from`, up to and including `to`.
 fn SlopeRule.rows_between(self, from: Int, to: Int) -> Int { @cycle(to) - @cycle(from) }
