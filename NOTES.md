@@ -21,6 +21,7 @@
 7. The error that's reported for a measurement is the error of the piece as it's knitted.
 8. Each point is on the row nearest to its height, unless a change of width at or below it had to
    wait for a permitted row.
+9. A design is refused only for a real problem, and the problem's numbers are right.
 
 ## Other rules
 - Of two counts that are equally far from the drawing, the larger is preferred. A height that's
@@ -30,4 +31,5 @@
 - A slope shapes more than one stitch at a time only if one on each permitted row isn't enough.
 - A point that a ledge has pushed past its own height shares the ledge's row, if it's as wide.
 - A design with no sizes gives no charts, and one with no slopes gives only cast-ons.
-- If a design has several problems, only the first is reported.
+- If a design has several problems, only the first is reported. The marked points are checked first,
+  and then each size in turn: its count of points, its cast-on, its heights and its slopes.

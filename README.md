@@ -60,7 +60,7 @@ Ten sizes of a sweater take some milliseconds.
 
 ## What's proved
 
-These hold for all charts that `grade` returns:
+These hold for every call of `grade` that returns:
 
 1. Each row's count is the previous count plus its shaping, once for each side. The cast-on has no
    shaping.
@@ -74,10 +74,12 @@ These hold for all charts that `grade` returns:
    ten-thousandth of an inch.
 8. Each point is on the row nearest to its height, or else higher, on the earliest row that it can
    have: that of the point below if it's as wide, and otherwise the next permitted one.
+9. A design is refused exactly when it has one of the problems above. The first problem is the one
+   that's reported, with the right size, point or slope, and numbers.
 
 ## What's only tested
 
-- That `grade` finishes without a panic, and which designs it refuses. Indexes and overflow are
+- That `grade` finishes without a panic. Indexes and overflow are
   checked at run time.
 - That the worst error is the smallest possible, by trying every count for small generated designs.
 - That the shaping is spread evenly.
@@ -88,7 +90,7 @@ These hold for all charts that `grade` returns:
 | File | What it has |
 |-|-|
 | stitches.stet | `grade`, and the claims above |
-| src/design.stet | The input, the rows of its points, and refusals |
+| src/design.stet, src/refusals.stet | The input, the rows of its points, and refusals |
 | src/counts.stet, src/solver.stet | The choice of counts at the measuring points |
 | src/shaping.stet | A slope's rhythms |
 | src/chart.stet | The rows and the errors |

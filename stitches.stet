@@ -7,6 +7,10 @@ import ./src/design { Design, Problem, parts }
 // Returns a chart for each size, in the design's order. Together they're the size-by-row matrix,
 // in which each size has as many rows as its own height needs.
 export fn grade(piece: Design) -> List<Chart> fails Problem {
+  // 9. A design is only refused for a real problem, and the first one is reported.
+  claim succeeds == piece.is_acceptable()
+  claim if fails problem { piece.has_first_problem(problem) }
+
   claim if succeeds { result.size == piece.sizes.size }
   claim if succeeds {
     every size, graded in result { is_knittable(piece, size, graded) }

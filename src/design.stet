@@ -1,5 +1,7 @@
 // What the designer draws, the rows that her heights fall on, and why a design can be refused.
 
+part refusals
+
 import ./shaping { Count, PositiveCount, SlopeRule }
 
 // Four places hold a sixteenth of an inch exactly.
@@ -75,6 +77,11 @@ pub spec fn Design.direction(self, size: Int, slope: Int) -> Int {
   (@width(size, slope + 1) - @width(size, slope)).sign()
 }
 
+// The width that's drawn, in `parts` of a stitch.
+pub spec fn Design.ideal_count(self, size: Int, point: Int) -> Int {
+  @width(size, point) * @gauge.stitches_per_inch.units
+}
+
 // The height that's drawn, in `parts` of a row.
 pub spec fn Design.ideal_row(self, size: Int, point: Int) -> Int {
   @sizes[size][point].height.units * @gauge.rows_per_inch.units
@@ -114,9 +121,8 @@ pub fn Design.drawn_stitches(self, size: Size, point: Size) -> Int {
 // Returns the row of each measuring point, for each size, or fails if the design can't be knitted.
 pub fn Design.place_points(self) -> List<List<Int>> fails Problem {
   claim if succeeds { @are_placed(result) }
-  claim if succeeds {
-    every point in @marked_points { point <= @slopes.size }
-  }
+  claim succeeds == @is_acceptable()
+  claim if fails problem { @has_first_problem(problem) }
 
   for point in @marked_points {
     if point >= @point_count() { fail :no_such_point(point) }
@@ -124,6 +130,8 @@ pub fn Design.place_points(self) -> List<List<Int>> fails Problem {
 
   var point_rows = List<List<Int>>()
   for size in 0..@sizes.size {
+    invariant @is_acceptable_before(size)
+
     @check_outline(size)
     rows = @rows_of_points(size)
     @check_steepness(size, rows)
@@ -134,6 +142,10 @@ pub fn Design.place_points(self) -> List<List<Int>> fails Problem {
 }
 
 fn Design.check_outline(self, size: Size) fails Problem {
+  proved require size < @sizes.size, @is_acceptable_before(size)
+  claim succeeds == @is_well_formed(size)
+  claim if fails problem { @has_first_problem(problem) }
+
   outline = @sizes[size]
   if outline.size != @point_count() { fail :wrong_point_count(size, @point_count(), outline.size) }
 
@@ -163,6 +175,10 @@ fn Design.rows_of_points(self, size: Size) -> List<Int> {
 
 // Less than a whole stitch too many at each side is only rounding, which the counts absorb.
 fn Design.check_steepness(self, size: Size, rows: [Int]) fails Problem {
+  proved require @is_placed(size, rows), @is_acceptable_before(size), @is_well_formed(size)
+  claim succeeds == @is_gentle_before(size, @slopes.size)
+  claim if fails problem { @has_first_problem(problem) }
+
   for slope, rule in @slopes {
     change = @drawn_stitches(size, slope + 1) - @drawn_stitches(size, slope)
     needed = change.abs() / (2 * parts)

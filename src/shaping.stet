@@ -1,5 +1,7 @@
 // Spreads the increases or decreases of one slope over its permitted rows.
 
+part proofs/shaping
+
 // No count in a design comes near this. It keeps the arithmetic from overflowing.
 pub const max_count = 1_000_000
 
@@ -66,8 +68,14 @@ pub spec fn SlopeRule.first_above(self, row: Int) -> Int {
   row + @period - (row - @offset).floor_mod(@period)
 }
 
-// This is `capacity`, in arithmetic that can't overflow.
+// What each side can gain or lose above row `from`, up to and including row `to`.
 pub spec fn SlopeRule.room(self, from: Int, to: Int) -> Int {
+  claim if 0 <= from <= to {
+    result == range_list(from + 1, to + 1).count(row => @permits(row)) * @max_step
+  } by {
+    permitted_rows_are_counted(self, from, to)
+  }
+
   ((to - @offset).floor_div(@period) - (from - @offset).floor_div(@period)) * @max_step
 }
 

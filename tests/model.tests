@@ -1,49 +1,11 @@
 // Checks generated designs against the rules as a knitter would, and against trying every count.
 // Nothing here calls the library, apart from `grade`.
 
-import random
 import /src/chart { Chart }
 import /src/design { Design, Gauge, Inches, Measurement, PerInch, Repeat }
 import /src/shaping { Rhythm, SlopeRule }
 import /stitches { grade }
-
-// The sizes are close together, so that they often tie, cross and compete for one count.
-fn random_design(seed: u64, most_sizes: Int, most_slopes: Int) -> Design {
-  var rng = random.new(seed)
-  slopes = List.filled_by(rng.below(most_slopes + 1), _ => {
-    period = 1 + rng.below(4)
-    SlopeRule { period, offset: rng.below(period), max_step: 1 + rng.below(3) }
-  })
-
-  Design {
-    gauge: Gauge {
-      stitches_per_inch: PerInch.units(10_000 + 2500 * rng.below(5)),
-      rows_per_inch: PerInch.units(10_000 + 2500 * rng.below(9)),
-    },
-    repeat: Repeat { stitches: 1 + rng.below(7), edge_stitches: rng.below(4) },
-    marked_points: List.filled_by(rng.below(4), _ => Size(rng.below(slopes.size + 1))),
-    sizes: List.filled_by(1 + rng.below(most_sizes), _ => random_outline(edit rng, slopes.size)),
-    slopes,
-  }
-}
-
-fn random_outline(edit rng: random.Rng, slope_count: Int) -> List<Measurement> {
-  var height = 0, width = rng.below(24)  // These are in half inches.
-  var outline = List<Measurement>()
-  for _ in 0..=slope_count {
-    outline.push(Measurement {
-      height: Inches.units(5000 * height),
-      width: Inches.units(5000 * width),
-    })
-
-    rise = rng.below(12)
-    swing = 3 + rise / 3
-    height += rise
-    width = max(0, width + rng.below(2 * swing + 1) - swing)
-  }
-
-  outline
-}
+import ./designs { random_design }
 
 test "the charts keep every rule" (seed: u64) {
   piece = random_design(seed, 16, 4)
@@ -118,42 +80,6 @@ fn measures(count: Int, per_inch: PerInch, length: Inches) -> Bool {
 
 fn is_whole(repeat: Repeat, count: Int) -> Bool {
   count > repeat.edge_stitches and (count - repeat.edge_stitches) % repeat.stitches == 0
-}
-
-test "points go on the right rows, and a design is refused exactly when it's too steep" (
-  seed: u64,
-) {
-  piece = random_design(seed, 6, 6)
-  expected = piece.sizes.map(outline => walk_up(piece, outline))
-  if expected.any(rows => rows is none) {
-    expect grade(piece) fails :too_steep(_, _, _, _)
-  } else {
-    for size, graded in grade(piece) {
-      expect expected[size] == graded.points.map(point => Int(point.row))
-    }
-  }
-}
-
-// Returns each point's row, or none if a slope falls a whole stitch short at each side. The
-// generated halves and quarters are exact as floats.
-fn walk_up(piece: Design, outline: [Measurement]) -> List<Int>? {
-  var rows: List<Int> = [0], row = 0
-  for slope, rule in piece.slopes {
-    (bottom, top) = (outline[slope], outline[slope + 1])
-    drawn_row = F64(top.height.units * piece.gauge.rows_per_inch.units) / 1e8
-    wanted =
-      F64((top.width.units - bottom.width.units).abs() * piece.gauge.stitches_per_inch.units) / 1e8
-    var shaped = 0
-    while F64(row) + 0.5 <= drawn_row or (wanted > 0.0 and shaped == 0) {
-      row += 1
-      if row % rule.period == rule.offset { shaped += 2 * rule.max_step }
-    }
-
-    if wanted - F64(shaped) >= 2.0 { return none }
-    rows.push(row)
-  }
-
-  rows
 }
 
 test "most generated designs are graded, and not refused" {

@@ -1,0 +1,68 @@
+// Says which designs have to be graded, and which problem has to be reported for any other.
+
+part of design
+
+pub spec fn Design.is_acceptable(self) -> Bool { @is_acceptable_before(@sizes.size) }
+
+// The problem is real, its numbers are right, and no other comes before it. The marked points come
+// first, and then each size in turn: its count of points, its cast-on, its heights and its slopes.
+pub spec fn Design.has_first_problem(self, problem: Problem) -> Bool {
+  match problem {
+    :no_such_point(point) => @marked_points.first_where(marked => marked > @slopes.size) == point
+    :wrong_point_count(size, expected, found) => size < @sizes.size
+      and @is_acceptable_before(size)
+      and expected == @slopes.size + 1
+      and found == @sizes[size].size
+      and found != expected
+    :cast_on_not_at_zero(size) =>
+      @is_acceptable_before(size) and @has_every_point(size) and @sizes[size][0].height.units != 0
+    :height_goes_down(size, point) => @is_acceptable_before(size)
+      and point <= @slopes.size
+      and @rises_to(size, point - 1)
+      and not @rises_to(size, point)
+    :too_steep(size, slope, needed, possible) => @is_acceptable_before(size)
+      and slope < @slopes.size
+      and @is_gentle_before(size, slope)
+      and needed == @shaping_needed(size, slope)
+      and possible == @shaping_possible(size, slope)
+      and needed > possible
+  }
+}
+
+// Nothing is wrong with the marked points, or with any size before `end`.
+spec fn Design.is_acceptable_before(self, end: Int) -> Bool {
+  (every point in @marked_points { point <= @slopes.size })
+    and every size in 0..end { @is_gentle_before(size, @slopes.size) }
+}
+
+spec fn Design.has_every_point(self, size: Int) -> Bool {
+  0 <= size < @sizes.size and @sizes[size].size == @slopes.size + 1
+}
+
+// The outline starts at height 0, and doesn't go down on its way to point `last`.
+spec fn Design.rises_to(self, size: Int, last: Int) -> Bool {
+  @has_every_point(size)
+    and 0 <= last <= @slopes.size
+    and @sizes[size][0].height.units == 0
+    and every point in 1..last + 1 {
+      @sizes[size][point - 1].height.units <= @sizes[size][point].height.units
+    }
+}
+
+spec fn Design.is_well_formed(self, size: Int) -> Bool { @rises_to(size, @slopes.size) }
+
+// The outline is well formed, and no slope before `end` is too steep.
+spec fn Design.is_gentle_before(self, size: Int, end: Int) -> Bool {
+  @is_well_formed(size) and end <= @slopes.size and every slope in 0..end {
+    @shaping_needed(size, slope) <= @shaping_possible(size, slope)
+  }
+}
+
+// The whole stitches that a slope is drawn to gain or lose at each side.
+spec fn Design.shaping_needed(self, size: Int, slope: Int) -> Int {
+  (@ideal_count(size, slope + 1) - @ideal_count(size, slope)).abs() / (2 * parts)
+}
+
+spec fn Design.shaping_possible(self, size: Int, slope: Int) -> Int {
+  @slopes[slope].room(@row_of(size, slope), @row_of(size, slope + 1))
+}
