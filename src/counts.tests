@@ -52,3 +52,16 @@ test "parities are still mixed when there are too many sizes to try every choice
 }
 
 fn cast_on_only(width: Int) -> List<(Length, Length)> { [(0, Inches.units(10_000 * width))] }
+
+test "of the quicker search's odd and even results, the better is kept" {
+  // Every two sizes cross, so none can change its parity alone, and each search stays where it
+  // began.
+  count = each(20, 21)
+  design = drawing(List.filled_by(13, size => crossing_near(count, size)))
+  expect counts_of(design).all(counts => counts == [count, count])
+}
+
+fn crossing_near(width: Int, size: Int) -> List<(Length, Length)> {
+  (middle, flare) = (10_000 * width + 2500, 100 * (size + 1))
+  [(0, Inches.units(middle - flare)), (20, Inches.units(middle + flare))]
+}

@@ -24,6 +24,19 @@ pub fn random_design(seed: u64, most_sizes: Int, most_slopes: Int) -> Design {
   }
 }
 
+// Returns a design like those of `random_design`, with exactly `count` sizes, and none too steep.
+pub fn design_with_sizes(seed: u64, count: Int, most_slopes: Int) -> Design {
+  var piece = random_design(seed, 1, most_slopes), rng = random.new(~seed)
+  var sizes = List<List<Measurement>>()
+  while sizes.size < count {
+    piece.sizes = [random_outline(edit rng, piece.slopes.size)]
+    _ = piece.place_points() catch :too_steep(_, _, _, _) { continue }
+    sizes.push(piece.sizes[0])
+  }
+
+  Design { ..piece, sizes }
+}
+
 fn random_outline(edit rng: random.Rng, slope_count: Int) -> List<Measurement> {
   var height = 0, width = rng.below(24)  // These are in half inches.
   var outline = List<Measurement>()

@@ -1,8 +1,8 @@
-// Checks generated designs against the rules as a knitter would, and against trying every count.
+// Checks generated designs against the rules as a knitter would.
 // Nothing here calls the library, apart from `grade`.
 
 import /src/chart { Chart }
-import /src/design { Design, Gauge, Inches, Measurement, PerInch, Repeat }
+import /src/design { Design, Inches, Measurement, PerInch, Repeat }
 import /src/shaping { Rhythm, SlopeRule }
 import /stitches { grade }
 import ./designs { random_design }
@@ -78,7 +78,7 @@ fn measures(count: Int, per_inch: PerInch, length: Inches) -> Bool {
   (F64(count) / (F64(per_inch.units) / 1e4) - F64(length.units) / 1e4).abs() <= 0.00005
 }
 
-fn is_whole(repeat: Repeat, count: Int) -> Bool {
+pub fn is_whole(repeat: Repeat, count: Int) -> Bool {
   count > repeat.edge_stitches and (count - repeat.edge_stitches) % repeat.stitches == 0
 }
 
@@ -89,69 +89,4 @@ test "most generated designs are graded, and not refused" {
   }
 
   expect refused < 40
-}
-
-test "no other counts have a smaller worst error" (seed: u64) {
-  expect_best_fit(random_design(seed, 6, 2)) catch :too_steep(_, _, _, _) {}
-}
-
-test "the best fit is found where changing one size's parity at a time would miss it" {
-  expect_best_fit(random_design(each(684, 1511, 1665), 6, 2))
-}
-
-fn expect_best_fit(piece: Design) {
-  charts = grade(piece)
-  var worst = 0
-  for size, graded in charts {
-    for point, knitted in graded.points {
-      worst = max(worst, distance(piece, size, point, knitted.stitches))
-    }
-  }
-
-  expect can_beat(piece, charts, worst + 1, []) and not can_beat(piece, charts, worst, [])
-}
-
-// Returns how far a count is from the drawing, in hundred-millionths of a stitch.
-fn distance(piece: Design, size: Int, point: Int, count: Int) -> Int {
-  drawn = piece.sizes[size][point].width.units * piece.gauge.stitches_per_inch.units
-  (count * 100_000_000 - drawn).abs()
-}
-
-// Tries every way to go on from `chosen`, which lists the counts of one size after another.
-fn can_beat(piece: Design, charts: [Chart], worst: Int, chosen: List<Int>) -> Bool {
-  points = piece.slopes.size + 1
-  (size, point) = (chosen.size / points, chosen.size % points)
-  if size == piece.sizes.size { return true }
-
-  for count in max(1, piece.repeat.edge_stitches)..60 {
-    if distance(piece, size, point, count) >= worst { continue }
-    if piece.marked_points.has(point) and not is_whole(piece.repeat, count) { continue }
-
-    width = piece.sizes[size][point].width
-    if point > 0 {
-      change = count - chosen[chosen.size - 1]
-      direction = (width.units - piece.sizes[size][point - 1].width.units).sign()
-      if change % 2 != 0 or change * direction != change.abs() { continue }
-      if change.abs() > most_change(piece, charts[size], point - 1) { continue }
-    }
-
-    is_ordered = size.all_below(other => {
-      wider_by = width.units - piece.sizes[other][point].width.units
-      wider_by * (count - chosen[other * points + point]) >= 0
-    })
-
-    if is_ordered and can_beat(piece, charts, worst, chosen + [count]) { return true }
-  }
-
-  false
-}
-
-fn most_change(piece: Design, graded: Chart, slope: Int) -> Int {
-  rule = piece.slopes[slope]
-  var total = 0
-  for row in graded.points[slope].row + 1..=graded.points[slope + 1].row {
-    if row % rule.period == rule.offset { total += 2 * rule.max_step }
-  }
-
-  total
 }

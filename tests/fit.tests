@@ -1,0 +1,127 @@
+// Checks how well the counts fit the drawing, against trying every count.
+
+import /src/chart { Chart }
+import /src/design { Design }
+import /stitches { grade }
+import ./designs { design_with_sizes, random_design }
+import ./model { is_whole }
+
+test "no other counts have a smaller worst error" (seed: u64) {
+  expect_best_fit(random_design(seed, 6, 2)) catch :too_steep(_, _, _, _) {}
+}
+
+test "nor do they for seven to twelve sizes" (seed: u64) {
+  expect_best_fit(design_with_sizes(seed, 7 + Int(seed % 6), 2))
+}
+
+test "the best fit is found where changing one size's parity at a time would miss it" {
+  var piece = random_design(each(684, 1511, 1665), 6, 2)
+  size_count = each(piece.sizes.size..=12)
+  piece.sizes.grow_to(size_count, piece.sizes[0])
+  expect_best_fit(piece)
+}
+
+test "over twelve sizes fit no better if all are odd, all are even, or one changes parity" (
+  seed: u64,
+) {
+  piece = design_with_sizes(seed, 13 + Int(seed % 4), 2)
+  charts = grade(piece)
+  choices = list_choices(piece, charts, worst_distance(piece, charts))
+  for parity in 0..=1 {
+    expect not can_pick(piece, with_parities(choices, List.filled(charts.size, parity)))
+  }
+
+  for size in 0..charts.size {
+    var parities = charts.map(graded => graded.rows[0].stitches % 2)
+    parities[size] = 1 - parities[size]
+    expect not can_pick(piece, with_parities(choices, parities))
+  }
+}
+
+fn expect_best_fit(piece: Design) {
+  charts = grade(piece)
+  worst = worst_distance(piece, charts)
+  expect can_pick(piece, list_choices(piece, charts, worst + 1))
+  expect not can_pick(piece, list_choices(piece, charts, worst))
+}
+
+fn worst_distance(piece: Design, charts: [Chart]) -> Int {
+  var worst = 0
+  for size, graded in charts {
+    for point, knitted in graded.points {
+      worst = max(worst, distance(piece, size, point, knitted.stitches))
+    }
+  }
+
+  worst
+}
+
+// Returns how far a count is from the drawing, in hundred-millionths of a stitch.
+fn distance(piece: Design, size: Int, point: Int, count: Int) -> Int {
+  drawn = piece.sizes[size][point].width.units * piece.gauge.stitches_per_inch.units
+  (count * 100_000_000 - drawn).abs()
+}
+
+// The ways to knit one size, each of which has a count for every point.
+data Choices { size: Int, ways: List<List<Int>> }
+
+// Lists the ways to knit each size, taken alone, with every count nearer than `worst`.
+fn list_choices(piece: Design, charts: [Chart], worst: Int) -> List<Choices> {
+  List.filled_by(charts.size, size => {
+    var ways: List<List<Int>> = [[]]
+    for point in 0..=piece.slopes.size {
+      var longer = List<List<Int>>()
+      for count in max(1, piece.repeat.edge_stitches)..60 {
+        if distance(piece, size, point, count) >= worst { continue }
+        if piece.marked_points.has(point) and not is_whole(piece.repeat, count) { continue }
+        for way in ways {
+          if point == 0
+              or can_change(piece, size, charts[size], point - 1, count - way[point - 1]) {
+            longer.push(way + [count])
+          }
+        }
+      }
+
+      ways = longer
+    }
+
+    Choices { size, ways }
+  })
+}
+
+fn can_change(piece: Design, size: Int, graded: Chart, slope: Int, change: Int) -> Bool {
+  (rule, outline) = (piece.slopes[slope], piece.sizes[size])
+  var most = 0
+  for row in graded.points[slope].row + 1..=graded.points[slope + 1].row {
+    if row % rule.period == rule.offset { most += 2 * rule.max_step }
+  }
+
+  direction = (outline[slope + 1].width.units - outline[slope].width.units).sign()
+  change % 2 == 0 and change * direction == change.abs() and change.abs() <= most
+}
+
+fn with_parities(choices: [Choices], parities: [Int]) -> List<Choices> {
+  choices.map(choice => {
+    Choices { ..choice, ways: choice.ways.filter(way => way[0] % 2 == parities[choice.size]) }
+  })
+}
+
+// Tries to pick a way for each size, so that they're in order. It starts with the size that has the
+// fewest, to reach a dead end sooner.
+fn can_pick(piece: Design, choices: [Choices]) -> Bool {
+  first = choices.min_by(choice => choice.ways.size) else return true
+  others = choices.filter(choice => choice.size != first.size)
+  first.ways.any(way => can_pick(piece, others.map(other => other.beside(piece, first.size, way))))
+}
+
+// Keeps the ways that are in order with another size's counts.
+fn Choices.beside(self, piece: Design, other: Int, counts: [Int]) -> Choices {
+  ways = @ways.filter(way => {
+    way.size.all_below(point => {
+      wider_by = piece.sizes[@size][point].width.units - piece.sizes[other][point].width.units
+      wider_by * (way[point] - counts[point]) >= 0
+    })
+  })
+
+  Choices { size: @size, ways }
+}
