@@ -54,3 +54,73 @@ fn random_outline(edit rng: random.Rng, slope_count: Int) -> List<Measurement> {
 
   outline
 }
+
+// Returns a design whose numbers come from the whole of their ranges, and use every decimal place.
+// Only the rows are limited, since each takes time: no height or period is over `most_rows`.
+pub fn extreme_design(seed: u64, most_sizes: Int, most_slopes: Int, most_rows: Int) -> Design {
+  var rng = random.new(seed)
+  slopes = List.filled_by(rng.below(most_slopes + 1), _ => {
+    period = any_scale(edit rng, 1, most_rows)
+    SlopeRule { period, offset: rng.below(period), max_step: any_scale(edit rng, 1, 1_000_000) }
+  })
+
+  var piece = Design {
+    gauge: Gauge {
+      stitches_per_inch: PerInch.units(any_scale(edit rng, 1, 1_000_000)),
+      rows_per_inch: PerInch.units(any_scale(edit rng, 1, 1_000_000)),
+    },
+    repeat: Repeat {
+      stitches: any_scale(edit rng, 1, 1_000_000),
+      edge_stitches: any_scale(edit rng, 0, 1_000_000),
+    },
+    marked_points: List.filled_by(rng.below(4), _ => Size(rng.below(slopes.size + 1))),
+    sizes: [],
+    slopes,
+  }
+
+  // The sizes start within `spread` of one width, so that they often cross.
+  (middle, spread) = (any_scale(edit rng, 0, longest), any_scale(edit rng, 0, longest))
+  for _ in 0..=rng.below(most_sizes) {
+    piece.sizes.push(extreme_outline(edit rng, piece, near(edit rng, middle, spread), most_rows))
+  }
+
+  piece
+}
+
+const longest = 100_000_000  // Lengths are in ten-thousandths of an inch from here on.
+
+fn extreme_outline(
+  edit rng: random.Rng,
+  piece: Design,
+  cast_on: Int,
+  most_rows: Int,
+) -> List<Measurement> {
+  (across, up) = (piece.gauge.stitches_per_inch.units, piece.gauge.rows_per_inch.units)
+  highest = min(longest, most_rows * 100_000_000 / up)
+  var height = 0, width = cast_on
+  var outline: List<Measurement> = [Measurement { height: 0, width: Inches.units(width) }]
+  for rule in piece.slopes {
+    rise = any_scale(edit rng, 0, highest - height)
+
+    // Up to this much is a fraction of a stitch steeper than the rows allow, or just too steep.
+    shaping = max(1, rise * up / 100_000_000 / rule.period) * rule.max_step
+    swing = (min(shaping, 1_000_000) + 1) * 200_000_000 / across
+    height += rise
+    width = near(edit rng, width, swing - min(swing, rng.below(30)))
+    outline.push(Measurement { height: Inches.units(height), width: Inches.units(width) })
+  }
+
+  outline
+}
+
+fn near(edit rng: random.Rng, width: Int, swing: Int) -> Int {
+  (width + any_scale(edit rng, 0, swing) * (2 * rng.below(2) - 1)).clamp(0, longest)
+}
+
+// Returns a number that's about as likely to have few digits as many, or else one near `high`.
+fn any_scale(edit rng: random.Rng, low: Int, high: Int) -> Int {
+  var widths: List<Int> = [1]
+  while widths[0] <= high - low { widths.insert(0, min(2 * widths[0], high - low + 1)) }
+  distance = rng.below(widths[rng.below(widths.size)])
+  if rng.below(4) == 0 { high - distance } else { low + distance }
+}

@@ -5,10 +5,20 @@ import /src/chart { Chart }
 import /src/design { Design, Inches, Measurement, PerInch, Repeat }
 import /src/shaping { Rhythm, SlopeRule }
 import /stitches { grade }
-import ./designs { random_design }
+import ./designs { extreme_design, random_design }
 
-test "the charts keep every rule" (seed: u64) {
-  piece = random_design(seed, 16, 4)
+test "the charts keep every rule" (seed: u64) { expect_rules_kept(random_design(seed, 16, 4)) }
+
+test "so do those of designs with any gauge, repeat and widths" (seed: u64) {
+  expect_rules_kept(extreme_design(seed, 16, 4, 200))
+}
+
+test "so do those of designs with up to a million rows" {
+  expect_rules_kept(extreme_design(u64(each(0..10)), 2, 3, 1_000_000))
+}
+
+// refusals.tests checks the designs that are refused.
+fn expect_rules_kept(piece: Design) {
   charts = grade(piece) catch :too_steep(_, _, _, _) { return }
   expect charts.size == piece.sizes.size
   for size, graded in charts {
@@ -75,7 +85,7 @@ fn expect_true_points(piece: Design, outline: [Measurement], graded: Chart) {
 }
 
 fn measures(count: Int, per_inch: PerInch, length: Inches) -> Bool {
-  (F64(count) / (F64(per_inch.units) / 1e4) - F64(length.units) / 1e4).abs() <= 0.00005
+  (F64(count) * 1e8 / F64(per_inch.units) - F64(length.units)).abs() <= 0.5
 }
 
 pub fn is_whole(repeat: Repeat, count: Int) -> Bool {
@@ -83,9 +93,11 @@ pub fn is_whole(repeat: Repeat, count: Int) -> Bool {
 }
 
 test "most generated designs are graded, and not refused" {
+  is_extreme = each(false, true)
   var refused = 0
-  for seed in 0..100 {
-    _ = grade(random_design(u64(seed), 16, 4)) catch _ { refused += 1 }
+  for seed in u64(0)..100 {
+    piece = if is_extreme { extreme_design(seed, 16, 4, 200) } else { random_design(seed, 16, 4) }
+    _ = grade(piece) catch _ { refused += 1 }
   }
 
   expect refused < 40

@@ -3,12 +3,13 @@
 import random
 import /src/design { Design, Inches, Measurement, Problem }
 import /stitches { grade }
-import ./designs { random_design }
+import ./designs { extreme_design, random_design }
 
 test "points go on the right rows, and a design is refused exactly when it's too steep" (
   seed: u64,
 ) {
   expect_same_outcome(random_design(seed, 6, 6))
+  expect_same_outcome(extreme_design(seed, 6, 6, 200))
 }
 
 test "of several mistakes, the first is reported, with its numbers" (seed: u64) {
