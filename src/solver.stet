@@ -4,6 +4,8 @@
 // That's why moving one count, and pushing others along only as far as they have to go, can't get
 // stuck short of the smallest possible worst error.
 
+part proofs/solver
+
 import ./design { parts }
 
 // A count to choose, from `least`, `least + step` and so on. `ideal` is in `parts` of a stitch.
@@ -17,28 +19,40 @@ pub spec fn are_allowed(cells: [Cell], counts: [Int]) -> Bool {
   counts.size == cells.size and every at in 0..cells.size { cells[at].allows(counts[at]) }
 }
 
-// Returns how badly a count fits. Of two that are equally far off, the roomier fits better.
+// How badly a count fits. Of two that are equally far off, the roomier fits better.
+pub spec fn misfit_of(ideal: Int, count: Int) -> Int {
+  2 * (count * parts - ideal).abs() + if count * parts < ideal { 1 } else { 0 }
+}
+
+pub spec fn fit_within(cells: [Cell], counts: [Int], tolerance: Int) -> Bool {
+  counts.size == cells.size
+    and every at in 0..cells.size { misfit_of(cells[at].ideal, counts[at]) < tolerance }
+}
+
 pub fn Cell.misfit(self, count: Int) -> Int {
+  claim result == misfit_of(@ideal, count)
+
   excess = count * parts - @ideal
   if excess >= 0 { 2 * excess } else { 1 - 2 * excess }
 }
 
 fn Cell.round_up(self, count: Int) -> Int {
   claim if count >= @least { @allows(result) }
-  claim result >= count
+  claim count <= result < count + @step
 
   @least + (count - @least).round_up(@step)
 }
 
 fn Cell.round_down(self, count: Int) -> Int? {
-  claim if result is some(rounded) { @allows(rounded) }
+  claim if result is some(rounded) { @allows(rounded) and rounded <= count < rounded + @step }
+  claim (result is none) == (count < @least)
 
   if count < @least { none } else { @least + (count - @least).round_down(@step) }
 }
 
-// Any lower count has a misfit of at least `tolerance`.
 fn Cell.lowest_worth_trying(self, tolerance: Int) -> Int {
   claim @allows(result)
+  claim result == @least or (result - @step) * parts < @ideal - tolerance / 2
 
   @round_up(max(@least, (@ideal - tolerance / 2).floor_div(parts)))
 }
@@ -70,6 +84,32 @@ pub spec fn Solver.accepts(self, cells: [Cell], counts: [Int]) -> Bool {
   are_allowed(cells, counts) and every limit in @limits { limit.is_met(counts) }
 }
 
+// Any other counts, to compare with those that the solver finds.
+pub spec data Rival { counts: List<Int> }
+
+// No counts meet the limits with every misfit below `tolerance`.
+pub spec fn Solver.rules_out(self, cells: [Cell], tolerance: Int) -> Bool {
+  every rival: Rival {
+    not (@accepts(cells, rival.counts) and fit_within(cells, rival.counts, tolerance))
+  }
+}
+
+// A count can't fit better, unless another is changed to one that fits as badly as it did.
+pub spec fn Solver.is_stuck(self, cells: [Cell], counts: [Int], at: Int) -> Bool {
+  every rival: Rival { not @is_better_at(cells, rival.counts, counts, at) }
+}
+
+pub spec fn Solver.is_better_at(self, cells: [Cell], rival: [Int], counts: [Int], at: Int) -> Bool {
+  @accepts(cells, rival)
+    and counts.size == cells.size
+    and 0 <= at < cells.size
+    and rival[at] != counts[at]
+    and every other in 0..cells.size {
+      rival[other] == counts[other]
+        or misfit_of(cells[other].ideal, rival[other]) < misfit_of(cells[at].ideal, counts[at])
+    }
+}
+
 pub fn Solver.new(cell_count: Size, take limits: List<Limit>) -> Solver {
   claim result.limits == old limits
 
@@ -86,16 +126,26 @@ pub fn Solver.new(cell_count: Size, take limits: List<Limit>) -> Solver {
 // badly. It may give up, and return none, if no such counts have every misfit below `tolerance`.
 pub fn Solver.solve(self, cells: [Cell], tolerance: Int) -> List<Int>? {
   claim if result is some(found) { @accepts(cells, found) }
+  claim if result is some(found) {
+    every at in 0..cells.size { @is_stuck(cells, found, at) }
+  }
+
+  claim if result is none { @rules_out(cells, tolerance) }
 
   all_limits: List<Size> = List.filled_by(@limits.size, position => position)
   start = cells.map(cell => cell.lowest_worth_trying(tolerance))
+  proof start_is_below_rivals(self, cells, start, tolerance)
   var counts = try @settle(cells, start, all_limits, :up, tolerance)
 
   // This ends, since each move lowers the list of misfits, when that's compared worst first.
   var has_moved = true
   while has_moved {
+    invariant has_moved or every at in 0..cells.size { @is_stuck(cells, counts, at) }
+
     has_moved = false
     for at in 0..cells.size {
+      invariant has_moved or every done in 0..at { @is_stuck(cells, counts, done) }
+
       if @improve(cells, counts, at) is some(better) { (counts, has_moved) = (better, true) }
     }
   }
@@ -107,6 +157,7 @@ pub fn Solver.solve(self, cells: [Cell], tolerance: Int) -> List<Int>? {
 fn Solver.improve(self, cells: [Cell], counts: [Int], at: Size) -> List<Int>? {
   proved require @accepts(cells, counts)
   claim if result is some(found) { @accepts(cells, found) }
+  claim if result is none { @is_stuck(cells, counts, at) }
 
   cell = cells[at]
   misfit = cell.misfit(counts[at])
@@ -115,9 +166,15 @@ fn Solver.improve(self, cells: [Cell], counts: [Int], at: Size) -> List<Int>? {
 
   var distance = shortfall.abs().ceil_div(parts)
   while distance > 0 {
+    invariant distance > 0 or @is_stuck(cells, counts, at)
+
     target = match direction {
       :up => some(cell.round_up(counts[at] + distance))
       :down => cell.round_down(counts[at] - distance)
+    }
+
+    proof if distance == 1 {
+      next_count_is_guided(self, cells, counts, at, direction, target)
     }
 
     if target is some(count) and cell.misfit(count) < misfit {
@@ -145,12 +202,23 @@ fn Solver.settle(
   proved require are_allowed(cells, counts)
   proved require every index, limit in @limits { limit.is_met(counts) or pending.has(index) }
   claim if result is some(found) { @accepts(cells, found) }
+  claim if result is none {
+    every rival: Rival {
+      not @is_guided(cells, old counts, rival, direction, tolerance)
+    }
+  }
 
   // For each cell, how many pushes in a row led to its count, among cells with the same step. Once
   // that reaches the number of cells, some cell has pushed itself, and would do so forever.
   var chain_lengths = List.filled(cells.size, 0)
   while pending.pop() is some(position) {
     invariant every index, limit in @limits { limit.is_met(counts) or pending.has(index) }
+    invariant every rival: Rival {
+      if @is_guided(cells, old counts, rival, direction, tolerance) {
+        @is_guided(cells, counts, rival, direction, tolerance)
+          and are_ranked(rival.leads(counts, direction), chain_lengths)
+      }
+    }
 
     Limit { cell, other, slack } = @limits[position]
     if counts[cell] <= counts[other] + slack { continue }
@@ -160,16 +228,14 @@ fn Solver.settle(
       :down => (other, cell, try cells[cell].round_down(counts[other] + slack))
     }
 
+    length = if cells[at].step == cells[pusher].step { chain_lengths[pusher] + 1 } else { 0 }
+    spec push = Push { limit: @limits[position], direction, count, length }
+    proof push_is_guided(self, cells, counts, chain_lengths, push, tolerance)
     if cells[at].misfit(count) >= max(tolerance, cells[at].misfit(counts[at])) { return none }
-    chain_lengths[at] = if cells[at].step == cells[pusher].step {
-      chain_lengths[pusher] + 1
-    } else {
-      0
-    }
-
-    if chain_lengths[at] >= cells.size { return none }
+    if length >= cells.size { return none }
 
     counts[at] = count
+    chain_lengths[at] = length
     pending.extend(@limits_on[at])
   }
 
