@@ -2,8 +2,8 @@
 
 part proofs/chart
 
-import ./counts as choice { can_shape, suits_size }
 import ./design { Density, Design, Gauge, Inches, Length, Measurement, parts }
+import ./grading { can_shape, suits_size }
 import ./shaping { Rhythm, SlopeRule, are_easy_to_follow, spread }
 
 pub data Row {
@@ -96,7 +96,7 @@ spec fn is_shaped(
 
 // Takes the row and the count of each of the size's measuring points.
 pub fn make_chart(design: Design, size: Size, point_rows: [Int], counts: [Int]) -> Chart {
-  proved require design.is_placed(size, point_rows), suits_size(design, size, point_rows, counts)
+  proved require design.is_placed(size, point_rows), suits_size(design, size, counts)
   claim result.is_complete(design) and add_up(result.rows)
   claim every row in result.rows { row.stitches >= max(1, design.repeat.edge_stitches) }
   claim every slope in 0..design.slopes.size { result.shapes_slope(design, size, slope) }
@@ -122,7 +122,7 @@ pub fn make_chart(design: Design, size: Size, point_rows: [Int], counts: [Int]) 
     rhythms = spread(rule, point_rows[slope], point_rows[slope + 1], change)
     spec from = point_rows[slope]
     spec to = point_rows[slope + 1]
-    prove can_shape(design, size, slope, point_rows, 2 * change)
+    prove can_shape(design, size, slope, 2 * change)
     proof totals_at_ends(rhythms, from, to)
     prove every row in from + 1..to + 1 {
       is_permitted(rule, design.direction(size, slope), row, step_on(rhythms, row))

@@ -6,6 +6,7 @@
 part proofs/counts
 
 import ./design { Design }
+import ./grading { Grading, can_shape, suits_point, suits_size }
 import ./solver { Cell, Limit, Solver }
 
 // Each size doubles the time that it takes to try every choice of parities.
@@ -18,40 +19,10 @@ data Candidate {
   misfits: List<Int>,
 }
 
-pub spec fn suits_point(design: Design, point: Int, count: Int) -> Bool {
-  count >= max(1, design.repeat.edge_stitches)
-    and (not design.marked_points.has(point) or design.repeat.fits_whole(count))
-}
-
-// A slope's rows can add `change` stitches, half at each side, without going against the drawing.
-pub spec fn can_shape(design: Design, size: Int, slope: Int, rows: [Int], change: Int) -> Bool {
-  change % 2 == 0
-    and change.abs() <= 2 * design.slopes[slope].room(rows[slope], rows[slope + 1])
-    and (change == 0 or change.sign() == design.direction(size, slope))
-}
-
-pub spec fn suits_size(design: Design, size: Int, rows: [Int], counts: [Int]) -> Bool {
-  counts.size == design.slopes.size + 1
-    and (every point, count in counts { suits_point(design, point, count) })
-    and every slope in 0..design.slopes.size {
-      can_shape(design, size, slope, rows, counts[slope + 1] - counts[slope])
-    }
-}
-
 // Takes the row of each measuring point, for each size, and returns the count there.
 pub fn choose_counts(design: Design, point_rows: [List<Int>]) -> List<List<Int>> {
   proved require design.are_placed(point_rows)
-  claim result.size == design.sizes.size
-  claim every size, counts in result { suits_size(design, size, point_rows[size], counts) }
-  claim every size in 0..result.size {
-    every other in 0..result.size {
-      every point in 0..design.slopes.size + 1 {
-        if design.width(size, point) < design.width(other, point) {
-          result[size][point] <= result[other][point]
-        }
-      }
-    }
-  }
+  claim Grading { counts: result }.keeps_rules(design)
 
   solver = Solver.new(design.sizes.size * design.point_count(), list_limits(design, point_rows))
 
@@ -71,8 +42,8 @@ pub fn choose_counts(design: Design, point_rows: [List<Int>]) -> List<List<Int>>
   })
 
   prove every size, counts in chosen { best.has_counts(design, size, counts) }
-  prove every size, counts in chosen { suits_size(design, size, point_rows[size], counts) } by {
-    size_is_suited(design, solver, best, size, point_rows[size], counts)
+  prove every size, counts in chosen { suits_size(design, size, counts) } by {
+    size_is_suited(design, solver, best, size, counts)
   }
 
   prove every size in 0..chosen.size {
@@ -94,9 +65,7 @@ fn cell_at(design: Design, size: Size, point: Size) -> Size {
 
 fn list_limits(design: Design, point_rows: [List<Int>]) -> List<Limit> {
   proved require design.are_placed(point_rows)
-  claim every size in 0..design.sizes.size {
-    limits_size(result, design, size, point_rows[size], design.sizes.size)
-  }
+  claim every size in 0..design.sizes.size { limits_size(result, design, size, design.sizes.size) }
 
   var limits = List<Limit>()
   for size in 0..design.sizes.size {
@@ -111,7 +80,7 @@ fn list_limits(design: Design, point_rows: [List<Int>]) -> List<Limit> {
 // rows between can shape.
 fn slope_limits(design: Design, size: Size, rows: [Int]) -> List<Limit> {
   proved require design.is_placed(size, rows)
-  claim every slope in 0..design.slopes.size { limits_slope(result, design, size, slope, rows) }
+  claim every slope in 0..design.slopes.size { limits_slope(result, design, size, slope) }
 
   outline = design.sizes[size]
   var limits = List<Limit>()

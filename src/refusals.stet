@@ -35,7 +35,7 @@ spec fn Design.is_acceptable_before(self, end: Int) -> Bool {
     and every size in 0..end { @is_gentle_before(size, @slopes.size) }
 }
 
-spec fn Design.has_every_point(self, size: Int) -> Bool {
+pub spec fn Design.has_every_point(self, size: Int) -> Bool {
   0 <= size < @sizes.size and @sizes[size].size == @slopes.size + 1
 }
 
@@ -63,6 +63,6 @@ spec fn Design.shaping_needed(self, size: Int, slope: Int) -> Int {
   (@ideal_count(size, slope + 1) - @ideal_count(size, slope)).abs() / (2 * parts)
 }
 
-spec fn Design.shaping_possible(self, size: Int, slope: Int) -> Int {
+pub spec fn Design.shaping_possible(self, size: Int, slope: Int) -> Int {
   @slopes[slope].room(@row_of(size, slope), @row_of(size, slope + 1))
 }

@@ -12,9 +12,9 @@ spec fn has_limit(limits: [Limit], cell: Int, other: Int, slack: Int) -> Bool {
   }
 }
 
-spec fn limits_slope(limits: [Limit], design: Design, size: Int, slope: Int, rows: [Int]) -> Bool {
+spec fn limits_slope(limits: [Limit], design: Design, size: Int, slope: Int) -> Bool {
   (bottom, top) = (place(design, size, slope), place(design, size, slope + 1))
-  reach = 2 * design.slopes[slope].room(rows[slope], rows[slope + 1])
+  reach = 2 * design.shaping_possible(size, slope)
   has_limit(limits, top, bottom, if design.direction(size, slope) > 0 { reach } else { 0 })
     and has_limit(limits, bottom, top, if design.direction(size, slope) < 0 { reach } else { 0 })
 }
@@ -25,8 +25,8 @@ spec fn limits_order(limits: [Limit], design: Design, size: Int, other: Int, poi
 }
 
 // The limits cover a size's slopes, and its order against the first `others` sizes.
-spec fn limits_size(limits: [Limit], design: Design, size: Int, rows: [Int], others: Int) -> Bool {
-  (every slope in 0..design.slopes.size { limits_slope(limits, design, size, slope, rows) })
+spec fn limits_size(limits: [Limit], design: Design, size: Int, others: Int) -> Bool {
+  (every slope in 0..design.slopes.size { limits_slope(limits, design, size, slope) })
     and every other in 0..others {
       every point in 0..design.slopes.size + 1 { limits_order(limits, design, size, other, point) }
     }
@@ -55,45 +55,30 @@ spec fn can_have(design: Design, parity: Int) -> Bool {
       or parity == design.repeat.edge_stitches % 2)
 }
 
-proof fn slope_is_kept(
-  design: Design,
-  solver: Solver,
-  best: Candidate,
-  size: Int,
-  slope: Int,
-  rows: [Int],
-) {
+proof fn slope_is_kept(design: Design, solver: Solver, best: Candidate, size: Int, slope: Int) {
   require best.is_sound(design, solver),
-    design.is_placed(size, rows),
+    design.has_every_point(size),
     0 <= slope < design.slopes.size
-  require limits_slope(solver.limits, design, size, slope, rows)
+  require limits_slope(solver.limits, design, size, slope)
   claim can_shape(
     design,
     size,
     slope,
-    rows,
     best.count(design, size, slope + 1) - best.count(design, size, slope),
   )
 }
 
-proof fn size_is_suited(
-  design: Design,
-  solver: Solver,
-  best: Candidate,
-  size: Int,
-  rows: [Int],
-  counts: [Int],
-) {
-  require best.is_sound(design, solver), design.is_placed(size, rows)
+proof fn size_is_suited(design: Design, solver: Solver, best: Candidate, size: Int, counts: [Int]) {
+  require best.is_sound(design, solver), design.has_every_point(size)
   require every outline in design.sizes { outline.size == design.slopes.size + 1 }
-  require limits_size(solver.limits, design, size, rows, design.sizes.size)
+  require limits_size(solver.limits, design, size, design.sizes.size)
   require best.has_counts(design, size, counts)
-  claim suits_size(design, size, rows, counts)
+  claim suits_size(design, size, counts)
 
   prove every slope in 0..design.slopes.size {
-    can_shape(design, size, slope, rows, counts[slope + 1] - counts[slope])
+    can_shape(design, size, slope, counts[slope + 1] - counts[slope])
   } by {
-    slope_is_kept(design, solver, best, size, slope, rows)
+    slope_is_kept(design, solver, best, size, slope)
   }
 }
 
