@@ -76,12 +76,15 @@ These hold for every call of `grade` that returns:
    have: that of the point below if it's as wide, and otherwise the next permitted one.
 9. A design is refused exactly when it has one of the problems above. The first problem is the one
    that's reported, with the right size, point or slope, and numbers.
+10. With up to twelve sizes, no counts that keep these rules have a smaller worst error in width.
+    With more, none that are all odd or all even do.
 
 ## What's only tested
 
 - That `grade` finishes without a panic. Indexes and overflow are
   checked at run time.
-- That the worst error is the smallest possible, by trying every count for small generated designs.
+- With over twelve sizes, that making any one size odd instead of even, or the reverse, wouldn't
+  lower the worst error.
 - That the shaping is spread evenly.
 - The Rust caller, and passing values to and from Rust.
 

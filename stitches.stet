@@ -3,6 +3,7 @@
 import ./src/chart { Chart, add_up, make_chart }
 import ./src/counts { choose_counts }
 import ./src/design { Design, Problem, parts }
+import ./src/grading { Grading }
 
 // Returns a chart for each size, in the design's order. Together they're the size-by-row matrix,
 // in which each size has as many rows as its own height needs.
@@ -30,11 +31,20 @@ export fn grade(piece: Design) -> List<Chart> fails Problem {
     }
   }
 
+  // 10. The counts are as near to the drawing as the rules allow.
+  claim if succeeds {
+    grading_of(result).keeps_rules(piece) and grading_of(result).is_best(piece)
+  }
+
   point_rows = piece.place_points()
   point_counts = choose_counts(piece, point_rows)
-  List.filled_by(piece.sizes.size, size => {
+  charts = List.filled_by(piece.sizes.size, size => {
     make_chart(piece, size, point_rows[size], point_counts[size])
   })
+
+  prove every size, counts in point_counts { grading_of(charts).counts[size] == counts }
+  prove grading_of(charts).counts == point_counts
+  charts
 }
 
 // The numbers are those of the rules in NOTES.md.
@@ -78,4 +88,8 @@ spec fn reaches_height(piece: Design, size: Int, slope: Int, from: Int, to: Int)
 
   excess = to * parts - piece.ideal_row(size, slope + 1)
   excess > -parts / 2 and (excess <= parts / 2 or is_earliest)
+}
+
+spec fn grading_of(charts: [Chart]) -> Grading {
+  Grading { counts: charts.map(graded => graded.points.map(point => point.stitches)) }
 }

@@ -3,11 +3,11 @@
 // Shaping is the same on both sides, so a size's counts are all odd or all even. That's its parity,
 // which is 1 or 0. Once each size has one, the solver finds the best counts.
 
-part proofs/counts
+part proofs/counts, proofs/best_fit
 
 import ./design { Design }
 import ./grading { Grading, can_shape, suits_point, suits_size }
-import ./solver { Cell, Limit, Solver }
+import ./solver { Cell, Limit, Rival, Solver, fit_within, misfit_of }
 
 // Each size doubles the time that it takes to try every choice of parities.
 const max_sizes_for_full_search = 12
@@ -21,8 +21,9 @@ data Candidate {
 
 // Takes the row of each measuring point, for each size, and returns the count there.
 pub fn choose_counts(design: Design, point_rows: [List<Int>]) -> List<List<Int>> {
-  proved require design.are_placed(point_rows)
+  proved require design.are_placed(point_rows), design.is_acceptable()
   claim Grading { counts: result }.keeps_rules(design)
+  claim Grading { counts: result }.is_best(design)
 
   solver = Solver.new(design.sizes.size * design.point_count(), list_limits(design, point_rows))
 
@@ -42,18 +43,9 @@ pub fn choose_counts(design: Design, point_rows: [List<Int>]) -> List<List<Int>>
   })
 
   prove every size, counts in chosen { best.has_counts(design, size, counts) }
-  prove every size, counts in chosen { suits_size(design, size, counts) } by {
-    size_is_suited(design, solver, best, size, counts)
-  }
-
-  prove every size in 0..chosen.size {
-    every other in 0..chosen.size {
-      every point in 0..design.slopes.size + 1 {
-        limits_order(solver.limits, design, size, other, point)
-      }
-    }
-  }
-
+  proof choice_keeps_rules(design, solver, best, Grading { counts: chosen })
+  proof rivals_can_have_their_parities(design)
+  proof choice_is_best(design, best, Grading { counts: chosen })
   chosen
 }
 
@@ -65,6 +57,7 @@ fn cell_at(design: Design, size: Size, point: Size) -> Size {
 
 fn list_limits(design: Design, point_rows: [List<Int>]) -> List<Limit> {
   proved require design.are_placed(point_rows)
+  claim every limit in result { is_needed(design, limit) }
   claim every size in 0..design.sizes.size { limits_size(result, design, size, design.sizes.size) }
 
   var limits = List<Limit>()
@@ -80,6 +73,7 @@ fn list_limits(design: Design, point_rows: [List<Int>]) -> List<Limit> {
 // rows between can shape.
 fn slope_limits(design: Design, size: Size, rows: [Int]) -> List<Limit> {
   proved require design.is_placed(size, rows)
+  claim every limit in result { is_needed(design, limit) }
   claim every slope in 0..design.slopes.size { limits_slope(result, design, size, slope) }
 
   outline = design.sizes[size]
@@ -89,6 +83,7 @@ fn slope_limits(design: Design, size: Size, rows: [Int]) -> List<Limit> {
     reach = 2 * rule.capacity(rows[slope], rows[slope + 1])
     gain = if outline[slope + 1].width > outline[slope].width { reach } else { 0 }
     loss = if outline[slope + 1].width < outline[slope].width { reach } else { 0 }
+    proof slope_limits_are_needed(design, size, slope)
     limits.push(Limit { cell: top, other: bottom, slack: gain })
     limits.push(Limit { cell: bottom, other: top, slack: loss })
   }
@@ -98,8 +93,8 @@ fn slope_limits(design: Design, size: Size, rows: [Int]) -> List<Limit> {
 
 // A size can't have more stitches than another, wherever it's drawn narrower.
 fn order_limits(design: Design, size: Size, other: Size) -> List<Limit> {
-  proved require design.sizes[size].size == design.slopes.size + 1,
-    design.sizes[other].size == design.slopes.size + 1
+  proved require design.has_every_point(size), design.has_every_point(other)
+  claim every limit in result { is_needed(design, limit) }
   claim every point in 0..design.slopes.size + 1 {
     limits_order(result, design, size, other, point)
   }
@@ -108,6 +103,7 @@ fn order_limits(design: Design, size: Size, other: Size) -> List<Limit> {
   for point in 0..design.point_count() {
     if design.sizes[size][point].width < design.sizes[other][point].width {
       (narrower, wider) = (cell_at(design, size, point), cell_at(design, other, point))
+      proof order_limit_is_needed(design, size, other, point)
       limits.push(Limit { cell: narrower, other: wider, slack: 0 })
     }
   }
@@ -116,20 +112,32 @@ fn order_limits(design: Design, size: Size, other: Size) -> List<Limit> {
 }
 
 fn fit_one_parity(design: Design, solver: Solver, parity: Int) -> Candidate {
-  proved require can_have(design, parity)
-  claim result.is_sound(design, solver)
+  proved require is_for(design, solver), can_have(design, parity)
+  claim result.is_sound(design, solver) and result.is_measured(design)
+  claim every rival: Grading {
+    if result.loses_to(design, rival) { not rival.has_one_parity() or rival.parity(0) != parity }
+  }
 
   fit(design, solver, List.filled(design.sizes.size, parity), Int.max_value())
     else panic("the same count at every point meets every limit")
 }
 
 fn try_all_parities(design: Design, solver: Solver) -> Candidate {
-  proved require can_have(design, 0), can_have(design, 1)
-  claim result.is_sound(design, solver)
+  proved require is_for(design, solver), can_have(design, 0), can_have(design, 1)
+  proved require design.sizes.size <= max_sizes_for_full_search
+  claim result.is_sound(design, solver) and result.is_measured(design)
+  claim every rival: Grading { not result.loses_to(design, rival) }
 
   var best = fit_one_parity(design, solver, 0)
+  proof bits_give_parities(design, 0)
   for bits in 1..(1 << design.sizes.size) {
+    invariant best.is_sound(design, solver) and best.is_measured(design)
+    invariant every rival: Grading {
+      not best.loses_to(design, rival) or parity_bits(rival, 0) >= bits
+    }
+
     parities = List.filled_by(design.sizes.size, size => (bits >> size) % 2)
+    proof bits_give_parities(design, bits)
     if fit_better(design, solver, parities, best) is some(better) { best = better }
   }
 
@@ -139,9 +147,10 @@ fn try_all_parities(design: Design, solver: Solver) -> Candidate {
 // Changes the parity of one size at a time, for as long as that improves the fit. This misses a
 // better fit that needs two sizes to change together.
 fn mix_parities(design: Design, solver: Solver, take best: Candidate) -> Candidate {
-  proved require can_have(design, 0), can_have(design, 1)
-  proved require best.is_sound(design, solver)
-  claim result.is_sound(design, solver)
+  proved require is_for(design, solver), can_have(design, 0), can_have(design, 1)
+  proved require best.is_sound(design, solver), best.is_measured(design)
+  claim result.is_sound(design, solver) and result.is_measured(design)
+  claim result.worst() <= (old best).worst()
 
   var has_improved = true
   while has_improved {
@@ -158,34 +167,42 @@ fn mix_parities(design: Design, solver: Solver, take best: Candidate) -> Candida
 }
 
 fn fit_better(design: Design, solver: Solver, parities: [Int], best: Candidate) -> Candidate? {
-  proved require every parity in parities { can_have(design, parity) }
-  claim if result is some(found) { found.is_sound(design, solver) }
+  proved require is_for(design, solver), can_have_all(design, parities), best.is_measured(design)
+  claim if result is some(found) {
+    found.is_sound(design, solver) and found.is_measured(design) and found.worst() <= best.worst()
+  }
+
+  claim rules_out(design, parities, (result else best).worst())
 
   candidate = try fit(design, solver, parities, best.misfits[0] + 1)
   if candidate.misfits < best.misfits { candidate } else { none }
 }
 
 fn fit(design: Design, solver: Solver, parities: [Int], tolerance: Int) -> Candidate? {
-  proved require every parity in parities { can_have(design, parity) }
-  claim if result is some(found) { found.is_sound(design, solver) }
+  proved require is_for(design, solver), can_have_all(design, parities)
+  claim if result is some(found) { found.is_sound(design, solver) and found.is_measured(design) }
+  claim rules_out(design, parities, if result is some(found) { found.worst() } else { tolerance })
 
   points = design.point_count()
   cells = List.filled_by(design.sizes.size * points, at => {
     make_cell(design, at / points, at % points, parities[at / points])
   })
 
+  prove are_cells_for(design, parities, cells)
+  proof solver_speaks_for_design(design, solver, parities, cells, tolerance)
   counts = try solver.solve(cells, tolerance)
   var misfits = List.filled_by(cells.size, at => cells[at].misfit(counts[at]))
   misfits.sort_by_int(misfit => -misfit)
-  Candidate { parities, counts, misfits }
+  found = Candidate { parities, counts, misfits }
+  proof solution_is_sound(design, solver, cells, found)
+  proof solution_is_best(design, solver, cells, found)
+  found
 }
 
 // A marked row has at least one repeat. Any other keeps its edge stitches, and is never empty.
 fn make_cell(design: Design, size: Size, point: Size, parity: Int) -> Cell {
-  proved require can_have(design, parity)
-  claim every count: Int {
-    if result.allows(count) { suits_point(design, point, count) and count % 2 == parity }
-  }
+  proved require design.has_every_point(size), point <= design.slopes.size, can_have(design, parity)
+  claim is_cell_for(design, size, point, parity, result)
 
   (repeat, edges) = (design.repeat.stitches, design.repeat.edge_stitches)
   is_marked = design.marked_points.has(point)

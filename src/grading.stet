@@ -1,6 +1,7 @@
-// Says which counts a design's measuring points may have.
+// Says which counts a design's measuring points may have, and what it means to fit it best.
 
 import ./design { Design }
+import ./solver { misfit_of }
 
 // Any choice of a count for each size at each measuring point.
 pub spec data Grading { counts: List<List<Int>> }
@@ -25,7 +26,7 @@ pub spec fn Grading.keeps_rules(self, design: Design) -> Bool {
 }
 
 pub spec fn suits_point(design: Design, point: Int, count: Int) -> Bool {
-  count >= max(1, design.repeat.edge_stitches)
+  max(1, design.repeat.edge_stitches) <= count <= Int.max_value()
     and (not design.marked_points.has(point) or design.repeat.fits_whole(count))
 }
 
@@ -43,3 +44,38 @@ pub spec fn suits_size(design: Design, size: Int, counts: [Int]) -> Bool {
       can_shape(design, size, slope, counts[slope + 1] - counts[slope])
     }
 }
+
+// No counts that keep the rules have a smaller worst misfit. With over twelve sizes, that's only
+// promised of counts that are all odd or all even.
+pub spec fn Grading.is_best(self, design: Design) -> Bool {
+  every rival: Grading {
+    if rival.keeps_rules(design) and (design.sizes.size <= 12 or rival.has_one_parity()) {
+      not rival.beats(design, self)
+    }
+  }
+}
+
+// Each of these counts fits better than some one count of the other's.
+pub spec fn Grading.beats(self, design: Design, other: Grading) -> Bool {
+  other.is_complete(design) and any size in 0..design.sizes.size {
+    any point in 0..design.slopes.size + 1 {
+      @fits_within(design, other.misfit(design, size, point))
+    }
+  }
+}
+
+pub spec fn Grading.fits_within(self, design: Design, tolerance: Int) -> Bool {
+  @is_complete(design) and every size in 0..design.sizes.size {
+    every point in 0..design.slopes.size + 1 { @misfit(design, size, point) < tolerance }
+  }
+}
+
+pub spec fn Grading.misfit(self, design: Design, size: Int, point: Int) -> Int {
+  misfit_of(design.ideal_count(size, point), @counts[size][point])
+}
+
+pub spec fn Grading.has_one_parity(self) -> Bool {
+  every size in 0..@counts.size { @parity(size) == @parity(0) }
+}
+
+pub spec fn Grading.parity(self, size: Int) -> Int { (@counts[size].first() else 0).floor_mod(2) }

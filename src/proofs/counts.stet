@@ -3,8 +3,24 @@
 part of counts
 
 spec fn place(design: Design, size: Int, point: Int) -> Int {
+  claim if 0 <= size < design.sizes.size and 0 <= point <= design.slopes.size {
+    0 <= result < cell_count(design)
+      and size_at(design, result) == size
+      and point_at(design, result) == point
+  }
+
   size * (design.slopes.size + 1) + point
 }
+
+spec fn cell_count(design: Design) -> Int { design.sizes.size * (design.slopes.size + 1) }
+
+spec fn size_at(design: Design, at: Int) -> Int {
+  claim if 0 <= at < cell_count(design) { 0 <= result < design.sizes.size }
+
+  at / (design.slopes.size + 1)
+}
+
+spec fn point_at(design: Design, at: Int) -> Int { at % (design.slopes.size + 1) }
 
 spec fn has_limit(limits: [Limit], cell: Int, other: Int, slack: Int) -> Bool {
   any limit in limits {
@@ -55,6 +71,37 @@ spec fn can_have(design: Design, parity: Int) -> Bool {
       or parity == design.repeat.edge_stitches % 2)
 }
 
+spec fn can_have_all(design: Design, parities: [Int]) -> Bool {
+  parities.size == design.sizes.size and every parity in parities { can_have(design, parity) }
+}
+
+// The cell allows just the counts that suit its point and its parity.
+spec fn is_cell_for(design: Design, size: Int, point: Int, parity: Int, cell: Cell) -> Bool {
+  design.has_every_point(size)
+    and 0 <= point <= design.slopes.size
+    and cell.ideal == design.ideal_count(size, point)
+    and every count: Int {
+      cell.allows(count) == (suits_point(design, point, count) and count % 2 == parity)
+    }
+}
+
+spec fn are_cells_for(design: Design, parities: [Int], cells: [Cell]) -> Bool {
+  can_have_all(design, parities) and cells.size == cell_count(design) and every at, cell in cells {
+    is_cell_for(
+      design,
+      size_at(design, at),
+      point_at(design, at),
+      parities[size_at(design, at)],
+      cell,
+    )
+  }
+}
+
+proof fn solution_is_sound(design: Design, solver: Solver, cells: [Cell], found: Candidate) {
+  require are_cells_for(design, found.parities, cells), solver.accepts(cells, found.counts)
+  claim found.is_sound(design, solver)
+}
+
 proof fn slope_is_kept(design: Design, solver: Solver, best: Candidate, size: Int, slope: Int) {
   require best.is_sound(design, solver),
     design.has_every_point(size),
@@ -89,4 +136,26 @@ spec fn Candidate.count(self, design: Design, size: Int, point: Int) -> Int {
 spec fn Candidate.has_counts(self, design: Design, size: Int, counts: [Int]) -> Bool {
   counts.size == design.slopes.size + 1
     and every point, count in counts { count == @count(design, size, point) }
+}
+
+proof fn choice_keeps_rules(design: Design, solver: Solver, best: Candidate, chosen: Grading) {
+  require best.is_sound(design, solver), chosen.is_complete(design)
+  require every size, counts in chosen.counts { best.has_counts(design, size, counts) }
+  require every size in 0..design.sizes.size {
+    limits_size(solver.limits, design, size, design.sizes.size)
+  }
+
+  claim chosen.keeps_rules(design)
+
+  prove every size, counts in chosen.counts { suits_size(design, size, counts) } by {
+    size_is_suited(design, solver, best, size, counts)
+  }
+
+  prove every size in 0..design.sizes.size {
+    every other in 0..design.sizes.size {
+      every point in 0..design.slopes.size + 1 {
+        limits_order(solver.limits, design, size, other, point)
+      }
+    }
+  }
 }

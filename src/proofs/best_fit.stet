@@ -1,0 +1,221 @@
+// Why no counts fit better than those that are chosen: any that keep the rules also meet the
+// solver's limits, so the solver would have found them when it was given their parities.
+
+part of counts
+
+spec fn Candidate.worst(self) -> Int { @misfits.first() else 0 }
+
+spec fn Candidate.is_measured(self, design: Design) -> Bool {
+  @counts.size == cell_count(design)
+    and @misfits.size == @counts.size
+    and @parities.size == design.sizes.size
+    and every size in 0..design.sizes.size {
+      design.has_every_point(size) and every point in 0..design.slopes.size + 1 {
+        misfit_of(design.ideal_count(size, point), @count(design, size, point)) <= @worst()
+      }
+    }
+}
+
+spec fn Candidate.loses_to(self, design: Design, rival: Grading) -> Bool {
+  is_rival(design, rival, @worst())
+}
+
+spec fn is_rival(design: Design, rival: Grading, tolerance: Int) -> Bool {
+  design.sizes.size > 0 and rival.keeps_rules(design) and rival.fits_within(design, tolerance)
+}
+
+// No counts with these parities keep the rules with every misfit below `tolerance`.
+spec fn rules_out(design: Design, parities: [Int], tolerance: Int) -> Bool {
+  every rival: Grading {
+    not (is_rival(design, rival, tolerance) and has_parities(rival, parities))
+  }
+}
+
+spec fn has_parities(rival: Grading, parities: [Int]) -> Bool {
+  parities.size == rival.counts.size
+    and every size, parity in parities { rival.parity(size) == parity }
+}
+
+// The same counts, in the order of the solver's cells.
+spec fn flatten(design: Design, rival: Grading) -> Rival {
+  opaque
+
+  require rival.is_complete(design)
+  claim result.counts.size == cell_count(design)
+  claim every at, count in result.counts {
+    count == rival.counts[size_at(design, at)][point_at(design, at)]
+  }
+
+  Rival {
+    counts: range_list(0, cell_count(design))
+      .map(at => rival.counts[size_at(design, at)][point_at(design, at)]),
+  }
+}
+
+// The limit asks no more than the rules do.
+spec fn is_needed(design: Design, limit: Limit) -> Bool {
+  opaque
+
+  every rival: Grading {
+    not rival.keeps_rules(design) or limit.is_met(flatten(design, rival).counts)
+  }
+}
+
+spec fn is_for(design: Design, solver: Solver) -> Bool {
+  (every size in 0..design.sizes.size { design.has_every_point(size) })
+    and every limit in solver.limits { is_needed(design, limit) }
+}
+
+proof fn slope_limits_are_needed(design: Design, size: Int, slope: Int) {
+  require design.has_every_point(size), 0 <= slope < design.slopes.size
+
+  spec bottom = place(design, size, slope)
+  spec top = place(design, size, slope + 1)
+  spec reach = 2 * design.shaping_possible(size, slope)
+  spec gain = if design.direction(size, slope) > 0 { reach } else { 0 }
+  spec loss = if design.direction(size, slope) < 0 { reach } else { 0 }
+  claim every limit: Limit {
+    if limit.cell == top and limit.other == bottom and limit.slack == gain {
+      is_needed(design, limit)
+    }
+  }
+
+  claim every limit: Limit {
+    if limit.cell == bottom and limit.other == top and limit.slack == loss {
+      is_needed(design, limit)
+    }
+  }
+}
+
+proof fn order_limit_is_needed(design: Design, size: Int, other: Int, point: Int) {
+  require design.has_every_point(size), design.has_every_point(other)
+  require 0 <= point <= design.slopes.size, design.width(size, point) < design.width(other, point)
+
+  spec narrower = place(design, size, point)
+  spec wider = place(design, other, point)
+  claim every limit: Limit {
+    if limit.cell == narrower and limit.other == wider and limit.slack == 0 {
+      is_needed(design, limit)
+    }
+  }
+}
+
+proof fn solver_accepts_rival(
+  design: Design,
+  solver: Solver,
+  parities: [Int],
+  cells: [Cell],
+  rival: Grading,
+) {
+  require is_for(design, solver), are_cells_for(design, parities, cells)
+  require rival.keeps_rules(design), has_parities(rival, parities)
+  claim solver.accepts(cells, flatten(design, rival).counts)
+
+  prove every at, cell in cells { cell.allows(flatten(design, rival).counts[at]) } by {
+    parity_is_kept(
+      design,
+      size_at(design, at),
+      rival.counts[size_at(design, at)],
+      point_at(design, at),
+    )
+  }
+}
+
+proof fn parity_is_kept(design: Design, size: Int, counts: [Int], point: Int) {
+  require design.has_every_point(size), suits_size(design, size, counts), 0 <= point < counts.size
+  claim counts[point] % 2 == counts[0].floor_mod(2)
+
+  if point > 0 { parity_is_kept(design, size, counts, point - 1) }
+}
+
+proof fn rivals_can_have_their_parities(design: Design) {
+  require every point in design.marked_points { point <= design.slopes.size }
+  claim every rival: Grading {
+    if rival.keeps_rules(design) {
+      every size in 0..design.sizes.size { can_have(design, rival.parity(size)) }
+    }
+  } by {
+    prove every size in 0..design.sizes.size { can_have(design, rival.parity(size)) } by {
+      if design.marked_points.first() is some(point) {
+        parity_is_kept(design, size, rival.counts[size], point)
+        prove design.repeat.fits_whole(rival.counts[size][point])
+      }
+    }
+  }
+}
+
+proof fn solver_speaks_for_design(
+  design: Design,
+  solver: Solver,
+  parities: [Int],
+  cells: [Cell],
+  tolerance: Int,
+) {
+  require is_for(design, solver), are_cells_for(design, parities, cells)
+  claim if solver.rules_out(cells, tolerance) { rules_out(design, parities, tolerance) }
+
+  prove every rival: Grading {
+    if is_rival(design, rival, tolerance) and has_parities(rival, parities) {
+      not solver.rules_out(cells, tolerance)
+    }
+  } by {
+    solver_accepts_rival(design, solver, parities, cells, rival)
+    prove fit_within(cells, flatten(design, rival).counts, tolerance)
+  }
+}
+
+// A smaller worst misfit would improve the count that fits worst, and that count is stuck.
+proof fn solution_is_best(design: Design, solver: Solver, cells: [Cell], found: Candidate) {
+  require is_for(design, solver), are_cells_for(design, found.parities, cells)
+  require found.counts.size == cells.size, found.misfits.size == cells.size
+  require every at in 0..cells.size { solver.is_stuck(cells, found.counts, at) }
+  require fit_within(cells, found.counts, found.worst() + 1)
+  require cells.is_empty() or not fit_within(cells, found.counts, found.worst())
+  claim found.is_measured(design) and rules_out(design, found.parities, found.worst())
+
+  prove cells.is_empty() or solver.rules_out(cells, found.worst())
+
+  solver_speaks_for_design(design, solver, found.parities, cells, found.worst())
+}
+
+// The parities of the sizes from `first` on, as the bits of a number.
+spec fn parity_bits(rival: Grading, first: Int) -> Int {
+  require 0 <= first <= rival.counts.size
+  decreases rival.counts.size - first
+  claim 0 <= result < 1 << (rival.counts.size - first)
+
+  if first == rival.counts.size {
+    0
+  } else {
+    rival.parity(first) + 2 * parity_bits(rival, first + 1)
+  }
+}
+
+proof fn bits_are_shifted(rival: Grading, size: Int) {
+  require 0 <= size <= rival.counts.size
+  claim parity_bits(rival, 0) >> size == parity_bits(rival, size)
+
+  if size > 0 { bits_are_shifted(rival, size - 1) }
+}
+
+proof fn bits_give_parities(design: Design, bits: Int) {
+  claim every rival: Grading {
+    if rival.is_complete(design) and parity_bits(rival, 0) == bits {
+      every size in 0..design.sizes.size { rival.parity(size) == (bits >> size) % 2 }
+    }
+  } by {
+    prove every size in 0..design.sizes.size { rival.parity(size) == (bits >> size) % 2 } by {
+      bits_are_shifted(rival, size)
+    }
+  }
+}
+
+proof fn choice_is_best(design: Design, best: Candidate, chosen: Grading) {
+  require best.is_measured(design), chosen.is_complete(design)
+  require every size, counts in chosen.counts { best.has_counts(design, size, counts) }
+  require every rival: Grading {
+    if best.loses_to(design, rival) { design.sizes.size > 12 and not rival.has_one_parity() }
+  }
+
+  claim chosen.is_best(design)
+}
