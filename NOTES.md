@@ -23,7 +23,8 @@
    wait for a permitted row.
 9. A design is refused only for a real problem, and the problem's numbers are right.
 10. With up to twelve sizes, the worst error in width is the smallest that the other rules allow.
-    With more, it's no larger than if every count were odd, or every count even.
+    With more, it's no larger than if every count were odd, or every count even. A large error at
+    one point doesn't excuse a needless one at another.
 
 ## Other rules
 - Of two counts that are equally far from the drawing, the larger is preferred. A height that's

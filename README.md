@@ -77,7 +77,8 @@ These hold for every call of `grade` that returns:
 9. A design is refused exactly when it has one of the problems above. The first problem is the one
    that's reported, with the right size, point or slope, and numbers.
 10. With up to twelve sizes, no counts that keep these rules have a smaller worst error in width.
-    With more, none that are all odd or all even do.
+    With more, none that are all odd or all even do. And while each size stays odd or even, no count
+    can come nearer to the drawing unless another is changed to be at least as far off as it was.
 
 ## What's only tested
 

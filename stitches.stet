@@ -36,6 +36,8 @@ export fn grade(piece: Design) -> List<Chart> fails Problem {
     grading_of(result).keeps_rules(piece) and grading_of(result).is_best(piece)
   }
 
+  claim if succeeds { grading_of(result).is_settled(piece) }
+
   point_rows = piece.place_points()
   point_counts = choose_counts(piece, point_rows)
   charts = List.filled_by(piece.sizes.size, size => {

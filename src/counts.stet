@@ -24,6 +24,7 @@ pub fn choose_counts(design: Design, point_rows: [List<Int>]) -> List<List<Int>>
   proved require design.are_placed(point_rows), design.is_acceptable()
   claim Grading { counts: result }.keeps_rules(design)
   claim Grading { counts: result }.is_best(design)
+  claim Grading { counts: result }.is_settled(design)
 
   solver = Solver.new(design.sizes.size * design.point_count(), list_limits(design, point_rows))
 
@@ -42,7 +43,7 @@ pub fn choose_counts(design: Design, point_rows: [List<Int>]) -> List<List<Int>>
     List.filled_by(design.point_count(), point => best.counts[cell_at(design, size, point)])
   })
 
-  prove every size, counts in chosen { best.has_counts(design, size, counts) }
+  prove best.gives(design, Grading { counts: chosen })
   proof choice_keeps_rules(design, solver, best, Grading { counts: chosen })
   proof rivals_can_have_their_parities(design)
   proof choice_is_best(design, best, Grading { counts: chosen })
@@ -113,7 +114,7 @@ fn order_limits(design: Design, size: Size, other: Size) -> List<Limit> {
 
 fn fit_one_parity(design: Design, solver: Solver, parity: Int) -> Candidate {
   proved require is_for(design, solver), can_have(design, parity)
-  claim result.is_sound(design, solver) and result.is_measured(design)
+  claim result.is_solved(design, solver)
   claim every rival: Grading {
     if result.loses_to(design, rival) { not rival.has_one_parity() or rival.parity(0) != parity }
   }
@@ -125,13 +126,13 @@ fn fit_one_parity(design: Design, solver: Solver, parity: Int) -> Candidate {
 fn try_all_parities(design: Design, solver: Solver) -> Candidate {
   proved require is_for(design, solver), can_have(design, 0), can_have(design, 1)
   proved require design.sizes.size <= max_sizes_for_full_search
-  claim result.is_sound(design, solver) and result.is_measured(design)
+  claim result.is_solved(design, solver)
   claim every rival: Grading { not result.loses_to(design, rival) }
 
   var best = fit_one_parity(design, solver, 0)
   proof bits_give_parities(design, 0)
   for bits in 1..(1 << design.sizes.size) {
-    invariant best.is_sound(design, solver) and best.is_measured(design)
+    invariant best.is_solved(design, solver)
     invariant every rival: Grading {
       not best.loses_to(design, rival) or parity_bits(rival, 0) >= bits
     }
@@ -148,8 +149,8 @@ fn try_all_parities(design: Design, solver: Solver) -> Candidate {
 // better fit that needs two sizes to change together.
 fn mix_parities(design: Design, solver: Solver, take best: Candidate) -> Candidate {
   proved require is_for(design, solver), can_have(design, 0), can_have(design, 1)
-  proved require best.is_sound(design, solver), best.is_measured(design)
-  claim result.is_sound(design, solver) and result.is_measured(design)
+  proved require best.is_solved(design, solver)
+  claim result.is_solved(design, solver)
   claim result.worst() <= (old best).worst()
 
   var has_improved = true
@@ -169,7 +170,7 @@ fn mix_parities(design: Design, solver: Solver, take best: Candidate) -> Candida
 fn fit_better(design: Design, solver: Solver, parities: [Int], best: Candidate) -> Candidate? {
   proved require is_for(design, solver), can_have_all(design, parities), best.is_measured(design)
   claim if result is some(found) {
-    found.is_sound(design, solver) and found.is_measured(design) and found.worst() <= best.worst()
+    found.is_solved(design, solver) and found.worst() <= best.worst()
   }
 
   claim rules_out(design, parities, (result else best).worst())
@@ -180,7 +181,7 @@ fn fit_better(design: Design, solver: Solver, parities: [Int], best: Candidate) 
 
 fn fit(design: Design, solver: Solver, parities: [Int], tolerance: Int) -> Candidate? {
   proved require is_for(design, solver), can_have_all(design, parities)
-  claim if result is some(found) { found.is_sound(design, solver) and found.is_measured(design) }
+  claim if result is some(found) { found.is_solved(design, solver) }
   claim rules_out(design, parities, if result is some(found) { found.worst() } else { tolerance })
 
   points = design.point_count()
@@ -196,6 +197,7 @@ fn fit(design: Design, solver: Solver, parities: [Int], tolerance: Int) -> Candi
   found = Candidate { parities, counts, misfits }
   proof solution_is_sound(design, solver, cells, found)
   proof solution_is_best(design, solver, cells, found)
+  proof solution_is_settled(design, solver, cells, found)
   found
 }
 

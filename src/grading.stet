@@ -64,6 +64,38 @@ pub spec fn Grading.beats(self, design: Design, other: Grading) -> Bool {
   }
 }
 
+// Each count is as near as it can be too, and not only the worst. While the sizes keep their
+// parities, none can fit better unless another is changed to fit as badly as that one did.
+pub spec fn Grading.is_settled(self, design: Design) -> Bool {
+  every rival: Grading {
+    if rival.keeps_rules(design) and rival.has_parities_of(self) {
+      not rival.improves(design, self)
+    }
+  }
+}
+
+pub spec fn Grading.improves(self, design: Design, other: Grading) -> Bool {
+  @is_complete(design) and other.is_complete(design) and any size in 0..design.sizes.size {
+    any point in 0..design.slopes.size + 1 { @improves_at(design, other, size, point) }
+  }
+}
+
+// The count at this point differs from the other's, and each that differs fits better than it did.
+pub spec fn Grading.improves_at(
+  self,
+  design: Design,
+  other: Grading,
+  size: Int,
+  point: Int,
+) -> Bool {
+  @counts[size][point] != other.counts[size][point] and every changed in 0..design.sizes.size {
+    every at in 0..design.slopes.size + 1 {
+      @counts[changed][at] == other.counts[changed][at]
+        or @misfit(design, changed, at) < other.misfit(design, size, point)
+    }
+  }
+}
+
 pub spec fn Grading.fits_within(self, design: Design, tolerance: Int) -> Bool {
   @is_complete(design) and every size in 0..design.sizes.size {
     every point in 0..design.slopes.size + 1 { @misfit(design, size, point) < tolerance }
@@ -76,6 +108,11 @@ pub spec fn Grading.misfit(self, design: Design, size: Int, point: Int) -> Int {
 
 pub spec fn Grading.has_one_parity(self) -> Bool {
   every size in 0..@counts.size { @parity(size) == @parity(0) }
+}
+
+pub spec fn Grading.has_parities_of(self, other: Grading) -> Bool {
+  @counts.size == other.counts.size
+    and every size in 0..@counts.size { @parity(size) == other.parity(size) }
 }
 
 pub spec fn Grading.parity(self, size: Int) -> Int { (@counts[size].first() else 0).floor_mod(2) }

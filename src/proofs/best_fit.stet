@@ -3,6 +3,16 @@
 
 part of counts
 
+spec fn Candidate.is_solved(self, design: Design, solver: Solver) -> Bool {
+  @is_sound(design, solver) and @is_measured(design) and @is_settled(design)
+}
+
+spec fn Candidate.is_settled(self, design: Design) -> Bool {
+  opaque
+
+  every chosen: Grading { not @gives(design, chosen) or chosen.is_settled(design) }
+}
+
 spec fn Candidate.worst(self) -> Int { @misfits.first() else 0 }
 
 spec fn Candidate.is_measured(self, design: Design) -> Bool {
@@ -178,6 +188,58 @@ proof fn solution_is_best(design: Design, solver: Solver, cells: [Cell], found: 
   solver_speaks_for_design(design, solver, found.parities, cells, found.worst())
 }
 
+proof fn solution_is_settled(design: Design, solver: Solver, cells: [Cell], found: Candidate) {
+  require is_for(design, solver), are_cells_for(design, found.parities, cells)
+  require found.is_sound(design, solver)
+  require every at in 0..cells.size { solver.is_stuck(cells, found.counts, at) }
+  claim found.is_settled(design)
+
+  prove every chosen: Grading {
+    if found.gives(design, chosen) { chosen.is_settled(design) }
+  } by {
+    prove has_parities(chosen, found.parities)
+    prove flatten(design, chosen).counts == found.counts
+    prove every rival: Grading {
+      if rival.keeps_rules(design) and rival.has_parities_of(chosen) {
+        not rival.improves(design, chosen)
+      }
+    } by {
+      solver_accepts_rival(design, solver, found.parities, cells, rival)
+      rival_is_no_better(design, solver, cells, chosen, rival)
+    }
+  }
+}
+
+proof fn rival_is_no_better(
+  design: Design,
+  solver: Solver,
+  cells: [Cell],
+  chosen: Grading,
+  rival: Grading,
+) {
+  require chosen.is_complete(design), rival.is_complete(design)
+
+  spec ours = flatten(design, chosen).counts
+  spec theirs = flatten(design, rival).counts
+
+  require solver.accepts(cells, theirs)
+  require every at, cell in cells {
+    cell.ideal == design.ideal_count(size_at(design, at), point_at(design, at))
+      and not solver.is_better_at(cells, theirs, ours, at)
+  }
+
+  claim not rival.improves(design, chosen)
+
+  prove every size in 0..design.sizes.size {
+    every point in 0..design.slopes.size + 1 { not rival.improves_at(design, chosen, size, point) }
+  } by {
+    spec at = place(design, size, point)
+    prove ours[at] == chosen.counts[size][point] and theirs[at] == rival.counts[size][point]
+    prove misfit_of(cells[at].ideal, ours[at]) == chosen.misfit(design, size, point)
+    prove solver.is_better_at(cells, theirs, ours, at)
+  }
+}
+
 // The parities of the sizes from `first` on, as the bits of a number.
 spec fn parity_bits(rival: Grading, first: Int) -> Int {
   require 0 <= first <= rival.counts.size
@@ -211,8 +273,7 @@ proof fn bits_give_parities(design: Design, bits: Int) {
 }
 
 proof fn choice_is_best(design: Design, best: Candidate, chosen: Grading) {
-  require best.is_measured(design), chosen.is_complete(design)
-  require every size, counts in chosen.counts { best.has_counts(design, size, counts) }
+  require best.is_measured(design), best.gives(design, chosen)
   require every rival: Grading {
     if best.loses_to(design, rival) { design.sizes.size > 12 and not rival.has_one_parity() }
   }

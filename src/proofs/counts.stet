@@ -138,9 +138,14 @@ spec fn Candidate.has_counts(self, design: Design, size: Int, counts: [Int]) -> 
     and every point, count in counts { count == @count(design, size, point) }
 }
 
+spec fn Candidate.gives(self, design: Design, chosen: Grading) -> Bool {
+  @counts.size == cell_count(design)
+    and chosen.is_complete(design)
+    and every size, counts in chosen.counts { @has_counts(design, size, counts) }
+}
+
 proof fn choice_keeps_rules(design: Design, solver: Solver, best: Candidate, chosen: Grading) {
-  require best.is_sound(design, solver), chosen.is_complete(design)
-  require every size, counts in chosen.counts { best.has_counts(design, size, counts) }
+  require best.is_sound(design, solver), best.gives(design, chosen)
   require every size in 0..design.sizes.size {
     limits_size(solver.limits, design, size, design.sizes.size)
   }
