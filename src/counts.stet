@@ -7,7 +7,7 @@ part proofs/counts, proofs/best_fit
 
 import ./design { Design }
 import ./grading { Grading, can_shape, suits_point, suits_size }
-import ./solver { Cell, Limit, Rival, Solver, fit_within, misfit_of }
+import ./solver { Cell, Limit, Rival, Solver, Tolerance, fit_within, max_tolerance, misfit_of }
 
 // Each size doubles the time that it takes to try every choice of parities.
 const max_sizes_for_full_search = 12
@@ -119,7 +119,7 @@ fn fit_one_parity(design: Design, solver: Solver, parity: Int) -> Candidate {
     if result.loses_to(design, rival) { not rival.has_one_parity() or rival.parity(0) != parity }
   }
 
-  fit(design, solver, List.filled(design.sizes.size, parity), Int.max_value())
+  fit(design, solver, List.filled(design.sizes.size, parity), max_tolerance)
     else panic("the same count at every point meets every limit")
 }
 
@@ -179,7 +179,7 @@ fn fit_better(design: Design, solver: Solver, parities: [Int], best: Candidate) 
   if candidate.misfits < best.misfits { candidate } else { none }
 }
 
-fn fit(design: Design, solver: Solver, parities: [Int], tolerance: Int) -> Candidate? {
+fn fit(design: Design, solver: Solver, parities: [Int], tolerance: Tolerance) -> Candidate? {
   proved require is_for(design, solver), can_have_all(design, parities)
   claim if result is some(found) { found.is_solved(design, solver) }
   claim rules_out(design, parities, if result is some(found) { found.worst() } else { tolerance })

@@ -6,10 +6,21 @@
 
 part proofs/solver
 
+must only panic explicitly
+
 import ./design { parts }
+import ./shaping { max_count }
+
+// This allows an error of ten million stitches, which is more than any design needs.
+pub const max_tolerance = 20 * max_count * parts
+
+pub type Tolerance = Int where 0 <= it <= max_tolerance
 
 // A count to choose, from `least`, `least + step` and so on. `ideal` is in `parts` of a stitch.
-pub data Cell { ideal: Int, least: Int, step: Int } where step >= 1
+pub data Cell { ideal: Int, least: Int, step: Int }
+  where 0 <= ideal <= max_count * parts
+    and 1 <= least <= 3 * max_count
+    and 1 <= step <= 2 * max_count
 
 pub spec fn Cell.allows(self, count: Int) -> Bool {
   count >= @least and (count - @least) % @step == 0
@@ -30,6 +41,7 @@ pub spec fn fit_within(cells: [Cell], counts: [Int], tolerance: Int) -> Bool {
 }
 
 pub fn Cell.misfit(self, count: Int) -> Int {
+  proved require 0 <= count <= 100 * max_count
   claim result == misfit_of(@ideal, count)
 
   excess = count * parts - @ideal
@@ -37,6 +49,7 @@ pub fn Cell.misfit(self, count: Int) -> Int {
 }
 
 fn Cell.round_up(self, count: Int) -> Int {
+  proved require 0 <= count <= 100 * max_count
   claim if count >= @least { @allows(result) }
   claim count <= result < count + @step
 
@@ -50,7 +63,7 @@ fn Cell.round_down(self, count: Int) -> Int? {
   if count < @least { none } else { @least + (count - @least).round_down(@step) }
 }
 
-fn Cell.lowest_worth_trying(self, tolerance: Int) -> Int {
+fn Cell.lowest_worth_trying(self, tolerance: Tolerance) -> Int {
   claim @allows(result)
   claim result == @least or (result - @step) * parts < @ideal - tolerance / 2
 
@@ -58,7 +71,7 @@ fn Cell.lowest_worth_trying(self, tolerance: Int) -> Int {
 }
 
 // The count of `cell` may be at most `slack` more than that of `other`.
-pub data Limit { cell: Size, other: Size, slack: Int }
+pub data Limit { cell: Size, other: Size, slack: Size }
 
 pub spec fn Limit.is_met(self, counts: [Int]) -> Bool {
   @cell < counts.size and @other < counts.size and counts[@cell] <= counts[@other] + @slack
@@ -72,6 +85,9 @@ pub type Solver {
   limits_on: List<List<Size>>,
 }
   claim every position, limit in @limits { is_indexed(@limits_on, limit, position) }
+  claim every positions in @limits_on {
+    every position in positions { position < @limits.size }
+  }
 
 spec fn is_indexed(limits_on: [List<Size>], limit: Limit, position: Int) -> Bool {
   limit.cell < limits_on.size
@@ -79,6 +95,8 @@ spec fn is_indexed(limits_on: [List<Size>], limit: Limit, position: Int) -> Bool
     and limit.other < limits_on.size
     and limits_on[limit.other].has(position)
 }
+
+pub spec fn Solver.cell_count(self) -> Int { @limits_on.size }
 
 pub spec fn Solver.accepts(self, cells: [Cell], counts: [Int]) -> Bool {
   are_allowed(cells, counts) and every limit in @limits { limit.is_met(counts) }
@@ -111,7 +129,8 @@ pub spec fn Solver.is_better_at(self, cells: [Cell], rival: [Int], counts: [Int]
 }
 
 pub fn Solver.new(cell_count: Size, take limits: List<Limit>) -> Solver {
-  claim result.limits == old limits
+  proved require every limit in limits { limit.cell < cell_count and limit.other < cell_count }
+  claim result.limits == old limits and result.cell_count() == cell_count
 
   var limits_on = List.filled(cell_count, List<Size>())
   for position, limit in limits {
@@ -124,7 +143,9 @@ pub fn Solver.new(cell_count: Size, take limits: List<Limit>) -> Solver {
 
 // Returns counts that meet the limits, of which none can fit better unless another comes to fit as
 // badly. It may give up, and return none, if no such counts have every misfit below `tolerance`.
-pub fn Solver.solve(self, cells: [Cell], tolerance: Int) -> List<Int>? {
+pub fn Solver.solve(self, cells: [Cell], tolerance: Tolerance) -> List<Int>? {
+  proved require cells.size == @cell_count()
+  claim if result is some(found) { fit_within(cells, found, max_tolerance) }
   claim if result is some(found) { @accepts(cells, found) }
   claim if result is some(found) {
     every at in 0..cells.size { @is_stuck(cells, found, at) }
@@ -155,7 +176,9 @@ pub fn Solver.solve(self, cells: [Cell], tolerance: Int) -> List<Int>? {
 
 // Moves one count toward its ideal, by the whole way, or else by half of it, and so on.
 fn Solver.improve(self, cells: [Cell], counts: [Int], at: Size) -> List<Int>? {
-  proved require @accepts(cells, counts)
+  proved require cells.size == @cell_count(), at < cells.size
+  proved require @accepts(cells, counts), fit_within(cells, counts, max_tolerance)
+  claim if result is some(found) { fit_within(cells, found, max_tolerance) }
   claim if result is some(found) { @accepts(cells, found) }
   claim if result is none { @is_stuck(cells, counts, at) }
 
@@ -197,11 +220,13 @@ fn Solver.settle(
   take counts: List<Int>,
   take pending: List<Size>,
   direction: Direction,
-  tolerance: Int,
+  tolerance: Tolerance,
 ) -> List<Int>? {
-  proved require are_allowed(cells, counts)
+  proved require cells.size == @cell_count(), every position in pending { position < @limits.size }
+  proved require are_allowed(cells, counts), fit_within(cells, counts, max_tolerance)
   proved require every index, limit in @limits { limit.is_met(counts) or pending.has(index) }
   claim if result is some(found) { @accepts(cells, found) }
+  claim if result is some(found) { fit_within(cells, found, max_tolerance) }
   claim if result is none {
     every rival: Rival {
       not @is_guided(cells, old counts, rival, direction, tolerance)

@@ -7,17 +7,17 @@ const tied: List<Limit> = [
 
 test "a free count is the nearest, and the roomier of two that are as near" {
   cells = [even_cell(0), even_cell(40), even_cell(41)]
-  expect Solver.new(3, []).solve(cells, Int.max_value()) == [2, 40, 42]
+  expect Solver.new(3, []).solve(cells, max_tolerance) == [2, 40, 42]
 }
 
 test "two counts that are tied share the error" {
   cells = [even_cell(0), even_cell(1_000_000)]
-  expect Solver.new(2, tied).solve(cells, Int.max_value()) == [500_000, 500_000]
+  expect Solver.new(2, tied).solve(cells, max_tolerance) == [500_000, 500_000]
 }
 
 test "it gives up on an odd count that's tied to an even one" {
   cells = [even_cell(40), Cell { ..even_cell(40), least: 1 }]
-  expect Solver.new(2, tied).solve(cells, each(20 * parts, Int.max_value())) is none
+  expect Solver.new(2, tied).solve(cells, each(20 * parts, max_tolerance)) is none
 }
 
 type Position = Size where it < 3

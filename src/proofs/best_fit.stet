@@ -66,13 +66,14 @@ spec fn flatten(design: Design, rival: Grading) -> Rival {
 spec fn is_needed(design: Design, limit: Limit) -> Bool {
   opaque
 
-  every rival: Grading {
+  max(limit.cell, limit.other) < cell_count(design) and every rival: Grading {
     not rival.keeps_rules(design) or limit.is_met(flatten(design, rival).counts)
   }
 }
 
 spec fn is_for(design: Design, solver: Solver) -> Bool {
   (every size in 0..design.sizes.size { design.has_every_point(size) })
+    and solver.cell_count() == cell_count(design)
     and every limit in solver.limits { is_needed(design, limit) }
 }
 
