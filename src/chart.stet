@@ -3,8 +3,8 @@
 part proofs/chart
 
 import ./design { Density, Design, Gauge, Inches, Length, Measurement, parts }
-import ./grading { can_shape, suits_size }
-import ./shaping { Rhythm, SlopeRule, are_easy_to_follow, spread }
+import ./grading { can_shape, max_stitches, suits_size }
+import ./shaping { Rhythm, RowNumber, SlopeRule, are_easy_to_follow, max_count, max_row, spread }
 
 pub data Row {
   // The count once the row has been worked.
@@ -97,6 +97,7 @@ spec fn is_shaped(
 // Takes the row and the count of each of the size's measuring points.
 pub fn make_chart(design: Design, size: Size, point_rows: [Int], counts: [Int]) -> Chart {
   proved require design.is_placed(size, point_rows), suits_size(design, size, counts)
+  proved require every count in counts { count <= max_stitches }
   claim result.is_complete(design) and add_up(result.rows)
   claim every row in result.rows { row.stitches >= max(1, design.repeat.edge_stitches) }
   claim every slope in 0..design.slopes.size { result.shapes_slope(design, size, slope) }
@@ -126,7 +127,7 @@ pub fn make_chart(design: Design, size: Size, point_rows: [Int], counts: [Int]) 
     proof totals_at_ends(rhythms, from, to)
     prove every row in from + 1..to + 1 {
       is_permitted(rule, design.direction(size, slope), row, step_on(rhythms, row))
-        and total_by(rhythms, row) >= min(0, change)
+        and min(0, change) <= total_by(rhythms, row) <= max(0, change)
     } by {
       row_is_permitted(rhythms, rule, change, from, to, row)
     }
@@ -149,9 +150,16 @@ pub fn make_chart(design: Design, size: Size, point_rows: [Int], counts: [Int]) 
 }
 
 // Adds the rows up to and including `last_row`.
-fn work_rows(edit rows: List<Row>, rhythms: [Rhythm], last_row: Int) {
+fn work_rows(edit rows: List<Row>, rhythms: [Rhythm], last_row: RowNumber) {
   spec from = old rows.size - 1
   proved require 1 <= rows.size <= last_row + 1, add_up(rows), total_by(rhythms, rows.size - 1) == 0
+  proved require rhythms.size <= 2,
+    every rhythm in rhythms { rhythm.is_in_range() and rhythm.step.abs() <= max_count }
+  proved require 0 <= rows[rows.size - 1].stitches <= max_stitches
+  proved require every row in rows.size..last_row + 1 {
+    total_by(rhythms, row).abs() <= max_stitches
+  }
+
   claim rows.size == last_row + 1 and (old rows).is_prefix_of(rows) and add_up(rows)
   claim every row in from + 1..rows.size { rows[row].shaping == step_on(rhythms, row) }
   claim every row in from..rows.size {
@@ -173,7 +181,8 @@ fn work_rows(edit rows: List<Row>, rhythms: [Rhythm], last_row: Int) {
 
 // Returns how much longer `count` stitches or rows are than what was drawn.
 fn error(count: Int, per_inch: Density, drawn: Length) -> Inches {
-  claim if count >= 0 { measures(count, per_inch, drawn.units + result.units) }
+  proved require 0 <= count <= max_row
+  claim measures(count, per_inch, drawn.units + result.units)
 
   Inches.units((2 * count * parts + per_inch.units) / (2 * per_inch.units) - drawn.units)
 }

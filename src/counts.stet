@@ -6,11 +6,14 @@
 part proofs/counts, proofs/best_fit
 
 import ./design { Design }
-import ./grading { Grading, can_shape, suits_point, suits_size }
+import ./grading { Grading, can_shape, max_stitches, suits_point, suits_size }
 import ./solver { Cell, Limit, Rival, Solver, Tolerance, fit_within, max_tolerance, misfit_of }
 
 // Each size doubles the time that it takes to try every choice of parities.
 const max_sizes_for_full_search = 12
+
+// A cell's position has to fit in a Size.
+const max_cells = 1 << 56
 
 data Candidate {
   parities: List<Int>,
@@ -23,9 +26,16 @@ data Candidate {
 pub fn choose_counts(design: Design, point_rows: [List<Int>]) -> List<List<Int>> {
   proved require design.are_placed(point_rows), design.is_acceptable()
   claim Grading { counts: result }.keeps_rules(design)
-  claim Grading { counts: result }.is_best(design)
-  claim Grading { counts: result }.is_settled(design)
+  claim every counts in result {
+    every count in counts { count <= max_stitches }
+  }
 
+  // Without this `every`, the prover won't attempt the claim that `grade` never panics.
+  claim every graded: Grading {
+    if graded.counts == result { graded.is_best(design) and graded.is_settled(design) }
+  }
+
+  if design.sizes.size > max_cells / design.point_count() { design.exceeds_memory() }
   solver = Solver.new(design.sizes.size * design.point_count(), list_limits(design, point_rows))
 
   // Any number of even repeats is even, so the edge stitches may leave no choice.
@@ -51,13 +61,16 @@ pub fn choose_counts(design: Design, point_rows: [List<Int>]) -> List<List<Int>>
 }
 
 fn cell_at(design: Design, size: Size, point: Size) -> Size {
+  proved require cell_count(design) <= max_cells,
+    size < design.sizes.size,
+    point <= design.slopes.size
   claim result == place(design, size, point)
 
   size * design.point_count() + point
 }
 
 fn list_limits(design: Design, point_rows: [List<Int>]) -> List<Limit> {
-  proved require design.are_placed(point_rows)
+  proved require cell_count(design) <= max_cells, design.are_placed(point_rows)
   claim every limit in result { is_needed(design, limit) }
   claim every size in 0..design.sizes.size { limits_size(result, design, size, design.sizes.size) }
 
@@ -73,7 +86,7 @@ fn list_limits(design: Design, point_rows: [List<Int>]) -> List<Limit> {
 // One end of a slope may have more stitches only if it's drawn wider, and only as many more as the
 // rows between can shape.
 fn slope_limits(design: Design, size: Size, rows: [Int]) -> List<Limit> {
-  proved require design.is_placed(size, rows)
+  proved require cell_count(design) <= max_cells, design.is_placed(size, rows)
   claim every limit in result { is_needed(design, limit) }
   claim every slope in 0..design.slopes.size { limits_slope(result, design, size, slope) }
 
@@ -94,6 +107,7 @@ fn slope_limits(design: Design, size: Size, rows: [Int]) -> List<Limit> {
 
 // A size can't have more stitches than another, wherever it's drawn narrower.
 fn order_limits(design: Design, size: Size, other: Size) -> List<Limit> {
+  proved require cell_count(design) <= max_cells
   proved require design.has_every_point(size), design.has_every_point(other)
   claim every limit in result { is_needed(design, limit) }
   claim every point in 0..design.slopes.size + 1 {
@@ -119,6 +133,7 @@ fn fit_one_parity(design: Design, solver: Solver, parity: Int) -> Candidate {
     if result.loses_to(design, rival) { not rival.has_one_parity() or rival.parity(0) != parity }
   }
 
+  proof one_count_fits_everywhere(design, parity)
   fit(design, solver, List.filled(design.sizes.size, parity), max_tolerance)
     else panic("the same count at every point meets every limit")
 }
@@ -169,6 +184,7 @@ fn mix_parities(design: Design, solver: Solver, take best: Candidate) -> Candida
 
 fn fit_better(design: Design, solver: Solver, parities: [Int], best: Candidate) -> Candidate? {
   proved require is_for(design, solver), can_have_all(design, parities), best.is_measured(design)
+  proved require design.sizes.size > 0
   claim if result is some(found) {
     found.is_solved(design, solver) and found.worst() <= best.worst()
   }
@@ -183,6 +199,7 @@ fn fit(design: Design, solver: Solver, parities: [Int], tolerance: Tolerance) ->
   proved require is_for(design, solver), can_have_all(design, parities)
   claim if result is some(found) { found.is_solved(design, solver) }
   claim rules_out(design, parities, if result is some(found) { found.worst() } else { tolerance })
+  claim result is not none or design.sizes.size > 0
 
   points = design.point_count()
   cells = List.filled_by(design.sizes.size * points, at => {

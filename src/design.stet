@@ -2,13 +2,14 @@
 
 part refusals
 
-import ./shaping { Count, PositiveCount, SlopeRule }
+import ./shaping { Count, PositiveCount, SlopeRule, max_count, max_row }
 
 // Four places hold a sixteenth of an inch exactly.
 pub type Inches = Decimal(4)
 pub type PerInch = Decimal(4)
 
-// At these limits, a piece is a million stitches wide and a million rows high.
+// At these limits, a piece is a million stitches wide and a million rows high, apart from the
+// rows that its ledges wait for.
 pub type Length = Inches where 0 <= it <= 10_000
 pub type Density = PerInch where 0 < it <= 100
 
@@ -90,7 +91,7 @@ pub spec fn Design.ideal_row(self, size: Int, point: Int) -> Int {
 // The row that a point belongs on.
 pub spec fn Design.row_of(self, size: Int, point: Int) -> Int {
   require 0 <= size < @sizes.size, 0 <= point < @sizes[size].size, point <= @slopes.size
-  claim result >= 0
+  claim 0 <= result <= point * max_count
 
   if point == 0 { return 0 }
   below = @row_of(size, point - 1)
@@ -105,7 +106,7 @@ pub spec fn Design.is_placed(self, size: Int, rows: [Int]) -> Bool {
     and @sizes[size].size == @slopes.size + 1
     and rows.size == @slopes.size + 1
     and rows[0] == 0
-    and (every slope in 0..@slopes.size { 0 <= rows[slope] <= rows[slope + 1] })
+    and (every slope in 0..@slopes.size { 0 <= rows[slope] <= rows[slope + 1] <= max_row })
     and every point, row in rows { row == @row_of(size, point) }
 }
 
@@ -115,6 +116,8 @@ pub spec fn Design.are_placed(self, point_rows: [List<Int>]) -> Bool {
 
 // Returns the width that's drawn, in `parts` of a stitch.
 pub fn Design.drawn_stitches(self, size: Size, point: Size) -> Int {
+  proved require @has_every_point(size), point <= @slopes.size
+
   @sizes[size][point].width.units * @gauge.stitches_per_inch.units
 }
 
@@ -167,7 +170,9 @@ fn Design.rows_of_points(self, size: Size) -> List<Int> {
     top = outline[slope + 1]
     nearest = (top.height.units * @gauge.rows_per_inch.units + parts / 2) / parts
     is_straight = top.width == outline[slope].width
-    rows.push(max(nearest, if is_straight { rows[slope] } else { rule.next_row(rows[slope]) }))
+    row = max(nearest, if is_straight { rows[slope] } else { rule.next_row(rows[slope]) })
+    if row > max_row { @exceeds_memory() }
+    rows.push(row)
   }
 
   rows
@@ -185,4 +190,11 @@ fn Design.check_steepness(self, size: Size, rows: [Int]) fails Problem {
     possible = rule.capacity(rows[slope], rows[slope + 1])
     if needed > possible { fail :too_steep(size, slope, needed, possible) }
   }
+}
+
+// The only panic that can be reached. It takes hundreds of gigabytes of design or of rows.
+pub fn Design.exceeds_memory(self) -> never {
+  proved require @slopes.size > 40_000 or @sizes.size > 1_000_000_000_000
+
+  panic("the charts would be too large for memory")
 }

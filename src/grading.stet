@@ -3,6 +3,9 @@
 import ./design { Design }
 import ./solver { misfit_of }
 
+// No count that's chosen comes near this.
+pub const max_stitches = 100_000_000
+
 // Any choice of a count for each size at each measuring point.
 pub spec data Grading { counts: List<List<Int>> }
 

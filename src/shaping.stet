@@ -8,6 +8,11 @@ pub const max_count = 1_000_000
 pub type Count = Int where 0 <= it <= max_count
 pub type PositiveCount = Int where 1 <= it <= max_count
 
+// A chart with this many rows would take 640 GB.
+pub const max_row = 40_000 * max_count
+
+pub type RowNumber = Int where 0 <= it <= max_row
+
 // How a slope may be shaped. Row r is permitted if `r % period == offset`, where the cast-on is
 // row 0. So a period of 2 with an offset of 1 permits rows 1, 3, 5 and so on.
 pub data SlopeRule {
@@ -43,6 +48,8 @@ pub spec fn Rhythm.total_by(self, row: Int) -> Int {
 pub spec fn Rhythm.lies_between(self, from: Int, to: Int) -> Bool {
   from < @first_row and @ends_on() <= to
 }
+
+pub spec fn Rhythm.is_in_range(self) -> Bool { @first_row >= 0 and @ends_on() <= max_row }
 
 pub spec fn Rhythm.obeys(self, rule: SlopeRule) -> Bool {
   @first_row % rule.period == rule.offset
@@ -80,20 +87,20 @@ pub spec fn SlopeRule.room(self, from: Int, to: Int) -> Int {
 }
 
 // Returns the first permitted row above `row`.
-pub fn SlopeRule.next_row(self, row: Int) -> Int {
+pub fn SlopeRule.next_row(self, row: RowNumber) -> Int {
   claim result == @first_above(row)
 
   (@cycle(row) + 1) * @period + @offset
 }
 
 // Counts the permitted rows above `from`, up to and including `to`.
-fn SlopeRule.rows_between(self, from: Int, to: Int) -> Int { @cycle(to) - @cycle(from) }
+fn SlopeRule.rows_between(self, from: RowNumber, to: RowNumber) -> Int { @cycle(to) - @cycle(from) }
 
 // Numbers the permitted rows, and returns the number of the last one at or below `row`.
-fn SlopeRule.cycle(self, row: Int) -> Int { (row - @offset).floor_div(@period) }
+fn SlopeRule.cycle(self, row: RowNumber) -> Int { (row - @offset).floor_div(@period) }
 
 // Returns the most stitches that each side can gain or lose between two rows.
-pub fn SlopeRule.capacity(self, from: Int, to: Int) -> Int {
+pub fn SlopeRule.capacity(self, from: RowNumber, to: RowNumber) -> Int {
   claim result == @room(from, to)
 
   @rows_between(from, to) * @max_step
@@ -101,8 +108,8 @@ pub fn SlopeRule.capacity(self, from: Int, to: Int) -> Int {
 
 // Returns the rhythms that add `change` stitches to each side above row `from`, as evenly as
 // possible. The steeper one comes first, and the last ends on the last permitted row up to `to`.
-pub fn spread(rule: SlopeRule, from: Int, to: Int, change: Int) -> List<Rhythm> {
-  proved require from >= 0, change.abs() <= rule.room(from, to)
+pub fn spread(rule: SlopeRule, from: RowNumber, to: RowNumber, change: Int) -> List<Rhythm> {
+  proved require change.abs() <= rule.room(from, to)
   claim are_easy_to_follow(result)
   claim result.sum(rhythm => rhythm.step * rhythm.times) == change
   claim every rhythm in result { rhythm.lies_between(from, to) }
@@ -131,8 +138,13 @@ spec fn fills(rhythms: [Rhythm], first: Int, period: Int, rows: Int, change: Int
 }
 
 // A gentle slope takes one stitch at a time, at two intervals that are one period apart.
-fn vary_interval(first_permitted: Int, period: Int, rows: Int, change: Int) -> List<Rhythm> {
-  proved require period >= 1, 1 <= change.abs() <= rows
+fn vary_interval(
+  first_permitted: RowNumber,
+  period: PositiveCount,
+  rows: Int,
+  change: Int,
+) -> List<Rhythm> {
+  proved require 1 <= change.abs() <= rows, first_permitted + (rows - 1) * period <= max_row
   claim fills(result, first_permitted, period, rows, change)
   claim every rhythm in result { rhythm.step == change.sign() }
 
@@ -149,8 +161,14 @@ fn vary_interval(first_permitted: Int, period: Int, rows: Int, change: Int) -> L
 }
 
 // A steep slope uses every permitted row, with two steps that are one stitch apart.
-fn vary_step(first_row: Int, interval: Int, rows: Int, change: Int) -> List<Rhythm> {
-  proved require interval >= 1, 1 <= rows < change.abs()
+fn vary_step(
+  first_row: RowNumber,
+  interval: PositiveCount,
+  rows: Int,
+  change: Int,
+) -> List<Rhythm> {
+  proved require 1 <= rows < change.abs() <= Int.max_value(),
+    first_row + (rows - 1) * interval <= max_row
   claim fills(result, first_row, interval, rows, change)
   claim every rhythm in result {
     rhythm.step.sign() == change.sign() and rhythm.step.abs() <= change.abs().ceil_div(rows)
@@ -166,13 +184,20 @@ fn vary_step(first_row: Int, interval: Int, rows: Int, change: Int) -> List<Rhyt
 
 // Returns a rhythm that starts counting its rows where this one ends.
 fn Rhythm.followed_by(self, step: Int, interval: Int, times: Int) -> Rhythm {
+  proved require @is_in_range(), 1 <= interval <= 2 * max_row, times >= 1
+
   Rhythm { step, first_row: @last_row() + interval, interval, times }
 }
 
-fn Rhythm.last_row(self) -> Int { @first_row + (@times - 1) * @interval }
+fn Rhythm.last_row(self) -> Int {
+  proved require @is_in_range()
+
+  @first_row + (@times - 1) * @interval
+}
 
 // Returns the stitches that this rhythm adds to each side of a row.
 pub fn Rhythm.shaping_on(self, row: Int) -> Int {
+  proved require @is_in_range()
   claim result == @step_on(row)
 
   if @first_row <= row <= @last_row() and (row - @first_row) % @interval == 0 { @step } else { 0 }

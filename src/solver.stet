@@ -6,8 +6,6 @@
 
 part proofs/solver
 
-must only panic explicitly
-
 import ./design { parts }
 import ./shaping { max_count }
 

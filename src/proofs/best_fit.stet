@@ -18,6 +18,7 @@ spec fn Candidate.worst(self) -> Int { @misfits.first() else 0 }
 spec fn Candidate.is_measured(self, design: Design) -> Bool {
   @counts.size == cell_count(design)
     and @misfits.size == @counts.size
+    and 0 <= @worst() < max_tolerance
     and @parities.size == design.sizes.size
     and every size in 0..design.sizes.size {
       design.has_every_point(size) and every point in 0..design.slopes.size + 1 {
@@ -74,6 +75,7 @@ spec fn is_needed(design: Design, limit: Limit) -> Bool {
 spec fn is_for(design: Design, solver: Solver) -> Bool {
   (every size in 0..design.sizes.size { design.has_every_point(size) })
     and solver.cell_count() == cell_count(design)
+    and cell_count(design) <= max_cells
     and every limit in solver.limits { is_needed(design, limit) }
 }
 
@@ -163,7 +165,13 @@ proof fn solver_speaks_for_design(
   tolerance: Int,
 ) {
   require is_for(design, solver), are_cells_for(design, parities, cells)
-  claim if solver.rules_out(cells, tolerance) { rules_out(design, parities, tolerance) }
+  claim if solver.rules_out(cells, tolerance) {
+    design.sizes.size > 0 and rules_out(design, parities, tolerance)
+  }
+
+  if design.sizes.is_empty() {
+    solver_accepts_rival(design, solver, parities, cells, Grading { counts: [] })
+  }
 
   prove every rival: Grading {
     if is_rival(design, rival, tolerance) and has_parities(rival, parities) {
@@ -180,7 +188,7 @@ proof fn solution_is_best(design: Design, solver: Solver, cells: [Cell], found: 
   require is_for(design, solver), are_cells_for(design, found.parities, cells)
   require found.counts.size == cells.size, found.misfits.size == cells.size
   require every at in 0..cells.size { solver.is_stuck(cells, found.counts, at) }
-  require fit_within(cells, found.counts, found.worst() + 1)
+  require fit_within(cells, found.counts, found.worst() + 1), 0 <= found.worst() < max_tolerance
   require cells.is_empty() or not fit_within(cells, found.counts, found.worst())
   claim found.is_measured(design) and rules_out(design, found.parities, found.worst())
 
@@ -280,4 +288,23 @@ proof fn choice_is_best(design: Design, best: Candidate, chosen: Grading) {
   }
 
   claim chosen.is_best(design)
+}
+
+// A rectangle of one or two repeats keeps every rule, so the solver always has something to find.
+proof fn one_count_fits_everywhere(design: Design, parity: Int) {
+  require can_have(design, parity),
+    every size in 0..design.sizes.size { design.has_every_point(size) }
+  claim any rival: Grading {
+    rival.keeps_rules(design)
+      and rival.fits_within(design, max_tolerance)
+      and every size in 0..design.sizes.size { rival.parity(size) == parity }
+  }
+
+  spec fewest = design.repeat.edge_stitches + design.repeat.stitches
+  spec unit = if design.marked_points.is_empty() { 1 } else { design.repeat.stitches }
+  spec count = if fewest % 2 == parity { fewest } else { fewest + unit }
+  spec rectangle = Grading { counts: design.sizes.map(outline => outline.map(_ => count)) }
+  prove (design.marked_points.is_empty() or design.repeat.fits_whole(count)) and count % 2 == parity
+  prove rectangle.keeps_rules(design) and rectangle.fits_within(design, max_tolerance)
+  prove every size in 0..design.sizes.size { rectangle.parity(size) == parity }
 }

@@ -26,6 +26,7 @@ proof fn totals_at_ends(rhythms: [Rhythm], from: Int, to: Int) {
 proof fn stays_in_bounds(rhythm: Rhythm, row: Int) {
   claim rhythm.step_on(row) == 0 or rhythm.first_row <= row <= rhythm.ends_on()
   claim rhythm.total_by(row) >= if rhythm.step > 0 { 0 } else { rhythm.step * rhythm.times }
+  claim rhythm.total_by(row) <= if rhythm.step > 0 { rhythm.step * rhythm.times } else { 0 }
 }
 
 proof fn row_is_permitted(
@@ -43,7 +44,7 @@ proof fn row_is_permitted(
   }
 
   claim is_permitted(rule, change.sign(), row, step_on(rhythms, row))
-  claim total_by(rhythms, row) >= min(0, change)
+  claim min(0, change) <= total_by(rhythms, row) <= max(0, change)
 
   if rhythms.size >= 1 {
     steps_are_permitted(rhythms[0], rule, row)

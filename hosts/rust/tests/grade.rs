@@ -69,6 +69,28 @@ fn ten_sizes_at_the_largest_length_and_gauge() {
     }
 }
 
+/// Each ledge waits a million rows, which is the most that it can.
+fn ledges(count: i64) -> Design {
+    let mut piece = design(1, 1, &[(0..=count).map(|point| (0, 8 + point % 2)).collect()]);
+    piece.slopes.fill(SlopeRule { period: 1_000_000, offset: 0, max_step: 1 });
+    piece
+}
+
+#[test]
+fn over_forty_billion_rows_end_only_the_call() {
+    let Err(stet::Error::Call(error)) = grade(&ledges(40_001)) else { panic!("it wasn't stopped") };
+    assert_eq!(error.kind, stet::ErrorKind::Aborted);
+    assert!(error.to_string().contains("too large for memory"), "{error}");
+    assert_eq!(grade(&ledges(1)).unwrap()[0].rows.len(), 1_000_001);
+}
+
+#[test]
+fn the_caller_can_limit_the_memory_for_rows() {
+    let result = stet::Limits::new().memory(16 << 20).run(|| grade(&ledges(10)));
+    let Err(stet::Error::Call(error)) = result else { panic!("it wasn't stopped") };
+    assert_eq!(error.kind, stet::ErrorKind::TooLarge);
+}
+
 /// Most choices of odd and even sizes are impossible here, and have to be dismissed quickly.
 #[test]
 fn very_wide_sizes_that_all_cross() {
