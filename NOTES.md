@@ -25,7 +25,7 @@
 10. With up to twelve sizes, the worst error in width is the smallest that the other rules allow.
     With more, it's no larger than if every count were odd, or every count even. A large error at
     one point doesn't excuse a needless one at another.
-11. No design makes `grade` panic, unless its charts would take hundreds of gigabytes.
+11. `grade` always finishes, and doesn't panic unless its charts would take hundreds of gigabytes.
 
 ## Other rules
 - Of two counts that are equally far from the drawing, the larger is preferred. A height that's

@@ -79,12 +79,11 @@ These hold for every call of `grade` that returns:
 10. With up to twelve sizes, no counts that keep these rules have a smaller worst error in width.
     With more, none that are all odd or all even do. And while each size stays odd or even, no count
     can come nearer to the drawing unless another is changed to be at least as far off as it was.
-11. `grade` doesn't panic on any design of up to 40,000 slopes and a trillion sizes. Beyond those,
-    its only panic says that the charts would be too large for memory.
+11. `grade` finishes, and doesn't panic on any design of up to 40,000 slopes and a trillion sizes.
+    Beyond those, its only panic says that the charts would be too large for memory.
 
 ## What's only tested
 
-- That `grade` finishes.
 - With over twelve sizes, that making any one size odd instead of even, or the reverse, wouldn't
   lower the worst error.
 - That the shaping is spread evenly.

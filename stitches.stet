@@ -10,8 +10,9 @@ import ./src/grading { Grading }
 // Returns a chart for each size, in the design's order. Together they're the size-by-row matrix,
 // in which each size has as many rows as its own height needs.
 export fn grade(piece: Design) -> List<Chart> fails Problem {
-  // 11. It doesn't panic, with up to 40,000 slopes and a trillion sizes.
+  // 11. It finishes, and doesn't panic with up to 40,000 slopes and a trillion sizes.
   claim never panics except [Design.exceeds_memory]
+  claim terminates
 
   // 9. A design is only refused for a real problem, and the first one is reported.
   claim succeeds == piece.is_acceptable()

@@ -170,8 +170,13 @@ fn mix_parities(design: Design, solver: Solver, take best: Candidate) -> Candida
 
   var has_improved = true
   while has_improved {
+    decreases (as_digits(best.misfits), Int(has_improved))
+
+    spec before = as_digits(best.misfits)
     has_improved = false
     for size in 0..design.sizes.size {
+      invariant as_digits(best.misfits) <= before - Int(has_improved)
+
       var parities = copy best.parities
       parities[size] = 1 - parities[size]
       best = fit_better(design, solver, parities, best) else continue
@@ -189,9 +194,11 @@ fn fit_better(design: Design, solver: Solver, parities: [Int], best: Candidate) 
     found.is_solved(design, solver) and found.worst() <= best.worst()
   }
 
+  claim if result is some(found) { as_digits(found.misfits) < as_digits(best.misfits) }
   claim rules_out(design, parities, (result else best).worst())
 
   candidate = try fit(design, solver, parities, best.misfits[0] + 1)
+  proof digits_keep_order(candidate.misfits, best.misfits)
   if candidate.misfits < best.misfits { candidate } else { none }
 }
 

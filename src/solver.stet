@@ -4,7 +4,7 @@
 // That's why moving one count, and pushing others along only as far as they have to go, can't get
 // stuck short of the smallest possible worst error.
 
-part proofs/solver
+part proofs/solver, proofs/progress
 
 import ./design { parts }
 import ./shaping { max_count }
@@ -156,14 +156,16 @@ pub fn Solver.solve(self, cells: [Cell], tolerance: Tolerance) -> List<Int>? {
   proof start_is_below_rivals(self, cells, start, tolerance)
   var counts = try @settle(cells, start, all_limits, :up, tolerance)
 
-  // This ends, since each move lowers the list of misfits, when that's compared worst first.
   var has_moved = true
   while has_moved {
     invariant has_moved or every at in 0..cells.size { @is_stuck(cells, counts, at) }
+    decreases (badness(cells, counts, cells.size), Int(has_moved))
 
+    spec before = badness(cells, counts, cells.size)
     has_moved = false
     for at in 0..cells.size {
       invariant has_moved or every done in 0..at { @is_stuck(cells, counts, done) }
+      invariant badness(cells, counts, cells.size) <= before - Int(has_moved)
 
       if @improve(cells, counts, at) is some(better) { (counts, has_moved) = (better, true) }
     }
@@ -179,6 +181,9 @@ fn Solver.improve(self, cells: [Cell], counts: [Int], at: Size) -> List<Int>? {
   claim if result is some(found) { fit_within(cells, found, max_tolerance) }
   claim if result is some(found) { @accepts(cells, found) }
   claim if result is none { @is_stuck(cells, counts, at) }
+  claim if result is some(found) {
+    badness(cells, found, cells.size) < badness(cells, counts, cells.size)
+  }
 
   cell = cells[at]
   misfit = cell.misfit(counts[at])
@@ -201,7 +206,10 @@ fn Solver.improve(self, cells: [Cell], counts: [Int], at: Size) -> List<Int>? {
     if target is some(count) and cell.misfit(count) < misfit {
       var moved = copy counts
       moved[at] = count
-      if @settle(cells, moved, @limits_on[at], direction, misfit) is some(better) { return better }
+      if @settle(cells, moved, @limits_on[at], direction, misfit) is some(better) {
+        proof move_lowers_badness(cells, counts, better, at)
+        return better
+      }
     }
 
     distance /= 2
@@ -231,6 +239,8 @@ fn Solver.settle(
     }
   }
 
+  claim if result is some(found) { only_worsen_within(cells, old counts, found, tolerance) }
+
   // For each cell, how many pushes in a row led to its count, among cells with the same step. Once
   // that reaches the number of cells, some cell has pushed itself, and would do so forever.
   var chain_lengths = List.filled(cells.size, 0)
@@ -242,6 +252,9 @@ fn Solver.settle(
           and are_ranked(rival.leads(counts, direction), chain_lengths)
       }
     }
+
+    invariant only_worsen_within(cells, old counts, counts, tolerance)
+    decreases (room_to_push(counts, direction), pending.size)
 
     Limit { cell, other, slack } = @limits[position]
     if counts[cell] <= counts[other] + slack { continue }

@@ -18,7 +18,7 @@ spec fn Candidate.worst(self) -> Int { @misfits.first() else 0 }
 spec fn Candidate.is_measured(self, design: Design) -> Bool {
   @counts.size == cell_count(design)
     and @misfits.size == @counts.size
-    and 0 <= @worst() < max_tolerance
+    and are_digits(@misfits)
     and @parities.size == design.sizes.size
     and every size in 0..design.sizes.size {
       design.has_every_point(size) and every point in 0..design.slopes.size + 1 {
@@ -188,7 +188,7 @@ proof fn solution_is_best(design: Design, solver: Solver, cells: [Cell], found: 
   require is_for(design, solver), are_cells_for(design, found.parities, cells)
   require found.counts.size == cells.size, found.misfits.size == cells.size
   require every at in 0..cells.size { solver.is_stuck(cells, found.counts, at) }
-  require fit_within(cells, found.counts, found.worst() + 1), 0 <= found.worst() < max_tolerance
+  require fit_within(cells, found.counts, found.worst() + 1), are_digits(found.misfits)
   require cells.is_empty() or not fit_within(cells, found.counts, found.worst())
   claim found.is_measured(design) and rules_out(design, found.parities, found.worst())
 
@@ -307,4 +307,28 @@ proof fn one_count_fits_everywhere(design: Design, parity: Int) {
   prove (design.marked_points.is_empty() or design.repeat.fits_whole(count)) and count % 2 == parity
   prove rectangle.keeps_rules(design) and rectangle.fits_within(design, max_tolerance)
   prove every size in 0..design.sizes.size { rectangle.parity(size) == parity }
+}
+
+// Reads misfits as the digits of a number. A better fit has a lower one, so the search has to end.
+spec fn as_digits(misfits: [Int]) -> Int {
+  opaque
+
+  claim if are_digits(misfits) { 0 <= result < max_tolerance.power(misfits.size) }
+
+  first = misfits.first() else return 0
+  first * max_tolerance.power(misfits.size - 1) + as_digits(misfits[1..])
+}
+
+spec fn are_digits(misfits: [Int]) -> Bool {
+  every misfit in misfits { 0 <= misfit < max_tolerance }
+}
+
+proof fn digits_keep_order(low: [Int], high: [Int]) {
+  require are_digits(low), are_digits(high), low.size == high.size
+  claim if low < high { as_digits(low) < as_digits(high) }
+
+  if low.size > 0 {
+    digits_keep_order(low[1..], high[1..])
+    scaling_keeps_order(low[0], high[0], max_tolerance.power(low.size - 1))
+  }
 }
