@@ -67,6 +67,8 @@ These hold for every call of `grade` that returns:
 2. A marked row holds one or more whole repeats, plus the edge stitches.
 3. A size that's drawn wider never has fewer stitches at the same measuring point.
 4. A slope has at most two rhythms, one after the other, and they give exactly its rows' shaping.
+   They span its permitted rows, and differ by one permitted row in their interval or by one stitch
+   in their step, with the steeper first.
 5. Shaping falls only on permitted rows, and is never more than `max_step`.
 6. A straight side has no shaping, a widening one no decreases, and a narrowing one no increases.
    Every row has at least one stitch, and at least the edge stitches.
@@ -86,7 +88,6 @@ These hold for every call of `grade` that returns:
 
 - With over twelve sizes, that making any one size odd instead of even, or the reverse, wouldn't
   lower the worst error.
-- That the shaping is spread evenly.
 - The Rust caller, and passing values to and from Rust.
 
 ## Where things are

@@ -4,7 +4,9 @@ part proofs/chart
 
 import ./design { Density, Design, Gauge, Inches, Length, Measurement, parts }
 import ./grading { can_shape, max_stitches, suits_size }
-import ./shaping { Rhythm, RowNumber, SlopeRule, are_easy_to_follow, max_count, max_row, spread }
+import ./shaping {
+  Rhythm, RowNumber, SlopeRule, are_easy_to_follow, are_even, max_count, max_row, spread,
+}
 
 pub data Row {
   // The count once the row has been worked.
@@ -90,6 +92,7 @@ spec fn is_shaped(
   to: Int,
 ) -> Bool {
   are_easy_to_follow(rhythms)
+    and are_even(rhythms, design.slopes[slope], from, to)
     and follow(rows, rhythms, from, to)
     and obey(rows, design.slopes[slope], design.direction(size, slope), from, to)
 }

@@ -63,6 +63,25 @@ pub spec fn are_easy_to_follow(rhythms: [Rhythm]) -> Bool {
     or (rhythms.size == 2 and rhythms[1].first_row == rhythms[0].ends_on() + rhythms[1].interval)
 }
 
+// The rhythms span all of a slope's permitted rows, skip none if they take several stitches at
+// once, and differ as little as they can, with the steeper first.
+pub spec fn are_even(rhythms: [Rhythm], rule: SlopeRule, from: Int, to: Int) -> Bool {
+  rhythms.is_empty()
+    or (are_even_from(rhythms, rule.first_above(from), rule.period)
+      and rhythms[rhythms.size - 1].ends_on() + rule.period > to)
+}
+
+spec fn are_even_from(rhythms: [Rhythm], first_permitted: Int, period: Int) -> Bool {
+  steep = rhythms.first() else return false
+  gentle = rhythms[rhythms.size - 1]
+  difference = (steep.step.abs() - gentle.step.abs(), gentle.interval - steep.interval)
+  steep.first_row - steep.interval == first_permitted - period
+    and (rhythms.size == 1 or difference == (1, 0) or difference == (0, period))
+    and every rhythm in rhythms {
+      rhythm.step.abs() == 1 or (rhythm.step.abs() > 1 and rhythm.interval == period)
+    }
+}
+
 pub spec fn SlopeRule.permits(self, row: Int) -> Bool { row % @period == @offset }
 
 pub spec fn SlopeRule.first_above(self, row: Int) -> Int {
@@ -110,7 +129,7 @@ pub fn SlopeRule.capacity(self, from: RowNumber, to: RowNumber) -> Int {
 // possible. The steeper one comes first, and the last ends on the last permitted row up to `to`.
 pub fn spread(rule: SlopeRule, from: RowNumber, to: RowNumber, change: Int) -> List<Rhythm> {
   proved require change.abs() <= rule.room(from, to)
-  claim are_easy_to_follow(result)
+  claim are_easy_to_follow(result) and are_even(result, rule, from, to)
   claim result.sum(rhythm => rhythm.step * rhythm.times) == change
   claim every rhythm in result { rhythm.lies_between(from, to) }
   claim every rhythm in result { rhythm.obeys(rule) and rhythm.step.sign() == change.sign() }
@@ -129,6 +148,8 @@ pub fn spread(rule: SlopeRule, from: RowNumber, to: RowNumber, change: Int) -> L
 // `first`.
 spec fn fills(rhythms: [Rhythm], first: Int, period: Int, rows: Int, change: Int) -> Bool {
   are_easy_to_follow(rhythms)
+    and are_even_from(rhythms, first, period)
+    and rhythms[rhythms.size - 1].ends_on() == first + (rows - 1) * period
     and rhythms.sum(rhythm => rhythm.step * rhythm.times) == change
     and every rhythm in rhythms {
       rhythm.lies_between(first - 1, first + (rows - 1) * period)
