@@ -178,6 +178,9 @@ fn work_rows(edit rows: List<Row>, rhythms: [Rhythm], last_row: RowNumber) {
 
     proof totals_grow(rhythms, row)
     step = rhythms.sum(rhythm => rhythm.shaping_on(row))
+
+    // This rules out overflow, since the count is the slope's first one plus its shaping so far.
+    prove rows[row - 1].stitches.abs() <= 3 * max_stitches and step.abs() <= 2 * max_count
     rows.push(Row { stitches: rows[row - 1].stitches + 2 * step, shaping: step })
   }
 }

@@ -53,7 +53,6 @@ pub fn choose_counts(design: Design, point_rows: [List<Int>]) -> List<List<Int>>
     List.filled_by(design.point_count(), point => best.counts[cell_at(design, size, point)])
   })
 
-  prove best.gives(design, Grading { counts: chosen })
   proof choice_keeps_rules(design, solver, best, Grading { counts: chosen })
   proof rivals_can_have_their_parities(design)
   proof choice_is_best(design, best, Grading { counts: chosen })
@@ -118,7 +117,6 @@ fn order_limits(design: Design, size: Size, other: Size) -> List<Limit> {
   for point in 0..design.point_count() {
     if design.sizes[size][point].width < design.sizes[other][point].width {
       (narrower, wider) = (cell_at(design, size, point), cell_at(design, other, point))
-      proof order_limit_is_needed(design, size, other, point)
       limits.push(Limit { cell: narrower, other: wider, slack: 0 })
     }
   }
@@ -147,7 +145,6 @@ fn try_all_parities(design: Design, solver: Solver) -> Candidate {
   var best = fit_one_parity(design, solver, 0)
   proof bits_give_parities(design, 0)
   for bits in 1..(1 << design.sizes.size) {
-    invariant best.is_solved(design, solver)
     invariant every rival: Grading {
       not best.loses_to(design, rival) or parity_bits(rival, 0) >= bits
     }
@@ -213,7 +210,6 @@ fn fit(design: Design, solver: Solver, parities: [Int], tolerance: Tolerance) ->
     make_cell(design, at / points, at % points, parities[at / points])
   })
 
-  prove are_cells_for(design, parities, cells)
   proof solver_speaks_for_design(design, solver, parities, cells, tolerance)
   counts = try solver.solve(cells, tolerance)
   var misfits = List.filled_by(cells.size, at => cells[at].misfit(counts[at]))

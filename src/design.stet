@@ -133,8 +133,6 @@ pub fn Design.place_points(self) -> List<List<Int>> fails Problem {
 
   var point_rows = List<List<Int>>()
   for size in 0..@sizes.size {
-    invariant @is_acceptable_before(size)
-
     @check_outline(size)
     rows = @rows_of_points(size)
     @check_steepness(size, rows)

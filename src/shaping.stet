@@ -139,7 +139,7 @@ pub fn spread(rule: SlopeRule, from: RowNumber, to: RowNumber, change: Int) -> L
   if change.abs() <= rows {
     vary_interval(rule.next_row(from), rule.period, rows, change)
   } else {
-    prove change.abs().ceil_div(rows) <= rule.max_step
+    proof equal_shares_fit(change.abs(), rows, rule.max_step)
     vary_step(rule.next_row(from), rule.period, rows, change)
   }
 }

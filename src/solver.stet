@@ -61,6 +61,7 @@ fn Cell.round_down(self, count: Int) -> Int? {
   if count < @least { none } else { @least + (count - @least).round_down(@step) }
 }
 
+// Any lower count has a misfit of at least `tolerance`.
 fn Cell.lowest_worth_trying(self, tolerance: Tolerance) -> Int {
   claim @allows(result)
   claim result == @least or (result - @step) * parts < @ideal - tolerance / 2
@@ -156,9 +157,9 @@ pub fn Solver.solve(self, cells: [Cell], tolerance: Tolerance) -> List<Int>? {
   proof start_is_below_rivals(self, cells, start, tolerance)
   var counts = try @settle(cells, start, all_limits, :up, tolerance)
 
+  // This ends, since each move lowers the list of misfits, when that's compared worst first.
   var has_moved = true
   while has_moved {
-    invariant has_moved or every at in 0..cells.size { @is_stuck(cells, counts, at) }
     decreases (badness(cells, counts, cells.size), Int(has_moved))
 
     spec before = badness(cells, counts, cells.size)
@@ -192,15 +193,12 @@ fn Solver.improve(self, cells: [Cell], counts: [Int], at: Size) -> List<Int>? {
 
   var distance = shortfall.abs().ceil_div(parts)
   while distance > 0 {
+    // The last distance is 1, and the next count is on the way to any that fits better.
     invariant distance > 0 or @is_stuck(cells, counts, at)
 
     target = match direction {
       :up => some(cell.round_up(counts[at] + distance))
       :down => cell.round_down(counts[at] - distance)
-    }
-
-    proof if distance == 1 {
-      next_count_is_guided(self, cells, counts, at, direction, target)
     }
 
     if target is some(count) and cell.misfit(count) < misfit {

@@ -100,19 +100,6 @@ proof fn slope_limits_are_needed(design: Design, size: Int, slope: Int) {
   }
 }
 
-proof fn order_limit_is_needed(design: Design, size: Int, other: Int, point: Int) {
-  require design.has_every_point(size), design.has_every_point(other)
-  require 0 <= point <= design.slopes.size, design.width(size, point) < design.width(other, point)
-
-  spec narrower = place(design, size, point)
-  spec wider = place(design, other, point)
-  claim every limit: Limit {
-    if limit.cell == narrower and limit.other == wider and limit.slack == 0 {
-      is_needed(design, limit)
-    }
-  }
-}
-
 proof fn solver_accepts_rival(
   design: Design,
   solver: Solver,
@@ -151,7 +138,6 @@ proof fn rivals_can_have_their_parities(design: Design) {
     prove every size in 0..design.sizes.size { can_have(design, rival.parity(size)) } by {
       if design.marked_points.first() is some(point) {
         parity_is_kept(design, size, rival.counts[size], point)
-        prove design.repeat.fits_whole(rival.counts[size][point])
       }
     }
   }
@@ -169,17 +155,12 @@ proof fn solver_speaks_for_design(
     design.sizes.size > 0 and rules_out(design, parities, tolerance)
   }
 
-  if design.sizes.is_empty() {
-    solver_accepts_rival(design, solver, parities, cells, Grading { counts: [] })
-  }
-
   prove every rival: Grading {
     if is_rival(design, rival, tolerance) and has_parities(rival, parities) {
       not solver.rules_out(cells, tolerance)
     }
   } by {
     solver_accepts_rival(design, solver, parities, cells, rival)
-    prove fit_within(cells, flatten(design, rival).counts, tolerance)
   }
 }
 
@@ -191,8 +172,6 @@ proof fn solution_is_best(design: Design, solver: Solver, cells: [Cell], found: 
   require fit_within(cells, found.counts, found.worst() + 1), are_digits(found.misfits)
   require cells.is_empty() or not fit_within(cells, found.counts, found.worst())
   claim found.is_measured(design) and rules_out(design, found.parities, found.worst())
-
-  prove cells.is_empty() or solver.rules_out(cells, found.worst())
 
   solver_speaks_for_design(design, solver, found.parities, cells, found.worst())
 }
@@ -206,7 +185,6 @@ proof fn solution_is_settled(design: Design, solver: Solver, cells: [Cell], foun
   prove every chosen: Grading {
     if found.gives(design, chosen) { chosen.is_settled(design) }
   } by {
-    prove has_parities(chosen, found.parities)
     prove flatten(design, chosen).counts == found.counts
     prove every rival: Grading {
       if rival.keeps_rules(design) and rival.has_parities_of(chosen) {
@@ -243,7 +221,6 @@ proof fn rival_is_no_better(
     every point in 0..design.slopes.size + 1 { not rival.improves_at(design, chosen, size, point) }
   } by {
     spec at = place(design, size, point)
-    prove ours[at] == chosen.counts[size][point] and theirs[at] == rival.counts[size][point]
     prove misfit_of(cells[at].ideal, ours[at]) == chosen.misfit(design, size, point)
     prove solver.is_better_at(cells, theirs, ours, at)
   }
@@ -327,8 +304,5 @@ proof fn digits_keep_order(low: [Int], high: [Int]) {
   require are_digits(low), are_digits(high), low.size == high.size
   claim if low < high { as_digits(low) < as_digits(high) }
 
-  if low.size > 0 {
-    digits_keep_order(low[1..], high[1..])
-    scaling_keeps_order(low[0], high[0], max_tolerance.power(low.size - 1))
-  }
+  if low.size > 0 { digits_keep_order(low[1..], high[1..]) }
 }

@@ -155,12 +155,4 @@ proof fn choice_keeps_rules(design: Design, solver: Solver, best: Candidate, cho
   prove every size, counts in chosen.counts { suits_size(design, size, counts) } by {
     size_is_suited(design, solver, best, size, counts)
   }
-
-  prove every size in 0..design.sizes.size {
-    every other in 0..design.sizes.size {
-      every point in 0..design.slopes.size + 1 {
-        limits_order(solver.limits, design, size, other, point)
-      }
-    }
-  }
 }

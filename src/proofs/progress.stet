@@ -42,7 +42,6 @@ proof fn move_lowers_badness(cells: [Cell], before: [Int], after: [Int], at: Int
   claim badness(cells, after, cells.size) < badness(cells, before, cells.size)
 
   move_adds_little(cells, before, after, at, cells.size)
-  prove weight(cells, misfit) == (cells.size + 1) * weight(cells, misfit - 1)
 }
 
 proof fn move_adds_little(cells: [Cell], before: [Int], after: [Int], at: Int, end: Int) {

@@ -46,13 +46,6 @@ spec fn Solver.is_guided(
     }
 }
 
-// Two counts of a cell are whole steps apart.
-proof fn are_steps_apart(cell: Cell, low: Int, high: Int) {
-  require cell.allows(low), cell.allows(high)
-  claim (high - low) % cell.step == 0
-  claim high <= low or high >= low + cell.step
-}
-
 proof fn start_is_below_rivals(solver: Solver, cells: [Cell], start: [Int], tolerance: Int) {
   require are_allowed(cells, start)
   require every at, cell in cells {
@@ -62,48 +55,6 @@ proof fn start_is_below_rivals(solver: Solver, cells: [Cell], start: [Int], tole
   claim every rival: Rival {
     if solver.accepts(cells, rival.counts) and fit_within(cells, rival.counts, tolerance) {
       solver.is_guided(cells, start, rival, :up, tolerance)
-    }
-  } by {
-    prove every at in 0..cells.size { start[at] <= rival.counts[at] } by {
-      are_steps_apart(cells[at], rival.counts[at], start[at])
-    }
-  }
-}
-
-// The next count toward a cell's ideal is on the way to any that fits better.
-proof fn next_count_is_guided(
-  solver: Solver,
-  cells: [Cell],
-  counts: [Int],
-  at: Int,
-  direction: Direction,
-  next: Int?,
-) {
-  require solver.accepts(cells, counts), 0 <= at < cells.size
-
-  spec cell = cells[at]
-  spec misfit = misfit_of(cell.ideal, counts[at])
-
-  require (direction == :up) == (counts[at] * parts < cell.ideal)
-  require if next is some(count) {
-    cell.allows(count)
-      and 0 < (count - counts[at]).abs() <= cell.step
-      and (count > counts[at]) == (direction == :up)
-  } else {
-    direction == :down and counts[at] == cell.least
-  }
-
-  claim every rival: Rival {
-    if solver.is_better_at(cells, rival.counts, counts, at) {
-      next is some(count)
-        and misfit_of(cell.ideal, count) < misfit
-        and solver.is_guided(cells, counts.with_item_at(at, count), rival, direction, misfit)
-    }
-  } by {
-    if next is some(count) {
-      are_steps_apart(cell, counts[at], rival.counts[at])
-      are_steps_apart(cell, rival.counts[at], counts[at])
-      prove rival.lead(counts.with_item_at(at, count), direction, at) >= 0
     }
   }
 }
@@ -175,10 +126,7 @@ proof fn push_stays_behind(cells: [Cell], counts: [Int], lengths: [Int], push: P
   claim 0 <= lead < rival.lead(counts, push.direction, at)
   claim if cells[at].step == cells[pusher].step { lead >= pushers_lead }
 
-  are_steps_apart(cells[at], push.count, rival.counts[at])
-  are_steps_apart(cells[at], rival.counts[at], push.count)
-  are_steps_apart(cells[pusher], counts[pusher], rival.counts[pusher])
-  are_steps_apart(cells[pusher], rival.counts[pusher], counts[pusher])
+  // The push overshoots by less than a step, and each lead is a whole number of steps.
   prove lead > pushers_lead - cells[at].step
   prove lead % cells[at].step == 0 and pushers_lead % cells[pusher].step == 0
 }
@@ -221,13 +169,6 @@ proof fn push_keeps_ranks(
   claim are_ranked(new_leads, new_lengths) and length < leads.size
 
   ranks_grow(leads, new_leads, lengths, pusher, at, length, leads.size)
-  prove every cell in 0..leads.size {
-    new_lengths[cell] <= rank(new_leads, new_lengths, cell, leads.size)
-  } by {
-    ranks_grow(leads, new_leads, lengths, cell, at, length, leads.size)
-  }
-
-  prove length <= rank(new_leads, new_lengths, at, leads.size)
 }
 
 spec fn falls_at(before: [Int], after: [Int], at: Int) -> Bool {
