@@ -18,6 +18,13 @@ test "with an odd repeat, each size is odd or even as suits it" {
   expect counts_of(patterned(design, 7, 2, [0])) == [[72, 76], [79, 83], [86, 90]]
 }
 
+test "one size's large error doesn't leave the others with the wrong parity" {
+  // The first size can't go below its 10 edge stitches. The others can all be exact.
+  widths = List.filled_by(each(3, 10, 13), size => 21 * size)
+  design = patterned(drawing(widths.map(cast_on_only)), 1, 10, [])
+  expect counts_of(design).map(counts => counts[0]) == widths.map(width => max(width, 10))
+}
+
 test "a straight side stays straight when one end is rounded to the repeat" {
   expect counts_of(patterned(drawing([[(0, 44), (20, 44)]]), 10, 0, [1])) == [[40, 40]]
 }

@@ -28,5 +28,11 @@ test "only a point that exists can be marked" {
   expect design.place_points() fails :no_such_point(2)
 }
 
-expect "{Problem.too_steep(3, 1, 6, 5)}"
-  == "size 3: slope 1 needs 6 stitches of shaping at each side, but its rows allow 5"
+test "each problem is worded with its numbers" {
+  expect "{Problem.no_such_point(4)}" == "point 4 is marked, but there's no such measuring point"
+  expect "{Problem.wrong_point_count(3, 2, 1)}" == "size 3 needs 2 measurements, but has 1"
+  expect "{Problem.cast_on_not_at_zero(3)}" == "size 3 doesn't start at height 0"
+  expect "{Problem.height_goes_down(3, 2)}" == "size 3: point 2 is below the point before it"
+  expect "{Problem.too_steep(3, 1, 6, 5)}"
+    == "size 3: slope 1 needs 6 stitches of shaping at each side, but its rows allow 5"
+}
