@@ -9,6 +9,8 @@
 - **Which rows are marked?** The designer marks measuring points, the same ones in every size.
 - **What if a slope is drawn steeper than its permitted rows can follow?** The design is refused,
   with the size and the slope, since flattening it would publish another garment.
+- **Should a piece be refused if waiting for permitted rows makes it far taller than it's drawn?**
+  It isn't, and the height errors show it. With a period of a million, a thousand ledges take 16 GB.
 
 ## Rules that must always hold
 1. Each row's count is the previous count plus its shaping, which is the same on both sides. The
@@ -23,9 +25,11 @@
    wait for a permitted row.
 9. A design is refused only for a real problem, and the problem's numbers are right.
 10. With up to twelve sizes, the worst error in width is the smallest that the other rules allow.
-    With more, it's no larger than if every count were odd, or every count even. A large error at
-    one point doesn't excuse a needless one at another.
-11. `grade` always finishes, and doesn't panic unless its charts would take hundreds of gigabytes.
+    With more, it's no larger than if every count were odd, or every count even. No count can come
+    nearer to my drawing, unless a size changes between odd and even, or another count gets as far
+    off as it was.
+11. `grade` always finishes, and doesn't panic unless the design or its charts would take hundreds of
+    gigabytes.
 
 ## Other rules
 - Of two counts that are equally far from the drawing, the larger is preferred. A height that's

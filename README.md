@@ -56,19 +56,22 @@ fn main() -> Result<(), Box<dyn std::error::Error>> {
   inch, and the numbers in a repeat or a slope's rule to a million. Anything outside its range is
   rejected as `InvalidArgument`.
 
-Ten sizes of a sweater take some milliseconds.
+Ten sizes of a sweater take some milliseconds. Each row takes 16 bytes, and a change of width may
+wait a whole `period` of rows, so a short design with huge periods can ask for gigabytes. If designs
+come from strangers, call `grade` inside `stet::Limits::new().memory(…).time(…).run(…)`.
 
 ## What's proved
 
-These hold for every call of `grade` that returns:
+These hold for every design, and for all charts that `grade` returns:
 
 1. Each row's count is the previous count plus its shaping, once for each side. The cast-on has no
    shaping.
 2. A marked row holds one or more whole repeats, plus the edge stitches.
 3. A size that's drawn wider never has fewer stitches at the same measuring point.
 4. A slope has at most two rhythms, one after the other, and they give exactly its rows' shaping.
-   They span its permitted rows, and differ by one permitted row in their interval or by one stitch
-   in their step, with the steeper first.
+   They differ by one permitted row in their interval or by one stitch in their step. The steeper
+   comes first, and the last ends on the last permitted row. They only take several stitches at once
+   if they use every permitted row.
 5. Shaping falls only on permitted rows, and is never more than `max_step`.
 6. A straight side has no shaping, a widening one no decreases, and a narrowing one no increases.
    Every row has at least one stitch, and at least the edge stitches.
@@ -76,19 +79,30 @@ These hold for every call of `grade` that returns:
    ten-thousandth of an inch.
 8. Each point is on the row nearest to its height, or else higher, on the earliest row that it can
    have: that of the point below if it's as wide, and otherwise the next permitted one.
-9. A design is refused exactly when it has one of the problems above. The first problem is the one
-   that's reported, with the right size, point or slope, and numbers.
+9. A design is refused exactly when it's malformed, marks a missing point or is too steep. Its first
+   problem is reported, with the right size, point or slope, and numbers.
 10. With up to twelve sizes, no counts that keep these rules have a smaller worst error in width.
     With more, none that are all odd or all even do. And while each size stays odd or even, no count
     can come nearer to the drawing unless another is changed to be at least as far off as it was.
 11. `grade` finishes, and doesn't panic on any design of up to 40,000 slopes and a trillion sizes.
     Beyond those, its only panic says that the charts would be too large for memory.
 
+The proofs stop here:
+
+- Number 10 compares counts with the points on the rows that 8 gives them. Moving a point to another
+  row might allow a better width.
+- They set no limit on time or memory, and assume that neither runs out.
+- They take Stet's standard library, such as its sort, to work as it says.
+
 ## What's only tested
 
+- That where several choices of odd and even sizes have the same worst error, the lesser errors
+  decide between them.
 - With over twelve sizes, that making any one size odd instead of even, or the reverse, wouldn't
   lower the worst error.
-- The Rust caller, and passing values to and from Rust.
+- The wording of each `Problem`.
+- The Rust caller, and passing values to and from Rust. The ranges of its numbers are checked on
+  every call.
 
 ## Where things are
 
@@ -96,9 +110,10 @@ These hold for every call of `grade` that returns:
 |-|-|
 | stitches.stet | `grade`, and the claims above |
 | src/design.stet, src/refusals.stet | The input, the rows of its points, and refusals |
+| src/grading.stet | What the counts have to meet, and what makes them the best |
 | src/counts.stet, src/solver.stet | The choice of counts at the measuring points |
 | src/shaping.stet | A slope's rhythms |
 | src/chart.stet | The rows and the errors |
 | src/proofs/ | Lemmas |
-| tests/model.tests | Generated designs, checked against a plain model |
+| tests/ | Generated designs, small and extreme, checked against plain models |
 | hosts/rust/ | The caller and its tests, which test/hosts.sh runs |
