@@ -91,6 +91,13 @@ fn the_caller_can_limit_the_memory_for_rows() {
     assert_eq!(error.kind, stet::ErrorKind::TooLarge);
 }
 
+#[test]
+fn the_caller_can_limit_the_time() {
+    let result = stet::Limits::new().time(Duration::from_millis(1)).run(|| grade(&ledges(20)));
+    let Err(stet::Error::Call(error)) = result else { panic!("it wasn't stopped") };
+    assert_eq!(error.kind, stet::ErrorKind::TimedOut);
+}
+
 /// Most choices of odd and even sizes are impossible here, and have to be dismissed quickly.
 #[test]
 fn very_wide_sizes_that_all_cross() {
