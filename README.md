@@ -7,9 +7,11 @@ measurement is from the drawing.
 
 ## Running it
 
-    stet build --lib rust stitches.stet -o dist/rust
-    cargo run --manifest-path hosts/rust/Cargo.toml    # prints a sweater back in ten sizes
-    cargo test --manifest-path hosts/rust/Cargo.toml
+```sh
+stet build --lib rust stitches.stet -o dist/rust
+cargo run --manifest-path hosts/rust/Cargo.toml    # prints a sweater back in ten sizes
+cargo test --manifest-path hosts/rust/Cargo.toml
+```
 
 In your own program, depend on `stet_stitches = { path = "dist/rust" }`. This grades a sleeve:
 
@@ -58,7 +60,16 @@ fn main() -> Result<(), Box<dyn std::error::Error>> {
 
 Ten sizes of a sweater take some milliseconds. Each row takes 16 bytes, and a change of width may
 wait a whole `period` of rows, so a short design with huge periods can ask for gigabytes. If designs
-come from strangers, call `grade` inside `stet::Limits::new().memory(…).time(…).run(…)`.
+come from strangers, limit the call:
+
+```rust
+use std::time::Duration;
+use stet_stitches::{grade, stet, Chart, Design, Problem};
+
+fn grade_with_limits(design: &Design) -> Result<Vec<Chart>, stet::Error<Problem>> {
+    stet::Limits::new().memory(64 << 20).time(Duration::from_secs(2)).run(|| grade(design))
+}
+```
 
 ## What's proved
 

@@ -2,5 +2,9 @@
 # Builds the crate, and runs the Rust caller's tests. It runs in the package's folder.
 set -e
 
-stet build --lib rust stitches.stet -o dist/rust
+# These tests have to get the crate that a reader of README.md would.
+build='stet build --lib rust stitches.stet -o dist/rust'
+grep -qxF "$build" README.md || { echo "README.md doesn't say: $build" >&2; exit 1; }
+
+$build
 cargo test --offline --quiet --manifest-path hosts/rust/Cargo.toml
