@@ -8,10 +8,13 @@ measurement is from the drawing.
 ## Running it
 
 ```sh
-stet build --lib rust stitches.stet -o dist/rust
+stet build --lib rust --cancelable stitches.stet -o dist/rust
 cargo run --manifest-path hosts/rust/Cargo.toml    # prints a sweater back in ten sizes
 cargo test --manifest-path hosts/rust/Cargo.toml
 ```
+
+`--cancelable` lets a caller limit a call's time. For a crate that you'll ship, write `release` in
+place of `build`, which checks the proofs too.
 
 In your own program, depend on `stet_stitches = { path = "dist/rust" }`. This grades a sleeve:
 

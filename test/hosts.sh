@@ -3,7 +3,7 @@
 set -e
 
 # These tests have to get the crate that a reader of README.md would.
-build='stet build --lib rust stitches.stet -o dist/rust'
+build='stet build --lib rust --cancelable stitches.stet -o dist/rust'
 grep -qxF "$build" README.md || { echo "README.md doesn't say: $build" >&2; exit 1; }
 
 $build
