@@ -113,6 +113,20 @@ fn very_wide_sizes_that_all_cross() {
     assert!(charts.iter().flat_map(|chart| &chart.rows).all(|row| row.stitches == 990_000));
 }
 
+/// The last size is far narrower than the edge stitches, so a very large error has to be allowed.
+#[test]
+fn very_wide_sizes_that_cross_at_a_marked_point() {
+    let mut piece = design(100, 1, &vec![vec![(0, 0), (0, 0)]; 10]);
+    piece.repeat = Repeat { stitches: 3, edge_stitches: 495_000 };
+    for (size, outline) in (0..).zip(&mut piece.sizes[..9]) {
+        outline[0].width = Inches::from_units(99_000_000 + size);
+        outline[1].width = Inches::from_units(99_000_000 - size);
+    }
+    let charts = stet::Limits::new().time(Duration::from_secs(10)).run(|| grade(&piece)).unwrap();
+    assert!(charts[..9].iter().flat_map(|chart| &chart.rows).all(|row| row.stitches == 990_000));
+    assert_eq!(charts[9].rows[0].stitches, 495_003);
+}
+
 #[test]
 fn a_hundred_sizes_stay_in_order() {
     let sizes: Vec<Vec<_>> = (0..100)
