@@ -87,6 +87,31 @@ pub fn extreme_design(seed: u64, most_sizes: Int, most_slopes: Int, most_rows: I
   piece
 }
 
+// Returns ten sizes, of which nine are within a stitch of each other and cross on slopes with
+// little room, so that most choices of odd and even sizes are impossible. They're 10,000 to a
+// million stitches wide. The first size is drawn with no width, so the edge stitches force a large
+// error.
+pub fn tangled_design(seed: u64) -> Design {
+  var rng = random.new(seed)
+  slopes = List.filled(1 + rng.below(3), SlopeRule { period: 2, offset: 1, max_step: 1 })
+  width = any_scale(edit rng, longest / 100, longest - 100)
+  Design {
+    gauge: Gauge { stitches_per_inch: 100, rows_per_inch: 1 },
+    repeat: Repeat {
+      stitches: any_scale(edit rng, 1, 1000),
+      edge_stitches: rng.below(width / 100),
+    },
+    marked_points: List.filled_by(rng.below(4), _ => Size(rng.below(slopes.size + 1))),
+    sizes: List.filled_by(10, size => {
+      List.filled_by(slopes.size + 1, point => Measurement {
+        height: Inches.units(20_000 * point),
+        width: Inches.units(if size == 0 { 0 } else { width + rng.below(100) }),
+      })
+    }),
+    slopes,
+  }
+}
+
 const longest = 100_000_000  // Lengths are in ten-thousandths of an inch from here on.
 
 fn extreme_outline(
