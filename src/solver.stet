@@ -155,7 +155,7 @@ pub fn Solver.solve(self, cells: [Cell], tolerance: Tolerance) -> List<Int>? {
   all_limits: List<Size> = List.filled_by(@limits.size, position => position)
   start = cells.map(cell => cell.lowest_worth_trying(tolerance))
   proof start_is_below_rivals(self, cells, start, tolerance)
-  var counts = try @settle(cells, start, all_limits, :up, tolerance)
+  var counts = try @settle(cells, start, all_limits, :up, tolerance, start_chains(cells))
 
   // This ends, since each move lowers the list of misfits, when that's compared worst first.
   var has_moved = true
@@ -204,7 +204,9 @@ fn Solver.improve(self, cells: [Cell], counts: [Int], at: Size) -> List<Int>? {
     if target is some(count) and cell.misfit(count) < misfit {
       var moved = copy counts
       moved[at] = count
-      if @settle(cells, moved, @limits_on[at], direction, misfit) is some(better) {
+
+      // Since `counts` met the limits, these pushes can't go round forever, and needn't be watched.
+      if @settle(cells, moved, @limits_on[at], direction, misfit, []) is some(better) {
         proof move_lowers_badness(cells, counts, better, at)
         return better
       }
@@ -225,10 +227,12 @@ fn Solver.settle(
   take pending: List<Size>,
   direction: Direction,
   tolerance: Tolerance,
+  take watched: List<Chains>,
 ) -> List<Int>? {
   proved require cells.size == @cell_count(), every position in pending { position < @limits.size }
   proved require are_allowed(cells, counts), fit_within(cells, counts, max_tolerance)
   proved require every index, limit in @limits { limit.is_met(counts) or pending.has(index) }
+  proved require every chains in watched { chains.are_new(cells) }
   claim if result is some(found) { @accepts(cells, found) }
   claim if result is some(found) { fit_within(cells, found, max_tolerance) }
   claim if result is none {
@@ -239,15 +243,13 @@ fn Solver.settle(
 
   claim if result is some(found) { only_worsen_within(cells, old counts, found, tolerance) }
 
-  // For each cell, how many pushes in a row led to its count, among cells with the same step. Once
-  // that reaches the number of cells, some cell has pushed itself, and would do so forever.
-  var chain_lengths = List.filled(cells.size, 0)
   while pending.pop() is some(position) {
     invariant every index, limit in @limits { limit.is_met(counts) or pending.has(index) }
+    invariant every chains in watched { chains.are_short(cells) }
     invariant every rival: Rival {
       if @is_guided(cells, old counts, rival, direction, tolerance) {
         @is_guided(cells, counts, rival, direction, tolerance)
-          and are_ranked(rival.leads(counts, direction), chain_lengths)
+          and every chains in watched { chains.trail(cells, rival.leads(counts, direction)) }
       }
     }
 
@@ -262,16 +264,49 @@ fn Solver.settle(
       :down => (other, cell, try cells[cell].round_down(counts[other] + slack))
     }
 
-    length = if cells[at].step == cells[pusher].step { chain_lengths[pusher] + 1 } else { 0 }
-    spec push = Push { limit: @limits[position], direction, count, length }
-    proof push_is_guided(self, cells, counts, chain_lengths, push, tolerance)
+    spec push = Push { limit: @limits[position], direction, count }
+    spec before = watched
+    record_push(edit watched, cells, pusher, at)
+    proof push_is_guided(self, cells, counts, before, watched, push, tolerance)
     if cells[at].misfit(count) >= max(tolerance, cells[at].misfit(counts[at])) { return none }
-    if length >= cells.size { return none }
+    if watched.any(chains => chains.lengths[at] > cells.size) { return none }
 
     counts[at] = count
-    chain_lengths[at] = length
     pending.extend(@limits_on[at])
   }
 
   counts
+}
+
+// Spots pushes that go round a loop, which would go on until some misfit grew too large.
+//
+// Follow the pushes that led to a count back, for as long as their cells' steps divide `step`. The
+// chain's length is how many of those cells have `step` itself. If that's more than there are
+// cells, one has pushed itself on by whole steps, and would do the same from there, forever.
+data Chains { step: Int, lengths: List<Int> } where step >= 1
+
+// A design's cells have two steps at most, of which one divides the other. So every loop shows in
+// the chains of the largest step that's on it.
+fn start_chains(cells: [Cell]) -> List<Chains> {
+  claim every chains in result { chains.are_new(cells) }
+
+  var steps = List<Int>()
+  for cell in cells { steps.push_unique(cell.step) }
+  steps.map(step => Chains { step, lengths: List.filled(cells.size, 0) })
+}
+
+fn record_push(edit watched: List<Chains>, cells: [Cell], pusher: Size, at: Size) {
+  proved require pusher < cells.size, at < cells.size
+  proved require every chains in watched { chains.are_short(cells) }
+  claim watched.size == old watched.size
+  claim every index, chains in watched { chains.follow((old watched)[index], cells, pusher, at) }
+
+  step = cells[at].step
+  for edit chains in watched {
+    chains.lengths[at] = if chains.step % step == 0 {
+      chains.lengths[pusher] + Int(step == chains.step)
+    } else {
+      0
+    }
+  }
 }

@@ -59,14 +59,13 @@ proof fn start_is_below_rivals(solver: Solver, cells: [Cell], start: [Int], tole
   }
 }
 
-// Mends a broken limit, by giving one of its cells a new count and a new length of chain.
-spec data Push { limit: Limit, direction: Direction, count: Int, length: Int }
+// Mends a broken limit, by giving one of its cells a new count.
+spec data Push { limit: Limit, direction: Direction, count: Int }
 
 // The push goes no further than it has to.
-spec fn Push.is_forced(self, cells: [Cell], counts: [Int], lengths: [Int]) -> Bool {
+spec fn Push.is_forced(self, cells: [Cell], counts: [Int]) -> Bool {
   (pusher, at) = (@limit.pusher(@direction), @limit.pushed(@direction))
   are_allowed(cells, counts)
-    and lengths.size == cells.size
     and pusher < cells.size
     and at < cells.size
     and not @limit.is_met(counts)
@@ -75,130 +74,187 @@ spec fn Push.is_forced(self, cells: [Cell], counts: [Int], lengths: [Int]) -> Bo
       <= @limit.slack
         + (if @direction == :up { @count - counts[pusher] } else { counts[pusher] - @count })
       < cells[at].step
-    and @length == if cells[at].step == cells[pusher].step { lengths[pusher] + 1 } else { 0 }
 }
 
 proof fn push_is_guided(
   solver: Solver,
   cells: [Cell],
   counts: [Int],
-  lengths: [Int],
+  before: [Chains],
+  after: [Chains],
   push: Push,
   tolerance: Int,
 ) {
-  require solver.limits.has(push.limit), push.is_forced(cells, counts, lengths)
+  require solver.limits.has(push.limit), push.is_forced(cells, counts)
 
+  spec pusher = push.limit.pusher(push.direction)
   spec at = push.limit.pushed(push.direction)
   spec pushed = counts.with_item_at(at, push.count)
+
+  require after.size == before.size
+  require every index, chains in after { chains.follow(before[index], cells, pusher, at) }
+
   claim every rival: Rival {
     if solver.is_guided(cells, counts, rival, push.direction, tolerance)
-        and are_ranked(rival.leads(counts, push.direction), lengths) {
+        and (every chains in before { chains.trail(cells, rival.leads(counts, push.direction)) }) {
       solver.is_guided(cells, pushed, rival, push.direction, tolerance)
-        and are_ranked(rival.leads(pushed, push.direction), lengths.with_item_at(at, push.length))
         and misfit_of(cells[at].ideal, push.count)
           < max(tolerance, misfit_of(cells[at].ideal, counts[at]))
-        and push.length < cells.size
+        and every chains in after {
+          chains.trail(cells, rival.leads(pushed, push.direction))
+            and chains.lengths[at] <= cells.size
+        }
     }
   } by {
-    push_stays_behind(cells, counts, lengths, push, rival)
-    push_keeps_ranks(
-      rival.leads(counts, push.direction),
-      rival.leads(pushed, push.direction),
-      lengths,
-      push.limit.pusher(push.direction),
-      at,
-      push.length,
-    )
+    push_stays_behind(cells, counts, push, rival)
+    prove every index, chains in after {
+      chains.trail(cells, rival.leads(pushed, push.direction)) and chains.lengths[at] <= cells.size
+    } by {
+      push_keeps_ranks(
+        cells,
+        before[index],
+        chains,
+        rival.leads(counts, push.direction),
+        rival.leads(pushed, push.direction),
+        pusher,
+        at,
+      )
+    }
   }
 }
 
-proof fn push_stays_behind(cells: [Cell], counts: [Int], lengths: [Int], push: Push, rival: Rival) {
-  require push.is_forced(cells, counts, lengths)
+proof fn push_stays_behind(cells: [Cell], counts: [Int], push: Push, rival: Rival) {
+  require push.is_forced(cells, counts)
   require are_allowed(cells, rival.counts), push.limit.is_met(rival.counts)
 
   spec pusher = push.limit.pusher(push.direction)
   spec at = push.limit.pushed(push.direction)
-  spec pushers_lead = rival.lead(counts, push.direction, pusher)
-  spec lead = rival.lead(counts.with_item_at(at, push.count), push.direction, at)
+  spec leads = rival.leads(counts, push.direction)
+  spec new_leads = rival.leads(counts.with_item_at(at, push.count), push.direction)
 
-  require pushers_lead >= 0
+  require leads[pusher] >= 0
 
-  claim 0 <= lead < rival.lead(counts, push.direction, at)
-  claim if cells[at].step == cells[pusher].step { lead >= pushers_lead }
-
-  // The push overshoots by less than a step, and each lead is a whole number of steps.
-  prove lead > pushers_lead - cells[at].step
-  prove lead % cells[at].step == 0 and pushers_lead % cells[pusher].step == 0
+  claim new_leads[at] >= 0 and gains_ground(cells, leads, new_leads, pusher, at)
 }
 
-// The rival's lead never shrinks along a chain of pushes. So if the cells are ranked by their
-// leads, and then by their chains' lengths, a cell's rank is at least the length of its chain.
-spec fn are_ranked(leads: [Int], lengths: [Int]) -> Bool {
-  lengths.size == leads.size
-    and every at in 0..leads.size { lengths[at] <= rank(leads, lengths, at, leads.size) }
+// The pushed count gains whole steps on the rival's, but doesn't get a step nearer than its pusher.
+spec fn gains_ground(cells: [Cell], before: [Int], after: [Int], pusher: Int, at: Int) -> Bool {
+  before.size == cells.size
+    and after.size == cells.size
+    and 0 <= pusher < cells.size
+    and 0 <= at < cells.size
+    and before[pusher] - cells[at].step < after[at] < before[at]
+    and before[at] % cells[at].step == 0
+    and after[at] % cells[at].step == 0
+    and every other in 0..cells.size { other == at or after[other] == before[other] }
 }
 
-// How many of the cells before `end` rank below the one at `at`.
-spec fn rank(leads: [Int], lengths: [Int], at: Int, end: Int) -> Int {
-  require lengths.size == leads.size, 0 <= at < leads.size, 0 <= end <= leads.size
-  claim 0 <= result <= end and (at >= end or result < end)
-
-  if end == 0 {
-    0
-  } else {
-    rank(leads, lengths, at, end - 1) + Int(ranks_below(leads, lengths, end - 1, at))
-  }
+spec fn Chains.are_new(self, cells: [Cell]) -> Bool {
+  @lengths.size == cells.size and every length in @lengths { length == 0 }
 }
 
-spec fn ranks_below(leads: [Int], lengths: [Int], low: Int, high: Int) -> Bool {
-  leads[low] < leads[high] or (leads[low] == leads[high] and lengths[low] < lengths[high])
+spec fn Chains.are_short(self, cells: [Cell]) -> Bool {
+  @lengths.size == cells.size and every length in @lengths { 0 <= length <= cells.size }
 }
+
+// The pushed cell starts a new chain, or else carries on its pusher's.
+spec fn Chains.follow(self, before: Chains, cells: [Cell], pusher: Int, at: Int) -> Bool {
+  @step == before.step
+    and @lengths.size == cells.size
+    and before.lengths.size == cells.size
+    and 0 <= pusher < cells.size
+    and 0 <= at < cells.size
+    and (@lengths[at] == 0
+      or (@step % cells[at].step == 0
+        and @lengths[at] == before.lengths[pusher] + Int(cells[at].step == @step)))
+    and every other in 0..cells.size { other == at or @lengths[other] == before.lengths[other] }
+}
+
+// In whole steps of the chains, the rival's lead never shrinks along one. So if the cells are
+// ranked by those leads, and then by their chains' lengths, no chain is longer than its cell's
+// rank.
+spec fn Chains.trail(self, cells: [Cell], leads: [Int]) -> Bool {
+  @lengths.size == cells.size
+    and leads.size == cells.size
+    and every at in 0..cells.size { @lengths[at] <= @rank(cells, leads, at, cells.size) }
+}
+
+// How many of the cells before `end` have the chains' step, and rank no higher than the one at
+// `at`.
+spec fn Chains.rank(self, cells: [Cell], leads: [Int], at: Int, end: Int) -> Int {
+  require @lengths.size == cells.size, leads.size == cells.size
+  require 0 <= at < cells.size, 0 <= end <= cells.size
+  claim 0 <= result <= end
+
+  if end == 0 { return 0 }
+  @rank(cells, leads, at, end - 1)
+    + Int(cells[end - 1].step == @step and @ranks_no_higher(leads, end - 1, at))
+}
+
+spec fn Chains.ranks_no_higher(self, leads: [Int], low: Int, high: Int) -> Bool {
+  (lows, highs) = (@in_steps(leads[low]), @in_steps(leads[high]))
+  lows < highs or (lows == highs and @lengths[low] <= @lengths[high])
+}
+
+spec fn Chains.in_steps(self, lead: Int) -> Int { lead.floor_div(@step) }
 
 proof fn push_keeps_ranks(
+  cells: [Cell],
+  before: Chains,
+  after: Chains,
   leads: [Int],
   new_leads: [Int],
-  lengths: [Int],
   pusher: Int,
   at: Int,
-  length: Int,
 ) {
-  require are_ranked(leads, lengths), 0 <= pusher < leads.size, falls_at(leads, new_leads, at)
-  require length == 0 or (length == lengths[pusher] + 1 and new_leads[at] >= leads[pusher])
+  require before.trail(cells, leads), after.follow(before, cells, pusher, at)
+  require gains_ground(cells, leads, new_leads, pusher, at)
+  claim after.trail(cells, new_leads) and after.lengths[at] <= cells.size
 
-  spec new_lengths = lengths.with_item_at(at, length)
-  claim are_ranked(new_leads, new_lengths) and length < leads.size
-
-  ranks_grow(leads, new_leads, lengths, pusher, at, length, leads.size)
+  prove every cell in 0..cells.size {
+    after.lengths[cell] <= after.rank(cells, new_leads, cell, cells.size)
+  } by {
+    ranks_grow(cells, before, after, leads, new_leads, pusher, at, cell, cells.size)
+  }
 }
 
-spec fn falls_at(before: [Int], after: [Int], at: Int) -> Bool {
-  after.size == before.size
-    and 0 <= at < before.size
-    and after[at] < before[at]
-    and every other in 0..before.size { other == at or after[other] == before[other] }
-}
-
-// Any other cell keeps its rank, and the pushed one outranks it if it's next in its chain.
+// Any other cell keeps its rank, and the pushed one ranks as far above its pusher as its chain
+// does.
 proof fn ranks_grow(
+  cells: [Cell],
+  before: Chains,
+  after: Chains,
   leads: [Int],
   new_leads: [Int],
-  lengths: [Int],
-  cell: Int,
+  pusher: Int,
   at: Int,
-  length: Int,
+  cell: Int,
   end: Int,
 ) {
-  require lengths.size == leads.size, falls_at(leads, new_leads, at)
-  require 0 <= cell < leads.size, 0 <= end <= leads.size
+  require after.follow(before, cells, pusher, at), gains_ground(cells, leads, new_leads, pusher, at)
+  require 0 <= cell < cells.size, 0 <= end <= cells.size
   decreases end
 
-  spec new_lengths = lengths.with_item_at(at, length)
-  claim cell == at or rank(new_leads, new_lengths, cell, end) >= rank(leads, lengths, cell, end)
-  claim if length > lengths[cell] and new_leads[at] >= leads[cell] {
-    rank(new_leads, new_lengths, at, end) >= rank(leads, lengths, cell, end) + Int(cell < end)
-  }
+  claim cell == at
+    or after.rank(cells, new_leads, cell, end) >= before.rank(cells, leads, cell, end)
+  claim after.lengths[at] == 0
+    or after.rank(cells, new_leads, at, end)
+      >= before.rank(cells, leads, pusher, end) + Int(cells[at].step == after.step and at < end)
 
   if end > 0 {
-    ranks_grow(leads, new_leads, lengths, cell, at, length, end - 1)
+    if after.step % cells[at].step == 0 {
+      whole_steps_are_kept(after.step, cells[at].step, leads[pusher], new_leads[at])
+    }
+
+    ranks_grow(cells, before, after, leads, new_leads, pusher, at, cell, end - 1)
   }
+}
+
+proof fn whole_steps_are_kept(large: Int, small: Int, pushers_lead: Int, lead: Int) {
+  require large >= 1, small >= 1, large % small == 0, lead % small == 0, lead > pushers_lead - small
+  claim lead.floor_div(large) >= pushers_lead.floor_div(large)
+
+  spec whole = pushers_lead.floor_div(large)
+  prove whole * large == whole * (large / small) * small
+  prove lead / small >= whole * (large / small)
 }
