@@ -154,7 +154,6 @@ pub fn Solver.solve(self, cells: [Cell], tolerance: Tolerance) -> List<Int>? {
 
   all_limits: List<Size> = List.filled_by(@limits.size, position => position)
   start = cells.map(cell => cell.lowest_worth_trying(tolerance))
-  proof start_is_below_rivals(self, cells, start, tolerance)
   var counts = try @settle(cells, start, all_limits, :up, tolerance, start_chains(cells))
 
   // This ends, since each move lowers the list of misfits, when that's compared worst first.

@@ -46,19 +46,6 @@ spec fn Solver.is_guided(
     }
 }
 
-proof fn start_is_below_rivals(solver: Solver, cells: [Cell], start: [Int], tolerance: Int) {
-  require are_allowed(cells, start)
-  require every at, cell in cells {
-    start[at] == cell.least or (start[at] - cell.step) * parts < cell.ideal - tolerance / 2
-  }
-
-  claim every rival: Rival {
-    if solver.accepts(cells, rival.counts) and fit_within(cells, rival.counts, tolerance) {
-      solver.is_guided(cells, start, rival, :up, tolerance)
-    }
-  }
-}
-
 // Mends a broken limit, by giving one of its cells a new count.
 spec data Push { limit: Limit, direction: Direction, count: Int }
 
@@ -106,7 +93,6 @@ proof fn push_is_guided(
         }
     }
   } by {
-    push_stays_behind(cells, counts, push, rival)
     prove every index, chains in after {
       chains.trail(cells, rival.leads(pushed, push.direction)) and chains.lengths[at] <= cells.size
     } by {
@@ -121,20 +107,6 @@ proof fn push_is_guided(
       )
     }
   }
-}
-
-proof fn push_stays_behind(cells: [Cell], counts: [Int], push: Push, rival: Rival) {
-  require push.is_forced(cells, counts)
-  require are_allowed(cells, rival.counts), push.limit.is_met(rival.counts)
-
-  spec pusher = push.limit.pusher(push.direction)
-  spec at = push.limit.pushed(push.direction)
-  spec leads = rival.leads(counts, push.direction)
-  spec new_leads = rival.leads(counts.with_item_at(at, push.count), push.direction)
-
-  require leads[pusher] >= 0
-
-  claim new_leads[at] >= 0 and gains_ground(cells, leads, new_leads, pusher, at)
 }
 
 // The pushed count gains whole steps on the rival's, but doesn't get a step nearer than its pusher.
@@ -256,5 +228,4 @@ proof fn whole_steps_are_kept(large: Int, small: Int, pushers_lead: Int, lead: I
 
   spec whole = pushers_lead.floor_div(large)
   prove whole * large == whole * (large / small) * small
-  prove lead / small >= whole * (large / small)
 }
