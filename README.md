@@ -91,8 +91,9 @@ These hold for every design, and for all charts that `grade` returns:
    Every row has at least one stitch, and at least the edge stitches.
 7. Each reported error is the knitted width or height less the drawn one, to the nearest
    ten-thousandth of an inch.
-8. Each point is on the row nearest to its height, or else higher, on the earliest row that it can
-   have: that of the point below if it's as wide, and otherwise the next permitted one.
+8. Each point is on the row nearest to its height, or on the earliest row that it can have,
+   whichever is higher. The earliest is that of the point below if it's as wide, and otherwise the
+   next permitted one.
 9. A design is refused exactly when it's malformed, marks a missing point or is too steep. Its first
    problem is reported, with the right size, point or slope, and numbers.
 10. With up to twelve sizes, no counts that keep these rules have a smaller worst error in width.

@@ -84,18 +84,22 @@ spec fn keeps_order(piece: Design, charts: [Chart], size: Int, other: Int) -> Bo
   }
 }
 
-// 8. A slope ends on the row nearest to its height. It only ends higher if it has to, because it's
-// straight and starts there, or because that's the first row on which it can be shaped.
+// 8. A slope that isn't straight has a row on which it can be shaped. It ends on the row nearest to
+// its height, and only higher if it has to: because it's straight and starts there, or because
+// that's the first such row.
 spec fn reaches_height(piece: Design, size: Int, slope: Int, from: Int, to: Int) -> Bool {
   rule = piece.slopes[slope]
-  is_earliest = if piece.direction(size, slope) == 0 {
+  is_straight = piece.direction(size, slope) == 0
+  is_earliest = if is_straight {
     to == from
   } else {
     to > from and rule.permits(to) and every row in from + 1..to { not rule.permits(row) }
   }
 
   excess = to * parts - piece.ideal_row(size, slope + 1)
-  excess > -parts / 2 and (excess <= parts / 2 or is_earliest)
+  (is_straight or rule.first_above(from) <= to)
+    and excess > -parts / 2
+    and (excess <= parts / 2 or is_earliest)
 }
 
 spec fn grading_of(charts: [Chart]) -> Grading {
