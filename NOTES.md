@@ -32,8 +32,8 @@
     gigabytes.
 
 ## Other rules
-- Of two counts that are equally far from the drawing, the larger is preferred. A height that's
-  halfway between two rows goes on the higher.
+- Of two counts that are equally far from the drawing, the larger is preferred, even if that makes
+  some lesser errors larger. A height that's halfway between two rows goes on the higher.
 - Two rhythms differ by one permitted row in their interval, or else by one stitch in their step.
   The steeper comes first, and the last shaping falls on the slope's last permitted row.
 - A slope shapes more than one stitch at a time only if one on each permitted row isn't enough.

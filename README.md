@@ -112,7 +112,7 @@ The proofs stop here:
 ## What's only tested
 
 - That where several choices of odd and even sizes have the same worst error, the lesser errors
-  decide between them.
+  decide between them. Here an error on the narrow side is worse than an equal one on the wide side.
 - With over twelve sizes, that making any one size odd instead of even, or the reverse, wouldn't
   lower the worst error.
 - The wording of each `Problem`.

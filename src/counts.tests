@@ -68,6 +68,19 @@ test "of the quicker search's odd and even results, the better is kept" {
   expect counts_of(design).all(counts => counts == [count, count])
 }
 
+test "if those two have the same worst error, the lesser errors decide" {
+  // The last size has the worst error either way, as it can't go below its 10 edge stitches.
+  count = each(20, 21)
+  outlines = List.filled_by(13, size => crossing_near(count, size)) + [[(0, 0), (20, 0)]]
+  chosen = counts_of(patterned(drawing(outlines), 1, 10, []))
+  expect chosen[..13].all(counts => counts == [count, count]) and chosen[13] == [10, 10]
+}
+
+test "a worst error that's too wide beats one that's as much too narrow, whatever the others are" {
+  // 10, 14 and 18 are off by -0.7, -0.3 and -0.4, and these by 0.3, 0.7 and 0.6.
+  expect counts_of(drawing([[(0, 10.7), (9, 14.3), (18, 18.4)]])) == [[11, 15, 19]]
+}
+
 fn crossing_near(width: Int, size: Int) -> List<(Length, Length)> {
   (middle, flare) = (10_000 * width + 2500, 100 * (size + 1))
   [(0, Inches.units(middle - flare)), (20, Inches.units(middle + flare))]

@@ -38,6 +38,27 @@ test "over twelve sizes fit no better if all are odd, all are even, or one chang
   }
 }
 
+test "of the counts with the smallest worst error, none have smaller lesser errors" (seed: u64) {
+  piece = design_with_sizes(seed, 1 + Int(seed % 3), 2)
+  charts = grade(piece)
+  chosen = charts.map(graded => graded.points.map(point => point.stitches))
+  rivals = list_picks(piece, list_choices(piece, charts, worst_distance(piece, charts) + 1))
+  expect rivals.map(counts => list_errors(piece, counts)).min() == list_errors(piece, chosen)
+}
+
+// Lists each count's distance and whether it's too narrow, with the worst first.
+fn list_errors(piece: Design, counts: [List<Int>]) -> List<(Int, Bool)> {
+  var errors = List<(Int, Bool)>()
+  for size, way in counts {
+    for point, count in way {
+      drawn = piece.sizes[size][point].width.units * piece.gauge.stitches_per_inch.units
+      errors.push((distance(piece, size, point, count), count * 100_000_000 < drawn))
+    }
+  }
+
+  errors.sorted().reversed()
+}
+
 fn expect_best_fit(piece: Design) {
   charts = grade(piece)
   worst = worst_distance(piece, charts)
@@ -112,6 +133,15 @@ fn can_pick(piece: Design, choices: [Choices]) -> Bool {
   first = choices.min_by(choice => choice.ways.size) else return true
   others = choices.filter(choice => choice.size != first.size)
   first.ways.any(way => can_pick(piece, others.map(other => other.beside(piece, first.size, way))))
+}
+
+// Lists every pick of a way for each size that has them in order.
+fn list_picks(piece: Design, choices: [Choices]) -> List<List<List<Int>>> {
+  first = choices.first() else return [[]]
+  first.ways.flat_map(way => {
+    others = choices[1..].map(other => other.beside(piece, first.size, way))
+    list_picks(piece, others).map(rest => [way] + rest)
+  })
 }
 
 // Keeps the ways that are in order with another size's counts.
