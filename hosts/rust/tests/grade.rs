@@ -38,13 +38,20 @@ fn a_steep_slope_is_refused_with_its_size() {
 
 #[test]
 fn a_number_out_of_range_is_rejected() {
-    let mistakes: [fn(&mut Design); 6] = [
+    let mistakes: [fn(&mut Design); 13] = [
         |piece| piece.gauge.rows_per_inch = PerInch::from_units(0),
         |piece| piece.repeat.stitches = 0,
         |piece| piece.slopes[0].offset = 2,
         |piece| piece.slopes[0].max_step = 0,
         |piece| piece.sizes[0][1].width = Inches::from_units(-1),
         |piece| piece.sizes[0][1].height = Inches::from_units(i64::MAX),
+        |piece| piece.sizes[0][1].width = Inches::from_units(100_000_001),
+        |piece| piece.gauge.stitches_per_inch = PerInch::from_units(1_000_001),
+        |piece| piece.repeat.stitches = 1_000_001,
+        |piece| piece.repeat.edge_stitches = -1,
+        |piece| piece.repeat.edge_stitches = 1_000_001,
+        |piece| piece.slopes[0].period = 1_000_001,
+        |piece| piece.slopes[0].max_step = 1_000_001,
     ];
     for mistake in mistakes {
         let mut piece = design(2, 1, &[vec![(0, 8), (2, 10)]]);
