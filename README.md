@@ -37,9 +37,9 @@ fn main() -> Result<(), Box<dyn std::error::Error>> {
     assert_eq!(charts[0].rows[0].stitches, 46);
     assert_eq!(charts[0].points[0].width_error.to_string(), "0.3636");
 
-    // Increase every 10th row 4 times, then every 12th row 6 times.
-    let rhythms: Vec<_> = charts[0].slopes[0].iter().map(|r| (r.interval, r.times)).collect();
-    assert_eq!(rhythms, [(10, 4), (12, 6)]);
+    // Increase every 10th row from row 9, 4 times. Then every 12th row from row 51, 6 times.
+    let rhythms = charts[0].slopes[0].iter().map(|r| (r.interval, r.first_row, r.times));
+    assert_eq!(rhythms.collect::<Vec<_>>(), [(10, 9, 4), (12, 51, 6)]);
     Ok(())
 }
 ```
