@@ -1,16 +1,28 @@
 # Notes
 
 ## Open questions
+- **Should a change of width that's too small to shape still wait for a permitted row?** It does, so
+  a finely drawn curve grows. One that's 6 inches high, with a point every eighth of an inch and
+  shaping on odd rows, takes 95 rows in place of 45, though only 5 are shaped. Only the height
+  errors show it. If just changes of a whole stitch at each side waited, it would keep its height,
+  but a smaller ledge would be left out.
+- **Should a run of slopes be refused if it's too steep as a whole?** A single slope is, since
+  flattening it would publish another garment. But each is allowed just under a stitch at each side
+  for rounding, and that adds up. A line from 100 stitches to 25 in 40 rows, with one decrease at
+  each side of odd rows, is refused as one slope. Drawn as twenty, it's knitted from 83 to 43, and
+  only the width errors show it. The allowance could be given once for each run.
 - **Must two sizes that are drawn equally wide at a point get the same count there?** The spec only
   speaks of wider sizes, so they may differ. Tying them would make both sizes odd or both even, which
   can double the error with an odd repeat.
 - **Does the repeat have a height too?** It's taken to be a number of stitches. A measuring point
   isn't moved to the end of a repeat of rows.
 - **Which rows are marked?** The designer marks measuring points, the same ones in every size.
-- **What if a slope is drawn steeper than its permitted rows can follow?** The design is refused,
-  with the size and the slope, since flattening it would publish another garment.
 - **Should a piece be refused if waiting for permitted rows makes it far taller than it's drawn?**
-  It isn't, and the height errors show it. With a period of a million, a thousand ledges take 16 GB.
+  It isn't, and the height errors show it. With a period of a million, a thousand ledges take 32 GB,
+  which can end the caller's process. The crate could be built with a default limit on memory.
+- **Is the very best fit needed for over twelve sizes?** Each further size would double the time.
+  The quicker search found it for all of 300 ordinary sweaters in 14 sizes. With 13 sizes whose
+  outlines cross at random, it missed one time in eight, by up to 6 stitches.
 
 ## Rules that must always hold
 1. Each row's count is the previous count plus its shaping, which is the same on both sides. The

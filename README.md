@@ -50,20 +50,23 @@ fn main() -> Result<(), Box<dyn std::error::Error>> {
   Each size has as many rows as it needs. Sizes can be in any order, and their outlines may cross.
 - **Each measuring point goes on the nearest row,** except that a change of width waits for a
   permitted row. So draw an underarm as two widths at one height, and give that slope a large
-  `max_step`.
+  `max_step`. Draw a curve with no more slopes than it has permitted rows, or it comes out taller.
 - **The counts are chosen for all sizes together,** to make the worst error in width as small as the
   rules below allow. With over twelve sizes, a quicker search may miss the very best fit. Errors have
   no upper limit, so read them: marked points that are too close to shape a repeat between them get
   the same count.
 - **A design is refused** with a `Problem` if an outline is malformed, a marked point doesn't exist,
-  or a slope is drawn at least a whole stitch steeper, at each side, than its rows can shape.
+  or a slope is drawn at least a whole stitch steeper, at each side, than its rows can shape. Each
+  slope is judged alone, so a run of slopes that are each a little too steep is flattened instead.
 - **Lengths and gauges** have four decimal places. Lengths go up to 10,000 inches, gauges to 100 per
   inch, and the numbers in a repeat or a slope's rule to a million. Anything outside its range is
   rejected as `InvalidArgument`.
 
-Ten sizes of a sweater take some milliseconds. Each row takes 16 bytes, and a change of width may
-wait a whole `period` of rows, so a short design with huge periods can ask for gigabytes. If designs
-come from strangers, limit the call:
+Ten sizes of a sweater take some milliseconds. The time grows faster than the design does: ten sizes
+with a thousand points take about 6 seconds, and 400 sizes with seven points about 40. A row takes
+32 bytes during the call and 16 after it, and a change of width may wait a whole `period` of rows,
+so a short design with huge periods can ask for gigabytes. If designs come from strangers, limit the
+call:
 
 ```rust
 use std::time::Duration;
@@ -115,6 +118,7 @@ The proofs stop here:
   decide between them. Here an error on the narrow side is worse than an equal one on the wide side.
 - With over twelve sizes, that making any one size odd instead of even, or the reverse, wouldn't
   lower the worst error.
+- That ten sizes are graded quickly, even if they cross and are a million stitches wide.
 - The wording of each `Problem`.
 - The Rust caller, and passing values to and from Rust. The ranges of its numbers are checked on
   every call.
@@ -131,4 +135,4 @@ The proofs stop here:
 | src/chart.stet | The rows and the errors |
 | src/proofs/ | Lemmas |
 | tests/ | Generated designs, small and extreme, checked against plain models |
-| hosts/rust/ | The caller and its tests, which test/hosts.sh runs |
+| hosts/rust/ | The caller and its tests, which test/hosts.sh runs, with the Rust on this page |
