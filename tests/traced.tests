@@ -1,0 +1,45 @@
+// Checks outlines that are traced in many short slopes.
+
+import math { pi }
+import /src/design { Design, Gauge, Inches, Length }
+import /src/samples { drawing }
+import /stitches { grade }
+
+test "a finely drawn sleeve cap ends within a period of its height" {
+  var cap = traced(List.filled_by(49, point => {
+    (inches(F64(point) / 8.0), inches(7.5 + 4.5 * (pi * F64(point) / 48.0).cos()))
+  }))
+
+  cap.gauge.rows_per_inch = 7.5
+  for edit rule in cap.slopes { rule.max_step = 2 }
+  expect rows_of(cap).last() == 47
+}
+
+test "small changes share a row once the next permitted one is too far up" {
+  expect rows_of(line(48, 0.125, -0.05)) == [0, 1, 3] + List.filled_by(46, at => 5 + at / 2 * 2)
+}
+
+test "a second ledge waits only if it's a whole stitch at each side" {
+  small = traced([(0, 20), (1.125, 20), (1.125, 19.7), (1.125, each(19.4, 19.3001))])
+  expect rows_of(small) == [0, 9, 11, 11]
+  expect grade(small)[0].slopes[2].is_empty()
+  expect rows_of(traced([(0, 20), (1.125, 20), (1.125, 19.7), (1.125, 19.3)])) == [0, 9, 11, 13]
+}
+
+// Returns one size, at 5 stitches and 8 rows to the inch.
+fn traced(outline: List<(Length, Length)>) -> Design {
+  Design { ..drawing([outline]), gauge: Gauge { stitches_per_inch: 5, rows_per_inch: 8 } }
+}
+
+// Starts 20 inches wide, and each slope adds `rise` to the height and `gain` to the width.
+fn line(slope_count: Int, rise: F64, gain: F64) -> Design {
+  traced(List.filled_by(slope_count + 1, point => {
+    (inches(rise * F64(point)), inches(20.0 + gain * F64(point)))
+  }))
+}
+
+fn inches(length: F64) -> Length {
+  Inches.units((length * 1e4).round().to_int() else panic("a length is finite"))
+}
+
+fn rows_of(piece: Design) -> List<Int> { grade(piece)[0].points.map(point => Int(point.row)) }
