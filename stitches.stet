@@ -37,6 +37,14 @@ export fn grade(piece: Design) -> List<Chart> fails Problem {
     }
   }
 
+  claim if succeeds {
+    every size, graded in result {
+      every slope in 0..piece.slopes.size {
+        keeps_height(piece, size, slope, graded.points[slope].row, graded.points[slope + 1].row)
+      }
+    }
+  }
+
   // 10. The counts are as near to the drawing as the rules allow.
   claim if succeeds {
     grading_of(result).keeps_rules(piece) and grading_of(result).is_best(piece)
@@ -84,22 +92,39 @@ spec fn keeps_order(piece: Design, charts: [Chart], size: Int, other: Int) -> Bo
   }
 }
 
-// 8. A slope that isn't straight has a row on which it can be shaped. It ends on the row nearest to
-// its height, and only higher if it has to: because it's straight and starts there, or because
-// that's the first such row.
+// 8. A slope that isn't straight has a row on which it can be shaped, unless its change is small
+// and the first such row is too high. It ends on the row nearest to its height, and only higher if
+// it has to: because that's the first such row, or because it needs none and starts there.
 spec fn reaches_height(piece: Design, size: Int, slope: Int, from: Int, to: Int) -> Bool {
   rule = piece.slopes[slope]
-  is_straight = piece.direction(size, slope) == 0
-  is_earliest = if is_straight {
-    to == from
-  } else {
+  needs_row = piece.direction(size, slope) != 0
+    and not (is_small(piece, size, slope)
+      and is_too_high(piece, size, slope, rule.first_above(from)))
+  is_earliest = if needs_row {
     to > from and rule.permits(to) and every row in from + 1..to { not rule.permits(row) }
+  } else {
+    to == from
   }
 
   excess = to * parts - piece.ideal_row(size, slope + 1)
-  (is_straight or rule.first_above(from) <= to)
+  (not needs_row or rule.first_above(from) <= to)
     and excess > -parts / 2
     and (excess <= parts / 2 or is_earliest)
+}
+
+// 12. A small change never leaves its point too high, unless the point below already is.
+spec fn keeps_height(piece: Design, size: Int, slope: Int, from: Int, to: Int) -> Bool {
+  if is_small(piece, size, slope) and is_too_high(piece, size, slope, to) { to == from }
+}
+
+// The slope is drawn to gain or lose less than a whole stitch at each side.
+spec fn is_small(piece: Design, size: Int, slope: Int) -> Bool {
+  (piece.ideal_count(size, slope + 1) - piece.ideal_count(size, slope)).abs() < 2 * parts
+}
+
+// The row is more than a period above the one that's nearest to the top of the slope.
+spec fn is_too_high(piece: Design, size: Int, slope: Int, row: Int) -> Bool {
+  (row - piece.slopes[slope].period) * parts - piece.ideal_row(size, slope + 1) > parts / 2
 }
 
 spec fn grading_of(charts: [Chart]) -> Grading {

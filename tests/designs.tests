@@ -55,6 +55,42 @@ fn random_outline(edit rng: random.Rng, slope_count: Int) -> List<Measurement> {
   outline
 }
 
+// Returns up to three sizes, traced in up to 40 slopes that are often too short to have a permitted
+// row. None changes by as much as `swing` quarters of a stitch at each side.
+pub fn traced_design(seed: u64, swing: Int) -> Design {
+  var rng = random.new(seed)
+  slopes = List.filled_by(2 + rng.below(39), _ => {
+    period = 1 + rng.below(4)
+    SlopeRule { period, offset: rng.below(period), max_step: if rng.below(8) == 0 { 2 } else { 1 } }
+  })
+
+  Design {
+    gauge: Gauge { stitches_per_inch: 5, rows_per_inch: 8 },
+    repeat: Repeat { stitches: 1 + rng.below(7), edge_stitches: rng.below(4) },
+    marked_points: List.filled_by(rng.below(3), _ => Size(rng.below(slopes.size + 1))),
+    sizes: List.filled_by(1 + rng.below(3), _ => traced_outline(edit rng, slopes.size, swing)),
+    slopes,
+  }
+}
+
+fn traced_outline(edit rng: random.Rng, slope_count: Int, swing: Int) -> List<Measurement> {
+  var height = 0, width = slope_count * swing  // These are in half rows and half stitches.
+  var direction = 2 * rng.below(2) - 1
+  var outline = List<Measurement>()
+  for _ in 0..=slope_count {
+    outline.push(Measurement {
+      height: Inches.units(625 * height),
+      width: Inches.units(1000 * width),
+    })
+
+    if rng.below(6) == 0 { direction = -direction }
+    height += rng.below(4)
+    width += direction * rng.below(swing)
+  }
+
+  outline
+}
+
 // Returns a design whose numbers come from the whole of their ranges, and use every decimal place.
 // Only the rows are limited, since each takes time: no height or period is over `most_rows`.
 pub fn extreme_design(seed: u64, most_sizes: Int, most_slopes: Int, most_rows: Int) -> Design {

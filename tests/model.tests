@@ -5,7 +5,7 @@ import /src/chart { Chart }
 import /src/design { Design, Inches, Measurement, PerInch, Repeat }
 import /src/shaping { Rhythm, SlopeRule }
 import /stitches { grade }
-import ./designs { extreme_design, random_design }
+import ./designs { extreme_design, random_design, traced_design }
 
 test "the charts keep every rule" (seed: u64) { expect_rules_kept(random_design(seed, 16, 4)) }
 
@@ -15,6 +15,10 @@ test "so do those of designs with any gauge, repeat and widths" (seed: u64) {
 
 test "so do those of designs with up to a million rows" {
   expect_rules_kept(extreme_design(u64(each(0..10)), 2, 3, 1_000_000))
+}
+
+test "so do those of outlines that are traced in many short slopes" (seed: u64) {
+  expect_rules_kept(traced_design(seed, each(4, 6)))
 }
 
 // refusals.tests checks the designs that are refused.

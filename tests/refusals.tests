@@ -3,13 +3,17 @@
 import random
 import /src/design { Design, Inches, Measurement, Problem }
 import /stitches { grade }
-import ./designs { extreme_design, random_design }
+import ./designs { extreme_design, random_design, traced_design }
 
 test "points go on the right rows, and a design is refused exactly when it's too steep" (
   seed: u64,
 ) {
   expect_same_outcome(random_design(seed, 6, 6))
   expect_same_outcome(extreme_design(seed, 6, 6, 200))
+}
+
+test "so it is for outlines that are traced in many short slopes" (seed: u64) {
+  expect_same_outcome(traced_design(seed, each(4, 6, 8)))
 }
 
 test "of several mistakes, the first is reported, with its numbers" (seed: u64) {
@@ -97,12 +101,21 @@ fn walk_up(piece: Design, size: Size) -> List<Int> fails Problem {
     drawn_row = F64(top.height.units * piece.gauge.rows_per_inch.units) / 1e8
     wanted = (top.width.units - bottom.width.units).abs() * piece.gauge.stitches_per_inch.units
     var shaped = 0
-    while F64(row) + 0.5 <= drawn_row or (wanted > 0 and shaped == 0) {
+    while F64(row) + 0.5 <= drawn_row {
       row += 1
       if row % rule.period == rule.offset { shaped += rule.max_step }
     }
 
     needed = wanted / 100_000_000 / 2
+    if wanted > 0 and shaped == 0 {
+      var next = row + 1
+      while next % rule.period != rule.offset { next += 1 }
+      if needed >= 1 or F64(next - rule.period) <= drawn_row.round() {
+        row = next
+        shaped = rule.max_step
+      }
+    }
+
     if needed > shaped { fail :too_steep(size, slope, needed, shaped) }
     rows.push(row)
   }

@@ -4,6 +4,7 @@ import math { pi }
 import /src/design { Design, Gauge, Inches, Length }
 import /src/samples { drawing }
 import /stitches { grade }
+import ./designs { traced_design }
 
 test "a finely drawn sleeve cap ends within a period of its height" {
   var cap = traced(List.filled_by(49, point => {
@@ -24,6 +25,16 @@ test "a second ledge waits only if it's a whole stitch at each side" {
   expect rows_of(small) == [0, 9, 11, 11]
   expect grade(small)[0].slopes[2].is_empty()
   expect rows_of(traced([(0, 20), (1.125, 20), (1.125, 19.7), (1.125, 19.3)])) == [0, 9, 11, 13]
+}
+
+test "the waits of small changes never add up to more than the longest period" (seed: u64) {
+  piece = traced_design(seed, 4)
+  for graded in grade(piece) {
+    for point in graded.points {
+      rows_too_high = F64(point.height_error.units * piece.gauge.rows_per_inch.units) / 1e8
+      expect piece.slopes.any(rule => rows_too_high <= F64(rule.period) + 0.5)
+    }
+  }
 }
 
 // Returns one size, at 5 stitches and 8 rows to the inch.
