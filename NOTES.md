@@ -1,11 +1,6 @@
 # Notes
 
 ## Open questions
-- **Should a change of width that's too small to shape still wait for a permitted row?** It does, so
-  a finely drawn curve grows. One that's 6 inches high, with a point every eighth of an inch and
-  shaping on odd rows, takes 95 rows in place of 45, though only 5 are shaped. Only the height
-  errors show it. If just changes of a whole stitch at each side waited, it would keep its height,
-  but a smaller ledge would be left out.
 - **Should a run of slopes be refused if it's too steep as a whole?** A single slope is, since
   flattening it would publish another garment. But each is allowed just under a stitch at each side
   for rounding, and that adds up. A line from 100 stitches to 25 in 40 rows, with one decrease at
@@ -42,6 +37,8 @@
     off as it was.
 11. `grade` always finishes, and doesn't panic unless the design or its charts would take hundreds of
     gigabytes.
+12. A small change of width, which is less than a whole stitch at each side, never leaves its point
+    more than one period above its nearest row, unless the point below is already that high.
 
 ## Other rules
 - Of two counts that are equally far from the drawing, the larger is preferred, even if that makes

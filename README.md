@@ -50,7 +50,12 @@ fn main() -> Result<(), Box<dyn std::error::Error>> {
   Each size has as many rows as it needs. Sizes can be in any order, and their outlines may cross.
 - **Each measuring point goes on the nearest row,** except that a change of width waits for a
   permitted row. So draw an underarm as two widths at one height, and give that slope a large
-  `max_step`. Draw a curve with no more slopes than it has permitted rows, or it comes out taller.
+  `max_step`.
+- **A small change,** of less than a whole stitch at each side, waits only if the next permitted row
+  is at most one `period` above its point's nearest row. Otherwise the point is placed as if the
+  slope were straight, and the slope has no shaping. So a finely drawn curve keeps its height. But
+  larger changes always wait, so a steep curve can still grow: it comes out taller if it has more
+  slopes of a whole stitch at each side than it has permitted rows.
 - **The counts are chosen for all sizes together,** to make the worst error in width as small as the
   rules below allow. With over twelve sizes, a quicker search may miss the very best fit. Errors have
   no upper limit, so read them: marked points that are too close to shape a repeat between them get
@@ -95,8 +100,9 @@ These hold for every design, and for all charts that `grade` returns:
 7. Each reported error is the knitted width or height less the drawn one, to the nearest
    ten-thousandth of an inch.
 8. Each point is on the row nearest to its height, or on the earliest row that it can have,
-   whichever is higher. The earliest is that of the point below if it's as wide, and otherwise the
-   next permitted one.
+   whichever is higher. The earliest is the next permitted row above the point below. But it's that
+   point's own row if the slope is straight, or if its change is small and the permitted row is more
+   than one period above the nearest.
 9. A design is refused exactly when it's malformed, marks a missing point or is too steep. Its first
    problem is reported, with the right size, point or slope, and numbers.
 10. With up to twelve sizes, no counts that keep these rules have a smaller worst error in width.
@@ -104,6 +110,8 @@ These hold for every design, and for all charts that `grade` returns:
     can come nearer to the drawing unless another is changed to be at least as far off as it was.
 11. `grade` finishes, and doesn't panic on any design of up to 40,000 slopes and a trillion sizes.
     Beyond those, its only panic says that the charts would be too large for memory.
+12. A small change of width never leaves its point more than one period above its nearest row,
+    unless the point below is on the same row.
 
 The proofs stop here:
 

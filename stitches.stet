@@ -60,6 +60,7 @@ export fn grade(piece: Design) -> List<Chart> fails Problem {
 
   prove every size, counts in point_counts { grading_of(charts).counts[size] == counts }
   prove grading_of(charts).counts == point_counts
+  proof rows_suit_heights(piece, point_rows)
   charts
 }
 
@@ -125,6 +126,16 @@ spec fn is_small(piece: Design, size: Int, slope: Int) -> Bool {
 // The row is more than a period above the one that's nearest to the top of the slope.
 spec fn is_too_high(piece: Design, size: Int, slope: Int, row: Int) -> Bool {
   (row - piece.slopes[slope].period) * parts - piece.ideal_row(size, slope + 1) > parts / 2
+}
+
+proof fn rows_suit_heights(piece: Design, point_rows: [List<Int>]) {
+  require piece.are_placed(point_rows)
+  claim every size, rows in point_rows {
+    every slope in 0..piece.slopes.size {
+      reaches_height(piece, size, slope, rows[slope], rows[slope + 1])
+        and keeps_height(piece, size, slope, rows[slope], rows[slope + 1])
+    }
+  }
 }
 
 spec fn grading_of(charts: [Chart]) -> Grading {

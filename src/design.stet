@@ -95,9 +95,11 @@ pub spec fn Design.row_of(self, size: Int, point: Int) -> Int {
 
   if point == 0 { return 0 }
   below = @row_of(size, point - 1)
-  is_straight = @direction(size, point - 1) == 0
-  earliest = if is_straight { below } else { @slopes[point - 1].first_above(below) }
-  max(earliest, (2 * @ideal_row(size, point) + parts) / (2 * parts))
+  nearest = (2 * @ideal_row(size, point) + parts) / (2 * parts)
+  rule = @slopes[point - 1]
+  needs_row = @direction(size, point - 1) != 0
+    and (@shaping_needed(size, point - 1) > 0 or rule.first_above(below) <= nearest + rule.period)
+  max(nearest, if needs_row { rule.first_above(below) } else { below })
 }
 
 // A size has a measurement and a row for each point, and the rows go up from the cast-on.
@@ -119,6 +121,13 @@ pub fn Design.drawn_stitches(self, size: Size, point: Size) -> Int {
   proved require @has_every_point(size), point <= @slopes.size
 
   @sizes[size][point].width.units * @gauge.stitches_per_inch.units
+}
+
+// Returns the whole stitches that a slope is drawn to gain or lose at each side.
+fn Design.drawn_shaping(self, size: Size, slope: Size) -> Int {
+  proved require @has_every_point(size), slope < @slopes.size
+
+  (@drawn_stitches(size, slope + 1) - @drawn_stitches(size, slope)).abs() / (2 * parts)
 }
 
 // Returns the row of each measuring point, for each size, or fails if the design can't be knitted.
@@ -158,6 +167,8 @@ fn Design.check_outline(self, size: Size) fails Problem {
 
 // Each point goes on the nearest row. But a change of width needs a permitted row, so the top of a
 // ledge, such as an underarm that's drawn as two widths at one height, moves up to the next one.
+// A change of under a stitch at each side does without one that's over a period too high, or else
+// the waits would add up along a finely drawn curve.
 fn Design.rows_of_points(self, size: Size) -> List<Int> {
   proved require size < @sizes.size, @sizes[size].size == @slopes.size + 1
   claim @is_placed(size, result)
@@ -167,8 +178,10 @@ fn Design.rows_of_points(self, size: Size) -> List<Int> {
   for slope, rule in @slopes {
     top = outline[slope + 1]
     nearest = (top.height.units * @gauge.rows_per_inch.units + parts / 2) / parts
-    is_straight = top.width == outline[slope].width
-    row = max(nearest, if is_straight { rows[slope] } else { rule.next_row(rows[slope]) })
+    permitted = rule.next_row(rows[slope])
+    needs_row = top.width != outline[slope].width
+      and (@drawn_shaping(size, slope) > 0 or permitted <= nearest + rule.period)
+    row = max(nearest, if needs_row { permitted } else { rows[slope] })
     if row > max_row { @exceeds_memory() }
     rows.push(row)
   }
@@ -183,8 +196,7 @@ fn Design.check_steepness(self, size: Size, rows: [Int]) fails Problem {
   claim if fails problem { @has_first_problem(problem) }
 
   for slope, rule in @slopes {
-    change = @drawn_stitches(size, slope + 1) - @drawn_stitches(size, slope)
-    needed = change.abs() / (2 * parts)
+    needed = @drawn_shaping(size, slope)
     possible = rule.capacity(rows[slope], rows[slope + 1])
     if needed > possible { fail :too_steep(size, slope, needed, possible) }
   }

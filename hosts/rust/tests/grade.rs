@@ -76,9 +76,9 @@ fn ten_sizes_at_the_largest_length_and_gauge() {
     }
 }
 
-/// Each ledge waits a million rows, which is the most that it can.
+/// Each ledge is a stitch at each side, and waits a million rows, which is the most that it can.
 fn ledges(count: i64) -> Design {
-    let mut piece = design(1, 1, &[(0..=count).map(|point| (0, 8 + point % 2)).collect()]);
+    let mut piece = design(1, 1, &[(0..=count).map(|point| (0, 8 + point % 2 * 2)).collect()]);
     piece.slopes.fill(SlopeRule { period: 1_000_000, offset: 0, max_step: 1 });
     piece
 }
