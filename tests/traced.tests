@@ -37,6 +37,11 @@ test "the waits of small changes never add up to more than the longest period" (
   }
 }
 
+test "a line that's too steep is refused, whether it's one slope or twenty" {
+  expect grade(line(1, 5.0, -15.0)) fails :too_steep(0, 0, 37, 20)
+  expect grade(line(20, 0.25, -0.75)) fails _
+}
+
 // Returns one size, at 5 stitches and 8 rows to the inch.
 fn traced(outline: List<(Length, Length)>) -> Design {
   Design { ..drawing([outline]), gauge: Gauge { stitches_per_inch: 5, rows_per_inch: 8 } }
