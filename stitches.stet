@@ -14,7 +14,7 @@ export fn grade(piece: Design) -> List<Chart> fails Problem {
   claim never panics except [Design.exceeds_memory]
   claim terminates
 
-  // 9. A design is only refused for a real problem, and the first one is reported.
+  // 9 and 13. A design is refused exactly when it has a problem, and the first one is reported.
   claim succeeds == piece.is_acceptable()
   claim if fails problem { piece.has_first_problem(problem) }
 

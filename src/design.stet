@@ -49,6 +49,7 @@ pub type Problem =
   | height_goes_down(size: Size, point: Size)
   // `needed` and `possible` count the stitches at one side.
   | too_steep(size: Size, slope: Size, needed: Int, possible: Int)
+  | run_too_steep(size: Size, first_slope: Size, last_slope: Size, needed: Int, possible: Int)
 
 pub Problem is Shown {
   fn text(self) -> Text {
@@ -61,6 +62,9 @@ pub Problem is Shown {
       :too_steep(size, slope, needed, possible) =>
         "size {size}: slope {slope} needs {needed.with_noun("stitch", "stitches")} of shaping "
           + "at each side, but its rows allow {possible}"
+      :run_too_steep(size, first_slope, last_slope, needed, possible) =>
+        "size {size}: slopes {first_slope} to {last_slope} need {needed} stitches of shaping "
+          + "at each side, but their rows allow {possible}"
     }
   }
 }

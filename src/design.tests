@@ -35,4 +35,6 @@ test "each problem is worded with its numbers" {
   expect "{Problem.height_goes_down(3, 2)}" == "size 3: point 2 is below the point before it"
   expect "{Problem.too_steep(3, 1, 6, 5)}"
     == "size 3: slope 1 needs 6 stitches of shaping at each side, but its rows allow 5"
+  expect "{Problem.run_too_steep(3, 1, 19, 37, 20)}"
+    == "size 3: slopes 1 to 19 need 37 stitches of shaping at each side, but their rows allow 20"
 }

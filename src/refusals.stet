@@ -5,7 +5,8 @@ part of design
 pub spec fn Design.is_acceptable(self) -> Bool { @is_acceptable_before(@sizes.size) }
 
 // The problem is real, its numbers are right, and no other comes before it. The marked points come
-// first, and then each size in turn: its count of points, its cast-on, its heights and its slopes.
+// first, and then each size in turn: its count of points, its cast-on, its heights, its slopes and
+// its runs.
 pub spec fn Design.has_first_problem(self, problem: Problem) -> Bool {
   match problem {
     :no_such_point(point) => @marked_points.first_where(marked => marked > @slopes.size) == point
@@ -26,13 +27,20 @@ pub spec fn Design.has_first_problem(self, problem: Problem) -> Bool {
       and needed == @shaping_needed(size, slope)
       and possible == @shaping_possible(size, slope)
       and needed > possible
+    :run_too_steep(size, first, last, needed, possible) => @is_acceptable_before(size)
+      and @is_gentle_before(size, @slopes.size)
+      and @is_worst_run(size, first, last)
+      and needed == @run_needs(size, first, last)
+      and possible == @run_allows(size, first, last)
+      and needed > possible
   }
 }
 
 // Nothing is wrong with the marked points, or with any size before `end`.
 spec fn Design.is_acceptable_before(self, end: Int) -> Bool {
-  (every point in @marked_points { point <= @slopes.size })
-    and every size in 0..end { @is_gentle_before(size, @slopes.size) }
+  (every point in @marked_points { point <= @slopes.size }) and every size in 0..end {
+    @is_gentle_before(size, @slopes.size) and @has_gentle_runs(size)
+  }
 }
 
 pub spec fn Design.has_every_point(self, size: Int) -> Bool {
@@ -65,4 +73,57 @@ spec fn Design.shaping_needed(self, size: Int, slope: Int) -> Int {
 
 pub spec fn Design.shaping_possible(self, size: Int, slope: Int) -> Int {
   @slopes[slope].room(@row_of(size, slope), @row_of(size, slope + 1))
+}
+
+// The slopes at the two ends both widen or both narrow, and each has a permitted row.
+spec fn Design.is_run(self, size: Int, first: Int, last: Int) -> Bool {
+  @has_every_point(size)
+    and 0 <= first < last < @slopes.size
+    and @direction(size, first) != 0
+    and @direction(size, first) == @direction(size, last)
+    and @shaping_possible(size, first) > 0
+    and @shaping_possible(size, last) > 0
+}
+
+// The whole stitches that each side is drawn to move in the run's direction, from end to end.
+spec fn Design.run_needs(self, size: Int, first: Int, last: Int) -> Int {
+  change = @ideal_count(size, last + 1) - @ideal_count(size, first)
+  (if @direction(size, first) > 0 { change } else { -change }).floor_div(2 * parts)
+}
+
+spec fn Design.run_allows(self, size: Int, first: Int, last: Int) -> Int {
+  @room_toward(size, @direction(size, first), first, last + 1)
+}
+
+// What each side can shape between two points, on just the slopes that are drawn in one direction.
+spec fn Design.room_toward(self, size: Int, direction: Int, from: Int, to: Int) -> Int {
+  require @has_every_point(size), 0 <= from <= to <= @slopes.size
+
+  if to == from { return 0 }
+  top = if @direction(size, to - 1) == direction { @shaping_possible(size, to - 1) } else { 0 }
+  @room_toward(size, direction, from, to - 1) + top
+}
+
+spec fn Design.shortfall(self, size: Int, first: Int, last: Int) -> Int {
+  @run_needs(size, first, last) - @run_allows(size, first, last)
+}
+
+spec fn Design.has_gentle_runs(self, size: Int) -> Bool {
+  every last in 0..@slopes.size {
+    every first in 0..last {
+      if @is_run(size, first, last) { @shortfall(size, first, last) <= 0 }
+    }
+  }
+}
+
+// No run falls further short. Of those that tie, none ends lower, or ends as low with fewer slopes.
+spec fn Design.is_worst_run(self, size: Int, first: Int, last: Int) -> Bool {
+  @is_run(size, first, last) and every end in 0..@slopes.size {
+    every start in 0..end {
+      if @is_run(size, start, end) {
+        lead = @shortfall(size, first, last) - @shortfall(size, start, end)
+        lead > 0 or (lead == 0 and (last < end or (last == end and first >= start)))
+      }
+    }
+  }
 }

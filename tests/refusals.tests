@@ -17,29 +17,34 @@ test "so it is for outlines that are traced in many short slopes" (seed: u64) {
 }
 
 test "of several mistakes, the first is reported, with its numbers" (seed: u64) {
-  expect_same_outcome(spoiled_design(seed))
+  for piece in spoiled_designs(seed) { expect_same_outcome(piece) }
 }
 
 test "the spoiled designs have every kind of problem" {
   var kinds = Set<Int>()
   for seed in 0..100 {
-    if refusal_of(spoiled_design(u64(seed))) is some(problem) {
+    for problem in spoiled_designs(u64(seed)).filter_map(refusal_of) {
       kinds.add(match problem {
         :no_such_point(_) => 0
         :wrong_point_count(_, _, _) => 1
         :cast_on_not_at_zero(_) => 2
         :height_goes_down(_, _) => 3
         :too_steep(_, _, _, _) => 4
+        :run_too_steep(_, _, _, _, _) => 5
       })
     }
   }
 
-  expect kinds.size == 5
+  expect kinds.size == 6
 }
 
-// Returns a design that has had up to five mistakes made in it.
-fn spoiled_design(seed: u64) -> Design {
-  var piece = random_design(seed, 3, 4), rng = random.new(~seed)
+fn spoiled_designs(seed: u64) -> List<Design> {
+  [spoil(random_design(seed, 3, 4), seed), spoil(traced_design(seed, 8), seed)]
+}
+
+// Makes up to five mistakes in a design.
+fn spoil(take piece: Design, seed: u64) -> Design {
+  var rng = random.new(~seed)
   for _ in 0..=rng.below(5) {
     size = rng.below(piece.sizes.size)
     if piece.sizes[size].is_empty() { continue }
@@ -95,7 +100,7 @@ fn walk_up(piece: Design, size: Size) -> List<Int> fails Problem {
     }
   }
 
-  var rows: List<Int> = [0], row = 0
+  var rows: List<Int> = [0], row = 0, rooms = List<Int>()
   for slope, rule in piece.slopes {
     (bottom, top) = (outline[slope], outline[slope + 1])
     drawn_row = F64(top.height.units * piece.gauge.rows_per_inch.units) / 1e8
@@ -118,7 +123,35 @@ fn walk_up(piece: Design, size: Size) -> List<Int> fails Problem {
 
     if needed > shaped { fail :too_steep(size, slope, needed, shaped) }
     rows.push(row)
+    rooms.push(shaped)
   }
 
+  try_every_run(piece, size, rooms)
   rows
+}
+
+// Takes what each slope's rows can shape. The runs are tried in the order that wins a tie.
+fn try_every_run(piece: Design, size: Size, rooms: [Int]) fails Problem {
+  widths = piece.sizes[size].map(drawn => drawn.width.units * piece.gauge.stitches_per_inch.units)
+  directions = List.filled_by(rooms.size, slope => (widths[slope + 1] - widths[slope]).sign())
+  var worst: Problem? = none, most_missing = 0
+  for last, direction in directions {
+    for first in reverse 0..last {
+      if direction == 0 or directions[first] != direction { continue }
+      if rooms[first] == 0 or rooms[last] == 0 { continue }
+
+      needed = (direction * (widths[last + 1] - widths[first])).floor_div(200_000_000)
+      var possible = 0
+      for slope in first..=last {
+        if directions[slope] == direction { possible += rooms[slope] }
+      }
+
+      if needed - possible > most_missing {
+        most_missing = needed - possible
+        worst = :run_too_steep(size, first, last, needed, possible)
+      }
+    }
+  }
+
+  if worst is some(problem) { fail problem }
 }

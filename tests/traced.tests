@@ -39,7 +39,31 @@ test "the waits of small changes never add up to more than the longest period" (
 
 test "a line that's too steep is refused, whether it's one slope or twenty" {
   expect grade(line(1, 5.0, -15.0)) fails :too_steep(0, 0, 37, 20)
-  expect grade(line(20, 0.25, -0.75)) fails _
+  expect grade(line(20, 0.25, -0.75)) fails :run_too_steep(0, 0, 19, 37, 20)
+}
+
+test "a run's change is rounded down once" {
+  expect grade(traced([(0, 20), (0.25, 19.4), (0.5, 18.8)])) fails :run_too_steep(0, 0, 1, 3, 2)
+
+  charts = grade(traced([(0, 20), (0.25, 19.4), (0.5, 18.8001)]))
+  expect charts[0].points.map(point => point.stitches) == [99, 97, 95]
+}
+
+test "a straight slope's rows don't count toward a run" {
+  piece = traced([(0, 20), (0.25, 19.25), (5, 19.25), (5.25, 18.5)])
+  expect grade(piece) fails :run_too_steep(0, 0, 2, 3, 2)
+}
+
+test "of two runs that are as short, the lower is reported, but a steep slope comes before both" {
+  waist: List<(Length, Length)> = [(0, 20), (0.25, 19.4), (0.5, 18.8), (0.75, 19.4)]
+  expect grade(traced(waist + [(1, 20)])) fails :run_too_steep(0, 0, 1, 3, 2)
+  expect grade(traced(waist + [(1, 20.2)])) fails :too_steep(0, 3, 2, 1)
+}
+
+test "a slope that adds only a fraction of a stitch to the trouble is left out of the run" {
+  // Slopes 0 to 2 are 1.25 stitches short, and slopes 1 to 2 exactly one.
+  piece = traced([(0, 20), (0.25, 20.5), (0.5, 21.1), (0.75, 21.7)])
+  expect grade(piece) fails :run_too_steep(0, 1, 2, 3, 2)
 }
 
 // Returns one size, at 5 stitches and 8 rows to the inch.
