@@ -1,11 +1,6 @@
 # Notes
 
 ## Open questions
-- **Should a run of slopes be refused if it's too steep as a whole?** A single slope is, since
-  flattening it would publish another garment. But each is allowed just under a stitch at each side
-  for rounding, and that adds up. A line from 100 stitches to 25 in 40 rows, with one decrease at
-  each side of odd rows, is refused as one slope. Drawn as twenty, it's knitted from 83 to 43, and
-  only the width errors show it. The allowance could be given once for each run.
 - **Must two sizes that are drawn equally wide at a point get the same count there?** The spec only
   speaks of wider sizes, so they may differ. Tying them would make both sizes odd or both even, which
   can double the error with an odd repeat.
@@ -39,6 +34,7 @@
     gigabytes.
 12. A small change of width, which is less than a whole stitch at each side, never leaves its point
     more than one period above its nearest row, unless the point below is already that high.
+13. No design with a run that's too steep is graded.
 
 ## Other rules
 - Of two counts that are equally far from the drawing, the larger is preferred, even if that makes
@@ -46,7 +42,9 @@
 - Two rhythms differ by one permitted row in their interval, or else by one stitch in their step.
   The steeper comes first, and the last shaping falls on the slope's last permitted row.
 - A slope shapes more than one stitch at a time only if one on each permitted row isn't enough.
-- A point that a ledge has pushed past its own height shares the ledge's row, if it's as wide.
+- A point that a ledge has pushed past its own height shares the ledge's row, if it's as wide, or
+  if its change is small and doesn't wait.
 - A design with no sizes gives no charts, and one with no slopes gives only cast-ons.
 - If a design has several problems, only the first is reported. The marked points are checked first,
-  and then each size in turn: its count of points, its cast-on, its heights and its slopes.
+  and then each size in turn: its count of points, its cast-on, its heights, its slopes and its
+  runs.

@@ -61,8 +61,13 @@ fn main() -> Result<(), Box<dyn std::error::Error>> {
   no upper limit, so read them: marked points that are too close to shape a repeat between them get
   the same count.
 - **A design is refused** with a `Problem` if an outline is malformed, a marked point doesn't exist,
-  or a slope is drawn at least a whole stitch steeper, at each side, than its rows can shape. Each
-  slope is judged alone, so a run of slopes that are each a little too steep is flattened instead.
+  or a slope is drawn at least a whole stitch steeper, at each side, than its rows can shape.
+- **So is a run of slopes that's too steep as a whole.** A run is two or more consecutive slopes of
+  one size. Its first and last both widen or both narrow, which is its direction, and each of those
+  two has a permitted row. `RunTooSteep` gives the stitches at one side: `needed` is the drawn change
+  in that direction from end to end, rounded down once, and `possible` is what the rows can shape on
+  just the slopes that are drawn in that direction. It names the run where `needed` exceeds
+  `possible` by most. Of those that tie, it takes the one that ends lowest, and then the shortest.
 - **Lengths and gauges** have four decimal places. Lengths go up to 10,000 inches, gauges to 100 per
   inch, and the numbers in a repeat or a slope's rule to a million. Anything outside its range is
   rejected as `InvalidArgument`.
@@ -103,8 +108,9 @@ These hold for every design, and for all charts that `grade` returns:
    whichever is higher. The earliest is the next permitted row above the point below. But it's that
    point's own row if the slope is straight, or if its change is small and the permitted row is more
    than one period above the nearest.
-9. A design is refused exactly when it's malformed, marks a missing point or is too steep. Its first
-   problem is reported, with the right size, point or slope, and numbers.
+9. A design is refused exactly when it's malformed, marks a missing point, or has a slope or a run
+   that's too steep. Its first problem is reported, with the right size, point, slope or run, and
+   numbers.
 10. With up to twelve sizes, no counts that keep these rules have a smaller worst error in width.
     With more, none that are all odd or all even do. And while each size stays odd or even, no count
     can come nearer to the drawing unless another is changed to be at least as far off as it was.
@@ -137,6 +143,7 @@ The proofs stop here:
 |-|-|
 | stitches.stet | `grade`, and the claims above |
 | src/design.stet, src/refusals.stet | The input, the rows of its points, and refusals |
+| src/runs.stet | The search for a run that's too steep |
 | src/grading.stet | What the counts have to meet, and what makes them the best |
 | src/counts.stet, src/solver.stet | The choice of counts at the measuring points |
 | src/shaping.stet | A slope's rhythms |

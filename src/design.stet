@@ -1,7 +1,8 @@
 // What the designer draws, the rows that her heights fall on, and why a design can be refused.
 
-part refusals
+part refusals, proofs/design
 
+import ./runs { Progress, Run, worse_of, worst_run }
 import ./shaping { Count, PositiveCount, SlopeRule, max_count, max_row }
 
 // Four places hold a sixteenth of an inch exactly.
@@ -149,6 +150,7 @@ pub fn Design.place_points(self) -> List<List<Int>> fails Problem {
     @check_outline(size)
     rows = @rows_of_points(size)
     @check_steepness(size, rows)
+    @check_runs(size, rows)
     point_rows.push(rows)
   }
 
@@ -204,6 +206,50 @@ fn Design.check_steepness(self, size: Size, rows: [Int]) fails Problem {
     possible = rule.capacity(rows[slope], rows[slope + 1])
     if needed > possible { fail :too_steep(size, slope, needed, possible) }
   }
+}
+
+// Rounding is allowed for only once in a run, or else it would add up and flatten a steep line.
+fn Design.check_runs(self, size: Size, rows: [Int]) fails Problem {
+  proved require @is_placed(size, rows), @is_acceptable_before(size)
+  proved require @is_gentle_before(size, @slopes.size)
+  claim succeeds == @has_gentle_runs(size)
+  claim if fails problem { @has_first_problem(problem) }
+
+  if worse_of(@worst_run_toward(size, 1, rows), @worst_run_toward(size, -1, rows)) is some(run) {
+    fail :run_too_steep(size, run.first, run.last, run.needed, run.possible)
+  }
+}
+
+// `direction` is 1 for the runs that widen, and -1 for those that narrow.
+fn Design.worst_run_toward(self, size: Size, direction: Int, rows: [Int]) -> Run? {
+  proved require @is_placed(size, rows), @is_gentle_before(size, @slopes.size), direction.abs() == 1
+  claim @is_worst_toward(size, direction, result)
+
+  points = @progress_toward(size, direction, rows)
+  proof room_never_falls(self, size, direction)
+  found = worst_run(points)
+  proof search_speaks_for_design(self, size, direction, points, found)
+  found
+}
+
+fn Design.progress_toward(self, size: Size, direction: Int, rows: [Int]) -> List<Progress> {
+  proved require @is_placed(size, rows), direction.abs() == 1
+  claim @has_progress(size, direction, result)
+
+  var points: List<Progress> = [Progress { drawn: direction * @drawn_stitches(size, 0), room: 0 }]
+  for slope, rule in @slopes {
+    invariant points.size == slope + 1 and points[slope].room <= rows[slope] * max_count
+    invariant every point, reached in points {
+      reached.drawn == direction * @ideal_count(size, point)
+        and reached.room == @room_toward(size, direction, 0, point)
+    }
+
+    (below, drawn) = (points[slope], direction * @drawn_stitches(size, slope + 1))
+    added = if drawn > below.drawn { rule.capacity(rows[slope], rows[slope + 1]) } else { 0 }
+    points.push(Progress { drawn, room: below.room + added })
+  }
+
+  points
 }
 
 // The only panic that can be reached. It takes hundreds of gigabytes of design or of rows.

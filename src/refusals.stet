@@ -98,6 +98,7 @@ spec fn Design.run_allows(self, size: Int, first: Int, last: Int) -> Int {
 // What each side can shape between two points, on just the slopes that are drawn in one direction.
 spec fn Design.room_toward(self, size: Int, direction: Int, from: Int, to: Int) -> Int {
   require @has_every_point(size), 0 <= from <= to <= @slopes.size
+  claim result >= 0
 
   if to == from { return 0 }
   top = if @direction(size, to - 1) == direction { @shaping_possible(size, to - 1) } else { 0 }

@@ -30,7 +30,10 @@ pub fn design_with_sizes(seed: u64, count: Int, most_slopes: Int) -> Design {
   var sizes = List<List<Measurement>>()
   while sizes.size < count {
     piece.sizes = [random_outline(edit rng, piece.slopes.size)]
-    _ = piece.place_points() catch :too_steep(_, _, _, _) { continue }
+    _ = piece.place_points() catch :too_steep(_, _, _, _) | :run_too_steep(_, _, _, _, _) {
+      continue
+    }
+
     sizes.push(piece.sizes[0])
   }
 

@@ -7,7 +7,8 @@ import ./designs { design_with_sizes, random_design }
 import ./model { is_whole }
 
 test "no other counts have a smaller worst error" (seed: u64) {
-  expect_best_fit(random_design(seed, 6, 2)) catch :too_steep(_, _, _, _) {}
+  expect_best_fit(random_design(seed, 6, 2)) catch :too_steep(_, _, _, _)
+    | :run_too_steep(_, _, _, _, _) {}
 }
 
 test "nor do they for seven to twelve sizes" (seed: u64) {

@@ -23,7 +23,7 @@ test "so do those of outlines that are traced in many short slopes" (seed: u64) 
 
 // refusals.tests checks the designs that are refused.
 fn expect_rules_kept(piece: Design) {
-  charts = grade(piece) catch :too_steep(_, _, _, _) { return }
+  charts = grade(piece) catch :too_steep(_, _, _, _) | :run_too_steep(_, _, _, _, _) { return }
   expect charts.size == piece.sizes.size
   for size, graded in charts {
     expect_knittable(piece, piece.sizes[size], graded)

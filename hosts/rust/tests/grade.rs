@@ -37,6 +37,18 @@ fn a_steep_slope_is_refused_with_its_size() {
 }
 
 #[test]
+fn a_steep_run_is_refused_with_its_slopes() {
+    let straight = vec![(0, 30), (2, 30), (4, 30), (6, 30), (8, 30), (10, 30)];
+    let steep = vec![(0, 30), (2, 30), (4, 30), (6, 27), (8, 24), (10, 21)];
+    let result = grade(&design(1, 1, &[straight, steep]));
+    let Err(stet::Error::Failed(problem)) = result else { panic!("got {result:?}") };
+    assert_eq!(
+        problem,
+        Problem::RunTooSteep { size: 1, first_slope: 2, last_slope: 3, needed: 3, possible: 2 }
+    );
+}
+
+#[test]
 fn a_number_out_of_range_is_rejected() {
     let mistakes: [fn(&mut Design); 13] = [
         |piece| piece.gauge.rows_per_inch = PerInch::from_units(0),
