@@ -188,6 +188,9 @@ fn Design.rows_of_points(self, size: Size) -> List<Int> {
     needs_row = top.width != outline[slope].width
       and (@drawn_shaping(size, slope) > 0 or permitted <= nearest + rule.period)
     row = max(nearest, if needs_row { permitted } else { rows[slope] })
+
+    // Without this, it takes a long search to show that only a huge design can panic here.
+    prove row <= (slope + 1) * max_count
     if row > max_row { @exceeds_memory() }
     rows.push(row)
   }

@@ -105,10 +105,6 @@ pub fn worst_run(points: [Progress]) -> Run? {
   var first = last
   while not can_end_run(points, first) or shortfall(points, first, last) < worst {
     invariant worst_start <= first <= last
-    invariant every from in first + 1..last + 1 {
-      if is_run(points, from, last) { shortfall(points, from, last) < worst }
-    }
-
     decreases first
 
     first -= 1

@@ -24,8 +24,6 @@ proof fn room_never_falls(design: Design, size: Int, direction: Int) {
     every from in 0..to {
       design.room_toward(size, direction, 0, from) <= design.room_toward(size, direction, 0, to)
     }
-  } by {
-    room_adds_up(design, size, direction, from, to)
   }
 }
 
