@@ -146,6 +146,18 @@ fn very_wide_sizes_that_cross_at_a_marked_point() {
     assert_eq!(charts[9].rows[0].stitches, 495_003);
 }
 
+/// All but the cast-on share row 1, so none of these points can change its count alone.
+#[test]
+fn forty_thousand_points_on_one_row() {
+    let mut piece = design(5, 1, &[vec![(0, 0); 40_001]]);
+    piece.marked_points.clear();
+    for (point, drawn) in (0..).zip(&mut piece.sizes[0]) {
+        drawn.width = Inches::from_units(200_000 - point);
+    }
+    let charts = stet::Limits::new().time(Duration::from_secs(10)).run(|| grade(&piece)).unwrap();
+    assert_eq!(charts[0].rows.len(), 2);
+}
+
 #[test]
 fn a_hundred_sizes_stay_in_order() {
     let sizes: Vec<Vec<_>> = (0..100)
