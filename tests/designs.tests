@@ -151,6 +151,29 @@ pub fn tangled_design(seed: u64) -> Design {
   }
 }
 
+// Returns one size with 3,000 slopes, whose points crowd onto a few rows. Its width drifts by a few
+// stitches, and wobbles as it goes.
+pub fn crowded_design(seed: u64) -> Design {
+  var rng = random.new(seed)
+  slopes = List.filled(3000, SlopeRule { period: 2, offset: 1, max_step: 20 })
+  (drift, wobble) = (rng.below(21) - 10, rng.below(30))
+  var height = 0, width = 200_000
+  var outline = List<Measurement>()
+  for _ in 0..=slopes.size {
+    outline.push(Measurement { height: Inches.units(height), width: Inches.units(width) })
+    if rng.below(1000) == 0 { height += rng.below(10_000) }
+    width = near(edit rng, width + drift, wobble)
+  }
+
+  Design {
+    gauge: Gauge { stitches_per_inch: 5, rows_per_inch: 8 },
+    repeat: Repeat { stitches: 1 + rng.below(7), edge_stitches: rng.below(4) },
+    marked_points: List.filled_by(rng.below(3), _ => Size(rng.below(slopes.size + 1))),
+    sizes: [outline],
+    slopes,
+  }
+}
+
 const longest = 100_000_000  // Lengths are in ten-thousandths of an inch from here on.
 
 fn extreme_outline(
