@@ -82,7 +82,15 @@ pub type Solver {
   pub readonly limits: List<Limit>,
   // For each cell, the positions of the limits that name it.
   limits_on: List<List<Size>>,
+  // For each cell, whether the limits force the next one to have the same count.
+  is_tied_to_next: List<Bool>,
 }
+  claim @is_tied_to_next.size == @limits_on.size
+  claim every at, is_tied in @is_tied_to_next {
+    if is_tied {
+      keeps_below(@limits, at, at + 1) and keeps_below(@limits, at + 1, at)
+    }
+  }
   claim every position, limit in @limits { is_indexed(@limits_on, limit, position) }
   claim every positions in @limits_on {
     every position in positions { position < @limits.size }
@@ -93,6 +101,12 @@ spec fn is_indexed(limits_on: [List<Size>], limit: Limit, position: Int) -> Bool
     and limits_on[limit.cell].has(position)
     and limit.other < limits_on.size
     and limits_on[limit.other].has(position)
+}
+
+spec fn keeps_below(limits: [Limit], cell: Int, other: Int) -> Bool {
+  any limit in limits {
+    limit.cell == cell and limit.other == other and limit.slack == 0
+  }
 }
 
 pub spec fn Solver.cell_count(self) -> Int { @limits_on.size }
@@ -137,7 +151,14 @@ pub fn Solver.new(cell_count: Size, take limits: List<Limit>) -> Solver {
     limits_on[limit.other].push(position)
   }
 
-  Solver { limits, limits_on }
+  is_tied_to_next = List.filled_by(cell_count, at => {
+    no_more = Limit { cell: at, other: at + 1, slack: 0 }
+    no_fewer = Limit { cell: at + 1, other: at, slack: 0 }
+    limits_on[at].any(position => limits[position] == no_more)
+      and limits_on[at].any(position => limits[position] == no_fewer)
+  })
+
+  Solver { limits, limits_on, is_tied_to_next }
 }
 
 // Returns counts that meet the limits, of which none can fit better unless another comes to fit as
@@ -163,11 +184,33 @@ pub fn Solver.solve(self, cells: [Cell], tolerance: Tolerance) -> List<Int>? {
 
     spec before = badness(cells, counts, cells.size)
     has_moved = false
+
+    // Tied counts move together, so none can fit better unless the worst of them can. Trying each
+    // would push all the others along every time.
+    var worst_tied: Size? = none
     for at in 0..cells.size {
-      invariant has_moved or every done in 0..at { @is_stuck(cells, counts, done) }
+      invariant if worst_tied is some(tied) {
+        tied < at < cells.size and @are_tied(cells, tied, at)
+      }
+
+      invariant has_moved
+        or (worst_tied is some(tied) and not @is_stuck(cells, counts, tied))
+        or every done in 0..at { @is_stuck(cells, counts, done) }
       invariant badness(cells, counts, cells.size) <= before - Int(has_moved)
 
-      if @improve(cells, counts, at) is some(better) { (counts, has_moved) = (better, true) }
+      worst = match worst_tied {
+        some(tied) if cells[tied].misfit(counts[tied]) >= cells[at].misfit(counts[at]) => tied
+        else => at
+      }
+
+      proof ties_are_stuck_together(self, cells, counts, worst, at)
+      proof ties_are_stuck_together(self, cells, counts, worst, worst_tied else at)
+      if @is_tied_to_next[at] {
+        worst_tied = worst
+      } else {
+        worst_tied = none
+        if @improve(cells, counts, worst) is some(better) { (counts, has_moved) = (better, true) }
+      }
     }
   }
 
