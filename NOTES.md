@@ -1,18 +1,19 @@
 # Notes
 
 ## Open questions
-- **Must two sizes that are drawn equally wide at a point get the same count there?** The spec only
-  speaks of wider sizes, so they may differ. Tying them would make both sizes odd or both even, which
-  can double the error with an odd repeat.
-- **Does the repeat have a height too?** It's taken to be a number of stitches. A measuring point
-  isn't moved to the end of a repeat of rows.
-- **Which rows are marked?** The designer marks measuring points, the same ones in every size.
-- **Should a piece be refused if waiting for permitted rows makes it far taller than it's drawn?**
-  It isn't, and the height errors show it. With a period of a million, a thousand ledges take 32 GB,
-  which can end the caller's process. The crate could be built with a default limit on memory.
-- **Is the very best fit needed for over twelve sizes?** Each further size would double the time.
-  The quicker search found it for all of 300 ordinary sweaters in 14 sizes. With 13 sizes whose
-  outlines cross at random, it missed one time in eight, by up to 6 stitches.
+- **Should a ledge that's traced in many small changes be refused, or wait?** It's flattened, and
+  only the width errors show it. Its first change waits for a permitted row, and the rest have none,
+  so they aren't shaped and can't end a run. An underarm from 100 stitches to 70, in twenty changes
+  at one height and one stitch at each side of odd rows, is knitted from 86 to 84. A run could be
+  allowed to end on a slope with no permitted row.
+
+Settled by the owner:
+- Sizes that are drawn equally wide may get different counts.
+- A repeat has no height.
+- The marked rows are measuring points, the same in every size.
+- A piece isn't refused for being taller than drawn, and there's no default limit on memory.
+  README.md's advice is enough.
+- Over twelve sizes, the quicker search is enough.
 
 ## Rules that must always hold
 1. Each row's count is the previous count plus its shaping, which is the same on both sides. The

@@ -53,9 +53,10 @@ fn main() -> Result<(), Box<dyn std::error::Error>> {
   `max_step`.
 - **A small change,** of less than a whole stitch at each side, waits only if the next permitted row
   is at most one `period` above its point's nearest row. Otherwise the point is placed as if the
-  slope were straight, and the slope has no shaping. So a finely drawn curve keeps its height. But
-  larger changes always wait, so a steep curve can still grow: it comes out taller if it has more
-  slopes of a whole stitch at each side than it has permitted rows.
+  slope were straight, and the slope has no shaping. So a gentle curve stays within a period of its
+  height, however finely it's drawn. But larger changes always wait, so **a steep curve can still
+  grow,** as it does if more of its slopes change by a whole stitch at each side than it has
+  permitted rows. And a ledge that's traced in many small changes is flattened, so draw it as one.
 - **The counts are chosen for all sizes together,** to make the worst error in width as small as the
   rules below allow. With over twelve sizes, a quicker search may miss the very best fit. Errors have
   no upper limit, so read them: marked points that are too close to shape a repeat between them get
@@ -64,9 +65,9 @@ fn main() -> Result<(), Box<dyn std::error::Error>> {
   or a slope is drawn at least a whole stitch steeper, at each side, than its rows can shape.
 - **So is a run of slopes that's too steep as a whole.** A run is two or more consecutive slopes of
   one size. Its first and last both widen or both narrow, which is its direction, and each of those
-  two has a permitted row. `RunTooSteep` gives the stitches at one side: `needed` is the drawn change
-  in that direction from end to end, rounded down once, and `possible` is what the rows can shape on
-  just the slopes that are drawn in that direction. It names the run where `needed` exceeds
+  two has a permitted row. `RunTooSteep` gives the stitches at one side: `needed` is the drawn
+  change in that direction from end to end, rounded down once, and `possible` is what the rows can
+  shape on just the slopes that are drawn in that direction. It names the run where `needed` exceeds
   `possible` by most. Of those that tie, it takes the one that ends lowest, and then the shortest.
 - **Lengths and gauges** have four decimal places. Lengths go up to 10,000 inches, gauges to 100 per
   inch, and the numbers in a repeat or a slope's rule to a million. Anything outside its range is
@@ -118,6 +119,7 @@ These hold for every design, and for all charts that `grade` returns:
     Beyond those, its only panic says that the charts would be too large for memory.
 12. A small change of width never leaves its point more than one period above its nearest row,
     unless the point below is on the same row.
+13. No design with a run that's too steep is graded.
 
 The proofs stop here:
 
@@ -132,7 +134,8 @@ The proofs stop here:
   decide between them. Here an error on the narrow side is worse than an equal one on the wide side.
 - With over twelve sizes, that making any one size odd instead of even, or the reverse, wouldn't
   lower the worst error.
-- That ten sizes are graded quickly, even if they cross and are a million stitches wide.
+- That ten sizes are graded quickly, even if they cross and are a million stitches wide, and so are
+  thousands of points that share a few rows.
 - The wording of each `Problem`.
 - The Rust caller, and passing values to and from Rust. The ranges of its numbers are checked on
   every call.
