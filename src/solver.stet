@@ -203,8 +203,6 @@ pub fn Solver.solve(self, cells: [Cell], tolerance: Tolerance) -> List<Int>? {
         else => at
       }
 
-      proof ties_are_stuck_together(self, cells, counts, worst, at)
-      proof ties_are_stuck_together(self, cells, counts, worst, worst_tied else at)
       if @is_tied_to_next[at] {
         worst_tied = worst
       } else {
@@ -287,6 +285,8 @@ fn Solver.settle(
 
   while pending.pop() is some(position) {
     invariant every index, limit in @limits { limit.is_met(counts) or pending.has(index) }
+
+    // No chain has gone round a loop yet. The prover can find this, but only by a long search.
     invariant every chains in watched { chains.are_short(cells) }
     invariant every rival: Rival {
       if @is_guided(cells, old counts, rival, direction, tolerance) {

@@ -235,19 +235,3 @@ spec fn Solver.are_tied(self, cells: [Cell], one: Int, other: Int) -> Bool {
     if @accepts(cells, rival.counts) { rival.counts[one] == rival.counts[other] }
   }
 }
-
-proof fn ties_are_stuck_together(
-  solver: Solver,
-  cells: [Cell],
-  counts: [Int],
-  worst: Int,
-  other: Int,
-) {
-  require solver.accepts(cells, counts), solver.are_tied(cells, worst, other)
-  require misfit_of(cells[worst].ideal, counts[worst])
-    >= misfit_of(cells[other].ideal, counts[other])
-  claim if solver.is_stuck(cells, counts, worst) { solver.is_stuck(cells, counts, other) }
-
-  prove solver.accepts(cells, Rival { counts }.counts)
-  prove counts[worst] == counts[other]
-}
