@@ -1,11 +1,7 @@
 # Notes
 
 ## Open questions
-- **Should a ledge that's traced in many small changes be refused, or wait?** It's flattened, and
-  only the width errors show it. Its first change waits for a permitted row, and the rest have none,
-  so they aren't shaped and can't end a run. An underarm from 100 stitches to 70, in twenty changes
-  at one height and one stitch at each side of odd rows, is knitted from 86 to 84. A run could be
-  allowed to end on a slope with no permitted row.
+None.
 
 Settled by the owner:
 - Sizes that are drawn equally wide may get different counts.
@@ -14,15 +10,20 @@ Settled by the owner:
 - A piece isn't refused for being taller than drawn, and there's no default limit on memory.
   README.md's advice is enough.
 - Over twelve sizes, the quicker search is enough.
+- A run keeps its definition, so a ledge that's traced in many small changes is flattened. Letting a
+  run end on a slope with no permitted row wouldn't catch one that has a large `max_step`.
+  README.md's warning is enough.
 
 ## Rules that must always hold
 1. Each row's count is the previous count plus its shaping, which is the same on both sides. The
    cast-on has no shaping.
-2. A marked row holds whole repeats plus the edge stitches.
+2. A point's count fits every pattern that marks it: one or more whole repeats, plus the edge
+   stitches, plus equal filler at both sides.
 3. A size that I drew wider never gets fewer stitches at the same measuring point.
 4. A slope has at most two rhythms, and a knitter who follows them gets the counts in the matrix.
 5. Shaping falls only on rows that I permit, and never takes more stitches at once than I allow.
-6. Shaping never goes against my drawing, and never leaves a row without stitches.
+6. Shaping never goes against my drawing. Every row keeps at least one stitch, and at least the
+   fewest edge stitches that any pattern has.
 7. The error that's reported for a measurement is the error of the piece as it's knitted.
 8. Each point is on the row nearest to its height, unless a change of width at or below it had to
    wait for a permitted row.
@@ -30,12 +31,18 @@ Settled by the owner:
 10. With up to twelve sizes, the worst error in width is the smallest that the other rules allow.
     With more, it's no larger than if every count were odd, or every count even. No count can come
     nearer to my drawing, unless a size changes between odd and even, or another count gets as far
-    off as it was.
+    off as it was. Counts above five million are disregarded.
 11. `grade` always finishes, and doesn't panic unless the design or its charts would take hundreds of
     gigabytes.
 12. A small change of width, which is less than a whole stitch at each side, never leaves its point
     more than one period above its nearest row, unless the point below is already that high.
 13. No design with a run that's too steep is graded.
+14. Every layout adds up to exactly its row's count, with at least one whole repeat and no more
+    filler than I allow.
+15. A design is refused for a clash only if no counts of up to five million keep the rules. With over
+    twelve sizes, `SizesClash` may also mean that none that are all odd or all even do.
+16. A design with one pattern and no filler keeps the rows, rhythms, errors and refusals that it had
+    when a design had only one repeat, and is no slower to speak of.
 
 ## Other rules
 - Of two counts that are equally far from the drawing, the larger is preferred, even if that makes
@@ -45,7 +52,9 @@ Settled by the owner:
 - A slope shapes more than one stitch at a time only if one on each permitted row isn't enough.
 - A point that a ledge has pushed past its own height shares the ledge's row, if it's as wide, or
   if its change is small and doesn't wait.
-- A design with no sizes gives no charts, and one with no slopes gives only cast-ons.
+- A design with no sizes gives no charts, even if its patterns could never agree. One with no slopes
+  gives only cast-ons.
+- A pattern that marks no point still counts toward the fewest edge stitches.
 - If a design has several problems, only the first is reported. The marked points are checked first,
-  and then each size in turn: its count of points, its cast-on, its heights, its slopes and its
-  runs.
+  pattern by pattern, and then each size in turn: its count of points, its cast-on, its heights, its
+  slopes and its runs. Clashes come last.
