@@ -2,8 +2,9 @@
 
 part proofs/chart
 
+import ./bands { max_stitches }
 import ./design { Density, Design, Gauge, Inches, Length, Measurement, parts }
-import ./grading { can_shape, max_stitches, suits_size }
+import ./grading { can_shape, suits_size }
 import ./shaping {
   Rhythm, RowNumber, SlopeRule, are_easy_to_follow, are_even, max_count, max_row, spread,
 }

@@ -5,8 +5,9 @@
 
 part proofs/counts, proofs/best_fit
 
+import ./bands { Band, max_stitches }
 import ./design { Design }
-import ./grading { Grading, can_shape, max_stitches, suits_point, suits_size }
+import ./grading { Grading, can_shape, suits_point, suits_size }
 import ./solver { Cell, Limit, Rival, Solver, Tolerance, fit_within, max_tolerance, misfit_of }
 
 // Each size doubles the time that it takes to try every choice of parities.
@@ -229,9 +230,7 @@ fn make_cell(design: Design, size: Size, point: Size, parity: Int) -> Cell {
   (repeat, edges) = (design.repeat.stitches, design.repeat.edge_stitches)
   is_marked = design.marked_points.has(point)
   (fewest, unit) = if is_marked { (edges + repeat, repeat) } else { (max(edges, 1), 1) }
-  Cell {
-    ideal: design.drawn_stitches(size, point),
-    least: if fewest % 2 == parity { fewest } else { fewest + unit },
-    step: if unit % 2 == 0 { unit } else { 2 * unit },
-  }
+  least = if fewest % 2 == parity { fewest } else { fewest + unit }
+  band = Band { start: least, step: if unit % 2 == 0 { unit } else { 2 * unit }, spread: 0 }
+  Cell { ideal: design.drawn_stitches(size, point), least, bands: [band] }
 }

@@ -1,10 +1,8 @@
 // Says which counts a design's measuring points may have, and what it means to fit it best.
 
+import ./bands { max_stitches }
 import ./design { Design }
 import ./solver { misfit_of }
-
-// No count that's chosen comes near this.
-pub const max_stitches = 100_000_000
 
 // Any choice of a count for each size at each measuring point.
 pub spec data Grading { counts: List<List<Int>> }
@@ -29,7 +27,7 @@ pub spec fn Grading.keeps_rules(self, design: Design) -> Bool {
 }
 
 pub spec fn suits_point(design: Design, point: Int, count: Int) -> Bool {
-  max(1, design.repeat.edge_stitches) <= count <= Int.max_value()
+  max(1, design.repeat.edge_stitches) <= count <= max_stitches
     and (not design.marked_points.has(point) or design.repeat.fits_whole(count))
 }
 

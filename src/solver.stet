@@ -6,6 +6,7 @@
 
 part proofs/solver, proofs/progress
 
+import ./bands { Band, Period, Raised, Stitches, all_have, common_period, keeps_lead, max_stitches }
 import ./design { parts }
 import ./shaping { max_count }
 
@@ -14,14 +15,12 @@ pub const max_tolerance = 20 * max_count * parts
 
 pub type Tolerance = Int where 0 <= it <= max_tolerance
 
-// A count to choose, from `least`, `least + step` and so on. `ideal` is in `parts` of a stitch.
-pub data Cell { ideal: Int, least: Int, step: Int }
-  where 0 <= ideal <= max_count * parts
-    and 1 <= least <= 3 * max_count
-    and 1 <= step <= 2 * max_count
+// A count to choose, of at least `least`, and in all the bands. `ideal` is in `parts` of a stitch.
+pub data Cell { ideal: Int, least: Size, bands: List<Band> }
+  where 0 <= ideal <= max_count * parts and least >= 1
 
 pub spec fn Cell.allows(self, count: Int) -> Bool {
-  count >= @least and (count - @least) % @step == 0
+  @least <= count <= max_stitches and all_have(@bands, count)
 }
 
 pub spec fn are_allowed(cells: [Cell], counts: [Int]) -> Bool {
@@ -46,27 +45,29 @@ pub fn Cell.misfit(self, count: Int) -> Int {
   if excess >= 0 { 2 * excess } else { 1 - 2 * excess }
 }
 
-fn Cell.round_up(self, count: Int) -> Int {
-  proved require 0 <= count <= 100 * max_count
-  claim if count >= @least { @allows(result) }
-  claim count <= result < count + @step
+fn Cell.round_up(self, count: Int) -> Raised? {
+  proved require count >= @least
 
-  @least + (count - @least).round_up(@step)
+  bands.round_up(@bands, try Stitches.of(count))
 }
 
 fn Cell.round_down(self, count: Int) -> Int? {
-  claim if result is some(rounded) { @allows(rounded) and rounded <= count < rounded + @step }
-  claim (result is none) == (count < @least)
+  proved require count <= max_stitches
 
-  if count < @least { none } else { @least + (count - @least).round_down(@step) }
+  bands.round_down(@bands, count, @least)
 }
 
-// Any lower count has a misfit of at least `tolerance`.
-fn Cell.lowest_worth_trying(self, tolerance: Tolerance) -> Int {
-  claim @allows(result)
-  claim result == @least or (result - @step) * parts < @ideal - tolerance / 2
+// Returns the lowest count whose misfit is below `tolerance`.
+fn Cell.lowest_within(self, tolerance: Tolerance) -> Int? {
+  claim if result is some(lowest) { @allows(lowest) }
+  claim every count: Int {
+    if @allows(count) and misfit_of(@ideal, count) < tolerance {
+      result is some(lowest) and lowest <= count
+    }
+  }
 
-  @round_up(max(@least, (@ideal - tolerance / 2).floor_div(parts)))
+  raised = try @round_up(max(@least, (@ideal - tolerance / 2).floor_div(parts) + 1))
+  if @misfit(raised.count) < tolerance { raised.count } else { none }
 }
 
 // The count of `cell` may be at most `slack` more than that of `other`.
@@ -161,6 +162,29 @@ pub fn Solver.new(cell_count: Size, take limits: List<Limit>) -> Solver {
   Solver { limits, limits_on, is_tied_to_next }
 }
 
+// Returns counts that meet the limits, without making them fit as well as they could. It returns
+// none if no such counts have every misfit below `tolerance`.
+pub fn Solver.find_any(self, cells: [Cell], tolerance: Tolerance) -> List<Int>? {
+  proved require cells.size == @cell_count()
+  claim if result is some(found) { @accepts(cells, found) } else { @rules_out(cells, tolerance) }
+
+  var lowest = List<Int>()
+  for at, cell in cells {
+    invariant lowest.size == at and every done in 0..at { cells[done].allows(lowest[done]) }
+    invariant every rival: Rival {
+      if are_allowed(cells, rival.counts) and fit_within(cells, rival.counts, tolerance) {
+        every done in 0..at { lowest[done] <= rival.counts[done] }
+      }
+    }
+
+    lowest.push(try cell.lowest_within(tolerance))
+  }
+
+  all_limits: List<Size> = List.filled_by(@limits.size, position => position)
+  chains = List.filled_by(cells.size, at => Chain { anchor: at, count: lowest[at] })
+  @settle(cells, lowest, all_limits, :up, tolerance, chains)
+}
+
 // Returns counts that meet the limits, of which none can fit better unless another comes to fit as
 // badly. It may give up, and return none, if no such counts have every misfit below `tolerance`.
 pub fn Solver.solve(self, cells: [Cell], tolerance: Tolerance) -> List<Int>? {
@@ -173,9 +197,7 @@ pub fn Solver.solve(self, cells: [Cell], tolerance: Tolerance) -> List<Int>? {
 
   claim if result is none { @rules_out(cells, tolerance) }
 
-  all_limits: List<Size> = List.filled_by(@limits.size, position => position)
-  start = cells.map(cell => cell.lowest_worth_trying(tolerance))
-  var counts = try @settle(cells, start, all_limits, :up, tolerance, start_chains(cells))
+  var counts = try @find_any(cells, tolerance)
 
   // This ends, since each move lowers the list of misfits, when that's compared worst first.
   var has_moved = true
@@ -237,7 +259,7 @@ fn Solver.improve(self, cells: [Cell], counts: [Int], at: Size) -> List<Int>? {
     invariant distance > 0 or @is_stuck(cells, counts, at)
 
     target = match direction {
-      :up => some(cell.round_up(counts[at] + distance))
+      :up => cell.round_up(counts[at] + distance).map(raised => Int(raised.count))
       :down => cell.round_down(counts[at] - distance)
     }
 
@@ -260,6 +282,7 @@ fn Solver.improve(self, cells: [Cell], counts: [Int], at: Size) -> List<Int>? {
 
 // Pushes counts in one direction until they meet the limits, of which only those in `pending` can
 // be broken so far. Returns none if they can't, or if a misfit would grow to `tolerance` or beyond.
+// It watches for loops if it's given a chain for each cell.
 fn Solver.settle(
   self,
   cells: [Cell],
@@ -267,12 +290,13 @@ fn Solver.settle(
   take pending: List<Size>,
   direction: Direction,
   tolerance: Tolerance,
-  take watched: List<Chains>,
+  take chains: List<Chain>,
 ) -> List<Int>? {
   proved require cells.size == @cell_count(), every position in pending { position < @limits.size }
   proved require are_allowed(cells, counts), fit_within(cells, counts, max_tolerance)
   proved require every index, limit in @limits { limit.is_met(counts) or pending.has(index) }
-  proved require every chains in watched { chains.are_new(cells) }
+  proved require chains.is_empty() or (direction == :up and chains.size == cells.size)
+  proved require every at, chain in chains { chain.anchor == at and chain.count == counts[at] }
   claim if result is some(found) { @accepts(cells, found) }
   claim if result is some(found) { fit_within(cells, found, max_tolerance) }
   claim if result is none {
@@ -285,13 +309,10 @@ fn Solver.settle(
 
   while pending.pop() is some(position) {
     invariant every index, limit in @limits { limit.is_met(counts) or pending.has(index) }
-
-    // No chain has gone round a loop yet. The prover can find this, but only by a long search.
-    invariant every chains in watched { chains.are_short(cells) }
     invariant every rival: Rival {
       if @is_guided(cells, old counts, rival, direction, tolerance) {
         @is_guided(cells, counts, rival, direction, tolerance)
-          and every chains in watched { chains.trail(cells, rival.leads(counts, direction)) }
+          and every at, chain in chains { chain.trails(rival, at, counts[at]) }
       }
     }
 
@@ -301,17 +322,20 @@ fn Solver.settle(
     Limit { cell, other, slack } = @limits[position]
     if counts[cell] <= counts[other] + slack { continue }
 
-    (pusher, at, count) = match direction {
-      :up => (cell, other, cells[other].round_up(counts[cell] - slack))
-      :down => (other, cell, try cells[cell].round_down(counts[other] + slack))
+    (at, count) = match direction {
+      :up => {
+        raised = try cells[other].round_up(counts[cell] - slack)
+        if not chains.is_empty() {
+          chain = chains[cell].extend(other, raised)
+          chains[other] = try chain
+        }
+
+        (other, Int(raised.count))
+      }
+      :down => (cell, try cells[cell].round_down(counts[other] + slack))
     }
 
-    spec push = Push { limit: @limits[position], direction, count }
-    spec before = watched
-    record_push(edit watched, cells, pusher, at)
-    proof push_is_guided(self, cells, counts, before, watched, push, tolerance)
     if cells[at].misfit(count) >= max(tolerance, cells[at].misfit(counts[at])) { return none }
-    if watched.any(chains => chains.lengths[at] > cells.size) { return none }
 
     counts[at] = count
     pending.extend(@limits_on[at])
@@ -320,35 +344,21 @@ fn Solver.settle(
   counts
 }
 
-// Spots pushes that go round a loop, which would go on until some misfit grew too large.
-//
-// Follow the pushes that led to a count back, for as long as their cells' steps divide `step`. The
-// chain's length is how many of those cells have `step` itself. If that's more than there are
-// cells, one has pushed itself on by whole steps, and would do the same from there, forever.
-data Chains { step: Int, lengths: List<Int> } where step >= 1
+// The pushes that led to a cell's count, since the cell at `anchor` had `count`. Had that been
+// whole periods higher, they would all have ended as much higher. So if they push the anchor itself
+// on by a period, they would do the same from there, forever.
+data Chain { anchor: Size, count: Stitches, period: Period = 1, pushes: u64 = 0 }
 
-// A design's cells have two steps at most, of which one divides the other. So every loop shows in
-// the chains of the largest step that's on it.
-fn start_chains(cells: [Cell]) -> List<Chains> {
-  claim every chains in result { chains.are_new(cells) }
+// Adds a push of the cell at `at`. Returns none if that shows that the pushes can never end.
+fn Chain.extend(self, at: Size, raised: Raised) -> Chain? {
+  period = common_period(@period, raised.period)
+  if at == @anchor and raised.count - @count >= period { return none }
 
-  var steps = List<Int>()
-  for cell in cells { steps.push_unique(cell.step) }
-  steps.map(step => Chains { step, lengths: List.filled(cells.size, 0) })
-}
-
-fn record_push(edit watched: List<Chains>, cells: [Cell], pusher: Size, at: Size) {
-  proved require pusher < cells.size, at < cells.size
-  proved require every chains in watched { chains.are_short(cells) }
-  claim watched.size == old watched.size
-  claim every index, chains in watched { chains.follow((old watched)[index], cells, pusher, at) }
-
-  step = cells[at].step
-  for edit chains in watched {
-    chains.lengths[at] = if chains.step % step == 0 {
-      chains.lengths[pusher] + Int(step == chains.step)
-    } else {
-      0
-    }
+  // The anchor may not be on the loop, so it's moved up, after twice as many pushes each time.
+  pushes = @pushes +% 1
+  if pushes.is_power_of_two() {
+    Chain { anchor: at, count: raised.count, pushes }
+  } else {
+    Chain { ..self, period, pushes }
   }
 }

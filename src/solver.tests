@@ -1,4 +1,10 @@
-fn even_cell(ideal: Int) -> Cell { Cell { ideal: ideal * parts, least: 2, step: 2 } }
+import tasks
+
+fn stepped(ideal: Int, least: Int, step: Int, spread: Int = 0) -> Cell {
+  Cell { ideal, least, bands: [Band { start: least, step, spread }] }
+}
+
+fn even_cell(ideal: Int) -> Cell { stepped(ideal * parts, 2, 2) }
 
 const tied: List<Limit> = [
   Limit { cell: 0, other: 1, slack: 0 },
@@ -16,8 +22,22 @@ test "two counts that are tied share the error" {
 }
 
 test "it gives up on an odd count that's tied to an even one" {
-  cells = [even_cell(40), Cell { ..even_cell(40), least: 1 }]
+  cells = [even_cell(40), stepped(40 * parts, 1, 2)]
   expect Solver.new(2, tied).solve(cells, each(20 * parts, max_tolerance)) is none
+}
+
+test "a loop of pushes is given up long before the counts reach their limit" {
+  cells = [stepped(0, 12, 12, 2), stepped(0, 22, 18)]
+  found = tasks.isolated(limits: tasks.Limits { cpu: :total(1ms) }, () => {
+    Solver.new(2, tied).solve(cells, max_tolerance)
+  })
+
+  expect found is none
+}
+
+test "tied counts that agree only far up aren't taken for a loop" {
+  cells = [stepped(0, 1999, 1999), stepped(0, 2000, 2000)]
+  expect Solver.new(2, tied).solve(cells, max_tolerance) == [3_998_000, 3_998_000]
 }
 
 type Position = Size where it < 3
@@ -29,14 +49,21 @@ test "no counts have a smaller worst misfit" (
   links: List<(Position, Position, Small)>,
   leeway: Small,
 ) {
-  cells = drawn.map(((quarters, least, step)) => Cell { ideal: quarters * parts / 4, least, step })
+  spread = each(0, 1)
+  cells = drawn.map(((quarters, least, step)) => stepped(quarters * parts / 4, least, step, spread))
   limits = links.map(((cell, other, slack)) => Limit { cell, other, slack: slack - 1 })
   tolerance = 4 * leeway * parts
 
+  choices = drawn.map(((_, least, step)) => {
+    List
+      .filled_by(30 - least, above => least + above)
+      .filter(count => (count - least) % step <= spread)
+  })
+
   var best = tolerance
-  for a in cells[0].least..30 by cells[0].step {
-    for b in cells[1].least..30 by cells[1].step {
-      for c in cells[2].least..30 by cells[2].step {
+  for a in choices[0] {
+    for b in choices[1] {
+      for c in choices[2] {
         if meets_all(limits, [a, b, c]) { best = min(best, worst_misfit(cells, [a, b, c])) }
       }
     }
