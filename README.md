@@ -19,7 +19,7 @@ place of `build`, which checks the proofs too.
 In your own program, depend on `stet_stitches = { path = "dist/rust" }`. This grades a sleeve:
 
 ```rust
-use stet_stitches::{grade, Design, Gauge, Inches, Measurement, Repeat, SlopeRule};
+use stet_stitches::{grade, Design, Gauge, Inches, Measurement, Pattern, Repeat, SlopeRule};
 
 fn main() -> Result<(), Box<dyn std::error::Error>> {
     let inches = |whole: i64| Inches::from_units(whole * 10_000);
@@ -27,8 +27,10 @@ fn main() -> Result<(), Box<dyn std::error::Error>> {
     let charts = grade(&Design {
         gauge: Gauge { stitches_per_inch: "5.5".parse()?, rows_per_inch: "7".parse()? },
         // The cuff is a multiple of 4 stitches, plus 2.
-        repeat: Repeat { stitches: 4, edge_stitches: 2 },
-        marked_points: vec![0],
+        patterns: vec![Pattern {
+            repeat: Repeat { stitches: 4, edge_stitches: 2 },
+            marked_points: vec![0],
+        }],
         // Shape on odd rows only, one stitch at each side.
         slopes: vec![SlopeRule { period: 2, offset: 1, max_step: 1 }],
         sizes: vec![vec![at(0, 8), at(16, 12)], vec![at(0, 9), at(17, 14)]],

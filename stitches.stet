@@ -5,7 +5,7 @@ must only panic explicitly
 import ./src/chart { Chart, add_up, make_chart }
 import ./src/counts { choose_counts }
 import ./src/design { Design, Problem, parts }
-import ./src/grading { Grading }
+import ./src/grading { Grading, has_clash }
 
 // Returns a chart for each size, in the design's order. Together they're the size-by-row matrix,
 // in which each size has as many rows as its own height needs.
@@ -14,9 +14,11 @@ export fn grade(piece: Design) -> List<Chart> fails Problem {
   claim never panics except [Design.exceeds_memory]
   claim terminates
 
-  // 9 and 13. A design is refused exactly when it has a problem, and the first one is reported.
-  claim succeeds == piece.is_acceptable()
-  claim if fails problem { piece.has_first_problem(problem) }
+  // 9, 13 and 15. A design is refused just when it has a problem, and the first one is reported.
+  claim if succeeds { piece.is_acceptable() }
+  claim if fails problem {
+    if piece.is_acceptable() { has_clash(piece, problem) } else { piece.has_first_problem(problem) }
+  }
 
   claim if succeeds { result.size == piece.sizes.size }
   claim if succeeds {
@@ -53,7 +55,7 @@ export fn grade(piece: Design) -> List<Chart> fails Problem {
   claim if succeeds { grading_of(result).is_settled(piece) }
 
   point_rows = piece.place_points()
-  point_counts = choose_counts(piece, point_rows)
+  point_counts = choose_counts(piece, point_rows) else fail :sizes_clash
   charts = List.filled_by(piece.sizes.size, size => {
     make_chart(piece, size, point_rows[size], point_counts[size])
   })
@@ -70,14 +72,16 @@ spec fn is_knittable(piece: Design, size: Int, graded: Chart) -> Bool {
     and piece.sizes[size].size == graded.points.size
     // 1. The cast-on has no shaping, and each later count follows from the one before.
     and add_up(graded.rows)
-    // 2. Marked rows hold whole repeats.
-    and (every point in piece.marked_points {
-      point < graded.points.size and piece.repeat.fits_whole(graded.points[point].stitches)
+    // 2. A point's count fits every pattern that marks it.
+    and (every pattern in piece.patterns {
+      every point in pattern.marked_points {
+        point < graded.points.size and pattern.fits(graded.points[point].stitches)
+      }
     })
     // 4, 5 and 6. Two rhythms at most give the shaping, which is permitted and goes the right way.
     and (every slope in 0..piece.slopes.size { graded.shapes_slope(piece, size, slope) })
     // 6. No row runs out of stitches.
-    and (every row in graded.rows { row.stitches >= max(1, piece.repeat.edge_stitches) })
+    and (every row in graded.rows { piece.is_enough(row.stitches) })
     // 7. The errors are those of the rows.
     and every point, knitted in graded.points {
       knitted.is_true(graded.rows, piece.gauge, piece.sizes[size][point])

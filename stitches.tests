@@ -1,6 +1,6 @@
 import ./src/chart { Point }
-import ./src/design { Gauge, Repeat }
-import ./src/samples { drawing }
+import ./src/design { Gauge }
+import ./src/samples { drawing, pattern_of }
 import ./src/shaping { Rhythm }
 
 test "each size has a count for every one of its rows" {
@@ -14,8 +14,7 @@ test "the errors are in inches, and positive where the knitting is larger" {
   piece = Design {
     ..drawing([[(0, 8.25), (10.1, 12)]]),
     gauge: Gauge { stitches_per_inch: 5.5, rows_per_inch: 7 },
-    repeat: Repeat { stitches: 6, edge_stitches: 3 },
-    marked_points: [0],
+    patterns: [pattern_of(6, 3, [0])],
   }
 
   expect grade(piece)[0].points == [

@@ -103,7 +103,7 @@ pub fn make_chart(design: Design, size: Size, point_rows: [Int], counts: [Int]) 
   proved require design.is_placed(size, point_rows), suits_size(design, size, counts)
   proved require every count in counts { count <= max_stitches }
   claim result.is_complete(design) and add_up(result.rows)
-  claim every row in result.rows { row.stitches >= max(1, design.repeat.edge_stitches) }
+  claim every row in result.rows { row.stitches >= design.fewest_stitches() }
   claim every slope in 0..design.slopes.size { result.shapes_slope(design, size, slope) }
   claim every point, knitted in result.points {
     knitted.row == point_rows[point]

@@ -7,7 +7,8 @@ part proofs/counts, proofs/best_fit
 
 import ./bands { Band, max_stitches }
 import ./design { Design }
-import ./grading { Grading, can_shape, suits_point, suits_size }
+import ./grading { Grading, can_shape, has_no_counts, suits_point, suits_size }
+import ./patterns { Pattern }
 import ./solver { Cell, Limit, Rival, Solver, Tolerance, fit_within, max_tolerance, misfit_of }
 
 // Each size doubles the time that it takes to try every choice of parities.
@@ -23,41 +24,52 @@ data Candidate {
   misfits: List<Int>,
 }
 
-// Takes the row of each measuring point, for each size, and returns the count there.
-pub fn choose_counts(design: Design, point_rows: [List<Int>]) -> List<List<Int>> {
+// Takes the row of each measuring point, for each size, and returns the count there. Returns none
+// if the patterns leave no counts.
+pub fn choose_counts(design: Design, point_rows: [List<Int>]) -> List<List<Int>>? {
   proved require design.are_placed(point_rows), design.is_acceptable()
-  claim Grading { counts: result }.keeps_rules(design)
-  claim every counts in result {
-    every count in counts { count <= max_stitches }
-  }
+  claim if result is some(counts) { Grading { counts }.keeps_rules(design) }
+  claim if result is none { has_no_counts(design) }
 
   // Without this `every`, the prover won't attempt the claim that `grade` never panics.
   claim every graded: Grading {
-    if graded.counts == result { graded.is_best(design) and graded.is_settled(design) }
+    if result is some(counts) and graded.counts == counts {
+      graded.is_best(design) and graded.is_settled(design)
+    }
   }
 
   if design.sizes.size > max_cells / design.point_count() { design.exceeds_memory() }
   solver = Solver.new(design.sizes.size * design.point_count(), list_limits(design, point_rows))
 
-  // Any number of even repeats is even, so the edge stitches may leave no choice.
-  best = if design.repeat.stitches % 2 == 0 and not design.marked_points.is_empty() {
-    fit_one_parity(design, solver, design.repeat.edge_stitches % 2)
+  found = if forced_parity(design) is some(parity) {
+    fit_one_parity(design, solver, parity)
   } else if design.sizes.size <= max_sizes_for_full_search {
     try_all_parities(design, solver)
   } else {
-    from_even = mix_parities(design, solver, fit_one_parity(design, solver, 0))
-    from_odd = mix_parities(design, solver, fit_one_parity(design, solver, 1))
-    if from_odd.misfits < from_even.misfits { from_odd } else { from_even }
+    better_of(mix_parities(design, solver, 0), mix_parities(design, solver, 1))
   }
 
+  best = try found
   chosen = List.filled_by(design.sizes.size, size => {
     List.filled_by(design.point_count(), point => best.counts[cell_at(design, size, point)])
   })
 
   proof choice_keeps_rules(design, solver, best, Grading { counts: chosen })
-  proof rivals_can_have_their_parities(design)
   proof choice_is_best(design, best, Grading { counts: chosen })
   chosen
+}
+
+// Any number of even repeats is even, so a pattern's edge stitches may leave no choice.
+fn forced_parity(design: Design) -> Int? {
+  proved require design.is_acceptable()
+  claim if result is some(parity) { 0 <= parity <= 1 and all_must_have(design, parity) }
+
+  even = try design.patterns.first_where(pattern => {
+    pattern.repeat.stitches % 2 == 0 and not pattern.marked_points.is_empty()
+  })
+
+  proof even_repeat_forces_parity(design, even)
+  even.repeat.edge_stitches % 2
 }
 
 fn cell_at(design: Design, size: Size, point: Size) -> Size {
@@ -125,47 +137,52 @@ fn order_limits(design: Design, size: Size, other: Size) -> List<Limit> {
   limits
 }
 
-fn fit_one_parity(design: Design, solver: Solver, parity: Int) -> Candidate {
-  proved require is_for(design, solver), can_have(design, parity)
-  claim result.is_solved(design, solver)
-  claim every rival: Grading {
-    if result.loses_to(design, rival) { not rival.has_one_parity() or rival.parity(0) != parity }
-  }
+fn fit_one_parity(design: Design, solver: Solver, parity: Int) -> Candidate? {
+  proved require is_for(design, solver), 0 <= parity <= 1
+  claim if result is some(found) { found.is_solved(design, solver) }
+  claim rules_out_parity(design, parity, worst_of(result))
 
-  proof one_count_fits_everywhere(design, parity)
   fit(design, solver, List.filled(design.sizes.size, parity), max_tolerance)
-    else panic("the same count at every point meets every limit")
 }
 
-fn try_all_parities(design: Design, solver: Solver) -> Candidate {
-  proved require is_for(design, solver), can_have(design, 0), can_have(design, 1)
-  proved require design.sizes.size <= max_sizes_for_full_search
-  claim result.is_solved(design, solver)
-  claim every rival: Grading { not result.loses_to(design, rival) }
+fn try_all_parities(design: Design, solver: Solver) -> Candidate? {
+  proved require is_for(design, solver), design.sizes.size <= max_sizes_for_full_search
+  claim if result is some(found) { found.is_solved(design, solver) }
+  claim every rival: Grading { not is_rival(design, rival, worst_of(result)) }
 
-  var best = fit_one_parity(design, solver, 0)
-  proof bits_give_parities(design, 0)
-  for bits in 1..(1 << design.sizes.size) {
+  var best: Candidate? = none
+  for bits in 0..(1 << design.sizes.size) {
     invariant every rival: Grading {
-      not best.loses_to(design, rival) or parity_bits(rival, 0) >= bits
+      not is_rival(design, rival, worst_of(best)) or parity_bits(rival, 0) >= bits
     }
 
     parities = List.filled_by(design.sizes.size, size => (bits >> size) % 2)
     proof bits_give_parities(design, bits)
-    if fit_better(design, solver, parities, best) is some(better) { best = better }
+    tolerance = if best is some(found) { found.misfits[0] + 1 } else { max_tolerance }
+    best = better_of(best, fit(design, solver, parities, tolerance))
   }
 
   best
 }
 
-// Changes the parity of one size at a time, for as long as that improves the fit. This misses a
-// better fit that needs two sizes to change together.
-fn mix_parities(design: Design, solver: Solver, take best: Candidate) -> Candidate {
-  proved require is_for(design, solver), can_have(design, 0), can_have(design, 1)
-  proved require best.is_solved(design, solver)
-  claim result.is_solved(design, solver)
-  claim result.worst() <= (old best).worst()
+// The first wins a tie.
+fn better_of(take first: Candidate?, take second: Candidate?) -> Candidate? {
+  is_better = match (first, second) {
+    (some(one), some(other)) => other.misfits < one.misfits
+    else => first is none
+  }
 
+  if is_better { second } else { first }
+}
+
+// Starts with every size at one parity, and changes one size at a time, for as long as that
+// improves the fit. This misses a better fit that needs two sizes to change together.
+fn mix_parities(design: Design, solver: Solver, parity: Int) -> Candidate? {
+  proved require is_for(design, solver), 0 <= parity <= 1
+  claim if result is some(found) { found.is_solved(design, solver) }
+  claim rules_out_parity(design, parity, worst_of(result))
+
+  var best = try fit_one_parity(design, solver, parity)
   var has_improved = true
   while has_improved {
     decreases (as_digits(best.misfits), Int(has_improved))
@@ -186,7 +203,7 @@ fn mix_parities(design: Design, solver: Solver, take best: Candidate) -> Candida
 }
 
 fn fit_better(design: Design, solver: Solver, parities: [Int], best: Candidate) -> Candidate? {
-  proved require is_for(design, solver), can_have_all(design, parities), best.is_measured(design)
+  proved require is_for(design, solver), are_parities(design, parities), best.is_measured(design)
   proved require design.sizes.size > 0
   claim if result is some(found) {
     found.is_solved(design, solver) and found.worst() <= best.worst()
@@ -201,7 +218,7 @@ fn fit_better(design: Design, solver: Solver, parities: [Int], best: Candidate) 
 }
 
 fn fit(design: Design, solver: Solver, parities: [Int], tolerance: Tolerance) -> Candidate? {
-  proved require is_for(design, solver), can_have_all(design, parities)
+  proved require is_for(design, solver), are_parities(design, parities)
   claim if result is some(found) { found.is_solved(design, solver) }
   claim rules_out(design, parities, if result is some(found) { found.worst() } else { tolerance })
   claim result is not none or design.sizes.size > 0
@@ -222,15 +239,24 @@ fn fit(design: Design, solver: Solver, parities: [Int], tolerance: Tolerance) ->
   found
 }
 
-// A marked row has at least one repeat. Any other keeps its edge stitches, and is never empty.
 fn make_cell(design: Design, size: Size, point: Size, parity: Int) -> Cell {
-  proved require design.has_every_point(size), point <= design.slopes.size, can_have(design, parity)
+  proved require design.has_every_point(size), point <= design.slopes.size, 0 <= parity <= 1
   claim is_cell_for(design, size, point, parity, result)
 
-  (repeat, edges) = (design.repeat.stitches, design.repeat.edge_stitches)
-  is_marked = design.marked_points.has(point)
-  (fewest, unit) = if is_marked { (edges + repeat, repeat) } else { (max(edges, 1), 1) }
-  least = if fewest % 2 == parity { fewest } else { fewest + unit }
-  band = Band { start: least, step: if unit % 2 == 0 { unit } else { 2 * unit }, spread: 0 }
-  Cell { ideal: design.drawn_stitches(size, point), least, bands: [band] }
+  var cell = Cell {
+    ideal: design.drawn_stitches(size, point),
+    least: design.fewest_stitches(),
+    bands: [Band { start: parity, step: 2, spread: 0 }],
+  }
+
+  for pattern in design.patterns {
+    if not pattern.marked_points.has(point) { continue }
+
+    // If no count of this parity fits the pattern, the cell allows none.
+    band = pattern.band(parity) else return Cell { ..cell, least: max_stitches + 1 }
+    cell.least = max(cell.least, band.start)
+    cell.bands.push(band)
+  }
+
+  cell
 }

@@ -1,10 +1,12 @@
-import ./design { Inches, Length, Repeat }
-import ./samples { drawing }
+import ./design { Inches, Length }
+import ./samples { drawing, pattern_of }
 
-fn counts_of(design: Design) -> List<List<Int>> { choose_counts(design, design.place_points()) }
+fn counts_of(design: Design) -> List<List<Int>> {
+  choose_counts(design, design.place_points()) else panic("one pattern can't clash")
+}
 
 fn patterned(design: Design, stitches: Int, edge_stitches: Int, marked_points: [Size]) -> Design {
-  Design { ..design, repeat: Repeat { stitches, edge_stitches }, marked_points }
+  Design { ..design, patterns: [pattern_of(stitches, edge_stitches, marked_points)] }
 }
 
 test "only a marked point is rounded to whole repeats" {

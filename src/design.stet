@@ -2,8 +2,9 @@
 
 part refusals, proofs/design
 
+import ./patterns { Pattern }
 import ./runs { Progress, Run, worse_of, worst_run }
-import ./shaping { Count, PositiveCount, SlopeRule, max_count, max_row }
+import ./shaping { PositiveCount, SlopeRule, max_count, max_row }
 
 // Four places hold a sixteenth of an inch exactly.
 pub type Inches = Decimal(4)
@@ -16,28 +17,15 @@ pub type Density = PerInch where 0 < it <= 100
 
 pub data Gauge { stitches_per_inch: Density, rows_per_inch: Density }
 
-// A pattern over "a multiple of 6 stitches plus 3" has 6 `stitches` and 3 `edge_stitches`.
-pub data Repeat {
-  stitches: PositiveCount,
-  // The stitches outside the repeats, at both edges together.
-  edge_stitches: Count,
-}
-
-pub spec fn Repeat.fits_whole(self, count: Int) -> Bool {
-  count > @edge_stitches and (count - @edge_stitches) % @stitches == 0
-}
-
 // The full width of the piece, at a height above the cast-on.
 pub data Measurement { height: Length, width: Length }
 
 // One symmetrical piece, such as a back or a sleeve, in all of its sizes.
 pub data Design {
   gauge: Gauge,
-  repeat: Repeat,
+  patterns: List<Pattern>,
   // Slope n runs from measuring point n up to point n + 1, and point 0 is the cast-on.
   slopes: List<SlopeRule>,
-  // The measuring points whose rows must hold whole repeats.
-  marked_points: List<Size>,
   // Each size's outline, with a measurement for each point. The sizes can be in any order.
   sizes: List<List<Measurement>>,
 }
@@ -51,6 +39,7 @@ pub type Problem =
   // `needed` and `possible` count the stitches at one side.
   | too_steep(size: Size, slope: Size, needed: Int, possible: Int)
   | run_too_steep(size: Size, first_slope: Size, last_slope: Size, needed: Int, possible: Int)
+  | sizes_clash
 
 pub Problem is Shown {
   fn text(self) -> Text {
@@ -66,6 +55,7 @@ pub Problem is Shown {
       :run_too_steep(size, first_slope, last_slope, needed, possible) =>
         "size {size}: slopes {first_slope} to {last_slope} need {needed} stitches of shaping "
           + "at each side, but their rows allow {possible}"
+      :sizes_clash => "no stitch counts fit the patterns and keep the sizes in order"
     }
   }
 }
@@ -75,6 +65,18 @@ pub Problem is Shown {
 pub const parts = 100_000_000
 
 pub fn Design.point_count(self) -> Size { @slopes.size + 1 }
+
+// A row has at least one stitch, and at least the fewest edge stitches that any pattern has.
+pub spec fn Design.is_enough(self, count: Int) -> Bool {
+  count >= 1
+    and (@patterns.is_empty() or any pattern in @patterns { count >= pattern.repeat.edge_stitches })
+}
+
+pub fn Design.fewest_stitches(self) -> PositiveCount {
+  claim every count: Int { @is_enough(count) == (count >= result) }
+
+  max(1, @patterns.min_by(pattern => pattern.repeat.edge_stitches)?.repeat.edge_stitches else 1)
+}
 
 pub spec fn Design.width(self, size: Int, point: Int) -> Int { @sizes[size][point].width.units }
 
@@ -141,8 +143,10 @@ pub fn Design.place_points(self) -> List<List<Int>> fails Problem {
   claim succeeds == @is_acceptable()
   claim if fails problem { @has_first_problem(problem) }
 
-  for point in @marked_points {
-    if point >= @point_count() { fail :no_such_point(point) }
+  for pattern in @patterns {
+    for point in pattern.marked_points {
+      if point >= @point_count() { fail :no_such_point(point) }
+    }
   }
 
   var point_rows = List<List<Int>>()

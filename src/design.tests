@@ -1,4 +1,4 @@
-import ./samples { drawing }
+import ./samples { drawing, pattern_of }
 
 test "a point goes on the nearest row, and on the higher of two that are as near" {
   var design = drawing([[(0, 20), (1, 20), (2.05, 20), (14.25, 20)]])
@@ -24,8 +24,17 @@ test "a malformed outline is refused" {
 }
 
 test "only a point that exists can be marked" {
-  design = Design { ..drawing([[(0, 9), (5, 9)]]), marked_points: [1, 2] }
+  design = Design { ..drawing([[(0, 9), (5, 9)]]), patterns: [pattern_of(1, 0, [1, 2])] }
   expect design.place_points() fails :no_such_point(2)
+}
+
+test "the first missing point is that of the first pattern that has one" {
+  patterns: List<Pattern> = [
+    pattern_of(4, 2, [1]),
+    pattern_of(4, 1, [1, 7, 3]),
+    pattern_of(6, 0, [2]),
+  ]
+  expect Design { ..drawing([[(1, 9), (5, 9)]]), patterns }.place_points() fails :no_such_point(7)
 }
 
 test "each problem is worded with its numbers" {
@@ -37,4 +46,5 @@ test "each problem is worded with its numbers" {
     == "size 3: slope 1 needs 6 stitches of shaping at each side, but its rows allow 5"
   expect "{Problem.run_too_steep(3, 1, 19, 37, 20)}"
     == "size 3: slopes 1 to 19 need 37 stitches of shaping at each side, but their rows allow 20"
+  expect "{Problem.sizes_clash}" == "no stitch counts fit the patterns and keep the sizes in order"
 }

@@ -1,7 +1,7 @@
 // Says which counts a design's measuring points may have, and what it means to fit it best.
 
 import ./bands { max_stitches }
-import ./design { Design }
+import ./design { Design, Problem }
 import ./solver { misfit_of }
 
 // Any choice of a count for each size at each measuring point.
@@ -27,8 +27,9 @@ pub spec fn Grading.keeps_rules(self, design: Design) -> Bool {
 }
 
 pub spec fn suits_point(design: Design, point: Int, count: Int) -> Bool {
-  max(1, design.repeat.edge_stitches) <= count <= max_stitches
-    and (not design.marked_points.has(point) or design.repeat.fits_whole(count))
+  design.is_enough(count) and count <= max_stitches and every pattern in design.patterns {
+    if pattern.marked_points.has(point) { pattern.fits(count) }
+  }
 }
 
 // A slope's rows can add `change` stitches, half at each side, without going against the drawing.
@@ -44,6 +45,17 @@ pub spec fn suits_size(design: Design, size: Int, counts: [Int]) -> Bool {
     and every slope in 0..design.slopes.size {
       can_shape(design, size, slope, counts[slope + 1] - counts[slope])
     }
+}
+
+// No counts keep the rules. With over twelve sizes, none that are all odd or all even do.
+pub spec fn has_clash(design: Design, problem: Problem) -> Bool {
+  problem is :sizes_clash and has_no_counts(design)
+}
+
+pub spec fn has_no_counts(design: Design) -> Bool {
+  every rival: Grading {
+    if rival.keeps_rules(design) { design.sizes.size > 12 and not rival.has_one_parity() }
+  }
 }
 
 // No counts that keep the rules have a smaller worst misfit. With over twelve sizes, that's only

@@ -1,4 +1,5 @@
-// Says which designs have to be graded, and which problem has to be reported for any other.
+// Says which designs are soundly drawn, and which problem has to be reported for any other.
+// grading.stet says when one that's soundly drawn is refused for a clash.
 
 part of design
 
@@ -9,7 +10,10 @@ pub spec fn Design.is_acceptable(self) -> Bool { @is_acceptable_before(@sizes.si
 // its runs.
 pub spec fn Design.has_first_problem(self, problem: Problem) -> Bool {
   match problem {
-    :no_such_point(point) => @marked_points.first_where(marked => marked > @slopes.size) == point
+    :no_such_point(point) => any position, pattern in @patterns {
+      @has_marked_points_before(position)
+        and pattern.marked_points.first_where(marked => marked > @slopes.size) == point
+    }
     :wrong_point_count(size, expected, found) => size < @sizes.size
       and @is_acceptable_before(size)
       and expected == @slopes.size + 1
@@ -33,12 +37,20 @@ pub spec fn Design.has_first_problem(self, problem: Problem) -> Bool {
       and needed == @run_needs(size, first, last)
       and possible == @run_allows(size, first, last)
       and needed > possible
+    :sizes_clash => false
+  }
+}
+
+// The patterns before `end` only mark points that exist.
+spec fn Design.has_marked_points_before(self, end: Int) -> Bool {
+  end <= @patterns.size and every position in 0..end {
+    every point in @patterns[position].marked_points { point <= @slopes.size }
   }
 }
 
 // Nothing is wrong with the marked points, or with any size before `end`.
 spec fn Design.is_acceptable_before(self, end: Int) -> Bool {
-  (every point in @marked_points { point <= @slopes.size }) and every size in 0..end {
+  @has_marked_points_before(@patterns.size) and every size in 0..end {
     @is_gentle_before(size, @slopes.size) and @has_gentle_runs(size)
   }
 }

@@ -1,6 +1,7 @@
 // Helpers that make small designs for tests.
 
-import ./design { Design, Gauge, Length, Measurement, Repeat }
+import ./design { Design, Gauge, Length, Measurement }
+import ./patterns { Pattern, Repeat }
 import ./shaping { SlopeRule }
 
 // Takes each size's heights and widths. The gauge is one stitch and one row to the inch, and each
@@ -8,9 +9,12 @@ import ./shaping { SlopeRule }
 pub fn drawing(sizes: [List<(Length, Length)>]) -> Design {
   Design {
     gauge: Gauge { stitches_per_inch: 1, rows_per_inch: 1 },
-    repeat: Repeat { stitches: 1, edge_stitches: 0 },
+    patterns: [],
     slopes: List.filled(sizes[0].size - 1, SlopeRule { period: 2, offset: 1, max_step: 1 }),
-    marked_points: [],
     sizes: sizes.map(outline => outline.map(((height, width)) => Measurement { height, width })),
   }
+}
+
+pub fn pattern_of(stitches: Int, edge_stitches: Int, marked_points: [Size]) -> Pattern {
+  Pattern { repeat: Repeat { stitches, edge_stitches }, marked_points }
 }

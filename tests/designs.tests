@@ -1,7 +1,9 @@
 // Generates designs for the tests in this folder.
 
 import random
-import /src/design { Design, Gauge, Inches, Measurement, PerInch, Repeat }
+import /src/design { Design, Gauge, Inches, Measurement, PerInch }
+import /src/patterns { Pattern }
+import /src/samples { pattern_of }
 import /src/shaping { SlopeRule }
 
 // The sizes are close together, so that they often tie, cross and compete for one count.
@@ -17,8 +19,7 @@ pub fn random_design(seed: u64, most_sizes: Int, most_slopes: Int) -> Design {
       stitches_per_inch: PerInch.units(10_000 + 2500 * rng.below(5)),
       rows_per_inch: PerInch.units(10_000 + 2500 * rng.below(9)),
     },
-    repeat: Repeat { stitches: 1 + rng.below(7), edge_stitches: rng.below(4) },
-    marked_points: List.filled_by(rng.below(4), _ => Size(rng.below(slopes.size + 1))),
+    patterns: [small_pattern(edit rng, slopes.size, 3)],
     sizes: List.filled_by(1 + rng.below(most_sizes), _ => random_outline(edit rng, slopes.size)),
     slopes,
   }
@@ -38,6 +39,19 @@ pub fn design_with_sizes(seed: u64, count: Int, most_slopes: Int) -> Design {
   }
 
   Design { ..piece, sizes }
+}
+
+fn small_pattern(edit rng: random.Rng, slope_count: Int, most_points: Int) -> Pattern {
+  pattern_of(1 + rng.below(7), rng.below(4), random_points(edit rng, slope_count, most_points))
+}
+
+fn extreme_pattern(edit rng: random.Rng, slope_count: Int) -> Pattern {
+  (stitches, edge_stitches) = (any_scale(edit rng, 1, 1_000_000), any_scale(edit rng, 0, 1_000_000))
+  pattern_of(stitches, edge_stitches, random_points(edit rng, slope_count, 3))
+}
+
+fn random_points(edit rng: random.Rng, slope_count: Int, most: Int) -> List<Size> {
+  List.filled_by(rng.below(most + 1), _ => Size(rng.below(slope_count + 1)))
 }
 
 fn random_outline(edit rng: random.Rng, slope_count: Int) -> List<Measurement> {
@@ -69,8 +83,7 @@ pub fn traced_design(seed: u64, swing: Int) -> Design {
 
   Design {
     gauge: Gauge { stitches_per_inch: 5, rows_per_inch: 8 },
-    repeat: Repeat { stitches: 1 + rng.below(7), edge_stitches: rng.below(4) },
-    marked_points: List.filled_by(rng.below(3), _ => Size(rng.below(slopes.size + 1))),
+    patterns: [small_pattern(edit rng, slopes.size, 2)],
     sizes: List.filled_by(1 + rng.below(3), _ => traced_outline(edit rng, slopes.size, swing)),
     slopes,
   }
@@ -108,11 +121,7 @@ pub fn extreme_design(seed: u64, most_sizes: Int, most_slopes: Int, most_rows: I
       stitches_per_inch: PerInch.units(any_scale(edit rng, 1, 1_000_000)),
       rows_per_inch: PerInch.units(any_scale(edit rng, 1, 1_000_000)),
     },
-    repeat: Repeat {
-      stitches: any_scale(edit rng, 1, 1_000_000),
-      edge_stitches: any_scale(edit rng, 0, 1_000_000),
-    },
-    marked_points: List.filled_by(rng.below(4), _ => Size(rng.below(slopes.size + 1))),
+    patterns: [extreme_pattern(edit rng, slopes.size)],
     sizes: [],
     slopes,
   }
@@ -136,11 +145,13 @@ pub fn tangled_design(seed: u64) -> Design {
   width = any_scale(edit rng, longest / 100, longest - 100)
   Design {
     gauge: Gauge { stitches_per_inch: 100, rows_per_inch: 1 },
-    repeat: Repeat {
-      stitches: any_scale(edit rng, 1, 1000),
-      edge_stitches: rng.below(width / 100),
-    },
-    marked_points: List.filled_by(rng.below(4), _ => Size(rng.below(slopes.size + 1))),
+    patterns: [
+      pattern_of(
+        any_scale(edit rng, 1, 1000),
+        rng.below(width / 100),
+        random_points(edit rng, slopes.size, 3),
+      ),
+    ],
     sizes: List.filled_by(10, size => {
       List.filled_by(slopes.size + 1, point => Measurement {
         height: Inches.units(20_000 * point),
@@ -167,8 +178,7 @@ pub fn crowded_design(seed: u64) -> Design {
 
   Design {
     gauge: Gauge { stitches_per_inch: 5, rows_per_inch: 8 },
-    repeat: Repeat { stitches: 1 + rng.below(7), edge_stitches: rng.below(4) },
-    marked_points: List.filled_by(rng.below(3), _ => Size(rng.below(slopes.size + 1))),
+    patterns: [small_pattern(edit rng, slopes.size, 2)],
     sizes: [outline],
     slopes,
   }

@@ -4,7 +4,7 @@ import /src/chart { Chart }
 import /src/design { Design }
 import /stitches { grade }
 import ./designs { design_with_sizes, random_design }
-import ./model { is_whole }
+import ./model { fewest_allowed, fits_patterns }
 
 test "no other counts have a smaller worst error" (seed: u64) {
   expect_best_fit(random_design(seed, 6, 2)) catch :too_steep(_, _, _, _)
@@ -93,9 +93,9 @@ fn list_choices(piece: Design, charts: [Chart], worst: Int) -> List<Choices> {
     var ways: List<List<Int>> = [[]]
     for point in 0..=piece.slopes.size {
       var longer = List<List<Int>>()
-      for count in max(1, piece.repeat.edge_stitches)..60 {
+      for count in fewest_allowed(piece)..60 {
         if distance(piece, size, point, count) >= worst { continue }
-        if piece.marked_points.has(point) and not is_whole(piece.repeat, count) { continue }
+        if not fits_patterns(piece, point, count) { continue }
         for way in ways {
           if point == 0
               or can_change(piece, size, charts[size], point - 1, count - way[point - 1]) {

@@ -2,7 +2,8 @@
 // Nothing here calls the library, apart from `grade`.
 
 import /src/chart { Chart }
-import /src/design { Design, Inches, Measurement, PerInch, Repeat }
+import /src/design { Design, Inches, Measurement, PerInch }
+import /src/patterns { Pattern }
 import /src/shaping { Rhythm, SlopeRule }
 import /stitches { grade }
 import ./designs { extreme_design, random_design, traced_design }
@@ -52,7 +53,7 @@ fn expect_knittable(piece: Design, outline: [Measurement], graded: Chart) {
         or (row % rule.period == rule.offset and 1 <= step * direction <= rule.max_step)
       on_needle += 2 * step
       expect graded.rows[row].shaping == step and graded.rows[row].stitches == on_needle
-      expect on_needle >= max(1, piece.repeat.edge_stitches)
+      expect on_needle >= fewest_allowed(piece)
     }
 
     expect steps.is_empty() and graded.slopes[slope].size <= 2
@@ -84,7 +85,7 @@ fn expect_true_points(piece: Design, outline: [Measurement], graded: Chart) {
     expect knitted.stitches == count
     expect measures(count, piece.gauge.stitches_per_inch, drawn.width + knitted.width_error)
     expect measures(knitted.row, piece.gauge.rows_per_inch, drawn.height + knitted.height_error)
-    if piece.marked_points.has(point) { expect is_whole(piece.repeat, count) }
+    expect fits_patterns(piece, point, count)
   }
 }
 
@@ -92,8 +93,17 @@ fn measures(count: Int, per_inch: PerInch, length: Inches) -> Bool {
   (F64(count) * 1e8 / F64(per_inch.units) - F64(length.units)).abs() <= 0.5
 }
 
-pub fn is_whole(repeat: Repeat, count: Int) -> Bool {
-  count > repeat.edge_stitches and (count - repeat.edge_stitches) % repeat.stitches == 0
+pub fn fewest_allowed(piece: Design) -> Int {
+  max(1, piece.patterns.map(pattern => Int(pattern.repeat.edge_stitches)).min() else 0)
+}
+
+pub fn fits_patterns(piece: Design, point: Int, count: Int) -> Bool {
+  piece.patterns.all(pattern => not pattern.marked_points.has(point) or is_whole(pattern, count))
+}
+
+fn is_whole(pattern: Pattern, count: Int) -> Bool {
+  inside = count - pattern.repeat.edge_stitches
+  inside > 0 and inside % pattern.repeat.stitches == 0
 }
 
 test "most generated designs are graded, and not refused" {

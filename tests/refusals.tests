@@ -31,6 +31,7 @@ test "the spoiled designs have every kind of problem" {
         :height_goes_down(_, _) => 3
         :too_steep(_, _, _, _) => 4
         :run_too_steep(_, _, _, _, _) => 5
+        :sizes_clash => panic("one pattern can't clash")
       })
     }
   }
@@ -52,7 +53,7 @@ fn spoil(take piece: Design, seed: u64) -> Design {
     point = rng.below(piece.sizes[size].size)
     length = Inches.units(5000 * rng.below(60))
     match rng.below(10) {
-      0 => piece.marked_points.extend([Size(rng.below(8)), Size(rng.below(8))])
+      0 => piece.patterns[0].marked_points.extend([Size(rng.below(8)), Size(rng.below(8))])
       1 => piece.sizes[size].truncate(point)
       2 => piece.sizes[size].push(Measurement { height: length, width: length })
       3..=5 => piece.sizes[size][point].height = length
@@ -78,7 +79,7 @@ fn refusal_of(piece: Design) -> Problem? {
 }
 
 fn walk_up_all(piece: Design) -> List<List<Int>> fails Problem {
-  for point in piece.marked_points {
+  for point in piece.patterns.flat_map(pattern => pattern.marked_points) {
     if point > piece.slopes.size { fail :no_such_point(point) }
   }
 

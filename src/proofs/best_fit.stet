@@ -15,6 +15,11 @@ spec fn Candidate.is_settled(self, design: Design) -> Bool {
 
 spec fn Candidate.worst(self) -> Int { @misfits.first() else 0 }
 
+// Any counts at all fit better than none.
+spec fn worst_of(best: Candidate?) -> Int {
+  if best is some(found) { found.worst() } else { max_tolerance }
+}
+
 spec fn Candidate.is_measured(self, design: Design) -> Bool {
   @counts.size == cell_count(design)
     and @misfits.size == @counts.size
@@ -39,6 +44,14 @@ spec fn is_rival(design: Design, rival: Grading, tolerance: Int) -> Bool {
 spec fn rules_out(design: Design, parities: [Int], tolerance: Int) -> Bool {
   every rival: Grading {
     not (is_rival(design, rival, tolerance) and has_parities(rival, parities))
+  }
+}
+
+spec fn rules_out_parity(design: Design, parity: Int, tolerance: Int) -> Bool {
+  every rival: Grading {
+    if is_rival(design, rival, tolerance) {
+      not rival.has_one_parity() or rival.parity(0) != parity
+    }
   }
 }
 
@@ -128,17 +141,26 @@ proof fn parity_is_kept(design: Design, size: Int, counts: [Int], point: Int) {
   if point > 0 { parity_is_kept(design, size, counts, point - 1) }
 }
 
-proof fn rivals_can_have_their_parities(design: Design) {
-  require every point in design.marked_points { point <= design.slopes.size }
+spec fn all_must_have(design: Design, parity: Int) -> Bool {
+  every rival: Grading {
+    if rival.keeps_rules(design) {
+      every size in 0..design.sizes.size { rival.parity(size) == parity }
+    }
+  }
+}
+
+proof fn even_repeat_forces_parity(design: Design, pattern: Pattern) {
+  require design.is_acceptable(), design.patterns.has(pattern)
+  require pattern.repeat.stitches % 2 == 0, pattern.marked_points.size > 0
   claim every rival: Grading {
     if rival.keeps_rules(design) {
-      every size in 0..design.sizes.size { can_have(design, rival.parity(size)) }
+      every size in 0..design.sizes.size { rival.parity(size) == pattern.repeat.edge_stitches % 2 }
     }
   } by {
-    prove every size in 0..design.sizes.size { can_have(design, rival.parity(size)) } by {
-      if design.marked_points.first() is some(point) {
-        parity_is_kept(design, size, rival.counts[size], point)
-      }
+    prove every size in 0..design.sizes.size {
+      rival.parity(size) == pattern.repeat.edge_stitches % 2
+    } by {
+      parity_is_kept(design, size, rival.counts[size], pattern.marked_points[0])
     }
   }
 }
@@ -265,25 +287,6 @@ proof fn choice_is_best(design: Design, best: Candidate, chosen: Grading) {
   }
 
   claim chosen.is_best(design)
-}
-
-// A rectangle of one or two repeats keeps every rule, so the solver always has something to find.
-proof fn one_count_fits_everywhere(design: Design, parity: Int) {
-  require can_have(design, parity),
-    every size in 0..design.sizes.size { design.has_every_point(size) }
-  claim any rival: Grading {
-    rival.keeps_rules(design)
-      and rival.fits_within(design, max_tolerance)
-      and every size in 0..design.sizes.size { rival.parity(size) == parity }
-  }
-
-  spec fewest = design.repeat.edge_stitches + design.repeat.stitches
-  spec unit = if design.marked_points.is_empty() { 1 } else { design.repeat.stitches }
-  spec count = if fewest % 2 == parity { fewest } else { fewest + unit }
-  spec rectangle = Grading { counts: design.sizes.map(outline => outline.map(_ => count)) }
-  prove (design.marked_points.is_empty() or design.repeat.fits_whole(count)) and count % 2 == parity
-  prove rectangle.keeps_rules(design) and rectangle.fits_within(design, max_tolerance)
-  prove every size in 0..design.sizes.size { rectangle.parity(size) == parity }
 }
 
 // Reads misfits as the digits of a number. A better fit has a lower one, so the search has to end.

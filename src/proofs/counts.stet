@@ -64,15 +64,8 @@ spec fn Candidate.suits(self, design: Design, size: Int, point: Int) -> Bool {
     and @counts[at] % 2 == @parities[size]
 }
 
-spec fn can_have(design: Design, parity: Int) -> Bool {
-  0 <= parity <= 1
-    and (design.repeat.stitches % 2 == 1
-      or design.marked_points.is_empty()
-      or parity == design.repeat.edge_stitches % 2)
-}
-
-spec fn can_have_all(design: Design, parities: [Int]) -> Bool {
-  parities.size == design.sizes.size and every parity in parities { can_have(design, parity) }
+spec fn are_parities(design: Design, parities: [Int]) -> Bool {
+  parities.size == design.sizes.size and every parity in parities { 0 <= parity <= 1 }
 }
 
 // The cell allows just the counts that suit its point and its parity.
@@ -86,7 +79,7 @@ spec fn is_cell_for(design: Design, size: Int, point: Int, parity: Int, cell: Ce
 }
 
 spec fn are_cells_for(design: Design, parities: [Int], cells: [Cell]) -> Bool {
-  can_have_all(design, parities) and cells.size == cell_count(design) and every at, cell in cells {
+  are_parities(design, parities) and cells.size == cell_count(design) and every at, cell in cells {
     is_cell_for(
       design,
       size_at(design, at),

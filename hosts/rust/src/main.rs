@@ -1,6 +1,8 @@
 //! Prints the back of a sweater in ten sizes. The library finds the numbers, and this words them.
 
-use stet_stitches::{grade, Chart, Design, Gauge, Inches, Measurement, Repeat, Rhythm, SlopeRule};
+use stet_stitches::{
+    grade, Chart, Design, Gauge, Inches, Measurement, Pattern, Repeat, Rhythm, SlopeRule,
+};
 
 type Result<T> = std::result::Result<T, Box<dyn std::error::Error>>;
 
@@ -21,9 +23,11 @@ fn sweater_back() -> Result<Design> {
     let right_side_rows = |max_step| SlopeRule { period: 2, offset: 1, max_step };
     Ok(Design {
         gauge: Gauge { stitches_per_inch: "5.5".parse()?, rows_per_inch: "7.5".parse()? },
-        repeat: Repeat { stitches: 7, edge_stitches: 2 },
+        patterns: vec![Pattern {
+            repeat: Repeat { stitches: 7, edge_stitches: 2 },
+            marked_points: vec![0, 2],
+        }],
         slopes: [1, 1, 1, 20, 2, 1].map(right_side_rows).to_vec(),
-        marked_points: vec![0, 2],
         sizes: (0..SIZES.len()).map(outline).collect(),
     })
 }

@@ -1,7 +1,7 @@
 use std::process::Command;
 use std::time::{Duration, Instant};
 use stet_stitches::{
-    grade, stet, Design, Gauge, Inches, Measurement, PerInch, Problem, Repeat, SlopeRule,
+    grade, stet, Design, Gauge, Inches, Measurement, Pattern, PerInch, Problem, Repeat, SlopeRule,
 };
 
 /// Takes each size's heights and widths, in whole inches.
@@ -13,9 +13,11 @@ fn design(per_inch: i64, max_step: i64, sizes: &[Vec<(i64, i64)>]) -> Design {
     };
     Design {
         gauge: Gauge { stitches_per_inch: per_inch, rows_per_inch: per_inch },
-        repeat: Repeat { stitches: 7, edge_stitches: 2 },
+        patterns: vec![Pattern {
+            repeat: Repeat { stitches: 7, edge_stitches: 2 },
+            marked_points: vec![0],
+        }],
         slopes: vec![SlopeRule { period: 2, offset: 1, max_step }; sizes[0].len() - 1],
-        marked_points: vec![0],
         sizes: sizes.iter().map(|outline| outline.iter().map(measure).collect()).collect(),
     }
 }
@@ -52,16 +54,16 @@ fn a_steep_run_is_refused_with_its_slopes() {
 fn a_number_out_of_range_is_rejected() {
     let mistakes: [fn(&mut Design); 13] = [
         |piece| piece.gauge.rows_per_inch = PerInch::from_units(0),
-        |piece| piece.repeat.stitches = 0,
+        |piece| piece.patterns[0].repeat.stitches = 0,
         |piece| piece.slopes[0].offset = 2,
         |piece| piece.slopes[0].max_step = 0,
         |piece| piece.sizes[0][1].width = Inches::from_units(-1),
         |piece| piece.sizes[0][1].height = Inches::from_units(i64::MAX),
         |piece| piece.sizes[0][1].width = Inches::from_units(100_000_001),
         |piece| piece.gauge.stitches_per_inch = PerInch::from_units(1_000_001),
-        |piece| piece.repeat.stitches = 1_000_001,
-        |piece| piece.repeat.edge_stitches = -1,
-        |piece| piece.repeat.edge_stitches = 1_000_001,
+        |piece| piece.patterns[0].repeat.stitches = 1_000_001,
+        |piece| piece.patterns[0].repeat.edge_stitches = -1,
+        |piece| piece.patterns[0].repeat.edge_stitches = 1_000_001,
         |piece| piece.slopes[0].period = 1_000_001,
         |piece| piece.slopes[0].max_step = 1_000_001,
     ];
@@ -79,7 +81,7 @@ fn ten_sizes_at_the_largest_length_and_gauge() {
         (0..10).map(|size| vec![(0, 10_000 - size), (5_000, size), (10_000, 10_000)]).collect();
     for (stitches, edge_stitches) in [(7, 2), (999_999, 0), (1_000_000, 1_000_000)] {
         let mut piece = design(100, 1_000_000, &sizes);
-        piece.repeat = Repeat { stitches, edge_stitches };
+        piece.patterns[0].repeat = Repeat { stitches, edge_stitches };
         for chart in grade(&piece).unwrap() {
             assert_eq!(chart.rows.len(), 1_000_001);
             assert_eq!((chart.rows[0].stitches - edge_stitches) % stitches, 0);
@@ -121,7 +123,7 @@ fn the_caller_can_limit_the_time() {
 #[test]
 fn very_wide_sizes_that_all_cross() {
     let mut piece = design(100, 1, &vec![vec![(0, 0), (0, 0)]; 10]);
-    piece.marked_points.clear();
+    piece.patterns[0].marked_points.clear();
     for (size, outline) in (0..).zip(&mut piece.sizes) {
         outline[0].width = Inches::from_units(99_000_000 + size);
         outline[1].width = Inches::from_units(99_000_000 - size);
@@ -136,7 +138,7 @@ fn very_wide_sizes_that_all_cross() {
 #[test]
 fn very_wide_sizes_that_cross_at_a_marked_point() {
     let mut piece = design(100, 1, &vec![vec![(0, 0), (0, 0)]; 10]);
-    piece.repeat = Repeat { stitches: 3, edge_stitches: 495_000 };
+    piece.patterns[0].repeat = Repeat { stitches: 3, edge_stitches: 495_000 };
     for (size, outline) in (0..).zip(&mut piece.sizes[..9]) {
         outline[0].width = Inches::from_units(99_000_000 + size);
         outline[1].width = Inches::from_units(99_000_000 - size);
@@ -150,7 +152,7 @@ fn very_wide_sizes_that_cross_at_a_marked_point() {
 #[test]
 fn forty_thousand_points_on_one_row() {
     let mut piece = design(5, 1, &[vec![(0, 0); 40_001]]);
-    piece.marked_points.clear();
+    piece.patterns[0].marked_points.clear();
     for (point, drawn) in (0..).zip(&mut piece.sizes[0]) {
         drawn.width = Inches::from_units(200_000 - point);
     }
