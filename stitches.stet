@@ -3,6 +3,7 @@
 must only panic explicitly
 
 import ./src/chart { Chart, add_up, make_chart }
+import ./src/clashes { find_clash }
 import ./src/counts { choose_counts }
 import ./src/design { Design, Problem, parts }
 import ./src/grading { Grading, has_clash }
@@ -55,7 +56,7 @@ export fn grade(piece: Design) -> List<Chart> fails Problem {
   claim if succeeds { grading_of(result).is_settled(piece) }
 
   point_rows = piece.place_points()
-  point_counts = choose_counts(piece, point_rows) else fail :sizes_clash
+  point_counts = choose_counts(piece, point_rows) else fail find_clash(piece, point_rows)
   charts = List.filled_by(piece.sizes.size, size => {
     make_chart(piece, size, point_rows[size], point_counts[size])
   })

@@ -95,26 +95,38 @@ fn list_limits(design: Design, point_rows: [List<Int>]) -> List<Limit> {
   limits
 }
 
-// One end of a slope may have more stitches only if it's drawn wider, and only as many more as the
-// rows between can shape.
 fn slope_limits(design: Design, size: Size, rows: [Int]) -> List<Limit> {
   proved require cell_count(design) <= max_cells, design.is_placed(size, rows)
   claim every limit in result { is_needed(design, limit) }
   claim every slope in 0..design.slopes.size { limits_slope(result, design, size, slope) }
 
-  outline = design.sizes[size]
   var limits = List<Limit>()
-  for slope, rule in design.slopes {
+  for slope in 0..design.slopes.size {
     (bottom, top) = (cell_at(design, size, slope), cell_at(design, size, slope + 1))
-    reach = 2 * rule.capacity(rows[slope], rows[slope + 1])
-    gain = if outline[slope + 1].width > outline[slope].width { reach } else { 0 }
-    loss = if outline[slope + 1].width < outline[slope].width { reach } else { 0 }
+    gain = most_change(design, size, rows, slope, 1)
+    loss = most_change(design, size, rows, slope, -1)
     proof slope_limits_are_needed(design, size, slope)
     limits.push(Limit { cell: top, other: bottom, slack: gain })
     limits.push(Limit { cell: bottom, other: top, slack: loss })
   }
 
   limits
+}
+
+// Returns the most stitches that a slope may gain if `direction` is 1, or lose if it's -1. That's
+// as many as its rows can shape, but only in the direction that's drawn.
+pub fn most_change(design: Design, size: Size, rows: [Int], slope: Size, direction: Int) -> Size {
+  proved require design.is_placed(size, rows), slope < design.slopes.size
+  claim result
+    == if design.direction(size, slope) == direction {
+      2 * design.shaping_possible(size, slope)
+    } else {
+      0
+    }
+
+  outline = design.sizes[size]
+  if (outline[slope + 1].width.units - outline[slope].width.units).sign() != direction { return 0 }
+  2 * design.slopes[slope].capacity(rows[slope], rows[slope + 1])
 }
 
 // A size can't have more stitches than another, wherever it's drawn narrower.
@@ -239,7 +251,7 @@ fn fit(design: Design, solver: Solver, parities: [Int], tolerance: Tolerance) ->
   found
 }
 
-fn make_cell(design: Design, size: Size, point: Size, parity: Int) -> Cell {
+pub fn make_cell(design: Design, size: Size, point: Size, parity: Int) -> Cell {
   proved require design.has_every_point(size), point <= design.slopes.size, 0 <= parity <= 1
   claim is_cell_for(design, size, point, parity, result)
 

@@ -39,6 +39,9 @@ pub type Problem =
   // `needed` and `possible` count the stitches at one side.
   | too_steep(size: Size, slope: Size, needed: Int, possible: Int)
   | run_too_steep(size: Size, first_slope: Size, last_slope: Size, needed: Int, possible: Int)
+  // Even alone, the size can't have counts at all of points 0 to `point`.
+  | patterns_clash(size: Size, point: Size)
+  // Each size can be graded alone, but they can't be together.
   | sizes_clash
 
 pub Problem is Shown {
@@ -55,6 +58,8 @@ pub Problem is Shown {
       :run_too_steep(size, first_slope, last_slope, needed, possible) =>
         "size {size}: slopes {first_slope} to {last_slope} need {needed} stitches of shaping "
           + "at each side, but their rows allow {possible}"
+      :patterns_clash(size, point) =>
+        "size {size}: no stitch counts fit the patterns up to point {point}"
       :sizes_clash => "no stitch counts fit the patterns and keep the sizes in order"
     }
   }

@@ -46,5 +46,7 @@ test "each problem is worded with its numbers" {
     == "size 3: slope 1 needs 6 stitches of shaping at each side, but its rows allow 5"
   expect "{Problem.run_too_steep(3, 1, 19, 37, 20)}"
     == "size 3: slopes 1 to 19 need 37 stitches of shaping at each side, but their rows allow 20"
+  expect "{Problem.patterns_clash(1, 2)}"
+    == "size 1: no stitch counts fit the patterns up to point 2"
   expect "{Problem.sizes_clash}" == "no stitch counts fit the patterns and keep the sizes in order"
 }

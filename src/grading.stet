@@ -47,11 +47,40 @@ pub spec fn suits_size(design: Design, size: Int, counts: [Int]) -> Bool {
     }
 }
 
-// No counts keep the rules. With over twelve sizes, none that are all odd or all even do.
-pub spec fn has_clash(design: Design, problem: Problem) -> Bool {
-  problem is :sizes_clash and has_no_counts(design)
+// Any choice of counts for one size's first points.
+pub spec data Start { counts: List<Int> }
+
+pub spec fn Start.suits(self, design: Design, size: Int, last: Int) -> Bool {
+  design.has_every_point(size)
+    and 0 <= last <= design.slopes.size
+    and last < @counts.size
+    and (every point in 0..last + 1 { suits_point(design, point, @counts[point]) })
+    and every slope in 0..last {
+      can_shape(design, size, slope, @counts[slope + 1] - @counts[slope])
+    }
 }
 
+// Taken alone, the size can have counts at points 0 to `last`.
+pub spec fn can_reach(design: Design, size: Int, last: Int) -> Bool {
+  any start: Start { start.suits(design, size, last) }
+}
+
+// The clash is real, and no size or point has one before it.
+pub spec fn has_clash(design: Design, problem: Problem) -> Bool {
+  if problem is :patterns_clash(size, point) {
+    size < design.sizes.size
+      and point <= design.slopes.size
+      and not can_reach(design, size, point)
+      and (every lower in 0..point { can_reach(design, size, lower) })
+      and every earlier in 0..size { can_reach(design, earlier, design.slopes.size) }
+  } else {
+    problem is :sizes_clash
+      and has_no_counts(design)
+      and every size in 0..design.sizes.size { can_reach(design, size, design.slopes.size) }
+  }
+}
+
+// No counts keep the rules. With over twelve sizes, none that are all odd or all even do.
 pub spec fn has_no_counts(design: Design) -> Bool {
   every rival: Grading {
     if rival.keeps_rules(design) { design.sizes.size > 12 and not rival.has_one_parity() }

@@ -37,7 +37,7 @@ pub spec fn Design.has_first_problem(self, problem: Problem) -> Bool {
       and needed == @run_needs(size, first, last)
       and possible == @run_allows(size, first, last)
       and needed > possible
-    :sizes_clash => false
+    :patterns_clash(_, _) | :sizes_clash => false
   }
 }
 

@@ -4,9 +4,22 @@ import /src/design { Design, Gauge, Length }
 import /src/patterns { Pattern }
 import /src/samples { drawing, pattern_of }
 import /stitches { grade }
+import ./refusals { refusal_of }
 
 test "a ledge joins two patterns that share no count" {
   expect counts_of(rib_under_cable([[(0, 18), (2, 18), (2, 19.2)]])) == [[90, 90, 96]]
+}
+
+test "a size that's drawn straight has no ledge to join them" {
+  piece = rib_under_cable([[(0, 18), (2, 18), (2, 19.2)], [(0, 22), (2, 22), (2, 22)]])
+  expect grade(piece) fails :patterns_clash(1, 2)
+}
+
+test "a clash names the lowest point that can't be given a count" {
+  point = each(0..5)
+  straight: Outline = [(0, 20), (1, 20), (2, 20), (3, 20), (4, 20)]
+  piece = piece_of([straight, straight], [pattern_of(4, 2, [0]), pattern_of(8, 0, [4, point])])
+  expect refusal_of(piece) == :patterns_clash(0, point)
 }
 
 test "two sizes that can each be graded may clash together" {

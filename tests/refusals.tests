@@ -31,7 +31,7 @@ test "the spoiled designs have every kind of problem" {
         :height_goes_down(_, _) => 3
         :too_steep(_, _, _, _) => 4
         :run_too_steep(_, _, _, _, _) => 5
-        :sizes_clash => panic("one pattern can't clash")
+        :patterns_clash(_, _) | :sizes_clash => panic("one pattern can't clash")
       })
     }
   }
@@ -73,7 +73,7 @@ fn expect_same_outcome(piece: Design) {
   expect grade(piece).map(graded => graded.points.map(point => Int(point.row))) == expected
 }
 
-fn refusal_of(piece: Design) -> Problem? {
+pub fn refusal_of(piece: Design) -> Problem? {
   _ = grade(piece) catch problem { return problem }
   none
 }

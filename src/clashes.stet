@@ -1,0 +1,69 @@
+// Finds where the patterns clash, in a design that has no counts.
+
+part proofs/clashes
+
+import ./counts { make_cell, most_change }
+import ./design { Design, Problem }
+import ./grading { Start, can_reach, can_shape, has_clash, has_no_counts, suits_point }
+import ./solver { Cell, Limit, Rival, Solver, fit_within, max_tolerance }
+
+// Takes the row of each measuring point, for each size.
+pub fn find_clash(design: Design, point_rows: [List<Int>]) -> Problem {
+  proved require design.are_placed(point_rows), has_no_counts(design)
+  claim has_clash(design, result)
+
+  for size, rows in point_rows {
+    invariant every done in 0..size { can_reach(design, done, design.slopes.size) }
+
+    if not has_counts_up_to(design, size, rows, design.slopes.size) {
+      return :patterns_clash(size, lowest_clash(design, size, rows))
+    }
+  }
+
+  :sizes_clash
+}
+
+fn lowest_clash(design: Design, size: Size, rows: [Int]) -> Size {
+  proved require design.is_placed(size, rows), not can_reach(design, size, design.slopes.size)
+  claim result <= design.slopes.size and not can_reach(design, size, result)
+  claim every point in 0..result { can_reach(design, size, point) }
+
+  var low: Size = 0, high: Size = design.slopes.size
+  while low < high {
+    invariant low <= high <= design.slopes.size and not can_reach(design, size, high)
+    invariant every point in 0..low { can_reach(design, size, point) }
+    decreases high - low
+
+    middle = (low + high) / 2
+    proof lower_points_are_reached(design, size, middle)
+    if has_counts_up_to(design, size, rows, middle) { low = middle + 1 } else { high = middle }
+  }
+
+  low
+}
+
+// Returns whether one size, taken alone, can have counts at points 0 to `last`.
+fn has_counts_up_to(design: Design, size: Size, rows: [Int], last: Size) -> Bool {
+  proved require design.is_placed(size, rows), last <= design.slopes.size
+  claim result == can_reach(design, size, last)
+
+  gains = List.filled_by(last, slope => {
+    Limit { cell: slope + 1, other: slope, slack: most_change(design, size, rows, slope, 1) }
+  })
+
+  losses = List.filled_by(last, slope => {
+    Limit { cell: slope, other: slope + 1, slack: most_change(design, size, rows, slope, -1) }
+  })
+
+  solver = Solver.new(last + 1, gains + losses)
+  for parity in 0..2 {
+    invariant every start: Start {
+      if start.suits(design, size, last) { start.counts[0] % 2 >= parity }
+    }
+
+    cells = List.filled_by(last + 1, point => make_cell(design, size, point, parity))
+    if solver.find_any(cells, max_tolerance) is not none { return true }
+  }
+
+  false
+}
