@@ -29,6 +29,7 @@ fn main() -> Result<(), Box<dyn std::error::Error>> {
         // The cuff is a multiple of 4 stitches, plus 2.
         patterns: vec![Pattern {
             repeat: Repeat { stitches: 4, edge_stitches: 2 },
+            max_filler: 0,
             marked_points: vec![0],
         }],
         // Shape on odd rows only, one stitch at each side.

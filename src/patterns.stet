@@ -12,12 +12,20 @@ pub data Repeat {
 
 pub data Pattern {
   repeat: Repeat,
+  // The most plain stitches that may be added at each side.
+  max_filler: Count,
   // The measuring points whose counts must fit the pattern.
   marked_points: List<Size>,
 }
 
+spec fn Repeat.fits_whole(self, count: Int) -> Bool {
+  count > @edge_stitches and (count - @edge_stitches) % @stitches == 0
+}
+
 pub spec fn Pattern.fits(self, count: Int) -> Bool {
-  count > @repeat.edge_stitches and (count - @repeat.edge_stitches) % @repeat.stitches == 0
+  opaque
+
+  any filler in 0..@max_filler + 1 { @repeat.fits_whole(count - 2 * filler) }
 }
 
 // Returns the counts that fit, of those that are odd if `parity` is 1, or even if it's 0. The least
@@ -34,5 +42,6 @@ pub fn Pattern.band(self, parity: Int) -> Band? {
   fewest = edge_stitches + stitches
   start = if fewest % 2 == parity { fewest } else { fewest + stitches }
   if start % 2 != parity { return none }
-  Band { start, step: if stitches % 2 == 0 { stitches } else { 2 * stitches }, spread: 0 }
+  step = if stitches % 2 == 0 { stitches } else { 2 * stitches }
+  Band { start, step, spread: 2 * @max_filler }
 }

@@ -15,6 +15,11 @@ pub fn drawing(sizes: [List<(Length, Length)>]) -> Design {
   }
 }
 
-pub fn pattern_of(stitches: Int, edge_stitches: Int, marked_points: [Size]) -> Pattern {
-  Pattern { repeat: Repeat { stitches, edge_stitches }, marked_points }
+pub fn pattern_of(
+  stitches: Int,
+  edge_stitches: Int,
+  marked_points: [Size],
+  max_filler: Int = 0,
+) -> Pattern {
+  Pattern { repeat: Repeat { stitches, edge_stitches }, max_filler, marked_points }
 }

@@ -1,10 +1,44 @@
 // Checks pieces with several patterns, or with filler, on worked examples.
 
-import /src/design { Design, Gauge, Length }
+import /src/design { Design, Gauge, Inches, Length }
 import /src/patterns { Pattern }
 import /src/samples { drawing, pattern_of }
 import /stitches { grade }
 import ./refusals { refusal_of }
+
+test "filler gives each of ten sizes its own width in a large lace" {
+  expect counts_of(ten_laces(4)).map(counts => counts[0])
+    == [83, 95, 101, 115, 129, 135, 147, 155, 165, 173]
+  expect counts_of(ten_laces(0)).map(counts => counts[0])
+    == [93, 93, 111, 111, 129, 129, 147, 147, 165, 183]
+}
+
+test "a point fits every pattern that marks it" {
+  piece = piece_of(
+    [[(0, 20.2), (2, 20.2), (20, 20.2)]],
+    [pattern_of(4, 3, [0, 1]), pattern_of(18, 3, [1, 1], max_filler: 4)],
+  )
+  expect grade(piece)[0].rows.all(row => row.stitches == 99)
+}
+
+test "filler can't stand in for the only repeat, but may for a later one" {
+  piece = piece_of([[(0, 0.4)], [(0, 4.4)], [(0, 4.6)]], [pattern_of(5, 0, [0], max_filler: 6)])
+  expect counts_of(piece) == [[5], [22], [23]]
+}
+
+test "a narrower size that needs more stitches takes a wider one with it" {
+  both = [pattern_of(4, 3, [0]), pattern_of(18, 3, [1], max_filler: 1)]
+  tapered: Outline = [(0, 21), (10, 19)]
+  expect counts_of(piece_of([tapered], both)) == [[107, 95]]
+  expect counts_of(piece_of([tapered, [(0, 20.8), (10, 20.8)]], both)) == [[111, 95], [111, 111]]
+}
+
+test "no filler joins an even pattern to an odd one, but a later size's mistake comes first" {
+  both = [pattern_of(4, 2, [0]), pattern_of(18, 3, [1], max_filler: 8)]
+  flared: Outline = [(0, 18), (10, 20), (12, 20)]
+  expect grade(piece_of([flared], both)) fails :patterns_clash(0, 1)
+  expect grade(piece_of([flared, [(0, 20), (10, 22), (9, 22)]], both)) fails :height_goes_down(1, 2)
+}
 
 test "a ledge joins two patterns that share no count" {
   expect counts_of(rib_under_cable([[(0, 18), (2, 18), (2, 19.2)]])) == [[90, 90, 96]]
@@ -38,6 +72,13 @@ test "a tip keeps the fewest edge stitches that any pattern has" {
   expect counts_of(piece_of([tip], [])) == [[45, 1]]
 }
 
+test "patterns that first agree at five million stitches are graded, but none beyond that" {
+  at_limit = [pattern_of(1_000_000, 0, [0]), pattern_of(999_999, 5, [0])]
+  expect counts_of(piece_of([[(0, 20)]], at_limit)) == [[5_000_000]]
+  past_limit = [pattern_of(1_000_000, 1, [0]), pattern_of(999_999, 6, [0])]
+  expect grade(piece_of([[(0, 20)]], past_limit)) fails :patterns_clash(0, 0)
+}
+
 test "patterns can't clash if there are no sizes" {
   piece = piece_of([[(0, 9)]], [pattern_of(4, 0, [0]), pattern_of(4, 1, [0])])
   expect grade(Design { ..piece, sizes: [] }).is_empty()
@@ -48,6 +89,17 @@ type Outline = List<(Length, Length)>
 // The gauge is 5 stitches and 8 rows to the inch.
 fn piece_of(sizes: [Outline], patterns: [Pattern]) -> Design {
   Design { ..drawing(sizes), gauge: Gauge { stitches_per_inch: 5, rows_per_inch: 8 }, patterns }
+}
+
+// The sizes are rectangles, from 17 to 35 inches wide.
+fn ten_laces(max_filler: Int) -> Design {
+  var sizes = List<Outline>()
+  for inches in 17..=35 by 2 {
+    width = Inches.units(10_000 * inches)
+    sizes.push([(0, width), (22, width)])
+  }
+
+  piece_of(sizes, [pattern_of(18, 3, [0], max_filler)])
 }
 
 fn rib_under_cable(sizes: [Outline]) -> Design {

@@ -25,6 +25,7 @@ fn sweater_back() -> Result<Design> {
         gauge: Gauge { stitches_per_inch: "5.5".parse()?, rows_per_inch: "7.5".parse()? },
         patterns: vec![Pattern {
             repeat: Repeat { stitches: 7, edge_stitches: 2 },
+            max_filler: 0,
             marked_points: vec![0, 2],
         }],
         slopes: [1, 1, 1, 20, 2, 1].map(right_side_rows).to_vec(),

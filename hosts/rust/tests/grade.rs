@@ -15,6 +15,7 @@ fn design(per_inch: i64, max_step: i64, sizes: &[Vec<(i64, i64)>]) -> Design {
         gauge: Gauge { stitches_per_inch: per_inch, rows_per_inch: per_inch },
         patterns: vec![Pattern {
             repeat: Repeat { stitches: 7, edge_stitches: 2 },
+            max_filler: 0,
             marked_points: vec![0],
         }],
         slopes: vec![SlopeRule { period: 2, offset: 1, max_step }; sizes[0].len() - 1],
@@ -52,7 +53,7 @@ fn a_steep_run_is_refused_with_its_slopes() {
 
 #[test]
 fn a_number_out_of_range_is_rejected() {
-    let mistakes: [fn(&mut Design); 13] = [
+    let mistakes: [fn(&mut Design); 15] = [
         |piece| piece.gauge.rows_per_inch = PerInch::from_units(0),
         |piece| piece.patterns[0].repeat.stitches = 0,
         |piece| piece.slopes[0].offset = 2,
@@ -64,6 +65,8 @@ fn a_number_out_of_range_is_rejected() {
         |piece| piece.patterns[0].repeat.stitches = 1_000_001,
         |piece| piece.patterns[0].repeat.edge_stitches = -1,
         |piece| piece.patterns[0].repeat.edge_stitches = 1_000_001,
+        |piece| piece.patterns[0].max_filler = -1,
+        |piece| piece.patterns[0].max_filler = 1_000_001,
         |piece| piece.slopes[0].period = 1_000_001,
         |piece| piece.slopes[0].max_step = 1_000_001,
     ];
