@@ -7,6 +7,7 @@ import ./src/clashes { find_clash }
 import ./src/counts { choose_counts }
 import ./src/design { Design, Problem, parts }
 import ./src/grading { Grading, has_clash }
+import ./src/patterns { are_laid_out }
 
 // Returns a chart for each size, in the design's order. Together they're the size-by-row matrix,
 // in which each size has as many rows as its own height needs.
@@ -44,6 +45,15 @@ export fn grade(piece: Design) -> List<Chart> fails Problem {
     every size, graded in result {
       every slope in 0..piece.slopes.size {
         keeps_height(piece, size, slope, graded.points[slope].row, graded.points[slope + 1].row)
+      }
+    }
+  }
+
+  // 14. Each pattern that marks a point has a layout, which adds up to the point's count.
+  claim if succeeds {
+    every graded in result {
+      every point, knitted in graded.points {
+        are_laid_out(knitted.layouts, piece.patterns, point, knitted.stitches)
       }
     }
   }

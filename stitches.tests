@@ -1,5 +1,6 @@
 import ./src/chart { Point }
 import ./src/design { Gauge }
+import ./src/patterns { Layout }
 import ./src/samples { drawing, pattern_of }
 import ./src/shaping { Rhythm }
 
@@ -17,9 +18,10 @@ test "the errors are in inches, and positive where the knitting is larger" {
     patterns: [pattern_of(6, 3, [0])],
   }
 
+  cuff = Layout { pattern: 0, repeats: 7, filler: 0 }
   expect grade(piece)[0].points == [
-    Point { row: 0, stitches: 45, width_error: -0.0682, height_error: 0 },
-    Point { row: 71, stitches: 67, width_error: 0.1818, height_error: 0.0429 },
+    Point { row: 0, stitches: 45, width_error: -0.0682, height_error: 0, layouts: [cuff] },
+    Point { row: 71, stitches: 67, width_error: 0.1818, height_error: 0.0429, layouts: [] },
   ]
 }
 

@@ -5,6 +5,7 @@ part proofs/chart
 import ./bands { max_stitches }
 import ./design { Density, Design, Gauge, Inches, Length, Measurement, parts }
 import ./grading { can_shape, suits_size }
+import ./patterns { Layout, are_laid_out, list_layouts }
 import ./shaping {
   Rhythm, RowNumber, SlopeRule, are_easy_to_follow, are_even, max_count, max_row, spread,
 }
@@ -18,7 +19,14 @@ pub data Row {
 
 // A measuring point as it's knitted. An error is positive if the knitting is larger than the
 // drawing, and is rounded to the nearest ten-thousandth of an inch.
-pub data Point { row: Size, stitches: Int, width_error: Inches, height_error: Inches }
+pub data Point {
+  row: Size,
+  stitches: Int,
+  width_error: Inches,
+  height_error: Inches,
+  // One for each pattern that marks the point, in the patterns' order.
+  layouts: List<Layout>,
+}
 
 // All the numbers for one size.
 pub data Chart {
@@ -109,6 +117,7 @@ pub fn make_chart(design: Design, size: Size, point_rows: [Int], counts: [Int]) 
     knitted.row == point_rows[point]
       and knitted.stitches == counts[point]
       and knitted.is_true(result.rows, design.gauge, design.sizes[size][point])
+      and are_laid_out(knitted.layouts, design.patterns, point, knitted.stitches)
   }
 
   var rows: List<Row> = [Row { stitches: counts[0], shaping: 0 }]
@@ -147,6 +156,7 @@ pub fn make_chart(design: Design, size: Size, point_rows: [Int], counts: [Int]) 
       stitches,
       width_error: error(stitches, design.gauge.stitches_per_inch, drawn.width),
       height_error: error(row, design.gauge.rows_per_inch, drawn.height),
+      layouts: list_layouts(design.patterns, point, stitches),
     }
   })
 

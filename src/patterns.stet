@@ -1,4 +1,4 @@
-// Stitch patterns, and the counts that fit them.
+// Stitch patterns, the counts that fit them, and how they lie across a row.
 
 import ./bands { Band }
 import ./shaping { Count, PositiveCount }
@@ -44,4 +44,70 @@ pub fn Pattern.band(self, parity: Int) -> Band? {
   if start % 2 != parity { return none }
   step = if stitches % 2 == 0 { stitches } else { 2 * stitches }
   Band { start, step, spread: 2 * @max_filler }
+}
+
+// How one pattern lies across a row.
+pub data Layout {
+  // Its position in the design's patterns.
+  pattern: Size,
+  repeats: Int,
+  // The plain stitches at one side.
+  filler: Int,
+}
+
+spec fn Layout.adds_up(self, pattern: Pattern, count: Int) -> Bool {
+  @repeats >= 1
+    and 0 <= @filler <= pattern.max_filler
+    and @repeats * pattern.repeat.stitches + pattern.repeat.edge_stitches + 2 * @filler == count
+}
+
+spec fn Layout.is_fullest(self, pattern: Pattern, count: Int) -> Bool {
+  opaque
+
+  @adds_up(pattern, count) and every other: Layout {
+    if other.adds_up(pattern, count) { other.repeats <= @repeats }
+  }
+}
+
+// There's one layout for each pattern that marks the point, in the patterns' order.
+pub spec fn are_laid_out(layouts: [Layout], patterns: [Pattern], point: Int, count: Int) -> Bool {
+  opaque
+
+  (every layout in layouts {
+    layout.pattern < patterns.size
+      and patterns[layout.pattern].marked_points.has(point)
+      and layout.is_fullest(patterns[layout.pattern], count)
+  })
+    and (every at in 1..layouts.size { layouts[at - 1].pattern < layouts[at].pattern })
+    and every position, pattern in patterns {
+      if pattern.marked_points.has(point) {
+        any layout in layouts { layout.pattern == position }
+      }
+    }
+}
+
+pub fn list_layouts(patterns: [Pattern], point: Size, count: Int) -> List<Layout> {
+  proved require every pattern in patterns {
+    if pattern.marked_points.has(point) { pattern.fits(count) }
+  }
+
+  claim are_laid_out(result, patterns, point, count)
+
+  var layouts = List<Layout>()
+  for position, pattern in patterns {
+    if pattern.marked_points.has(point) { layouts.push(pattern.lay_out(position, count)) }
+  }
+
+  layouts
+}
+
+fn Pattern.lay_out(self, position: Size, count: Int) -> Layout {
+  proved require @fits(count)
+  claim result.pattern == position and result.is_fullest(self, count)
+
+  inside = count - @repeat.edge_stitches
+
+  // An odd number of spare stitches can't be shared between the sides, so a repeat joins them.
+  repeats = inside / @repeat.stitches - inside % @repeat.stitches % 2
+  Layout { pattern: position, repeats, filler: (inside - repeats * @repeat.stitches) / 2 }
 }

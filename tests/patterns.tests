@@ -13,17 +13,26 @@ test "filler gives each of ten sizes its own width in a large lace" {
     == [93, 93, 111, 111, 129, 129, 147, 147, 165, 183]
 }
 
+test "each size has its own repeats and filler, and only where it's marked" {
+  sizes = layouts_of(ten_laces(4))
+  expect sizes.map(points => points[0][0].1) == [4, 5, 5, 6, 7, 7, 8, 8, 9, 9]
+  expect sizes.map(points => points[0][0].2) == [4, 1, 4, 2, 0, 3, 0, 4, 0, 4]
+  expect sizes.all(points => points[0].size == 1 and points[1].is_empty())
+}
+
 test "a point fits every pattern that marks it" {
   piece = piece_of(
     [[(0, 20.2), (2, 20.2), (20, 20.2)]],
     [pattern_of(4, 3, [0, 1]), pattern_of(18, 3, [1, 1], max_filler: 4)],
   )
   expect grade(piece)[0].rows.all(row => row.stitches == 99)
+  expect layouts_of(piece) == [[[(0, 24, 0)], [(0, 24, 0), (1, 5, 3)], []]]
 }
 
 test "filler can't stand in for the only repeat, but may for a later one" {
   piece = piece_of([[(0, 0.4)], [(0, 4.4)], [(0, 4.6)]], [pattern_of(5, 0, [0], max_filler: 6)])
   expect counts_of(piece) == [[5], [22], [23]]
+  expect layouts_of(piece) == [[[(0, 1, 0)]], [[(0, 4, 1)]], [[(0, 3, 4)]]]
 }
 
 test "a narrower size that needs more stitches takes a wider one with it" {
@@ -41,7 +50,9 @@ test "no filler joins an even pattern to an odd one, but a later size's mistake 
 }
 
 test "a ledge joins two patterns that share no count" {
-  expect counts_of(rib_under_cable([[(0, 18), (2, 18), (2, 19.2)]])) == [[90, 90, 96]]
+  piece = rib_under_cable([[(0, 18), (2, 18), (2, 19.2)]])
+  expect counts_of(piece) == [[90, 90, 96]]
+  expect layouts_of(piece) == [[[(0, 22, 0)], [(0, 22, 0)], [(1, 12, 0)]]]
 }
 
 test "a size that's drawn straight has no ledge to join them" {
@@ -67,9 +78,11 @@ test "two sizes that can each be graded may clash together" {
 
 test "a tip keeps the fewest edge stitches that any pattern has" {
   tip: Outline = [(0, 9), (10, 0)]
-  expect counts_of(piece_of([tip], [pattern_of(6, 9, [0]), pattern_of(2, 3, [0])])) == [[45, 3]]
+  piece = piece_of([tip], [pattern_of(6, 9, [0]), pattern_of(2, 3, [0])])
+  expect counts_of(piece) == [[45, 3]] and layouts_of(piece) == [[[(0, 6, 0), (1, 21, 0)], []]]
   expect counts_of(piece_of([tip], [pattern_of(6, 9, [0]), pattern_of(2, 4, [])])) == [[45, 5]]
   expect counts_of(piece_of([tip], [])) == [[45, 1]]
+  expect layouts_of(piece_of([tip], [])) == [[[], []]]
 }
 
 test "patterns that first agree at five million stitches are graded, but none beyond that" {
@@ -110,4 +123,11 @@ fn rib_under_cable(sizes: [Outline]) -> Design {
 
 fn counts_of(piece: Design) -> List<List<Int>> {
   grade(piece).map(graded => graded.points.map(point => point.stitches))
+}
+
+// Gives each layout's pattern, repeats and filler, by size and then by point.
+fn layouts_of(piece: Design) -> List<List<List<(Int, Int, Int)>>> {
+  grade(piece).map(graded => graded.points.map(point => {
+    point.layouts.map(layout => (Int(layout.pattern), layout.repeats, layout.filler))
+  }))
 }
