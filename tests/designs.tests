@@ -41,6 +41,54 @@ pub fn design_with_sizes(seed: u64, count: Int, most_slopes: Int) -> Design {
   Design { ..piece, sizes }
 }
 
+// Returns a design like those of `design_with_sizes`, with up to three patterns, and filler.
+pub fn patterned_design(seed: u64, count: Int, most_slopes: Int) -> Design {
+  piece = design_with_sizes(seed, count, most_slopes)
+  var rng = random.new(seed ^ 1)
+  patterns = List.filled_by(rng.below(4), _ => {
+    Pattern {
+      ..small_pattern(edit rng, piece.slopes.size, 3),
+      max_filler: rng.below(3) * rng.below(3),
+    }
+  })
+
+  Design { ..piece, patterns }
+}
+
+// Returns a design like those of `extreme_design`, with up to three patterns, and any filler.
+pub fn extreme_patterned_design(seed: u64) -> Design {
+  piece = extreme_design(seed, 16, 4, 200)
+  var rng = random.new(seed ^ 1)
+  patterns = List.filled_by(rng.below(4), _ => {
+    Pattern {
+      ..extreme_pattern(edit rng, piece.slopes.size),
+      max_filler: any_scale(edit rng, 0, 1_000_000),
+    }
+  })
+
+  Design { ..piece, patterns }
+}
+
+// Returns `count` sizes that cross on three short slopes. The repeats at the two ends have a common
+// factor, so they may never agree.
+pub fn knotted_design(seed: u64, count: Int) -> Design {
+  var rng = random.new(seed)
+  factor = 3 + 2 * rng.below(3)
+  Design {
+    gauge: Gauge { stitches_per_inch: 1, rows_per_inch: 1 },
+    patterns: [
+      pattern_of(factor, rng.below(9), [0]),
+      pattern_of(1 + rng.below(5), rng.below(9), random_points(edit rng, 3, 1), rng.below(2)),
+      pattern_of(factor * (1 + rng.below(3)), rng.below(9), [3], rng.below(2)),
+    ],
+    slopes: List.filled_by(3, _ => SlopeRule { period: 2, offset: 1, max_step: 1 + rng.below(3) }),
+    sizes: List.filled_by(count, _ => List.filled_by(4, point => Measurement {
+      height: Inches.units(20_000 * point),
+      width: Inches.units(200_000 + 1000 * rng.below(20)),
+    })),
+  }
+}
+
 fn small_pattern(edit rng: random.Rng, slope_count: Int, most_points: Int) -> Pattern {
   pattern_of(1 + rng.below(7), rng.below(4), random_points(edit rng, slope_count, most_points))
 }

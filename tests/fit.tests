@@ -3,7 +3,7 @@
 import /src/chart { Chart }
 import /src/design { Design }
 import /stitches { grade }
-import ./designs { design_with_sizes, random_design }
+import ./designs { design_with_sizes, patterned_design, random_design }
 import ./model { fewest_allowed, fits_patterns }
 
 test "no other counts have a smaller worst error" (seed: u64) {
@@ -40,7 +40,14 @@ test "over twelve sizes fit no better if all are odd, all are even, or one chang
 }
 
 test "of the counts with the smallest worst error, none have smaller lesser errors" (seed: u64) {
-  piece = design_with_sizes(seed, 1 + Int(seed % 3), 2)
+  expect_least_errors(design_with_sizes(seed, 1 + Int(seed % 3), 2))
+}
+
+test "nor do they with several patterns, and filler" (seed: u64) {
+  expect_least_errors(patterned_design(seed, 2, 1)) catch :patterns_clash(_, _) | :sizes_clash {}
+}
+
+fn expect_least_errors(piece: Design) {
   charts = grade(piece)
   chosen = charts.map(graded => graded.points.map(point => point.stitches))
   rivals = list_picks(piece, list_choices(piece, charts, worst_distance(piece, charts) + 1))
@@ -67,7 +74,7 @@ fn expect_best_fit(piece: Design) {
   expect not can_pick(piece, list_choices(piece, charts, worst))
 }
 
-fn worst_distance(piece: Design, charts: [Chart]) -> Int {
+pub fn worst_distance(piece: Design, charts: [Chart]) -> Int {
   var worst = 0
   for size, graded in charts {
     for point, knitted in graded.points {
@@ -79,7 +86,7 @@ fn worst_distance(piece: Design, charts: [Chart]) -> Int {
 }
 
 // Returns how far a count is from the drawing, in hundred-millionths of a stitch.
-fn distance(piece: Design, size: Int, point: Int, count: Int) -> Int {
+pub fn distance(piece: Design, size: Int, point: Int, count: Int) -> Int {
   drawn = piece.sizes[size][point].width.units * piece.gauge.stitches_per_inch.units
   (count * 100_000_000 - drawn).abs()
 }
@@ -93,7 +100,7 @@ fn list_choices(piece: Design, charts: [Chart], worst: Int) -> List<Choices> {
     var ways: List<List<Int>> = [[]]
     for point in 0..=piece.slopes.size {
       var longer = List<List<Int>>()
-      for count in fewest_allowed(piece)..60 {
+      for count in fewest_allowed(piece)..60 + worst / 100_000_000 {
         if distance(piece, size, point, count) >= worst { continue }
         if not fits_patterns(piece, point, count) { continue }
         for way in ways {

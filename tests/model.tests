@@ -3,10 +3,12 @@
 
 import /src/chart { Chart }
 import /src/design { Design, Inches, Measurement, PerInch }
-import /src/patterns { Pattern }
+import /src/patterns { Layout, Pattern }
 import /src/shaping { Rhythm, SlopeRule }
 import /stitches { grade }
-import ./designs { extreme_design, random_design, traced_design }
+import ./designs {
+  extreme_design, extreme_patterned_design, patterned_design, random_design, traced_design,
+}
 
 test "the charts keep every rule" (seed: u64) { expect_rules_kept(random_design(seed, 16, 4)) }
 
@@ -20,6 +22,15 @@ test "so do those of designs with up to a million rows" {
 
 test "so do those of outlines that are traced in many short slopes" (seed: u64) {
   expect_rules_kept(traced_design(seed, each(4, 6)))
+}
+
+// clashes.tests checks the designs whose patterns clash.
+test "so do those of designs with several patterns, and filler" (seed: u64) {
+  for piece in [patterned_design(seed, 1 + Int(seed % 16), 4), extreme_patterned_design(seed)] {
+    expect_rules_kept(piece) catch :patterns_clash(_, _) | :sizes_clash {
+      expect piece.patterns.size >= 2
+    }
+  }
 }
 
 // refusals.tests checks the designs that are refused.
@@ -85,7 +96,13 @@ fn expect_true_points(piece: Design, outline: [Measurement], graded: Chart) {
     expect knitted.stitches == count
     expect measures(count, piece.gauge.stitches_per_inch, drawn.width + knitted.width_error)
     expect measures(knitted.row, piece.gauge.rows_per_inch, drawn.height + knitted.height_error)
-    expect fits_patterns(piece, point, count)
+
+    var layouts = List<Layout?>()
+    for position, pattern in piece.patterns {
+      if pattern.marked_points.has(point) { layouts.push(try_fillers(position, pattern, count)) }
+    }
+
+    expect knitted.layouts.map(layout => some(layout)) == layouts
   }
 }
 
@@ -98,12 +115,21 @@ pub fn fewest_allowed(piece: Design) -> Int {
 }
 
 pub fn fits_patterns(piece: Design, point: Int, count: Int) -> Bool {
-  piece.patterns.all(pattern => not pattern.marked_points.has(point) or is_whole(pattern, count))
+  piece.patterns.all(
+    pattern => not pattern.marked_points.has(point) or try_fillers(0, pattern, count) is not none
+  )
 }
 
-fn is_whole(pattern: Pattern, count: Int) -> Bool {
-  inside = count - pattern.repeat.edge_stitches
-  inside > 0 and inside % pattern.repeat.stitches == 0
+// The least filler leaves room for the most repeats.
+fn try_fillers(position: Size, pattern: Pattern, count: Int) -> Layout? {
+  for filler in 0..=pattern.max_filler {
+    inside = count - pattern.repeat.edge_stitches - 2 * filler
+    if inside > 0 and inside % pattern.repeat.stitches == 0 {
+      return Layout { pattern: position, repeats: inside / pattern.repeat.stitches, filler }
+    }
+  }
+
+  none
 }
 
 test "most generated designs are graded, and not refused" {

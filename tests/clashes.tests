@@ -1,0 +1,111 @@
+// Checks designs with several patterns against a plain search, which raises one count at a time.
+
+import /src/design { Design, Problem }
+import /stitches { grade }
+import ./designs { knotted_design, patterned_design }
+import ./fit { distance, worst_distance }
+import ./model { fewest_allowed, fits_patterns }
+import ./refusals { refusal_of }
+
+// This is 2,000 stitches. Such small patterns agree well within it, or else never.
+const any_distance = 2000 * 100_000_000
+
+test "a design is refused just when its patterns clash, and otherwise fits best" (seed: u64) {
+  expect_same_outcome(patterned_design(seed, 1 + Int(seed % 5), 3))
+}
+
+test "so it is where the sizes cross and have little room" {
+  expect_same_outcome(knotted_design(u64(each(0..600)), 3))
+}
+
+test "those designs are graded, or have either clash" {
+  problems = List.filled_by(600, seed => refusal_of(knotted_design(u64(seed), 3)))
+  expect problems.count(problem => problem is none) >= 100
+  expect problems.count(problem => problem is some(:patterns_clash(1..=2, _))) >= 10
+  expect problems.count(problem => problem is some(:sizes_clash)) >= 10
+}
+
+test "over twelve sizes clash only if they do when all are odd, and when all are even" (seed: u64) {
+  piece = knotted_design(seed, 13)
+  expect refusal_of(piece) == first_clash(piece, [0, (1 << 13) - 1])
+}
+
+fn expect_same_outcome(piece: Design) {
+  choices = List.filled_by(1 << piece.sizes.size, odd_sizes => Int(odd_sizes))
+  expect refusal_of(piece) == first_clash(piece, choices)
+
+  charts = grade(piece) catch :patterns_clash(_, _) | :sizes_clash { return }
+  worst = worst_distance(piece, charts)
+  expect choices.any(odd_sizes => has_counts(piece, piece.slopes.size, odd_sizes, worst + 1))
+  expect not choices.any(odd_sizes => has_counts(piece, piece.slopes.size, odd_sizes, worst))
+}
+
+// Each of `choices` has a bit set for each size that's odd.
+fn first_clash(piece: Design, choices: [Int]) -> Problem? {
+  for size, outline in piece.sizes {
+    alone = Design { ..piece, sizes: [outline] }
+    for point in 0..outline.size {
+      if not [0, 1].any(odd_sizes => has_counts(alone, point, odd_sizes, any_distance)) {
+        return :patterns_clash(size, point)
+      }
+    }
+  }
+
+  is_graded =
+    choices.any(odd_sizes => has_counts(piece, piece.slopes.size, odd_sizes, any_distance))
+  if is_graded { none } else { :sizes_clash }
+}
+
+// Returns whether points 0 to `last` can have counts that are all nearer than `worst`.
+fn has_counts(piece: Design, last: Int, odd_sizes: Int, worst: Int) -> Bool {
+  rooms = list_rooms(piece)
+  var counts =
+    List.filled_by(piece.sizes.size, size => List.filled(last + 1, (odd_sizes >> size) % 2))
+  loop {
+    var has_risen = false
+    for size, outline in piece.sizes {
+      for point in 0..=last {
+        drawn = outline[point].width.units * piece.gauge.stitches_per_inch.units
+        while counts[size][point] * 100_000_000 <= drawn - worst
+            or must_rise(piece, rooms[size], counts, size, point) {
+          counts[size][point] += 2
+          has_risen = true
+          if counts[size][point] * 100_000_000 >= drawn + worst { return false }
+        }
+
+        if distance(piece, size, point, counts[size][point]) >= worst { return false }
+      }
+    }
+
+    if not has_risen { return true }
+  }
+}
+
+// The count breaks a rule that raising the others can't mend.
+fn must_rise(piece: Design, rooms: [Int], counts: [List<Int>], size: Int, point: Int) -> Bool {
+  (count, width) = (counts[size][point], piece.sizes[size][point].width)
+  for other, outline in piece.sizes {
+    if outline[point].width < width and counts[other][point] > count { return true }
+  }
+
+  for next in [point - 1, point + 1] {
+    beside = counts[size].get(next) else continue
+    room = if piece.sizes[size][next].width > width { rooms[min(point, next)] } else { 0 }
+    if beside - count > room { return true }
+  }
+
+  count < fewest_allowed(piece) or not fits_patterns(piece, point, count)
+}
+
+// Lists the stitches that each size's slopes can gain or lose, at both sides together.
+fn list_rooms(piece: Design) -> List<List<Int>> {
+  piece.place_points().map(rows => List.filled_by(piece.slopes.size, slope => {
+    rule = piece.slopes[slope]
+    var room = 0
+    for row in rows[slope] + 1..=rows[slope + 1] {
+      if row % rule.period == rule.offset { room += 2 * rule.max_step }
+    }
+
+    room
+  }))
+}
