@@ -162,19 +162,63 @@ fn try_all_parities(design: Design, solver: Solver) -> Candidate? {
   claim if result is some(found) { found.is_solved(design, solver) }
   claim every rival: Grading { not is_rival(design, rival, worst_of(result)) }
 
-  var best: Candidate? = none
+  var best: Candidate? = none, dead_ends = List<List<Int?>>()
   for bits in 0..(1 << design.sizes.size) {
+    invariant if best is some(found) { found.is_solved(design, solver) and bits > 0 }
+    invariant every dead_end in dead_ends { is_dead_end(design, dead_end, worst_of(best)) }
     invariant every rival: Grading {
       not is_rival(design, rival, worst_of(best)) or parity_bits(rival, 0) >= bits
     }
 
     parities = List.filled_by(design.sizes.size, size => (bits >> size) % 2)
     proof bits_give_parities(design, bits)
+    if dead_ends.any(dead_end => leads_to(parities, dead_end)) { continue }
+
     tolerance = if best is some(found) { found.misfits[0] + 1 } else { max_tolerance }
-    best = better_of(best, fit(design, solver, parities, tolerance))
+    match fit(design, solver, parities, tolerance) {
+      some(found) => best = better_of(best, found)
+      none => dead_ends.push(find_dead_end(design, solver, parities, tolerance))
+    }
   }
 
   best
+}
+
+// Takes parities that have no counts within `tolerance`, and keeps just those of the sizes that are
+// to blame. A clash can be slow to find, and would otherwise be found again for each choice of the
+// others.
+fn find_dead_end(
+  design: Design,
+  solver: Solver,
+  parities: [Int],
+  tolerance: Tolerance,
+) -> List<Int?> {
+  proved require is_for(design, solver), are_parities(design, parities)
+  proved require rules_out(design, parities, tolerance)
+  claim is_dead_end(design, result, tolerance)
+
+  points = design.point_count()
+  var blamed = parities.map(parity => some(parity))
+  for size in 0..design.sizes.size {
+    invariant is_dead_end(design, blamed, tolerance)
+
+    var fewer = copy blamed
+    fewer[size] = none
+    cells = List.filled_by(design.sizes.size * points, at => match fewer[at / points] {
+      some(parity) => make_cell(design, at / points, at % points, parity)
+      none => Cell { ideal: design.drawn_stitches(at / points, at % points), least: 1, bands: [] }
+    })
+
+    if solver.find_any(cells, tolerance) is none { blamed = fewer }
+  }
+
+  blamed
+}
+
+fn leads_to(parities: [Int], dead_end: [Int?]) -> Bool {
+  proved require dead_end.size == parities.size
+
+  parities.size.all_below(size => dead_end[size] is none or dead_end[size] == parities[size])
 }
 
 // The first wins a tie.

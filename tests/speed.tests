@@ -1,9 +1,12 @@
-// Checks that very wide and very finely drawn pieces are graded quickly too. A test counts CPU time
-// in steps, so the limit is the same on any machine.
+// Checks that very wide, very finely drawn and awkwardly patterned pieces are quick too. A test
+// counts CPU time in steps, so the limit is the same on any machine.
 
 import tasks
+import /src/design { Design, Inches, Length }
+import /src/samples { drawing, pattern_of }
 import /stitches { grade }
-import ./designs { crowded_design, tangled_design }
+import ./designs { crowded_design, knotted_design, tangled_design }
+import ./refusals { refusal_of }
 
 test "ten sizes are graded quickly, however wide they are and whichever points are marked" (
   seed: u64,
@@ -17,4 +20,26 @@ test "thousands of points that share a few rows are graded quickly" (seed: u64) 
   piece = crowded_design(seed)
   charts = tasks.isolated(limits: tasks.Limits { cpu: :total(1s) }, () => grade(piece))
   expect charts.size == 1
+}
+
+test "ten sizes that cross are graded or refused quickly, with three patterns" (seed: u64) {
+  piece = knotted_design(seed, 10)
+  problem = tasks.isolated(limits: tasks.Limits { cpu: :total(1s) }, () => refusal_of(piece))
+  expect problem is none | some(:patterns_clash(_, _)) | some(:sizes_clash)
+}
+
+test "a clash that's slow to find isn't found again for each choice of odd and even sizes" {
+  var piece = ten_rectangles()
+  piece.patterns = [pattern_of(39, 5, [0]), pattern_of(31, 0, [1]), pattern_of(51, 1, [2])]
+  problem = tasks.isolated(limits: tasks.Limits { cpu: :total(100ms) }, () => refusal_of(piece))
+  expect problem == :patterns_clash(0, 2)
+}
+
+fn ten_rectangles() -> Design {
+  drawing(List.filled_by(10, size => rectangle(90 + 10 * size)))
+}
+
+fn rectangle(stitches: Int) -> List<(Length, Length)> {
+  width = Inches.units(10_000 * stitches)
+  [(0, width), (20, width), (100, width)]
 }

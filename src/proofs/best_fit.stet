@@ -55,6 +55,23 @@ spec fn rules_out_parity(design: Design, parity: Int, tolerance: Int) -> Bool {
   }
 }
 
+// The same, for parities that are only given for some of the sizes.
+spec fn is_dead_end(design: Design, blamed: [Int?], tolerance: Int) -> Bool {
+  blamed.size == design.sizes.size
+    and (every given in blamed {
+      if given is some(parity) { 0 <= parity <= 1 }
+    })
+    and every rival: Grading {
+      not (is_rival(design, rival, tolerance) and follows(rival, blamed))
+    }
+}
+
+spec fn follows(rival: Grading, blamed: [Int?]) -> Bool {
+  blamed.size == rival.counts.size and every size, given in blamed {
+    if given is some(parity) { rival.parity(size) == parity }
+  }
+}
+
 spec fn has_parities(rival: Grading, parities: [Int]) -> Bool {
   parities.size == rival.counts.size
     and every size, parity in parities { rival.parity(size) == parity }
