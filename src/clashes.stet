@@ -62,7 +62,7 @@ fn has_counts_up_to(design: Design, size: Size, rows: [Int], last: Size) -> Bool
     }
 
     cells = List.filled_by(last + 1, point => make_cell(design, size, point, parity))
-    if solver.find_any(cells, max_tolerance) is not none { return true }
+    if solver.find_lowest(cells, max_tolerance) is not none { return true }
   }
 
   false

@@ -209,7 +209,7 @@ fn find_dead_end(
       none => Cell { ideal: design.drawn_stitches(at / points, at % points), least: 1, bands: [] }
     })
 
-    if solver.find_any(cells, tolerance) is none { blamed = fewer }
+    if solver.find_lowest(cells, tolerance) is none { blamed = fewer }
   }
 
   blamed

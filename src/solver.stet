@@ -126,6 +126,15 @@ pub spec fn Solver.rules_out(self, cells: [Cell], tolerance: Int) -> Bool {
   }
 }
 
+// Any counts that meet the limits with every misfit below `tolerance` are at least these.
+pub spec fn Solver.is_floor(self, cells: [Cell], counts: [Int], tolerance: Int) -> Bool {
+  counts.size == cells.size and every rival: Rival {
+    if @accepts(cells, rival.counts) and fit_within(cells, rival.counts, tolerance) {
+      every at in 0..cells.size { counts[at] <= rival.counts[at] }
+    }
+  }
+}
+
 // A count can't fit better, unless another is changed to one that fits as badly as it did.
 pub spec fn Solver.is_stuck(self, cells: [Cell], counts: [Int], at: Int) -> Bool {
   every rival: Rival { not @is_better_at(cells, rival.counts, counts, at) }
@@ -162,11 +171,15 @@ pub fn Solver.new(cell_count: Size, take limits: List<Limit>) -> Solver {
   Solver { limits, limits_on, is_tied_to_next }
 }
 
-// Returns counts that meet the limits, without making them fit as well as they could. It returns
-// none if no such counts have every misfit below `tolerance`.
-pub fn Solver.find_any(self, cells: [Cell], tolerance: Tolerance) -> List<Int>? {
+// Returns the lowest counts that meet the limits with every misfit below `tolerance`, if any do.
+pub fn Solver.find_lowest(self, cells: [Cell], tolerance: Tolerance) -> List<Int>? {
   proved require cells.size == @cell_count()
-  claim if result is some(found) { @accepts(cells, found) } else { @rules_out(cells, tolerance) }
+  claim if result is some(found) {
+    @accepts(cells, found) and fit_within(cells, found, tolerance)
+  }
+
+  claim if result is some(found) { @is_floor(cells, found, tolerance) }
+  claim if result is none { @rules_out(cells, tolerance) }
 
   var lowest = List<Int>()
   for at, cell in cells {
@@ -186,10 +199,10 @@ pub fn Solver.find_any(self, cells: [Cell], tolerance: Tolerance) -> List<Int>? 
 }
 
 // Returns counts that meet the limits, of which none can fit better unless another comes to fit as
-// badly. It may give up, and return none, if no such counts have every misfit below `tolerance`.
+// badly. It returns none if no such counts have every misfit below `tolerance`.
 pub fn Solver.solve(self, cells: [Cell], tolerance: Tolerance) -> List<Int>? {
   proved require cells.size == @cell_count()
-  claim if result is some(found) { fit_within(cells, found, max_tolerance) }
+  claim if result is some(found) { fit_within(cells, found, tolerance) }
   claim if result is some(found) { @accepts(cells, found) }
   claim if result is some(found) {
     every at in 0..cells.size { @is_stuck(cells, found, at) }
@@ -197,11 +210,13 @@ pub fn Solver.solve(self, cells: [Cell], tolerance: Tolerance) -> List<Int>? {
 
   claim if result is none { @rules_out(cells, tolerance) }
 
-  var counts = try @find_any(cells, tolerance)
+  lowest = try @find_lowest(cells, tolerance)
+  var counts = lowest
 
   // This ends, since each move lowers the list of misfits, when that's compared worst first.
   var has_moved = true
   while has_moved {
+    invariant @accepts(cells, counts) and fit_within(cells, counts, tolerance)
     decreases (badness(cells, counts, cells.size), Int(has_moved))
 
     spec before = badness(cells, counts, cells.size)
@@ -211,6 +226,7 @@ pub fn Solver.solve(self, cells: [Cell], tolerance: Tolerance) -> List<Int>? {
     // would push all the others along every time.
     var worst_tied: Size? = none
     for at in 0..cells.size {
+      invariant @accepts(cells, counts) and fit_within(cells, counts, tolerance)
       invariant if worst_tied is some(tied) {
         tied < at < cells.size and @are_tied(cells, tied, at)
       }
@@ -229,6 +245,13 @@ pub fn Solver.solve(self, cells: [Cell], tolerance: Tolerance) -> List<Int>? {
         worst_tied = worst
       } else {
         worst_tied = none
+
+        // Patterns that seldom agree can leave a count far too large, and trying to lower it would
+        // push the others a long way down for nothing.
+        if counts[worst] == lowest[worst] and counts[worst] * parts >= cells[worst].ideal {
+          continue
+        }
+
         if @improve(cells, counts, worst) is some(better) { (counts, has_moved) = (better, true) }
       }
     }
@@ -240,8 +263,11 @@ pub fn Solver.solve(self, cells: [Cell], tolerance: Tolerance) -> List<Int>? {
 // Moves one count toward its ideal, by the whole way, or else by half of it, and so on.
 fn Solver.improve(self, cells: [Cell], counts: [Int], at: Size) -> List<Int>? {
   proved require cells.size == @cell_count(), at < cells.size
-  proved require @accepts(cells, counts), fit_within(cells, counts, max_tolerance)
-  claim if result is some(found) { fit_within(cells, found, max_tolerance) }
+  proved require @accepts(cells, counts)
+  claim if result is some(found) {
+    only_worsen_within(cells, counts, found, misfit_of(cells[at].ideal, counts[at]))
+  }
+
   claim if result is some(found) { @accepts(cells, found) }
   claim if result is none { @is_stuck(cells, counts, at) }
   claim if result is some(found) {
@@ -293,12 +319,11 @@ fn Solver.settle(
   take chains: List<Chain>,
 ) -> List<Int>? {
   proved require cells.size == @cell_count(), every position in pending { position < @limits.size }
-  proved require are_allowed(cells, counts), fit_within(cells, counts, max_tolerance)
+  proved require are_allowed(cells, counts)
   proved require every index, limit in @limits { limit.is_met(counts) or pending.has(index) }
   proved require chains.is_empty() or (direction == :up and chains.size == cells.size)
   proved require every at, chain in chains { chain.anchor == at and chain.count == counts[at] }
   claim if result is some(found) { @accepts(cells, found) }
-  claim if result is some(found) { fit_within(cells, found, max_tolerance) }
   claim if result is none {
     every rival: Rival {
       not @is_guided(cells, old counts, rival, direction, tolerance)

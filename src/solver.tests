@@ -40,6 +40,15 @@ test "tied counts that agree only far up aren't taken for a loop" {
   expect Solver.new(2, tied).solve(cells, max_tolerance) == [3_998_000, 3_998_000]
 }
 
+test "nor is time spent on trying to lower them" {
+  cells = [stepped(0, 1999, 1999), stepped(0, 2000, 2000)]
+  found = tasks.isolated(limits: tasks.Limits { cpu: :total(4ms) }, () => {
+    Solver.new(2, tied).solve(cells, max_tolerance)
+  })
+
+  expect found == [3_998_000, 3_998_000]
+}
+
 type Position = Size where it < 3
 type Small = Int where 1 <= it <= 5
 type Quarters = Int where 0 <= it <= 60

@@ -35,6 +35,13 @@ test "a clash that's slow to find isn't found again for each choice of odd and e
   expect problem == :patterns_clash(0, 2)
 }
 
+test "patterns that only agree far above the drawing are graded quickly" {
+  var piece = ten_rectangles()
+  piece.patterns = [pattern_of(43, 0, [0]), pattern_of(45, 0, [1]), pattern_of(47, 0, [2])]
+  charts = tasks.isolated(limits: tasks.Limits { cpu: :total(1s) }, () => grade(piece))
+  expect charts.all(graded => graded.rows[0].stitches == 43 * 45 * 47)
+}
+
 fn ten_rectangles() -> Design {
   drawing(List.filled_by(10, size => rectangle(90 + 10 * size)))
 }
