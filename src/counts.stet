@@ -197,22 +197,36 @@ fn find_dead_end(
   proved require rules_out(design, parities, tolerance)
   claim is_dead_end(design, result, tolerance)
 
-  points = design.point_count()
   var blamed = parities.map(parity => some(parity))
-  for size in 0..design.sizes.size {
+  for size in 0..parities.size {
     invariant is_dead_end(design, blamed, tolerance)
 
     var fewer = copy blamed
     fewer[size] = none
-    cells = List.filled_by(design.sizes.size * points, at => match fewer[at / points] {
-      some(parity) => make_cell(design, at / points, at % points, parity)
-      none => Cell { ideal: design.drawn_stitches(at / points, at % points), least: 1, bands: [] }
-    })
-
-    if solver.find_lowest(cells, tolerance) is none { blamed = fewer }
+    if is_hopeless(design, solver, fewer, tolerance) { blamed = fewer }
   }
 
   blamed
+}
+
+// Returns whether the sizes that are given a parity have no counts, even without the others.
+fn is_hopeless(design: Design, solver: Solver, given: [Int?], tolerance: Tolerance) -> Bool {
+  proved require is_for(design, solver), are_some_parities(design, given)
+  claim if result { is_dead_end(design, given, tolerance) }
+
+  points = design.point_count()
+  cells = List.filled_by(design.sizes.size * points, at => match given[at / points] {
+    some(parity) => make_cell(design, at / points, at % points, parity)
+    none => Cell { ideal: design.drawn_stitches(at / points, at % points), least: 1, bands: [] }
+  })
+
+  limits = solver.limits.filter(limit => {
+    given[limit.cell / points] is not none and given[limit.other / points] is not none
+  })
+
+  partial = Solver.new(cells.size, limits)
+  proof solver_speaks_for_some_sizes(design, partial, given, cells, tolerance)
+  partial.find_lowest(cells, tolerance) is none
 }
 
 fn leads_to(parities: [Int], dead_end: [Int?]) -> Bool {

@@ -57,13 +57,15 @@ spec fn rules_out_parity(design: Design, parity: Int, tolerance: Int) -> Bool {
 
 // The same, for parities that are only given for some of the sizes.
 spec fn is_dead_end(design: Design, blamed: [Int?], tolerance: Int) -> Bool {
-  blamed.size == design.sizes.size
-    and (every given in blamed {
-      if given is some(parity) { 0 <= parity <= 1 }
-    })
-    and every rival: Grading {
-      not (is_rival(design, rival, tolerance) and follows(rival, blamed))
-    }
+  are_some_parities(design, blamed) and every rival: Grading {
+    not (is_rival(design, rival, tolerance) and follows(rival, blamed))
+  }
+}
+
+spec fn are_some_parities(design: Design, blamed: [Int?]) -> Bool {
+  blamed.size == design.sizes.size and every given in blamed {
+    if given is some(parity) { 0 <= parity <= 1 }
+  }
 }
 
 spec fn follows(rival: Grading, blamed: [Int?]) -> Bool {
@@ -200,6 +202,41 @@ proof fn solver_speaks_for_design(
     }
   } by {
     solver_accepts_rival(design, solver, parities, cells, rival)
+  }
+}
+
+proof fn solver_speaks_for_some_sizes(
+  design: Design,
+  solver: Solver,
+  given: [Int?],
+  cells: [Cell],
+  tolerance: Int,
+) {
+  require is_for(design, solver), are_some_parities(design, given), cells.size == cell_count(design)
+  require every at, cell in cells {
+    (size, point) = (size_at(design, at), point_at(design, at))
+    match given[size] {
+      some(parity) => is_cell_for(design, size, point, parity, cell)
+      none =>
+        cell.ideal == design.ideal_count(size, point) and cell.least == 1 and cell.bands.size == 0
+    }
+  }
+
+  claim if solver.rules_out(cells, tolerance) { is_dead_end(design, given, tolerance) }
+
+  prove every rival: Grading {
+    if is_rival(design, rival, tolerance) and follows(rival, given) {
+      not solver.rules_out(cells, tolerance)
+    }
+  } by {
+    spec counts = flatten(design, rival).counts
+    prove every at, cell in cells { cell.allows(counts[at]) } by {
+      spec size = size_at(design, at)
+      parity_is_kept(design, size, rival.counts[size], point_at(design, at))
+    }
+
+    prove solver.accepts(cells, counts)
+    prove fit_within(cells, counts, tolerance)
   }
 }
 
