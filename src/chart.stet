@@ -149,6 +149,7 @@ pub fn make_chart(design: Design, size: Size, point_rows: [Int], counts: [Int]) 
     slopes.push(rhythms)
   }
 
+  layouts = list_layouts(design.patterns, counts)
   points = List.filled_by(counts.size, point => {
     (row, stitches, drawn) = (point_rows[point], counts[point], design.sizes[size][point])
     Point {
@@ -156,7 +157,7 @@ pub fn make_chart(design: Design, size: Size, point_rows: [Int], counts: [Int]) 
       stitches,
       width_error: error(stitches, design.gauge.stitches_per_inch, drawn.width),
       height_error: error(row, design.gauge.rows_per_inch, drawn.height),
-      layouts: list_layouts(design.patterns, point, stitches),
+      layouts: layouts[point],
     }
   })
 

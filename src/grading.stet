@@ -2,6 +2,7 @@
 
 import ./bands { max_stitches }
 import ./design { Design, Problem }
+import ./patterns { all_fit }
 import ./solver { misfit_of }
 
 // Any choice of a count for each size at each measuring point.
@@ -27,9 +28,7 @@ pub spec fn Grading.keeps_rules(self, design: Design) -> Bool {
 }
 
 pub spec fn suits_point(design: Design, point: Int, count: Int) -> Bool {
-  design.is_enough(count) and count <= max_stitches and every pattern in design.patterns {
-    if pattern.marked_points.has(point) { pattern.fits(count) }
-  }
+  design.is_enough(count) and count <= max_stitches and all_fit(design.patterns, point, count)
 }
 
 // A slope's rows can add `change` stitches, half at each side, without going against the drawing.

@@ -28,6 +28,12 @@ pub spec fn Pattern.fits(self, count: Int) -> Bool {
   any filler in 0..@max_filler + 1 { @repeat.fits_whole(count - 2 * filler) }
 }
 
+pub spec fn all_fit(patterns: [Pattern], point: Int, count: Int) -> Bool {
+  every pattern in patterns {
+    if pattern.marked_points.has(point) { pattern.fits(count) }
+  }
+}
+
 // Returns the counts that fit, of those that are odd if `parity` is 1, or even if it's 0. The least
 // is the band's start.
 pub fn Pattern.band(self, parity: Int) -> Band? {
@@ -86,16 +92,27 @@ pub spec fn are_laid_out(layouts: [Layout], patterns: [Pattern], point: Int, cou
     }
 }
 
-pub fn list_layouts(patterns: [Pattern], point: Size, count: Int) -> List<Layout> {
-  proved require every pattern in patterns {
-    if pattern.marked_points.has(point) { pattern.fits(count) }
+// Takes one size's count at each point, and returns the layouts there.
+pub fn list_layouts(patterns: [Pattern], counts: [Int]) -> List<List<Layout>> {
+  proved require every point, count in counts { all_fit(patterns, point, count) }
+  claim result.size == counts.size
+  claim every point, layouts in result { are_laid_out(layouts, patterns, point, counts[point]) }
+
+  marks = patterns.map(pattern => Set.of(pattern.marked_points))
+  List.filled_by(counts.size, point => layouts_at(patterns, marks, point, counts[point]))
+}
+
+fn layouts_at(patterns: [Pattern], marks: [Set<Size>], point: Size, count: Int) -> List<Layout> {
+  proved require all_fit(patterns, point, count), marks.size == patterns.size
+  proved require every position, pattern in patterns {
+    marks[position].has(point) == pattern.marked_points.has(point)
   }
 
   claim are_laid_out(result, patterns, point, count)
 
   var layouts = List<Layout>()
   for position, pattern in patterns {
-    if pattern.marked_points.has(point) { layouts.push(pattern.lay_out(position, count)) }
+    if marks[position].has(point) { layouts.push(pattern.lay_out(position, count)) }
   }
 
   layouts
