@@ -66,7 +66,8 @@ fn Cell.lowest_within(self, tolerance: Tolerance) -> Int? {
     }
   }
 
-  raised = try @round_up(max(@least, (@ideal - tolerance / 2).floor_div(parts) + 1))
+  too_few = (@ideal - max(1, tolerance / 2)).floor_div(parts)
+  raised = try @round_up(max(@least, too_few + 1))
   if @misfit(raised.count) < tolerance { raised.count } else { none }
 }
 

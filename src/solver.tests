@@ -16,6 +16,10 @@ test "a free count is the nearest, and the roomier of two that are as near" {
   expect Solver.new(3, []).solve(cells, max_tolerance) == [2, 40, 42]
 }
 
+test "an exact count is within the smallest tolerance" {
+  expect Solver.new(1, []).solve([even_cell(40)], 1) == [40]
+}
+
 test "two counts that are tied share the error" {
   cells = [even_cell(0), even_cell(1_000_000)]
   expect Solver.new(2, tied).solve(cells, max_tolerance) == [500_000, 500_000]
