@@ -3,10 +3,10 @@
 must only panic explicitly
 
 import ./src/chart { Chart, add_up, make_chart }
-import ./src/clashes { find_clash }
+import ./src/clashes { find_clash, one_pattern_has_counts }
 import ./src/counts { choose_counts }
 import ./src/design { Design, Problem, parts }
-import ./src/grading { Grading, has_clash }
+import ./src/grading { Grading, has_clash, has_no_counts }
 import ./src/patterns { are_laid_out }
 
 // Returns a chart for each size, in the design's order. Together they're the size-by-row matrix,
@@ -16,11 +16,14 @@ export fn grade(piece: Design) -> List<Chart> fails Problem {
   claim never panics except [Design.exceeds_memory]
   claim terminates
 
-  // 9, 13 and 15. A design is refused just when it has a problem, and the first one is reported.
+  // 9 and 13. A design is refused just when it has a problem, and the first one is reported.
   claim if succeeds { piece.is_acceptable() }
   claim if fails problem {
     if piece.is_acceptable() { has_clash(piece, problem) } else { piece.has_first_problem(problem) }
   }
+
+  // 15 and 16. A sound drawing is only refused if it has no counts, which takes several patterns.
+  claim if fails and piece.is_acceptable() { has_no_counts(piece) and piece.patterns.size >= 2 }
 
   claim if succeeds { result.size == piece.sizes.size }
   claim if succeeds {
@@ -66,6 +69,7 @@ export fn grade(piece: Design) -> List<Chart> fails Problem {
   claim if succeeds { grading_of(result).is_settled(piece) }
 
   point_rows = piece.place_points()
+  proof one_pattern_has_counts(piece)
   point_counts = choose_counts(piece, point_rows) else fail find_clash(piece, point_rows)
   charts = List.filled_by(piece.sizes.size, size => {
     make_chart(piece, size, point_rows[size], point_counts[size])

@@ -2,9 +2,10 @@
 
 part proofs/clashes
 
-import ./counts { make_cell, most_change }
+import ./counts { is_cell_for, make_cell, most_change }
 import ./design { Design, Problem }
-import ./grading { Start, can_reach, can_shape, has_clash, has_no_counts, suits_point }
+import ./grading { Grading, Start, can_reach, can_shape, has_clash, has_no_counts, suits_point }
+import ./patterns { filler_fits }
 import ./solver { Cell, Limit, Rival, Solver, fit_within, max_tolerance }
 
 // Takes the row of each measuring point, for each size.
@@ -56,13 +57,19 @@ fn has_counts_up_to(design: Design, size: Size, rows: [Int], last: Size) -> Bool
   })
 
   solver = Solver.new(last + 1, gains + losses)
+  prove limits_slopes(design, size, last, solver.limits)
   for parity in 0..2 {
     invariant every start: Start {
       if start.suits(design, size, last) { start.counts[0] % 2 >= parity }
     }
 
     cells = List.filled_by(last + 1, point => make_cell(design, size, point, parity))
-    if solver.find_lowest(cells, max_tolerance) is not none { return true }
+    if solver.find_lowest(cells, max_tolerance) is some(counts) {
+      proof solution_suits(design, size, last, parity, solver, cells, Start { counts })
+      return true
+    }
+
+    proof nothing_suits(design, size, last, parity, solver, cells)
   }
 
   false

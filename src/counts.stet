@@ -41,15 +41,7 @@ pub fn choose_counts(design: Design, point_rows: [List<Int>]) -> List<List<Int>>
   if design.sizes.size > max_cells / design.point_count() { design.exceeds_memory() }
   solver = Solver.new(design.sizes.size * design.point_count(), list_limits(design, point_rows))
 
-  found = if forced_parity(design) is some(parity) {
-    fit_one_parity(design, solver, parity)
-  } else if design.sizes.size <= max_sizes_for_full_search {
-    try_all_parities(design, solver)
-  } else {
-    better_of(mix_parities(design, solver, 0), mix_parities(design, solver, 1))
-  }
-
-  best = try found
+  best = try choose_parities(design, solver)
   chosen = List.filled_by(design.sizes.size, size => {
     List.filled_by(design.point_count(), point => best.counts[cell_at(design, size, point)])
   })
@@ -57,6 +49,24 @@ pub fn choose_counts(design: Design, point_rows: [List<Int>]) -> List<List<Int>>
   proof choice_keeps_rules(design, solver, best, Grading { counts: chosen })
   proof choice_is_best(design, best, Grading { counts: chosen })
   chosen
+}
+
+fn choose_parities(design: Design, solver: Solver) -> Candidate? {
+  proved require is_for(design, solver), design.is_acceptable()
+  claim if result is some(found) { found.is_solved(design, solver) } else { design.sizes.size > 0 }
+  claim every rival: Grading {
+    if is_rival(design, rival, worst_of(result)) {
+      design.sizes.size > 12 and not rival.has_one_parity()
+    }
+  }
+
+  if forced_parity(design) is some(parity) {
+    fit_one_parity(design, solver, parity)
+  } else if design.sizes.size <= max_sizes_for_full_search {
+    try_all_parities(design, solver)
+  } else {
+    better_of(mix_parities(design, solver, 0), mix_parities(design, solver, 1))
+  }
 }
 
 // Any number of even repeats is even, so a pattern's edge stitches may leave no choice.
@@ -151,7 +161,7 @@ fn order_limits(design: Design, size: Size, other: Size) -> List<Limit> {
 
 fn fit_one_parity(design: Design, solver: Solver, parity: Int) -> Candidate? {
   proved require is_for(design, solver), 0 <= parity <= 1
-  claim if result is some(found) { found.is_solved(design, solver) }
+  claim if result is some(found) { found.is_solved(design, solver) } else { design.sizes.size > 0 }
   claim rules_out_parity(design, parity, worst_of(result))
 
   fit(design, solver, List.filled(design.sizes.size, parity), max_tolerance)
@@ -159,12 +169,13 @@ fn fit_one_parity(design: Design, solver: Solver, parity: Int) -> Candidate? {
 
 fn try_all_parities(design: Design, solver: Solver) -> Candidate? {
   proved require is_for(design, solver), design.sizes.size <= max_sizes_for_full_search
-  claim if result is some(found) { found.is_solved(design, solver) }
+  claim if result is some(found) { found.is_solved(design, solver) } else { design.sizes.size > 0 }
   claim every rival: Grading { not is_rival(design, rival, worst_of(result)) }
 
   var best: Candidate? = none, dead_ends = List<List<Int?>>()
   for bits in 0..(1 << design.sizes.size) {
     invariant if best is some(found) { found.is_solved(design, solver) and bits > 0 }
+    invariant if best is none and bits > 0 { design.sizes.size > 0 }
     invariant every dead_end in dead_ends { is_dead_end(design, dead_end, worst_of(best)) }
     invariant every rival: Grading {
       not is_rival(design, rival, worst_of(best)) or parity_bits(rival, 0) >= bits
@@ -249,7 +260,7 @@ fn better_of(take first: Candidate?, take second: Candidate?) -> Candidate? {
 // improves the fit. This misses a better fit that needs two sizes to change together.
 fn mix_parities(design: Design, solver: Solver, parity: Int) -> Candidate? {
   proved require is_for(design, solver), 0 <= parity <= 1
-  claim if result is some(found) { found.is_solved(design, solver) }
+  claim if result is some(found) { found.is_solved(design, solver) } else { design.sizes.size > 0 }
   claim rules_out_parity(design, parity, worst_of(result))
 
   var best = try fit_one_parity(design, solver, parity)
@@ -319,7 +330,12 @@ pub fn make_cell(design: Design, size: Size, point: Size, parity: Int) -> Cell {
     bands: [Band { start: parity, step: 2, spread: 0 }],
   }
 
-  for pattern in design.patterns {
+  for position, pattern in design.patterns {
+    invariant cell.ideal == design.ideal_count(size, point)
+    invariant every count: Int {
+      cell.allows(count) == (count % 2 == parity and suits_before(design, point, count, position))
+    }
+
     if not pattern.marked_points.has(point) { continue }
 
     // If no count of this parity fits the pattern, the cell allows none.

@@ -1,5 +1,7 @@
 // Stitch patterns, the counts that fit them, and how they lie across a row.
 
+part proofs/patterns
+
 import ./bands { Band }
 import ./shaping { Count, PositiveCount }
 
@@ -47,9 +49,12 @@ pub fn Pattern.band(self, parity: Int) -> Band? {
   Repeat { stitches, edge_stitches } = @repeat
   fewest = edge_stitches + stitches
   start = if fewest % 2 == parity { fewest } else { fewest + stitches }
+  proof edges_give_parity(self)
   if start % 2 != parity { return none }
   step = if stitches % 2 == 0 { stitches } else { 2 * stitches }
-  Band { start, step, spread: 2 * @max_filler }
+  band = Band { start, step, spread: 2 * @max_filler }
+  proof band_is_exact(self, band)
+  band
 }
 
 // How one pattern lies across a row.

@@ -331,14 +331,24 @@ fn Solver.settle(
     }
   }
 
+  claim if result is some(found) {
+    every rival: Rival {
+      if @is_guided(cells, old counts, rival, direction, tolerance) {
+        rival.stays_ahead(old counts, found, direction)
+      }
+    }
+  }
+
   claim if result is some(found) { only_worsen_within(cells, old counts, found, tolerance) }
 
   while pending.pop() is some(position) {
+    invariant are_allowed(cells, counts) and chains.size == old chains.size
     invariant every index, limit in @limits { limit.is_met(counts) or pending.has(index) }
     invariant every rival: Rival {
       if @is_guided(cells, old counts, rival, direction, tolerance) {
         @is_guided(cells, counts, rival, direction, tolerance)
-          and every at, chain in chains { chain.trails(rival, at, counts[at]) }
+          and all_trail(chains, rival, counts)
+          and rival.stays_ahead(old counts, counts, direction)
       }
     }
 
@@ -349,15 +359,7 @@ fn Solver.settle(
     if counts[cell] <= counts[other] + slack { continue }
 
     (at, count) = match direction {
-      :up => {
-        raised = try cells[other].round_up(counts[cell] - slack)
-        if not chains.is_empty() {
-          chain = chains[cell].extend(other, raised)
-          chains[other] = try chain
-        }
-
-        (other, Int(raised.count))
-      }
+      :up => (other, try push_up(cells, counts, @limits[position], edit chains))
       :down => (cell, try cells[cell].round_down(counts[other] + slack))
     }
 
@@ -368,6 +370,41 @@ fn Solver.settle(
   }
 
   counts
+}
+
+// Takes a broken limit, and returns the lowest count for its `other` cell that mends it.
+fn push_up(cells: [Cell], counts: [Int], limit: Limit, edit chains: List<Chain>) -> Int? {
+  proved require are_allowed(cells, counts), chains.is_empty() or chains.size == cells.size
+  proved require limit.cell < cells.size, limit.other < cells.size, not limit.is_met(counts)
+  claim chains.size == old chains.size
+  claim if result is some(count) {
+    cells[limit.other].allows(count) and count > counts[limit.other]
+  }
+
+  claim every rival: Rival {
+    if rival.guides_push(cells, counts, limit) and all_trail(old chains, rival, counts) {
+      result is some(count)
+        and count <= rival.counts[limit.other]
+        and all_trail(chains, rival, counts.with_item_at(limit.other, count))
+    }
+  }
+
+  Limit { cell, other, slack } = limit
+  raised = try cells[other].round_up(counts[cell] - slack)
+  if not chains.is_empty() {
+    extended = chains[cell].extend(other, raised)
+    prove every rival: Rival {
+      if rival.guides_push(cells, counts, limit) and all_trail(chains, rival, counts) {
+        extended is some(chain) and chain.trails(rival, other, raised.count)
+      }
+    } by {
+      chain_keeps_trailing(chains[cell], rival, cell, counts[cell], other, raised)
+    }
+
+    chains[other] = try extended
+  }
+
+  raised.count
 }
 
 // The pushes that led to a cell's count, since the cell at `anchor` had `count`. Had that been

@@ -68,8 +68,15 @@ spec fn are_parities(design: Design, parities: [Int]) -> Bool {
   parities.size == design.sizes.size and every parity in parities { 0 <= parity <= 1 }
 }
 
+// The count suits the point, as far as the patterns before `end` go.
+spec fn suits_before(design: Design, point: Int, count: Int, end: Int) -> Bool {
+  design.is_enough(count) and count <= max_stitches and every position, pattern in design.patterns {
+    if position < end and pattern.marked_points.has(point) { pattern.fits(count) }
+  }
+}
+
 // The cell allows just the counts that suit its point and its parity.
-spec fn is_cell_for(design: Design, size: Int, point: Int, parity: Int, cell: Cell) -> Bool {
+pub spec fn is_cell_for(design: Design, size: Int, point: Int, parity: Int, cell: Cell) -> Bool {
   design.has_every_point(size)
     and 0 <= point <= design.slopes.size
     and cell.ideal == design.ideal_count(size, point)
