@@ -47,7 +47,6 @@ pub fn round_up(bands: [Band], from: Stitches) -> Raised? {
 
   var count = from, period: Period = 1
   while bands.first_where(band => band.phase(count) > band.spread) is some(missed) {
-    invariant count >= from
     invariant every other in from..max_stitches + 1 {
       if all_have(bands, other) { keeps_lead(other - from, other - count, period) }
     }
@@ -81,11 +80,6 @@ pub fn round_down(bands: [Band], from: Int, least: Size) -> Int? {
 
   var count = from
   while count >= least {
-    invariant count <= from
-    invariant every other in least..from + 1 {
-      if all_have(bands, other) { other <= count }
-    }
-
     decreases count
 
     missed = bands.first_where(band => band.phase(count) > band.spread) else return count

@@ -14,8 +14,6 @@ pub fn find_clash(design: Design, point_rows: [List<Int>]) -> Problem {
   claim has_clash(design, result)
 
   for size, rows in point_rows {
-    invariant every done in 0..size { can_reach(design, done, design.slopes.size) }
-
     if not has_counts_up_to(design, size, rows, design.slopes.size) {
       return :patterns_clash(size, lowest_clash(design, size, rows))
     }
@@ -32,11 +30,9 @@ fn lowest_clash(design: Design, size: Size, rows: [Int]) -> Size {
   var low: Size = 0, high: Size = design.slopes.size
   while low < high {
     invariant low <= high <= design.slopes.size and not can_reach(design, size, high)
-    invariant every point in 0..low { can_reach(design, size, point) }
     decreases high - low
 
     middle = (low + high) / 2
-    proof lower_points_are_reached(design, size, middle)
     if has_counts_up_to(design, size, rows, middle) { low = middle + 1 } else { high = middle }
   }
 

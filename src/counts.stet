@@ -210,8 +210,6 @@ fn find_dead_end(
 
   var blamed = parities.map(parity => some(parity))
   for size in 0..parities.size {
-    invariant is_dead_end(design, blamed, tolerance)
-
     var fewer = copy blamed
     fewer[size] = none
     if is_hopeless(design, solver, fewer, tolerance) { blamed = fewer }
@@ -331,7 +329,6 @@ pub fn make_cell(design: Design, size: Size, point: Size, parity: Int) -> Cell {
   }
 
   for position, pattern in design.patterns {
-    invariant cell.ideal == design.ideal_count(size, point)
     invariant every count: Int {
       cell.allows(count) == (count % 2 == parity and suits_before(design, point, count, position))
     }

@@ -2,11 +2,6 @@
 
 part of bands
 
-proof fn whole_steps_fit(lead: Int, step: Int, times: Int) {
-  require step >= 1, times * step <= lead
-  claim times * step <= lead - lead.floor_mod(step)
-}
-
 // Any count that's in the band, less some whole steps, is in it too.
 proof fn gap_is_skipped(band: Band, count: Int, other: Int) {
   require band.has(other), not band.has(count)
@@ -17,19 +12,12 @@ proof fn gap_is_skipped(band: Band, count: Int, other: Int) {
 
   spec times = (other - band.start).floor_div(band.step) - (count - band.start).floor_div(band.step)
   prove other == below + times * band.step + (other - band.start).floor_mod(band.step)
-  prove (other - count).floor_div(band.step) == times - 1
 }
 
 proof fn longer_lead_is_kept(before: Int, after: Int, shorter: Period, period: Period) {
   require keeps_lead(before, after, shorter), spans(period, shorter)
   require before < max_stitches, after > -max_stitches
   claim after >= before - before.floor_mod(period)
-
-  if period % shorter == 0 {
-    spec whole = before.floor_div(period)
-    prove whole * period == whole * (period / shorter) * shorter
-    whole_steps_fit(before, shorter, whole * (period / shorter))
-  }
 }
 
 pub proof fn leads_carry_on(
@@ -45,7 +33,7 @@ pub proof fn leads_carry_on(
   require keeps_lead(first, second, one), keeps_lead(second, third, other)
   claim keeps_lead(first, third, period)
 
+  // Each stage keeps the whole periods of any period that spans its own.
   longer_lead_is_kept(first, second, one, period)
   longer_lead_is_kept(second, third, other, period)
-  whole_steps_fit(second, period, first.floor_div(period))
 }

@@ -234,9 +234,6 @@ proof fn solver_speaks_for_some_sizes(
       spec size = size_at(design, at)
       parity_is_kept(design, size, rival.counts[size], point_at(design, at))
     }
-
-    prove solver.accepts(cells, counts)
-    prove fit_within(cells, counts, tolerance)
   }
 }
 

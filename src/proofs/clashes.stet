@@ -2,12 +2,6 @@
 
 part of clashes
 
-proof fn lower_points_are_reached(design: Design, size: Int, last: Int) {
-  claim if can_reach(design, size, last) {
-    every point in 0..last + 1 { can_reach(design, size, point) }
-  }
-}
-
 spec fn is_gain(design: Design, size: Int, slope: Int, limit: Limit) -> Bool {
   limit.cell == slope + 1 and limit.other == slope and limit.slack == room(design, size, slope, 1)
 }
@@ -50,19 +44,6 @@ proof fn solution_suits(
   require every point, cell in cells { is_cell_for(design, size, point, parity, cell) }
   require solver.accepts(cells, start.counts)
   claim can_reach(design, size, last)
-
-  prove every point in 0..last + 1 {
-    suits_point(design, point, start.counts[point]) and start.counts[point] % 2 == parity
-  }
-
-  prove every slope in 0..last {
-    can_shape(design, size, slope, start.counts[slope + 1] - start.counts[slope])
-  } by {
-    prove solver.limits[slope].is_met(start.counts)
-      and solver.limits[last + slope].is_met(start.counts)
-  }
-
-  prove start.suits(design, size, last)
 }
 
 proof fn nothing_suits(

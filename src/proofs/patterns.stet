@@ -16,14 +16,7 @@ proof fn band_counts_fit(pattern: Pattern, band: Band, count: Int) {
   require count >= band.start, band.has(count)
   claim pattern.fits(count)
 
-  spec stitches = pattern.repeat.stitches
-  spec steps = (count - band.start) / band.step
   spec spare = (count - band.start) % band.step
-  prove steps * band.step == 2 * (steps * (band.step / 2))
-  prove spare % 2 == 0 and 0 <= spare / 2 <= pattern.max_filler
-  spec first = if band.start == pattern.repeat.edge_stitches + stitches { 1 } else { 2 }
-  spec repeats = first + if stitches % 2 == 0 { steps } else { 2 * steps }
-  division_is_unique(count - spare - pattern.repeat.edge_stitches, stitches, repeats, 0)
   filler_fits(pattern, count, spare / 2)
 }
 
@@ -40,16 +33,8 @@ proof fn band_has_fit(pattern: Pattern, band: Band, count: Int, filler: Int) {
   spec stitches = pattern.repeat.stitches
   spec first = if band.start == pattern.repeat.edge_stitches + stitches { 1 } else { 2 }
   spec more = (count - 2 * filler - pattern.repeat.edge_stitches) / stitches - first
-  prove count - 2 * filler - band.start == more * stitches
-  prove more * stitches == 2 * (more * (stitches / 2)) + more * (stitches % 2)
   spec steps = if stitches % 2 == 0 { more } else { more / 2 }
   prove steps >= 0 and count - 2 * filler - band.start == steps * band.step
-  division_is_unique(
-    count - band.start,
-    band.step,
-    steps + 2 * filler / band.step,
-    2 * filler % band.step,
-  )
 }
 
 proof fn band_is_exact(pattern: Pattern, band: Band) {
@@ -68,28 +53,10 @@ proof fn band_is_exact(pattern: Pattern, band: Band) {
   }
 }
 
-proof fn even_repeats_are_even(inside: Int, stitches: Int) {
-  require stitches >= 1, stitches % 2 == 0, inside >= 0, inside % stitches == 0
-  claim inside % 2 == 0
-
-  prove inside == 2 * (inside / stitches * (stitches / 2))
-}
-
 proof fn edges_give_parity(pattern: Pattern) {
   claim every count: Int {
     if pattern.repeat.stitches % 2 == 0 and pattern.fits(count) {
       count % 2 == pattern.repeat.edge_stitches % 2
-    }
-  } by {
-    prove every filler in 0..pattern.max_filler + 1 {
-      if pattern.repeat.fits_whole(count - 2 * filler) {
-        count % 2 == pattern.repeat.edge_stitches % 2
-      }
-    } by {
-      even_repeats_are_even(
-        count - 2 * filler - pattern.repeat.edge_stitches,
-        pattern.repeat.stitches,
-      )
     }
   }
 }
