@@ -1,7 +1,8 @@
 use std::process::Command;
 use std::time::{Duration, Instant};
 use stet_stitches::{
-    grade, stet, Design, Gauge, Inches, Measurement, Pattern, PerInch, Problem, Repeat, SlopeRule,
+    grade, stet, Design, Gauge, Inches, Layout, Measurement, Pattern, PerInch, Problem, Repeat,
+    SlopeRule,
 };
 
 /// Takes each size's heights and widths, in whole inches.
@@ -51,6 +52,37 @@ fn a_steep_run_is_refused_with_its_slopes() {
     );
 }
 
+fn pattern(stitches: i64, edge_stitches: i64, max_filler: i64, point: usize) -> Pattern {
+    Pattern { repeat: Repeat { stitches, edge_stitches }, max_filler, marked_points: vec![point] }
+}
+
+#[test]
+fn a_point_has_a_layout_for_each_pattern_that_marks_it() {
+    let mut piece = design(5, 1, &[vec![(0, 20), (20, 20)]]);
+    piece.patterns = vec![pattern(4, 3, 0, 1), pattern(18, 3, 4, 1)];
+    let points = &grade(&piece).unwrap()[0].points;
+    let rib = Layout { pattern: 0, repeats: 24, filler: 0 };
+    assert!(points[0].layouts.is_empty());
+    assert_eq!(points[1].layouts, [rib, Layout { pattern: 1, repeats: 5, filler: 3 }]);
+}
+
+fn refusal(piece: &Design) -> Problem {
+    let Err(stet::Error::Failed(problem)) = grade(piece) else { panic!("it wasn't refused") };
+    problem
+}
+
+#[test]
+fn a_clash_is_refused_between_sizes_or_in_one() {
+    let sizes = [vec![(0, 200), (2, 204), (4, 197)], vec![(0, 199), (8, 199), (16, 198)]];
+    let mut piece = design(1, 1, &sizes);
+    piece.gauge.stitches_per_inch = "0.5".parse().unwrap();
+    piece.patterns = vec![pattern(8, 0, 0, 0), pattern(8, 2, 0, 2)];
+    assert_eq!(refusal(&piece), Problem::SizesClash);
+
+    piece.sizes[1][2].width = piece.sizes[1][1].width;
+    assert_eq!(refusal(&piece), Problem::PatternsClash { size: 1, point: 2 });
+}
+
 #[test]
 fn a_number_out_of_range_is_rejected() {
     let mistakes: [fn(&mut Design); 15] = [
@@ -90,6 +122,22 @@ fn ten_sizes_at_the_largest_length_and_gauge() {
             assert_eq!((chart.rows[0].stitches - edge_stitches) % stitches, 0);
             assert!((chart.rows[1_000_000].stitches - 1_000_000).abs() <= 1);
         }
+    }
+}
+
+#[test]
+fn ten_sizes_with_the_largest_patterns_and_counts() {
+    let sizes: Vec<_> =
+        (0..10).map(|size| vec![(0, 9_991 + size), (10_000, 9_991 + size)]).collect();
+    let mut piece = design(100, 1_000_000, &sizes);
+    piece.patterns = vec![
+        pattern(1_000_000, 0, 0, 0),
+        pattern(999_999, 5, 0, 1),
+        pattern(999_997, 1_000_000, 1_000_000, 1),
+    ];
+    for chart in grade(&piece).unwrap() {
+        assert_eq!(chart.rows[1_000_000].stitches, 5_000_000);
+        assert_eq!(chart.points[1].layouts[1], Layout { pattern: 2, repeats: 4, filler: 6 });
     }
 }
 
