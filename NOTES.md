@@ -1,7 +1,9 @@
 # Notes
 
 ## Open questions
-None.
+- **Should a design be refused if its patterns only agree far from the drawing?** It's graded, as
+  the rule for clashes requires, and only the width errors show it. Repeats of 17, 19 and 23 with no
+  filler, on a straight piece that's drawn 110 stitches wide, cast on 7,429.
 
 Settled by the owner:
 - Sizes that are drawn equally wide may get different counts.
@@ -41,8 +43,8 @@ Settled by the owner:
     filler than I allow.
 15. A design is refused for a clash only if no counts of up to five million keep the rules. With over
     twelve sizes, `SizesClash` may also mean that none that are all odd or all even do.
-16. A design with one pattern and no filler keeps the rows, rhythms, errors and refusals that it had
-    when a design had only one repeat, and is no slower to speak of.
+16. A design with one pattern never clashes. With no filler, it keeps the rows, rhythms, errors and
+    refusals that it had when a design had only one repeat, and is no slower to speak of.
 
 ## Other rules
 - Of two counts that are equally far from the drawing, the larger is preferred, even if that makes

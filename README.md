@@ -1,9 +1,9 @@
 # Stitch counts for every size
 
 A library, written in Stet and called from Rust, that grades one symmetrical piece of a knitted
-garment. Give it each size's widths at several heights, the gauge and the pattern's repeat. It
-returns each size's count for every row, the rhythms of its increases and decreases, and how far each
-measurement is from the drawing.
+garment. Give it each size's widths at several heights, the gauge and the stitch patterns. It
+returns each size's count for every row, the rhythms of its increases and decreases, how each pattern
+is laid out, and how far each measurement is from the drawing.
 
 ## Running it
 
@@ -47,6 +47,36 @@ fn main() -> Result<(), Box<dyn std::error::Error>> {
 }
 ```
 
+This piece has two patterns, a ribbed hem under a lace body:
+
+```rust
+use stet_stitches::{grade, Design, Gauge, Inches, Layout, Measurement, Pattern, Repeat, SlopeRule};
+
+fn main() -> Result<(), Box<dyn std::error::Error>> {
+    let rib = Repeat { stitches: 4, edge_stitches: 3 };
+    let lace = Repeat { stitches: 18, edge_stitches: 3 };
+    let width = "20.2".parse()?;
+    let at = |height: i64| Measurement { height: Inches::from_units(height * 10_000), width };
+    let charts = grade(&Design {
+        gauge: Gauge { stitches_per_inch: "5".parse()?, rows_per_inch: "8".parse()? },
+        // They meet at point 1. The lace may have up to 4 plain stitches at each side.
+        patterns: vec![
+            Pattern { repeat: rib, max_filler: 0, marked_points: vec![0, 1] },
+            Pattern { repeat: lace, max_filler: 4, marked_points: vec![1, 2] },
+        ],
+        slopes: vec![SlopeRule { period: 2, offset: 1, max_step: 1 }; 2],
+        sizes: vec![vec![at(0), at(2), at(20)]],
+    })?;
+
+    // 99 stitches are 24 * 4 + 3 for the rib, and 5 * 18 + 3 + 2 * 3 for the lace.
+    let join = &charts[0].points[1];
+    assert_eq!(join.stitches, 99);
+    assert_eq!(join.layouts[0], Layout { pattern: 0, repeats: 24, filler: 0 });
+    assert_eq!(join.layouts[1], Layout { pattern: 1, repeats: 5, filler: 3 });
+    Ok(())
+}
+```
+
 ## What it does
 
 - **The matrix** is `charts[size].rows[row]`. Row 0 is the cast-on, which is point 0, at height 0.
@@ -60,10 +90,17 @@ fn main() -> Result<(), Box<dyn std::error::Error>> {
   height, however finely it's drawn. But larger changes always wait, so **a steep curve can still
   grow,** as it does if more of its slopes change by a whole stitch at each side than it has
   permitted rows. And a ledge that's traced in many small changes is flattened, so draw it as one.
+- **A point's count fits every pattern that marks it.** That's one or more whole repeats, plus the
+  edge stitches, plus *filler*: equally many plain stitches at each side, up to `max_filler`. Filler
+  may differ between sizes and between points, and is used freely if it gives a better width. A
+  design may have no patterns.
+- **A point's `layouts`** have one `Layout` for each pattern that marks it, in the patterns' order.
+  Its `filler` is for one side. Where several layouts fit, it's the one with the most repeats.
 - **The counts are chosen for all sizes together,** to make the worst error in width as small as the
   rules below allow. With over twelve sizes, a quicker search may miss the very best fit. Errors have
   no upper limit, so read them: marked points that are too close to shape a repeat between them get
-  the same count.
+  the same count, and patterns that seldom agree may only do so far from the drawing.
+- **Counts above five million are disregarded,** both in choosing counts and in finding a clash.
 - **A design is refused** with a `Problem` if an outline is malformed, a marked point doesn't exist,
   or a slope is drawn at least a whole stitch steeper, at each side, than its rows can shape.
 - **So is a run of slopes that's too steep as a whole.** A run is two or more consecutive slopes of
@@ -72,15 +109,19 @@ fn main() -> Result<(), Box<dyn std::error::Error>> {
   change in that direction from end to end, rounded down once, and `possible` is what the rows can
   shape on just the slopes that are drawn in that direction. It names the run where `needed` exceeds
   `possible` by most. Of those that tie, it takes the one that ends lowest, and then the shortest.
+- **Patterns may clash,** and leave no counts. That's checked last. `PatternsClash` names the first
+  size that can't be graded even alone, and the lowest `point` for which points 0 to `point` can't
+  all be given counts. Otherwise `SizesClash` says that the sizes can't be graded together. With over
+  twelve sizes, it's given whenever no counts that are all odd or all even will do.
 - **Lengths and gauges** have four decimal places. Lengths go up to 10,000 inches, gauges to 100 per
-  inch, and the numbers in a repeat or a slope's rule to a million. Anything outside its range is
-  rejected as `InvalidArgument`.
+  inch, and `max_filler` and the numbers in a repeat or a slope's rule to a million. Anything
+  outside its range is rejected as `InvalidArgument`.
 
-Ten sizes of a sweater take some milliseconds. The time grows faster than the design does: ten sizes
-with a thousand points take about 6 seconds, and 400 sizes with seven points about 40. A row takes
-32 bytes during the call and 16 after it, and a change of width may wait a whole `period` of rows,
-so a short design with huge periods can ask for gigabytes. If designs come from strangers, limit the
-call:
+Ten sizes of a sweater take some milliseconds, or up to about 0.15 seconds with three awkward
+patterns. The time grows faster than the design does: ten sizes with a thousand points can take 7
+seconds, and 400 sizes with seven points over a minute. A row takes 32 bytes during the call and 16
+after it, and a change of width may wait a whole `period` of rows, so a short design with huge
+periods can ask for gigabytes. If designs come from strangers, limit the call:
 
 ```rust
 use std::time::Duration;
@@ -97,7 +138,7 @@ These hold for every design, and for all charts that `grade` returns:
 
 1. Each row's count is the previous count plus its shaping, once for each side. The cast-on has no
    shaping.
-2. A marked row holds one or more whole repeats, plus the edge stitches.
+2. A point's count fits every pattern that marks it.
 3. A size that's drawn wider never has fewer stitches at the same measuring point.
 4. A slope has at most two rhythms, one after the other, and they give exactly its rows' shaping.
    They differ by one permitted row in their interval or by one stitch in their step. The steeper
@@ -105,16 +146,16 @@ These hold for every design, and for all charts that `grade` returns:
    if they use every permitted row.
 5. Shaping falls only on permitted rows, and is never more than `max_step`.
 6. A straight side has no shaping, a widening one no decreases, and a narrowing one no increases.
-   Every row has at least one stitch, and at least the edge stitches.
+   Every row has at least one stitch, and at least the fewest edge stitches that any pattern has.
 7. Each reported error is the knitted width or height less the drawn one, to the nearest
    ten-thousandth of an inch.
 8. Each point is on the row nearest to its height, or on the earliest row that it can have,
    whichever is higher. The earliest is the next permitted row above the point below. But it's that
    point's own row if the slope is straight, or if its change is small and the permitted row is more
    than one period above the nearest.
-9. A design is refused exactly when it's malformed, marks a missing point, or has a slope or a run
-   that's too steep. Its first problem is reported, with the right size, point, slope or run, and
-   numbers.
+9. A design is refused if it's malformed, marks a missing point, or has a slope or a run that's too
+   steep, and otherwise only for a clash. Its first problem is reported, with the right size, point,
+   slope or run, and numbers.
 10. With up to twelve sizes, no counts that keep these rules have a smaller worst error in width.
     With more, none that are all odd or all even do. And while each size stays odd or even, no count
     can come nearer to the drawing unless another is changed to be at least as far off as it was.
@@ -123,12 +164,19 @@ These hold for every design, and for all charts that `grade` returns:
 12. A small change of width never leaves its point more than one period above its nearest row,
     unless the point below is on the same row.
 13. No design with a run that's too steep is graded.
+14. A point has one layout for each pattern that marks it, in order. Each adds up to exactly its
+    row's count, with at least one repeat and at most `max_filler`, and no layout that fits has
+    more repeats.
+15. A design is refused for a clash only if no counts keep these rules. With over twelve sizes,
+    `SizesClash` only shows that none that are all odd or all even do.
+16. A design with one pattern, or none, is never refused for a clash.
 
 The proofs stop here:
 
-- Number 10 compares counts with the points on the rows that 8 gives them. Moving a point to another
-  row might allow a better width.
-- They set no limit on time or memory, and assume that neither runs out.
+- Numbers 9, 10 and 15 disregard counts above five million.
+- They compare counts with the points on the rows that 8 gives them. Moving a point to another row
+  might allow a better width, or avoid a clash.
+- The proofs set no limit on time or memory, and assume that neither runs out.
 - They take Stet's standard library, such as its sort, to work as it says.
 
 ## What's only tested
@@ -139,6 +187,9 @@ The proofs stop here:
   lower the worst error.
 - That ten sizes are graded quickly, even if they cross and are a million stitches wide, and so are
   thousands of points that share a few rows.
+- That ten sizes with three patterns are graded or refused quickly.
+- That a design with one pattern and no filler gets the same answers as it did when a design had
+  only one repeat.
 - The wording of each `Problem`.
 - The Rust caller, and passing values to and from Rust. The ranges of its numbers are checked on
   every call.
@@ -150,10 +201,13 @@ The proofs stop here:
 | stitches.stet | `grade`, and the claims above |
 | src/design.stet, src/refusals.stet | The input, the rows of its points, and refusals |
 | src/runs.stet | The search for a run that's too steep |
-| src/grading.stet | What the counts have to meet, and what makes them the best |
+| src/patterns.stet | The counts that fit a pattern, and their layouts |
+| src/grading.stet | What the counts have to meet, what makes them the best, and what a clash is |
 | src/counts.stet, src/solver.stet | The choice of counts at the measuring points |
+| src/bands.stet | Rounding to a count that fits several patterns |
+| src/clashes.stet | The search for the size and the point of a clash |
 | src/shaping.stet | A slope's rhythms |
 | src/chart.stet | The rows and the errors |
 | src/proofs/ | Lemmas |
-| tests/ | Generated designs, small and extreme, checked against plain models |
+| tests/ | Worked examples, and generated designs, small and extreme, checked against plain models |
 | hosts/rust/ | The caller and its tests, which test/hosts.sh runs, with the Rust on this page |
