@@ -1,9 +1,7 @@
 # Notes
 
 ## Open questions
-- **Should a design be refused if its patterns only agree far from the drawing?** It's graded, as
-  the rule for clashes requires, and only the width errors show it. Repeats of 17, 19 and 23 with no
-  filler, on a straight piece that's drawn 110 stitches wide, cast on 7,429.
+None.
 
 Settled by the owner:
 - Sizes that are drawn equally wide may get different counts.
@@ -15,6 +13,8 @@ Settled by the owner:
 - A run keeps its definition, so a ledge that's traced in many small changes is flattened. Letting a
   run end on a slope with no permitted row wouldn't catch one that has a large `max_step`.
   README.md's warning is enough.
+- Patterns that only agree far from the drawing are still graded. How far is too far depends on the
+  garment, and her tool can read the width errors. README.md's warning stays.
 
 ## Rules that must always hold
 1. Each row's count is the previous count plus its shaping, which is the same on both sides. The
@@ -31,9 +31,9 @@ Settled by the owner:
    wait for a permitted row.
 9. A design is refused only for a real problem, and the problem's numbers are right.
 10. With up to twelve sizes, the worst error in width is the smallest that the other rules allow.
-    With more, it's no larger than if every count were odd, or every count even. No count can come
-    nearer to my drawing, unless a size changes between odd and even, or another count gets as far
-    off as it was. Counts above five million are disregarded.
+    With more, it's no larger than if every size without a pin were odd, or every one even. No count
+    can come nearer to my drawing, unless a size changes between odd and even, or another count gets
+    as far off as it was. Counts above five million are disregarded.
 11. `grade` always finishes, and doesn't panic unless the design or its charts would take hundreds of
     gigabytes.
 12. A small change of width, which is less than a whole stitch at each side, never leaves its point
@@ -45,6 +45,13 @@ Settled by the owner:
     twelve sizes, `SizesClash` may also mean that none that are all odd or all even do.
 16. A design with one pattern never clashes. With no filler, it keeps the rows, rhythms, errors and
     refusals that it had when a design had only one repeat, and is no slower to speak of.
+17. Whenever a design is graded, every pinned point has exactly the count that I pinned.
+18. A design with no pins keeps the answers that it had before there were pins, and is no slower to
+    speak of.
+19. `BadPin` names the first pin that can't be added: its size or point doesn't exist, or no counts
+    of up to five million keep these rules with it and the pins before it. That holds for any
+    number of sizes.
+20. A design that's refused without its pins gets the same refusal with them.
 
 ## Other rules
 - Of two counts that are equally far from the drawing, the larger is preferred, even if that makes
@@ -59,4 +66,8 @@ Settled by the owner:
 - A pattern that marks no point still counts toward the fewest edge stitches.
 - If a design has several problems, only the first is reported. The marked points are checked first,
   pattern by pattern, and then each size in turn: its count of points, its cast-on, its heights, its
-  slopes and its runs. Clashes come last.
+  slopes and its runs. Then come clashes, and last of all pins.
+- A pin excuses no rule. One that misses a pattern's repeat, or needs shaping on a side that's drawn
+  straight, is a `BadPin`.
+- A pin may be any distance from the drawing, and takes other points and sizes with it as far as the
+  rules require.
