@@ -35,6 +35,7 @@ fn main() -> Result<(), Box<dyn std::error::Error>> {
         // Shape on odd rows only, one stitch at each side.
         slopes: vec![SlopeRule { period: 2, offset: 1, max_step: 1 }],
         sizes: vec![vec![at(0, 8), at(16, 12)], vec![at(0, 9), at(17, 14)]],
+        pins: vec![],
     })?;
 
     assert_eq!(charts[0].rows[0].stitches, 46);
@@ -66,6 +67,7 @@ fn main() -> Result<(), Box<dyn std::error::Error>> {
         ],
         slopes: vec![SlopeRule { period: 2, offset: 1, max_step: 1 }; 2],
         sizes: vec![vec![at(0), at(2), at(20)]],
+        pins: vec![],
     })?;
 
     // 99 stitches are 24 * 4 + 3 for the rib, and 5 * 18 + 3 + 2 * 3 for the lace.

@@ -8,6 +8,7 @@ import ./src/counts { choose_counts }
 import ./src/design { Design, Problem, parts }
 import ./src/grading { Grading, has_clash, has_no_counts }
 import ./src/patterns { are_laid_out }
+import ./src/pins { find_bad_pin }
 
 // Returns a chart for each size, in the design's order. Together they're the size-by-row matrix,
 // in which each size has as many rows as its own height needs.
@@ -69,8 +70,16 @@ export fn grade(piece: Design) -> List<Chart> fails Problem {
   claim if succeeds { grading_of(result).is_settled(piece) }
 
   point_rows = piece.place_points()
-  proof one_pattern_has_counts(piece)
-  point_counts = choose_counts(piece, point_rows) else fail find_clash(piece, point_rows)
+
+  // A design that's refused without its pins gets the same refusal with them.
+  unpinned = piece.with_first_pins(0)
+  proof one_pattern_has_counts(unpinned)
+  var point_counts = choose_counts(unpinned, point_rows) else fail find_clash(unpinned, point_rows)
+  if not piece.pins.is_empty() {
+    point_counts =
+      choose_counts(piece, point_rows) else fail :bad_pin(find_bad_pin(piece, point_rows))
+  }
+
   charts = List.filled_by(piece.sizes.size, size => {
     make_chart(piece, size, point_rows[size], point_counts[size])
   })

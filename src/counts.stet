@@ -25,7 +25,7 @@ data Candidate {
 }
 
 // Takes the row of each measuring point, for each size, and returns the count there. Returns none
-// if the patterns leave no counts.
+// if the patterns or the pins leave no counts.
 pub fn choose_counts(design: Design, point_rows: [List<Int>]) -> List<List<Int>>? {
   proved require design.are_placed(point_rows), design.is_acceptable()
   claim if result is some(counts) { Grading { counts }.keeps_rules(design) }
@@ -39,6 +39,10 @@ pub fn choose_counts(design: Design, point_rows: [List<Int>]) -> List<List<Int>>
   }
 
   if design.sizes.size > max_cells / design.point_count() { design.exceeds_memory() }
+  if design.pins.any(pin => pin.size >= design.sizes.size or pin.point > design.slopes.size) {
+    return none
+  }
+
   solver = Solver.new(design.sizes.size * design.point_count(), list_limits(design, point_rows))
 
   best = try choose_parities(design, solver)
@@ -224,11 +228,12 @@ fn is_hopeless(design: Design, solver: Solver, given: [Int?], tolerance: Toleran
   claim if result { is_dead_end(design, given, tolerance) }
 
   points = design.point_count()
-  cells = List.filled_by(design.sizes.size * points, at => match given[at / points] {
+  var cells = List.filled_by(design.sizes.size * points, at => match given[at / points] {
     some(parity) => make_cell(design, at / points, at % points, parity)
     none => Cell { ideal: design.drawn_stitches(at / points, at % points), least: 1, bands: [] }
   })
 
+  pin_cells(design, edit cells)
   limits = solver.limits.filter(limit => {
     given[limit.cell / points] is not none and given[limit.other / points] is not none
   })
@@ -303,10 +308,11 @@ fn fit(design: Design, solver: Solver, parities: [Int], tolerance: Tolerance) ->
   claim result is not none or design.sizes.size > 0
 
   points = design.point_count()
-  cells = List.filled_by(design.sizes.size * points, at => {
+  var cells = List.filled_by(design.sizes.size * points, at => {
     make_cell(design, at / points, at % points, parities[at / points])
   })
 
+  pin_cells(design, edit cells)
   proof solver_speaks_for_design(design, solver, parities, cells, tolerance)
   counts = try solver.solve(cells, tolerance)
   var misfits = List.filled_by(cells.size, at => cells[at].misfit(counts[at]))
@@ -316,6 +322,14 @@ fn fit(design: Design, solver: Solver, parities: [Int], tolerance: Tolerance) ->
   proof solution_is_best(design, solver, cells, found)
   proof solution_is_settled(design, solver, cells, found)
   found
+}
+
+fn pin_cells(design: Design, edit cells: List<Cell>) {
+  for pin in design.pins {
+    // With so long a step, the band has no other count.
+    only = Band { start: pin.stitches, step: max_stitches, spread: 0 }
+    cells[cell_at(design, pin.size, pin.point)].bands.push(only)
+  }
 }
 
 pub fn make_cell(design: Design, size: Size, point: Size, parity: Int) -> Cell {

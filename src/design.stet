@@ -20,6 +20,9 @@ pub data Gauge { stitches_per_inch: Density, rows_per_inch: Density }
 // The full width of the piece, at a height above the cast-on.
 pub data Measurement { height: Length, width: Length }
 
+// The exact count that a size must have at a measuring point.
+pub data Pin { size: Size, point: Size, stitches: PositiveCount }
+
 // One symmetrical piece, such as a back or a sleeve, in all of its sizes.
 pub data Design {
   gauge: Gauge,
@@ -28,9 +31,10 @@ pub data Design {
   slopes: List<SlopeRule>,
   // Each size's outline, with a measurement for each point. The sizes can be in any order.
   sizes: List<List<Measurement>>,
+  pins: List<Pin>,
 }
 
-// Why a design was refused. Sizes, points and slopes are numbered from 0.
+// Why a design was refused. Sizes, points, slopes and pins are numbered from 0.
 pub type Problem =
   | no_such_point(point: Size)
   | wrong_point_count(size: Size, expected: Size, found: Size)
@@ -43,6 +47,8 @@ pub type Problem =
   | patterns_clash(size: Size, point: Size)
   // Each size can be graded alone, but they can't be together.
   | sizes_clash
+  // The design can be graded with the pins before this one, but not with this one too.
+  | bad_pin(pin: Size)
 
 pub Problem is Shown {
   fn text(self) -> Text {
@@ -61,6 +67,7 @@ pub Problem is Shown {
       :patterns_clash(size, point) =>
         "size {size}: no stitch counts fit the patterns up to point {point}"
       :sizes_clash => "no stitch counts fit the patterns and keep the sizes in order"
+      :bad_pin(pin) => "pin {pin} can't be used"
     }
   }
 }
@@ -70,6 +77,12 @@ pub Problem is Shown {
 pub const parts = 100_000_000
 
 pub fn Design.point_count(self) -> Size { @slopes.size + 1 }
+
+pub fn Design.with_first_pins(self, count: Size) -> Design {
+  proved require count <= @pins.size
+
+  Design { ..self, pins: @pins[..count] }
+}
 
 // A row has at least one stitch, and at least the fewest edge stitches that any pattern has.
 pub spec fn Design.is_enough(self, count: Int) -> Bool {

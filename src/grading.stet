@@ -16,6 +16,7 @@ pub spec fn Grading.is_complete(self, design: Design) -> Bool {
 
 pub spec fn Grading.keeps_rules(self, design: Design) -> Bool {
   @is_complete(design)
+    and @keeps_pins(design)
     and (every size in 0..design.sizes.size { suits_size(design, size, @counts[size]) })
     and every size in 0..design.sizes.size {
       every other in 0..design.sizes.size {
@@ -25,6 +26,14 @@ pub spec fn Grading.keeps_rules(self, design: Design) -> Bool {
         }
       }
     }
+}
+
+pub spec fn Grading.keeps_pins(self, design: Design) -> Bool {
+  every pin in design.pins {
+    pin.size < @counts.size
+      and pin.point < @counts[pin.size].size
+      and @counts[pin.size][pin.point] == pin.stitches
+  }
 }
 
 pub spec fn suits_point(design: Design, point: Int, count: Int) -> Bool {

@@ -1,5 +1,5 @@
 // Says which designs are soundly drawn, and which problem has to be reported for any other.
-// grading.stet says when one that's soundly drawn is refused for a clash.
+// grading.stet says when one that's soundly drawn is refused for a clash or a pin.
 
 part of design
 
@@ -37,7 +37,7 @@ pub spec fn Design.has_first_problem(self, problem: Problem) -> Bool {
       and needed == @run_needs(size, first, last)
       and possible == @run_allows(size, first, last)
       and needed > possible
-    :patterns_clash(_, _) | :sizes_clash => false
+    :patterns_clash(_, _) | :sizes_clash | :bad_pin(_) => false
   }
 }
 

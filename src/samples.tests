@@ -12,6 +12,7 @@ pub fn drawing(sizes: [List<(Length, Length)>]) -> Design {
     patterns: [],
     slopes: List.filled(sizes[0].size - 1, SlopeRule { period: 2, offset: 1, max_step: 1 }),
     sizes: sizes.map(outline => outline.map(((height, width)) => Measurement { height, width })),
+    pins: [],
   }
 }
 

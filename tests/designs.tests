@@ -22,6 +22,7 @@ pub fn random_design(seed: u64, most_sizes: Int, most_slopes: Int) -> Design {
     patterns: [small_pattern(edit rng, slopes.size, 3)],
     sizes: List.filled_by(1 + rng.below(most_sizes), _ => random_outline(edit rng, slopes.size)),
     slopes,
+    pins: [],
   }
 }
 
@@ -86,6 +87,7 @@ pub fn knotted_design(seed: u64, count: Int) -> Design {
       height: Inches.units(20_000 * point),
       width: Inches.units(200_000 + 1000 * rng.below(20)),
     })),
+    pins: [],
   }
 }
 
@@ -134,6 +136,7 @@ pub fn traced_design(seed: u64, swing: Int) -> Design {
     patterns: [small_pattern(edit rng, slopes.size, 2)],
     sizes: List.filled_by(1 + rng.below(3), _ => traced_outline(edit rng, slopes.size, swing)),
     slopes,
+    pins: [],
   }
 }
 
@@ -172,6 +175,7 @@ pub fn extreme_design(seed: u64, most_sizes: Int, most_slopes: Int, most_rows: I
     patterns: [extreme_pattern(edit rng, slopes.size)],
     sizes: [],
     slopes,
+    pins: [],
   }
 
   // The sizes start within `spread` of one width, so that they often cross.
@@ -207,6 +211,7 @@ pub fn tangled_design(seed: u64) -> Design {
       })
     }),
     slopes,
+    pins: [],
   }
 }
 
@@ -229,6 +234,7 @@ pub fn crowded_design(seed: u64) -> Design {
     patterns: [small_pattern(edit rng, slopes.size, 2)],
     sizes: [outline],
     slopes,
+    pins: [],
   }
 }
 

@@ -97,10 +97,10 @@ test "patterns can't clash if there are no sizes" {
   expect grade(Design { ..piece, sizes: [] }).is_empty()
 }
 
-type Outline = List<(Length, Length)>
+pub type Outline = List<(Length, Length)>
 
 // The gauge is 5 stitches and 8 rows to the inch.
-fn piece_of(sizes: [Outline], patterns: [Pattern]) -> Design {
+pub fn piece_of(sizes: [Outline], patterns: [Pattern]) -> Design {
   Design { ..drawing(sizes), gauge: Gauge { stitches_per_inch: 5, rows_per_inch: 8 }, patterns }
 }
 
@@ -121,12 +121,12 @@ fn rib_under_cable(sizes: [Outline]) -> Design {
   piece
 }
 
-fn counts_of(piece: Design) -> List<List<Int>> {
+pub fn counts_of(piece: Design) -> List<List<Int>> {
   grade(piece).map(graded => graded.points.map(point => point.stitches))
 }
 
 // Gives each layout's pattern, repeats and filler, by size and then by point.
-fn layouts_of(piece: Design) -> List<List<List<(Int, Int, Int)>>> {
+pub fn layouts_of(piece: Design) -> List<List<List<(Int, Int, Int)>>> {
   grade(piece).map(graded => graded.points.map(point => {
     point.layouts.map(layout => (Int(layout.pattern), layout.repeats, layout.filler))
   }))

@@ -32,6 +32,7 @@ test "the spoiled designs have every kind of problem" {
         :too_steep(_, _, _, _) => 4
         :run_too_steep(_, _, _, _, _) => 5
         :patterns_clash(_, _) | :sizes_clash => panic("one pattern can't clash")
+        :bad_pin(_) => panic("there are no pins")
       })
     }
   }

@@ -30,6 +30,7 @@ fn sweater_back() -> Result<Design> {
         }],
         slopes: [1, 1, 1, 20, 2, 1].map(right_side_rows).to_vec(),
         sizes: (0..SIZES.len()).map(outline).collect(),
+        pins: vec![],
     })
 }
 

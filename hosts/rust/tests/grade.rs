@@ -21,6 +21,7 @@ fn design(per_inch: i64, max_step: i64, sizes: &[Vec<(i64, i64)>]) -> Design {
         }],
         slopes: vec![SlopeRule { period: 2, offset: 1, max_step }; sizes[0].len() - 1],
         sizes: sizes.iter().map(|outline| outline.iter().map(measure).collect()).collect(),
+        pins: vec![],
     }
 }
 
