@@ -1,8 +1,9 @@
-// Checks designs with several patterns against a plain search, which raises one count at a time.
+// Checks designs with several patterns, or with pins, against a plain search, which raises one
+// count at a time.
 
 import /src/design { Design, Problem }
 import /stitches { grade }
-import ./designs { knotted_design, patterned_design }
+import ./designs { knotted_design, patterned_design, with_random_pins }
 import ./fit { distance, worst_distance }
 import ./model { fewest_allowed, fits_patterns }
 import ./refusals { refusal_of }
@@ -30,11 +31,27 @@ test "over twelve sizes clash only if they do when all are odd, and when all are
   expect refusal_of(piece) == first_clash(piece, [0, (1 << 13) - 1])
 }
 
+test "the first pin that can't be added is refused, and otherwise the rest fit best" (seed: u64) {
+  expect_same_outcome(with_random_pins(patterned_design(seed, 1 + Int(seed % 5), 3), seed, 5))
+  expect_same_outcome(with_random_pins(knotted_design(seed, 3), seed, 5))
+}
+
+test "those pins are often used, and often refused, and not only the first" {
+  problems = List.filled_by(200, seed => {
+    refusal_of(with_random_pins(patterned_design(u64(seed), 3, 3), u64(seed), 5))
+  })
+
+  expect problems.count(problem => problem is none) >= 50
+  expect problems.count(problem => problem is some(:bad_pin(0))) >= 10
+  expect problems.count(problem => problem is some(:bad_pin(2..=4))) >= 10
+}
+
 fn expect_same_outcome(piece: Design) {
   choices = List.filled_by(1 << piece.sizes.size, odd_sizes => Int(odd_sizes))
-  expect refusal_of(piece) == first_clash(piece, choices)
+  unpinned = Design { ..piece, pins: [] }
+  expect refusal_of(piece) == (first_clash(unpinned, choices) else first_bad_pin(piece, choices))
 
-  charts = grade(piece) catch :patterns_clash(_, _) | :sizes_clash { return }
+  charts = grade(piece) catch :patterns_clash(_, _) | :sizes_clash | :bad_pin(_) { return }
   worst = worst_distance(piece, charts)
   expect choices.any(odd_sizes => has_counts(piece, piece.slopes.size, odd_sizes, worst + 1))
   expect not choices.any(odd_sizes => has_counts(piece, piece.slopes.size, odd_sizes, worst))
@@ -54,6 +71,19 @@ fn first_clash(piece: Design, choices: [Int]) -> Problem? {
   is_graded =
     choices.any(odd_sizes => has_counts(piece, piece.slopes.size, odd_sizes, any_distance))
   if is_graded { none } else { :sizes_clash }
+}
+
+fn first_bad_pin(piece: Design, choices: [Int]) -> Problem? {
+  var so_far = Design { ..piece, pins: [] }
+  for position, pin in piece.pins {
+    so_far.pins.push(pin)
+    is_usable = pin.size < piece.sizes.size
+      and pin.point <= piece.slopes.size
+      and choices.any(odd_sizes => has_counts(so_far, piece.slopes.size, odd_sizes, any_distance))
+    if not is_usable { return :bad_pin(position) }
+  }
+
+  none
 }
 
 // Returns whether points 0 to `last` can have counts that are all nearer than `worst`.
@@ -77,6 +107,7 @@ fn has_counts(piece: Design, last: Int, odd_sizes: Int, worst: Int) -> Bool {
       }
     }
 
+    if piece.pins.any(pin => counts[pin.size][pin.point] > pin.stitches) { return false }
     if not has_risen { return true }
   }
 }
@@ -94,7 +125,9 @@ fn must_rise(piece: Design, rooms: [Int], counts: [List<Int>], size: Int, point:
     if beside - count > room { return true }
   }
 
-  count < fewest_allowed(piece) or not fits_patterns(piece, point, count)
+  count < fewest_allowed(piece)
+    or not fits_patterns(piece, point, count)
+    or piece.pins.any(pin => pin.size == size and pin.point == point and count < pin.stitches)
 }
 
 // Lists the stitches that each size's slopes can gain or lose, at both sides together.

@@ -1,10 +1,11 @@
 // Generates designs for the tests in this folder.
 
 import random
-import /src/design { Design, Gauge, Inches, Measurement, PerInch }
+import /src/design { Design, Gauge, Inches, Measurement, PerInch, Pin }
 import /src/patterns { Pattern }
 import /src/samples { pattern_of }
 import /src/shaping { SlopeRule }
+import /stitches { grade }
 
 // The sizes are close together, so that they often tie, cross and compete for one count.
 pub fn random_design(seed: u64, most_sizes: Int, most_slopes: Int) -> Design {
@@ -89,6 +90,22 @@ pub fn knotted_design(seed: u64, count: Int) -> Design {
     })),
     pins: [],
   }
+}
+
+// Adds from one to `most` pins. Most are near the count that the point has without them, so that
+// they can often be used. A few are for a size or a point that doesn't exist.
+pub fn with_random_pins(piece: Design, seed: u64, most: Int) -> Design {
+  var rng = random.new(seed ^ 2)
+  charts = grade(piece) catch _ { [] }
+  pins = List.filled_by(1 + rng.below(most), _ => {
+    size = rng.below(piece.sizes.size + Int(rng.below(20) == 0))
+    point = rng.below(piece.point_count() + Int(rng.below(20) == 0))
+    unpinned = charts.get(size)?.points.get(point)?.stitches else 20
+    swing = rng.below(4) * rng.below(4)
+    Pin { size, point, stitches: (unpinned + rng.below(2 * swing + 1) - swing).clamp(1, 1_000_000) }
+  })
+
+  Design { ..piece, pins }
 }
 
 fn small_pattern(edit rng: random.Rng, slope_count: Int, most_points: Int) -> Pattern {

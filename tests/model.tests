@@ -8,6 +8,7 @@ import /src/shaping { Rhythm, SlopeRule }
 import /stitches { grade }
 import ./designs {
   extreme_design, extreme_patterned_design, patterned_design, random_design, traced_design,
+  with_random_pins,
 }
 
 test "the charts keep every rule" (seed: u64) { expect_rules_kept(random_design(seed, 16, 4)) }
@@ -33,10 +34,25 @@ test "so do those of designs with several patterns, and filler" (seed: u64) {
   }
 }
 
+// clashes.tests checks the pins that can't be used.
+test "so do those of designs with pins" (seed: u64) {
+  for piece in [
+    random_design(seed, 16, 4),
+    extreme_design(seed, 16, 4, 200),
+    traced_design(seed, 4),
+  ] {
+    expect_rules_kept(with_random_pins(piece, seed, 3)) catch :bad_pin(_) {}
+  }
+}
+
 // refusals.tests checks the designs that are refused.
 fn expect_rules_kept(piece: Design) {
   charts = grade(piece) catch :too_steep(_, _, _, _) | :run_too_steep(_, _, _, _, _) { return }
   expect charts.size == piece.sizes.size
+  for pin in piece.pins {
+    expect charts[pin.size].points[pin.point].stitches == pin.stitches
+  }
+
   for size, graded in charts {
     expect_knittable(piece, piece.sizes[size], graded)
     expect_true_points(piece, piece.sizes[size], graded)
