@@ -163,12 +163,15 @@ fn order_limits(design: Design, size: Size, other: Size) -> List<Limit> {
   limits
 }
 
+// Gives the parity to every size that has no pin. A pin leaves its size no choice.
 fn fit_one_parity(design: Design, solver: Solver, parity: Int) -> Candidate? {
   proved require is_for(design, solver), 0 <= parity <= 1
   claim if result is some(found) { found.is_solved(design, solver) } else { design.sizes.size > 0 }
   claim rules_out_parity(design, parity, worst_of(result))
 
-  fit(design, solver, List.filled(design.sizes.size, parity), max_tolerance)
+  var parities = List.filled(design.sizes.size, parity)
+  for pin in design.pins { parities[pin.size] = pin.stitches % 2 }
+  fit(design, solver, parities, max_tolerance)
 }
 
 fn try_all_parities(design: Design, solver: Solver) -> Candidate? {
@@ -259,7 +262,7 @@ fn better_of(take first: Candidate?, take second: Candidate?) -> Candidate? {
   if is_better { second } else { first }
 }
 
-// Starts with every size at one parity, and changes one size at a time, for as long as that
+// Starts with every unpinned size at one parity, and changes one size at a time, while that
 // improves the fit. This misses a better fit that needs two sizes to change together.
 fn mix_parities(design: Design, solver: Solver, parity: Int) -> Candidate? {
   proved require is_for(design, solver), 0 <= parity <= 1

@@ -1,6 +1,6 @@
 // Checks pinned counts on worked examples.
 
-import /src/design { Design, Pin, Problem }
+import /src/design { Design, Inches, Pin, Problem }
 import /src/samples { pattern_of }
 import /src/shaping { Rhythm }
 import /stitches { grade }
@@ -80,6 +80,12 @@ test "a design that's refused without its pins gets the same refusal with them" 
 
   clashing = Design { ..sleeve(), patterns: [pattern_of(4, 2, [0]), pattern_of(4, 1, [1])] }
   expect grade(pinned(clashing, [(each(0, 1), 0, 44)])) fails :patterns_clash(0, 1)
+}
+
+test "over twelve sizes may have some pins that are odd, and some that are even" {
+  sizes: List<Outline> = List.filled_by(13, size => [(0, Inches.units(10_000 * (10 + size)))])
+  expect counts_of(pinned(piece_of(sizes, []), [(2, 0, 61), (5, 0, 74)])).map(counts => counts[0])
+    == [50, 55, 61, 65, 70, 74, 80, 85, 90, 95, 100, 105, 110]
 }
 
 // Takes each pin's size, point and stitches.
