@@ -3,7 +3,7 @@
 // Shaping is the same on both sides, so a size's counts are all odd or all even. That's its parity,
 // which is 1 or 0. Once each size has one, the solver finds the best counts.
 
-part proofs/counts, proofs/best_fit
+part backtracking, proofs/counts, proofs/best_fit
 
 import ./bands { Band, max_stitches }
 import ./design { Design }
@@ -163,15 +163,19 @@ fn order_limits(design: Design, size: Size, other: Size) -> List<Limit> {
   limits
 }
 
-// Gives the parity to every size that has no pin. A pin leaves its size no choice.
 fn fit_one_parity(design: Design, solver: Solver, parity: Int) -> Candidate? {
   proved require is_for(design, solver), 0 <= parity <= 1
   claim if result is some(found) { found.is_solved(design, solver) } else { design.sizes.size > 0 }
   claim rules_out_parity(design, parity, worst_of(result))
 
+  fit(design, solver, one_parity(design, parity), max_tolerance)
+}
+
+// Gives the parity to every size that has no pin. A pin leaves its size no choice.
+fn one_parity(design: Design, parity: Int) -> List<Int> {
   var parities = List.filled(design.sizes.size, parity)
   for pin in design.pins { parities[pin.size] = pin.stitches % 2 }
-  fit(design, solver, parities, max_tolerance)
+  parities
 }
 
 fn try_all_parities(design: Design, solver: Solver) -> Candidate? {
@@ -269,7 +273,14 @@ fn mix_parities(design: Design, solver: Solver, parity: Int) -> Candidate? {
   claim if result is some(found) { found.is_solved(design, solver) } else { design.sizes.size > 0 }
   claim rules_out_parity(design, parity, worst_of(result))
 
-  var best = try fit_one_parity(design, solver, parity)
+  var start = fit_one_parity(design, solver, parity)
+
+  // A pin can hold other sizes to its own parity, and mustn't be refused for that.
+  if start is none and not design.pins.is_empty() {
+    start = fit_any_parities(design, solver, one_parity(design, parity))
+  }
+
+  var best = try start
   var has_improved = true
   while has_improved {
     decreases (as_digits(best.misfits), Int(has_improved))

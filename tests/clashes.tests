@@ -1,9 +1,9 @@
 // Checks designs with several patterns, or with pins, against a plain search, which raises one
 // count at a time.
 
-import /src/design { Design, Problem }
+import /src/design { Design, Pin, Problem }
 import /stitches { grade }
-import ./designs { knotted_design, patterned_design, with_random_pins }
+import ./designs { close_design, knotted_design, patterned_design, with_random_pins }
 import ./fit { distance, worst_distance }
 import ./model { fewest_allowed, fits_patterns }
 import ./refusals { refusal_of }
@@ -44,6 +44,39 @@ test "those pins are often used, and often refused, and not only the first" {
   expect problems.count(problem => problem is none) >= 50
   expect problems.count(problem => problem is some(:bad_pin(0))) >= 10
   expect problems.count(problem => problem is some(:bad_pin(2..=4))) >= 10
+}
+
+// A copy of a size can have that size's counts, so it makes no pin harder to meet.
+test "over twelve sizes refuse just the pins that fewer would" (seed: u64) {
+  for unpinned in [close_design(seed, 6), patterned_design(seed, 6, 3), knotted_design(seed, 3)] {
+    few = with_random_pins(unpinned, seed, 5)
+    var many = Design { ..few, sizes: List.filled_by(14, size => few.sizes[size % few.sizes.size]) }
+    for edit pin in many.pins {
+      if pin.size == few.sizes.size { pin.size = many.sizes.size }
+    }
+
+    expect refusal_of(many) == (refusal_of(Design { ..many, pins: [] }) else refusal_of(few))
+  }
+}
+
+test "any of the counts that a design was given can be pinned" (seed: u64) {
+  var piece = close_design(seed, each(5, 14))
+  charts = grade(piece)
+  for size in 0..charts.size by 1 + Int(seed % 5) {
+    piece.pins.push(Pin { size, point: size % 3, stitches: charts[size].points[size % 3].stitches })
+  }
+
+  expect refusal_of(piece) is none
+}
+
+test "over twelve sizes that clash still do, with pins that would show the way" {
+  pair = knotted_design(1458, 2)
+  var piece = Design { ..pair, sizes: List.filled_by(13, size => pair.sizes[size % 2]) }
+  expect refusal_of(piece) == :sizes_clash
+
+  cast_ons = grade(pair).map(graded => graded.rows[0].stitches)
+  piece.pins = List.filled_by(13, size => Pin { size, point: 0, stitches: cast_ons[size % 2] })
+  expect refusal_of(piece) == :sizes_clash
 }
 
 fn expect_same_outcome(piece: Design) {

@@ -3,7 +3,7 @@
 import random
 import /src/design { Design, Gauge, Inches, Measurement, PerInch, Pin }
 import /src/patterns { Pattern }
-import /src/samples { pattern_of }
+import /src/samples { drawing, pattern_of }
 import /src/shaping { SlopeRule }
 import /stitches { grade }
 
@@ -90,6 +90,16 @@ pub fn knotted_design(seed: u64, count: Int) -> Design {
     })),
     pins: [],
   }
+}
+
+// Returns `count` sizes within a few stitches of each other, on slopes with one row among them. Two
+// that cross often have to share a count.
+pub fn close_design(seed: u64, count: Int) -> Design {
+  var rng = random.new(seed)
+  drawing(List.filled_by(count, _ => {
+    narrowest = 200_000 + 10_000 * rng.below(3)
+    List.filled_by(3, _ => (0, Inches.units(narrowest + 1000 * rng.below(12))))
+  }))
 }
 
 // Adds from one to `most` pins. Most are near the count that the point has without them, so that

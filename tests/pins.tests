@@ -88,12 +88,30 @@ test "over twelve sizes may have some pins that are odd, and some that are even"
     == [50, 55, 61, 65, 70, 74, 80, 85, 90, 95, 100, 105, 110]
 }
 
+test "so they may where each pin holds another size to its count, and the rest stay as they were" {
+  pairs = twenty_pairs(each(50, 51))
+  counts = counts_of(pinned(pairs, [(0, 2, 51), (39, 2, 240)]))
+  expect counts[1][2] == 51 and counts[38][2] == 240
+  expect counts[2..38] == counts_of(pairs)[2..38]
+  expect grade(pinned(pairs, [(0, 2, 51), (39, 2, 240), (38, 2, 241)])) fails :bad_pin(2)
+}
+
 // Takes each pin's size, point and stitches.
 fn pinned(piece: Design, pins: [(Int, Int, Int)]) -> Design {
   Design { ..piece, pins: pins.map(((size, point, stitches)) => Pin { size, point, stitches }) }
 }
 
 fn sleeve() -> Design { piece_of([[(0, 8), (10, 12)]], []) }
+
+// The sizes of a pair cross on a slope that has no rows, so they have to end on the same count.
+fn twenty_pairs(fewest_stitches: Int) -> Design {
+  sizes: List<Outline> = List.filled_by(40, size => {
+    (middle, flare) = (2000 * (fewest_stitches + size / 2 * 10), 100 * (size % 2))
+    [-2, -1, 1].map(flares => (0, Inches.units(middle + flares * flare)))
+  })
+
+  piece_of(sizes, [])
+}
 
 fn three_ribs() -> Design {
   sizes: List<Outline> = [[(0, 16), (10, 18)], [(0, 20), (10, 22)], [(0, 24), (10, 26)]]
