@@ -3,7 +3,7 @@
 
 part of counts
 
-// A dead end, and the last size that it blames.
+// A dead end, and the first size that it blames.
 data Blame { size: Size, dead_end: List<Int?> }
 
 // Takes the parities to start from.
@@ -27,15 +27,16 @@ fn fit_any_parities(design: Design, solver: Solver, take parities: List<Int>) ->
   }
 }
 
-// Finds the last size to blame that has a parity left to try. If both of a size's parities lead to
-// dead ends, its blame passes to the earlier sizes in either.
+// Finds the first size to blame that has a parity left to try. If both of a size's parities lead to
+// dead ends, its blame passes to the later sizes in either. It goes in the order in which
+// `find_dead_end` clears sizes of blame, since the other way takes far more tries.
 fn back_up(take dead_end: List<Int?>, tried: [List<Int?>?]) -> Blame? {
-  for size in reverse 0..tried.size {
+  for size in 0..tried.size {
     if dead_end[size] is none { continue }
 
     other = tried[size] else return Blame { size, dead_end }
     dead_end =
-      List.filled_by(tried.size, at => if at < size { dead_end[at] else other[at] } else { none })
+      List.filled_by(tried.size, at => if at > size { dead_end[at] else other[at] } else { none })
   }
 
   none

@@ -5,7 +5,7 @@ import tasks
 import /src/design { Design, Inches, Length }
 import /src/samples { drawing, pattern_of }
 import /stitches { grade }
-import ./designs { crowded_design, knotted_design, tangled_design }
+import ./designs { crowded_design, knotted_design, tangled_design, with_random_pins }
 import ./refusals { refusal_of }
 
 test "ten sizes are graded quickly, however wide they are and whichever points are marked" (
@@ -40,6 +40,12 @@ test "patterns that only agree far above the drawing are graded quickly" {
   piece.patterns = [pattern_of(43, 0, [0]), pattern_of(45, 0, [1]), pattern_of(47, 0, [2])]
   charts = tasks.isolated(limits: tasks.Limits { cpu: :total(1s) }, () => grade(piece))
   expect charts.all(graded => graded.rows[0].stitches == 43 * 45 * 47)
+}
+
+test "pins on twenty sizes that cross are met or refused quickly" (seed: u64) {
+  piece = with_random_pins(Design { ..knotted_design(seed, 20), patterns: [] }, seed, 4)
+  problem = tasks.isolated(limits: tasks.Limits { cpu: :total(1s) }, () => refusal_of(piece))
+  expect problem is none | some(:bad_pin(_))
 }
 
 fn ten_rectangles() -> Design {
