@@ -38,13 +38,7 @@ pub fn choose_counts(design: Design, point_rows: [List<Int>]) -> List<List<Int>>
     }
   }
 
-  if design.sizes.size > max_cells / design.point_count() { design.exceeds_memory() }
-  if design.pins.any(pin => pin.size >= design.sizes.size or pin.point > design.slopes.size) {
-    return none
-  }
-
-  solver = Solver.new(design.sizes.size * design.point_count(), list_limits(design, point_rows))
-
+  solver = try make_solver(design, point_rows)
   best = try choose_parities(design, solver)
   chosen = List.filled_by(design.sizes.size, size => {
     List.filled_by(design.point_count(), point => best.counts[cell_at(design, size, point)])
@@ -53,6 +47,26 @@ pub fn choose_counts(design: Design, point_rows: [List<Int>]) -> List<List<Int>>
   proof choice_keeps_rules(design, solver, best, Grading { counts: chosen })
   proof choice_is_best(design, best, Grading { counts: chosen })
   chosen
+}
+
+// Returns whether any counts keep the rules, which is quicker than choosing the best.
+pub fn has_counts(design: Design, point_rows: [List<Int>]) -> Bool {
+  proved require design.are_placed(point_rows), design.is_acceptable()
+
+  solver = make_solver(design, point_rows) else return false
+  fit_any_parities(design, solver, one_parity(design, forced_parity(design) else 0)) is not none
+}
+
+// Returns none if a pin's size or point doesn't exist.
+fn make_solver(design: Design, point_rows: [List<Int>]) -> Solver? {
+  proved require design.are_placed(point_rows)
+
+  if design.sizes.size > max_cells / design.point_count() { design.exceeds_memory() }
+  if design.pins.any(pin => pin.size >= design.sizes.size or pin.point > design.slopes.size) {
+    return none
+  }
+
+  Solver.new(design.sizes.size * design.point_count(), list_limits(design, point_rows))
 }
 
 fn choose_parities(design: Design, solver: Solver) -> Candidate? {

@@ -1,6 +1,6 @@
 // Finds the first pin that can't be used, in a design that only has counts without its pins.
 
-import ./counts { choose_counts }
+import ./counts { has_counts }
 import ./design { Design }
 
 // Takes the row of each measuring point, for each size.
@@ -11,10 +11,10 @@ pub fn find_bad_pin(design: Design, point_rows: [List<Int>]) -> Size {
     decreases too_many - usable
 
     middle = (usable + too_many) / 2
-    if choose_counts(design.with_first_pins(middle), point_rows) is none {
-      too_many = middle
-    } else {
+    if has_counts(design.with_first_pins(middle), point_rows) {
       usable = middle
+    } else {
+      too_many = middle
     }
   }
 
