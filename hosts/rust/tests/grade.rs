@@ -1,8 +1,8 @@
 use std::process::Command;
 use std::time::{Duration, Instant};
 use stet_stitches::{
-    grade, stet, Design, Gauge, Inches, Layout, Measurement, Pattern, PerInch, Problem, Repeat,
-    SlopeRule,
+    grade, stet, Design, Gauge, Inches, Layout, Measurement, Pattern, PerInch, Pin, Problem,
+    Repeat, SlopeRule,
 };
 
 /// Takes each size's heights and widths, in whole inches.
@@ -85,8 +85,19 @@ fn a_clash_is_refused_between_sizes_or_in_one() {
 }
 
 #[test]
+fn a_pin_is_met_or_refused() {
+    let mut piece = design(5, 1, &[vec![(0, 8), (10, 12)]]);
+    piece.pins = vec![Pin { size: 0, point: 0, stitches: 44 }];
+    assert_eq!(grade(&piece).unwrap()[0].rows[0].stitches, 44);
+
+    piece.pins.push(Pin { size: 1, point: 0, stitches: 44 });
+    assert_eq!(refusal(&piece), Problem::BadPin { pin: 1 });
+    assert_eq!(refusal(&piece).to_string(), "pin 1 can't be used");
+}
+
+#[test]
 fn a_number_out_of_range_is_rejected() {
-    let mistakes: [fn(&mut Design); 15] = [
+    let mistakes: [fn(&mut Design); 17] = [
         |piece| piece.gauge.rows_per_inch = PerInch::from_units(0),
         |piece| piece.patterns[0].repeat.stitches = 0,
         |piece| piece.slopes[0].offset = 2,
@@ -102,6 +113,8 @@ fn a_number_out_of_range_is_rejected() {
         |piece| piece.patterns[0].max_filler = 1_000_001,
         |piece| piece.slopes[0].period = 1_000_001,
         |piece| piece.slopes[0].max_step = 1_000_001,
+        |piece| piece.pins.push(Pin { size: 0, point: 0, stitches: 0 }),
+        |piece| piece.pins.push(Pin { size: 0, point: 0, stitches: 1_000_001 }),
     ];
     for mistake in mistakes {
         let mut piece = design(2, 1, &[vec![(0, 8), (2, 10)]]);
@@ -210,6 +223,19 @@ fn forty_thousand_points_on_one_row() {
     }
     let charts = stet::Limits::new().time(Duration::from_secs(10)).run(|| grade(&piece)).unwrap();
     assert_eq!(charts[0].rows.len(), 2);
+}
+
+#[test]
+fn forty_thousand_pins_of_a_million_stitches() {
+    let mut piece = design(5, 1, &[(0..40_000).map(|point| (point / 4, 20)).collect()]);
+    piece.patterns.clear();
+    piece.pins = (0..40_000).map(|point| Pin { size: 0, point, stitches: 1_000_000 }).collect();
+    let charts = stet::Limits::new().time(Duration::from_secs(10)).run(|| grade(&piece)).unwrap();
+    assert!(charts[0].rows.iter().all(|row| row.stitches == 1_000_000));
+
+    piece.pins[30_000].stitches -= 2;
+    let problem = stet::Limits::new().time(Duration::from_secs(10)).run(|| refusal(&piece));
+    assert_eq!(problem, Problem::BadPin { pin: 30_000 });
 }
 
 #[test]
