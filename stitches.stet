@@ -5,8 +5,8 @@ must only panic explicitly
 import ./src/chart { Chart, add_up, make_chart }
 import ./src/clashes { find_clash, one_pattern_has_counts }
 import ./src/counts { choose_counts }
-import ./src/design { Design, Problem, parts }
-import ./src/grading { Grading, has_clash, has_no_counts }
+import ./src/design { Design, Problem, parts, pins_move_no_rows }
+import ./src/grading { Grading, has_clash, has_no_counts, is_first_bad_pin }
 import ./src/patterns { are_laid_out }
 import ./src/pins { find_bad_pin }
 
@@ -18,13 +18,26 @@ export fn grade(piece: Design) -> List<Chart> fails Problem {
   claim terminates
 
   // 9 and 13. A design is refused just when it has a problem, and the first one is reported.
-  claim if succeeds { piece.is_acceptable() }
-  claim if fails problem {
-    if piece.is_acceptable() { has_clash(piece, problem) } else { piece.has_first_problem(problem) }
+  claim if succeeds {
+    piece.is_acceptable() and not has_no_counts(piece.with_first_pins(0))
   }
 
-  // 15 and 16. A sound drawing is only refused if it has no counts, which takes several patterns.
-  claim if fails and piece.is_acceptable() { has_no_counts(piece) and piece.patterns.size >= 2 }
+  claim if fails problem {
+    if not piece.is_acceptable() {
+      piece.has_first_problem(problem)
+    } else if has_no_counts(piece.with_first_pins(0)) {
+      // 15, 16 and 20. A clash takes several patterns, and the pins make no difference to it.
+      has_clash(piece.with_first_pins(0), problem) and piece.patterns.size >= 2
+    } else {
+      // 19. Any other refusal is for the first pin that can't be added.
+      problem is :bad_pin(pin) and is_first_bad_pin(piece, pin)
+    }
+  }
+
+  // 17. Every pinned point has exactly its count.
+  claim if succeeds {
+    every pin in piece.pins { result[pin.size].points[pin.point].stitches == pin.stitches }
+  }
 
   claim if succeeds { result.size == piece.sizes.size }
   claim if succeeds {
@@ -73,6 +86,7 @@ export fn grade(piece: Design) -> List<Chart> fails Problem {
 
   // A design that's refused without its pins gets the same refusal with them.
   unpinned = piece.with_first_pins(0)
+  proof pins_move_no_rows(piece, 0, point_rows)
   proof one_pattern_has_counts(unpinned)
   var point_counts = choose_counts(unpinned, point_rows) else fail find_clash(unpinned, point_rows)
   if not piece.pins.is_empty() {

@@ -9,29 +9,49 @@ data Blame { size: Size, dead_end: List<Int?> }
 // Takes the parities to start from.
 fn fit_any_parities(design: Design, solver: Solver, take parities: List<Int>) -> Candidate? {
   proved require is_for(design, solver), are_parities(design, parities)
+  claim if result is some(found) { found.is_solved(design, solver) } else { not can_grade(design) }
 
   // For each size, the dead end that its other parity leads to, if that's known.
   var tried: List<List<Int?>?> = List.filled(parities.size, none)
   loop {
+    invariant are_parities(design, parities) and are_tried(design, parities, tried)
+    decreases choices_left(tried, tried.size)
+
     if fit(design, solver, parities, max_tolerance) is some(found) { return found }
 
-    blame = try back_up(find_dead_end(design, solver, parities, max_tolerance), tried)
-    parities[blame.size] = 1 - parities[blame.size]
-    tried = tried.map(known => if known is some(dead_end) and dead_end[blame.size] is none {
-      known
-    } else {
-      none
-    })
+    Blame { size, dead_end } =
+      try back_up(design, parities, find_dead_end(design, solver, parities, max_tolerance), tried)
+    spec before = tried
+    parities[size] = 1 - parities[size]
+    tried =
+      tried.map(known => if known is some(other) and other[size] is none { known } else { none })
 
-    tried[blame.size] = blame.dead_end
+    tried[size] = dead_end
+    proof trying_leaves_fewer(before, tried, size, tried.size)
   }
 }
 
 // Finds the first size to blame that has a parity left to try. If both of a size's parities lead to
 // dead ends, its blame passes to the later sizes in either. It goes in the order in which
 // `find_dead_end` clears sizes of blame, since the other way takes far more tries.
-fn back_up(take dead_end: List<Int?>, tried: [List<Int?>?]) -> Blame? {
+fn back_up(
+  design: Design,
+  parities: [Int],
+  take dead_end: List<Int?>,
+  tried: [List<Int?>?],
+) -> Blame? {
+  proved require are_parities(design, parities), are_tried(design, parities, tried)
+  proved require is_blocked_from(design, parities, dead_end, 0), design.sizes.size > 0
+  claim if result is none { not can_grade(design) }
+  claim if result is some(blame) {
+    blame.size < tried.size
+      and tried[blame.size] is none
+      and is_blocked_from(design, parities, blame.dead_end, blame.size)
+  }
+
   for size in 0..tried.size {
+    invariant is_blocked_from(design, parities, dead_end, size)
+
     if dead_end[size] is none { continue }
 
     other = tried[size] else return Blame { size, dead_end }

@@ -3,11 +3,11 @@
 // Shaping is the same on both sides, so a size's counts are all odd or all even. That's its parity,
 // which is 1 or 0. Once each size has one, the solver finds the best counts.
 
-part backtracking, proofs/counts, proofs/best_fit
+part backtracking, proofs/counts, proofs/best_fit, proofs/backtracking
 
 import ./bands { Band, max_stitches }
 import ./design { Design }
-import ./grading { Grading, can_shape, has_no_counts, suits_point, suits_size }
+import ./grading { Grading, can_grade, can_shape, has_no_counts, suits_point, suits_size }
 import ./patterns { Pattern }
 import ./solver { Cell, Limit, Rival, Solver, Tolerance, fit_within, max_tolerance, misfit_of }
 
@@ -27,9 +27,10 @@ data Candidate {
 // Takes the row of each measuring point, for each size, and returns the count there. Returns none
 // if the patterns or the pins leave no counts.
 pub fn choose_counts(design: Design, point_rows: [List<Int>]) -> List<List<Int>>? {
-  proved require design.are_placed(point_rows), design.is_acceptable()
+  proved require design.are_placed(point_rows), design.has_marked_points()
   claim if result is some(counts) { Grading { counts }.keeps_rules(design) }
-  claim if result is none { has_no_counts(design) }
+  claim if design.pins.is_empty() { (result is none) == has_no_counts(design) }
+  claim if result is none and not design.pins.is_empty() { not can_grade(design) }
 
   // Without this `every`, the prover won't attempt the claim that `grade` never panics.
   claim every graded: Grading {
@@ -51,15 +52,23 @@ pub fn choose_counts(design: Design, point_rows: [List<Int>]) -> List<List<Int>>
 
 // Returns whether any counts keep the rules, which is quicker than choosing the best.
 pub fn has_counts(design: Design, point_rows: [List<Int>]) -> Bool {
-  proved require design.are_placed(point_rows), design.is_acceptable()
+  proved require design.are_placed(point_rows), design.has_marked_points()
+  claim result == can_grade(design)
 
   solver = make_solver(design, point_rows) else return false
-  fit_any_parities(design, solver, one_parity(design, forced_parity(design) else 0)) is not none
+  found = fit_any_parities(design, solver, one_parity(design, forced_parity(design) else 0))
+  proof solution_is_grading(design, solver, found)
+  found is not none
 }
 
 // Returns none if a pin's size or point doesn't exist.
 fn make_solver(design: Design, point_rows: [List<Int>]) -> Solver? {
   proved require design.are_placed(point_rows)
+  claim if result is some(solver) {
+    is_for(design, solver) and limits_design(solver.limits, design)
+  }
+
+  claim if result is none { not design.pins.is_empty() and not can_grade(design) }
 
   if design.sizes.size > max_cells / design.point_count() { design.exceeds_memory() }
   if design.pins.any(pin => pin.size >= design.sizes.size or pin.point > design.slopes.size) {
@@ -70,12 +79,17 @@ fn make_solver(design: Design, point_rows: [List<Int>]) -> Solver? {
 }
 
 fn choose_parities(design: Design, solver: Solver) -> Candidate? {
-  proved require is_for(design, solver), design.is_acceptable()
+  proved require is_for(design, solver), design.has_marked_points()
   claim if result is some(found) { found.is_solved(design, solver) } else { design.sizes.size > 0 }
   claim every rival: Grading {
     if is_rival(design, rival, worst_of(result)) {
-      design.sizes.size > 12 and not rival.has_one_parity()
+      design.sizes.size > 12 and not rival.has_one_parity(design)
     }
+  }
+
+  claim if result is none and not design.pins.is_empty() { not can_grade(design) }
+  claim if result is not none and design.pins.is_empty() and design.sizes.size > 12 {
+    rules_out_clash(design, solver)
   }
 
   if forced_parity(design) is some(parity) {
@@ -89,7 +103,7 @@ fn choose_parities(design: Design, solver: Solver) -> Candidate? {
 
 // Any number of even repeats is even, so a pattern's edge stitches may leave no choice.
 fn forced_parity(design: Design) -> Int? {
-  proved require design.is_acceptable()
+  proved require design.has_marked_points()
   claim if result is some(parity) { 0 <= parity <= 1 and all_must_have(design, parity) }
 
   even = try design.patterns.first_where(pattern => {
@@ -181,14 +195,34 @@ fn fit_one_parity(design: Design, solver: Solver, parity: Int) -> Candidate? {
   proved require is_for(design, solver), 0 <= parity <= 1
   claim if result is some(found) { found.is_solved(design, solver) } else { design.sizes.size > 0 }
   claim rules_out_parity(design, parity, worst_of(result))
+  claim if result is not none { rules_out_clash(design, solver) }
 
-  fit(design, solver, one_parity(design, parity), max_tolerance)
+  solution = fit(design, solver, one_parity(design, parity), max_tolerance)
+  proof solution_is_grading(design, solver, solution)
+  solution
 }
 
 // Gives the parity to every size that has no pin. A pin leaves its size no choice.
 fn one_parity(design: Design, parity: Int) -> List<Int> {
+  proved require has_pinned_points(design), 0 <= parity <= 1
+  claim are_parities(design, result)
+  claim every rival: Grading {
+    if rival.keeps_rules(design) {
+      rival.has_parity(design, parity) == has_parities(rival, result)
+    }
+  }
+
+  proof pins_force_parity(design)
   var parities = List.filled(design.sizes.size, parity)
-  for pin in design.pins { parities[pin.size] = pin.stitches % 2 }
+  for position, pin in design.pins {
+    invariant every size, given in parities { given == parity or is_pinned_to(design, size, given) }
+    invariant every done in 0..position {
+      is_pinned_to(design, design.pins[done].size, parities[design.pins[done].size])
+    }
+
+    parities[pin.size] = pin.stitches % 2
+  }
+
   parities
 }
 
@@ -286,6 +320,8 @@ fn mix_parities(design: Design, solver: Solver, parity: Int) -> Candidate? {
   proved require is_for(design, solver), 0 <= parity <= 1
   claim if result is some(found) { found.is_solved(design, solver) } else { design.sizes.size > 0 }
   claim rules_out_parity(design, parity, worst_of(result))
+  claim if result is none and not design.pins.is_empty() { not can_grade(design) }
+  claim if result is not none and design.pins.is_empty() { rules_out_clash(design, solver) }
 
   var start = fit_one_parity(design, solver, parity)
 
@@ -353,7 +389,16 @@ fn fit(design: Design, solver: Solver, parities: [Int], tolerance: Tolerance) ->
 }
 
 fn pin_cells(design: Design, edit cells: List<Cell>) {
-  for pin in design.pins {
+  proved require has_pinned_points(design), cells.size == cell_count(design)
+  claim cells.size == old cells.size
+  claim every at, cell in cells {
+    is_narrowed(design, at, (old cells)[at], cell, design.pins.size)
+  }
+
+  for position, pin in design.pins {
+    invariant cells.size == old cells.size
+    invariant every at, cell in cells { is_narrowed(design, at, (old cells)[at], cell, position) }
+
     // With so long a step, the band has no other count.
     only = Band { start: pin.stitches, step: max_stitches, spread: 0 }
     cells[cell_at(design, pin.size, pin.point)].bands.push(only)

@@ -88,18 +88,29 @@ pub spec fn has_clash(design: Design, problem: Problem) -> Bool {
   }
 }
 
+pub spec fn can_grade(design: Design) -> Bool {
+  any rival: Grading { rival.keeps_rules(design) }
+}
+
+// Some counts keep the rules with the pins before this one, and none do with this one too.
+pub spec fn is_first_bad_pin(design: Design, pin: Size) -> Bool {
+  pin < design.pins.size
+    and can_grade(design.with_first_pins(pin))
+    and not can_grade(design.with_first_pins(pin + 1))
+}
+
 // No counts keep the rules. With over twelve sizes, none that are all odd or all even do.
 pub spec fn has_no_counts(design: Design) -> Bool {
   every rival: Grading {
-    if rival.keeps_rules(design) { design.sizes.size > 12 and not rival.has_one_parity() }
+    if rival.keeps_rules(design) { design.sizes.size > 12 and not rival.has_one_parity(design) }
   }
 }
 
 // No counts that keep the rules have a smaller worst misfit. With over twelve sizes, that's only
-// promised of counts that are all odd or all even.
+// promised of counts that are all odd or all even, apart from the pinned sizes.
 pub spec fn Grading.is_best(self, design: Design) -> Bool {
   every rival: Grading {
-    if rival.keeps_rules(design) and (design.sizes.size <= 12 or rival.has_one_parity()) {
+    if rival.keeps_rules(design) and (design.sizes.size <= 12 or rival.has_one_parity(design)) {
       not rival.beats(design, self)
     }
   }
@@ -156,8 +167,15 @@ pub spec fn Grading.misfit(self, design: Design, size: Int, point: Int) -> Int {
   misfit_of(design.ideal_count(size, point), @counts[size][point])
 }
 
-pub spec fn Grading.has_one_parity(self) -> Bool {
-  every size in 0..@counts.size { @parity(size) == @parity(0) }
+// The sizes that have no pins are all even, or all odd.
+pub spec fn Grading.has_one_parity(self, design: Design) -> Bool {
+  @has_parity(design, 0) or @has_parity(design, 1)
+}
+
+pub spec fn Grading.has_parity(self, design: Design, parity: Int) -> Bool {
+  every size in 0..@counts.size {
+    @parity(size) == parity or any pin in design.pins { pin.size == size }
+  }
 }
 
 pub spec fn Grading.has_parities_of(self, other: Grading) -> Bool {

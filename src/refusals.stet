@@ -41,6 +41,8 @@ pub spec fn Design.has_first_problem(self, problem: Problem) -> Bool {
   }
 }
 
+pub spec fn Design.has_marked_points(self) -> Bool { @has_marked_points_before(@patterns.size) }
+
 // The patterns before `end` only mark points that exist.
 spec fn Design.has_marked_points_before(self, end: Int) -> Bool {
   end <= @patterns.size and every position in 0..end {

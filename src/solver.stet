@@ -158,6 +158,10 @@ pub fn Solver.new(cell_count: Size, take limits: List<Limit>) -> Solver {
 
   var limits_on = List.filled(cell_count, List<Size>())
   for position, limit in limits {
+    invariant every positions in limits_on {
+      every earlier in positions { earlier < position }
+    }
+
     limits_on[limit.cell].push(position)
     limits_on[limit.other].push(position)
   }

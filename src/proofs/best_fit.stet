@@ -49,9 +49,7 @@ spec fn rules_out(design: Design, parities: [Int], tolerance: Int) -> Bool {
 
 spec fn rules_out_parity(design: Design, parity: Int, tolerance: Int) -> Bool {
   every rival: Grading {
-    if is_rival(design, rival, tolerance) {
-      not rival.has_one_parity() or rival.parity(0) != parity
-    }
+    not (is_rival(design, rival, tolerance) and rival.has_parity(design, parity))
   }
 }
 
@@ -104,8 +102,15 @@ spec fn is_needed(design: Design, limit: Limit) -> Bool {
   }
 }
 
+spec fn has_pinned_points(design: Design) -> Bool {
+  every pin in design.pins {
+    pin.size < design.sizes.size and pin.point <= design.slopes.size
+  }
+}
+
 spec fn is_for(design: Design, solver: Solver) -> Bool {
   (every size in 0..design.sizes.size { design.has_every_point(size) })
+    and has_pinned_points(design)
     and solver.cell_count() == cell_count(design)
     and cell_count(design) <= max_cells
     and every limit in solver.limits { is_needed(design, limit) }
@@ -160,6 +165,22 @@ proof fn parity_is_kept(design: Design, size: Int, counts: [Int], point: Int) {
   if point > 0 { parity_is_kept(design, size, counts, point - 1) }
 }
 
+spec fn is_pinned_to(design: Design, size: Int, parity: Int) -> Bool {
+  any pin in design.pins { pin.size == size and pin.stitches % 2 == parity }
+}
+
+proof fn pins_force_parity(design: Design) {
+  claim every rival: Grading {
+    if rival.keeps_rules(design) {
+      every pin in design.pins { rival.parity(pin.size) == pin.stitches % 2 }
+    }
+  } by {
+    prove every pin in design.pins { rival.parity(pin.size) == pin.stitches % 2 } by {
+      parity_is_kept(design, pin.size, rival.counts[pin.size], pin.point)
+    }
+  }
+}
+
 spec fn all_must_have(design: Design, parity: Int) -> Bool {
   every rival: Grading {
     if rival.keeps_rules(design) {
@@ -169,7 +190,7 @@ spec fn all_must_have(design: Design, parity: Int) -> Bool {
 }
 
 proof fn even_repeat_forces_parity(design: Design, pattern: Pattern) {
-  require design.is_acceptable(), design.patterns.has(pattern)
+  require design.has_marked_points(), design.patterns.has(pattern)
   require pattern.repeat.stitches % 2 == 0, pattern.marked_points.size > 0
   claim every rival: Grading {
     if rival.keeps_rules(design) {
@@ -216,9 +237,10 @@ proof fn solver_speaks_for_some_sizes(
   require every at, cell in cells {
     (size, point) = (size_at(design, at), point_at(design, at))
     match given[size] {
-      some(parity) => is_cell_for(design, size, point, parity, cell)
-      none =>
-        cell.ideal == design.ideal_count(size, point) and cell.least == 1 and cell.bands.size == 0
+      some(parity) => is_pinned_cell_for(design, at, parity, cell)
+      none => cell.ideal == design.ideal_count(size, point) and every count in 1..max_stitches + 1 {
+        if meets_pins(design, at, count, design.pins.size) { cell.allows(count) }
+      }
     }
   }
 
@@ -334,7 +356,7 @@ proof fn bits_give_parities(design: Design, bits: Int) {
 proof fn choice_is_best(design: Design, best: Candidate, chosen: Grading) {
   require best.is_measured(design), best.gives(design, chosen)
   require every rival: Grading {
-    if best.loses_to(design, rival) { design.sizes.size > 12 and not rival.has_one_parity() }
+    if best.loses_to(design, rival) { design.sizes.size > 12 and not rival.has_one_parity(design) }
   }
 
   claim chosen.is_best(design)

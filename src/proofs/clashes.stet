@@ -81,6 +81,7 @@ proof fn start_keeps_parity(design: Design, size: Int, last: Int, start: Start, 
 // A rectangle of one repeat keeps every rule.
 pub proof fn one_pattern_has_counts(design: Design) {
   require every size in 0..design.sizes.size { design.has_every_point(size) }
+  require design.pins.is_empty()
   claim if design.patterns.size <= 1 { not has_no_counts(design) } by {
     spec count = if design.patterns.first() is some(only) {
       only.repeat.edge_stitches + only.repeat.stitches
@@ -93,6 +94,6 @@ pub proof fn one_pattern_has_counts(design: Design) {
     }
 
     spec rectangle = Grading { counts: design.sizes.map(outline => outline.map(_ => count)) }
-    prove rectangle.keeps_rules(design) and rectangle.has_one_parity()
+    prove rectangle.keeps_rules(design) and rectangle.has_one_parity(design)
   }
 }

@@ -48,6 +48,10 @@ spec fn limits_size(limits: [Limit], design: Design, size: Int, others: Int) -> 
     }
 }
 
+spec fn limits_design(limits: [Limit], design: Design) -> Bool {
+  every size in 0..design.sizes.size { limits_size(limits, design, size, design.sizes.size) }
+}
+
 spec fn Candidate.is_sound(self, design: Design, solver: Solver) -> Bool {
   (every limit in solver.limits { limit.is_met(@counts) })
     and (every parity in @parities { 0 <= parity <= 1 })
@@ -61,6 +65,7 @@ spec fn Candidate.suits(self, design: Design, size: Int, point: Int) -> Bool {
   size < @parities.size
     and 0 <= at < @counts.size
     and suits_point(design, point, @counts[at])
+    and meets_pins(design, at, @counts[at], design.pins.size)
     and @counts[at] % 2 == @parities[size]
 }
 
@@ -85,15 +90,35 @@ pub spec fn is_cell_for(design: Design, size: Int, point: Int, parity: Int, cell
     }
 }
 
+// The cell at `at` may have the count, as far as the pins before `end` go.
+spec fn meets_pins(design: Design, at: Int, count: Int, end: Int) -> Bool {
+  every position, pin in design.pins {
+    if position < end and place(design, pin.size, pin.point) == at { count == pin.stitches }
+  }
+}
+
+spec fn is_narrowed(design: Design, at: Int, before: Cell, after: Cell, end: Int) -> Bool {
+  after.ideal == before.ideal and every count: Int {
+    after.allows(count) == (before.allows(count) and meets_pins(design, at, count, end))
+  }
+}
+
+spec fn is_pinned_cell_for(design: Design, at: Int, parity: Int, cell: Cell) -> Bool {
+  (size, point) = (size_at(design, at), point_at(design, at))
+  design.has_every_point(size)
+    and 0 <= point <= design.slopes.size
+    and cell.ideal == design.ideal_count(size, point)
+    and every count: Int {
+      cell.allows(count)
+        == (suits_point(design, point, count)
+          and count % 2 == parity
+          and meets_pins(design, at, count, design.pins.size))
+    }
+}
+
 spec fn are_cells_for(design: Design, parities: [Int], cells: [Cell]) -> Bool {
   are_parities(design, parities) and cells.size == cell_count(design) and every at, cell in cells {
-    is_cell_for(
-      design,
-      size_at(design, at),
-      point_at(design, at),
-      parities[size_at(design, at)],
-      cell,
-    )
+    is_pinned_cell_for(design, at, parities[size_at(design, at)], cell)
   }
 }
 
@@ -146,13 +171,40 @@ spec fn Candidate.gives(self, design: Design, chosen: Grading) -> Bool {
 
 proof fn choice_keeps_rules(design: Design, solver: Solver, best: Candidate, chosen: Grading) {
   require best.is_sound(design, solver), best.gives(design, chosen)
-  require every size in 0..design.sizes.size {
-    limits_size(solver.limits, design, size, design.sizes.size)
-  }
-
+  require limits_design(solver.limits, design), has_pinned_points(design)
   claim chosen.keeps_rules(design)
 
   prove every size, counts in chosen.counts { suits_size(design, size, counts) } by {
     size_is_suited(design, solver, best, size, counts)
+  }
+}
+
+spec fn Candidate.grading(self, design: Design) -> Grading {
+  opaque
+
+  require @is_measured(design)
+  claim @gives(design, result)
+
+  Grading {
+    counts: range_list(0, design.sizes.size).map(size => {
+      range_list(0, design.slopes.size + 1).map(point => @count(design, size, point))
+    }),
+  }
+}
+
+// Unless the solver lacks some of the design's limits, there's no clash to report.
+spec fn rules_out_clash(design: Design, solver: Solver) -> Bool {
+  if limits_design(solver.limits, design) { not has_no_counts(design) }
+}
+
+proof fn solution_is_grading(design: Design, solver: Solver, solution: Candidate?) {
+  require is_for(design, solver), if solution is some(found) { found.is_solved(design, solver) }
+  claim if solution is some(found) and limits_design(solver.limits, design) {
+    found.grading(design).keeps_rules(design)
+      and has_parities(found.grading(design), found.parities)
+  }
+
+  if solution is some(found) and limits_design(solver.limits, design) {
+    choice_keeps_rules(design, solver, found, found.grading(design))
   }
 }
