@@ -5,7 +5,7 @@ must only panic explicitly
 import ./src/chart { Chart, add_up, make_chart }
 import ./src/clashes { find_clash, one_pattern_has_counts }
 import ./src/counts { choose_counts }
-import ./src/design { Design, Problem, parts, pins_move_no_rows }
+import ./src/design { Design, Problem, parts }
 import ./src/grading { Grading, has_clash, has_no_counts, is_first_bad_pin }
 import ./src/patterns { are_laid_out }
 import ./src/pins { find_bad_pin }
@@ -86,7 +86,6 @@ export fn grade(piece: Design) -> List<Chart> fails Problem {
 
   // A design that's refused without its pins gets the same refusal with them.
   unpinned = piece.with_first_pins(0)
-  proof pins_move_no_rows(piece, 0, point_rows)
   proof one_pattern_has_counts(unpinned)
   var point_counts = choose_counts(unpinned, point_rows) else fail find_clash(unpinned, point_rows)
   if not piece.pins.is_empty() {

@@ -14,6 +14,7 @@ fn fit_any_parities(design: Design, solver: Solver, take parities: List<Int>) ->
   // For each size, the dead end that its other parity leads to, if that's known.
   var tried: List<List<Int?>?> = List.filled(parities.size, none)
   loop {
+    // To keep this true, a dead end is forgotten when a later size that it blames is changed.
     invariant are_parities(design, parities) and are_tried(design, parities, tried)
     decreases choices_left(tried, tried.size)
 

@@ -396,7 +396,6 @@ fn pin_cells(design: Design, edit cells: List<Cell>) {
   }
 
   for position, pin in design.pins {
-    invariant cells.size == old cells.size
     invariant every at, cell in cells { is_narrowed(design, at, (old cells)[at], cell, position) }
 
     // With so long a step, the band has no other count.

@@ -112,23 +112,3 @@ proof fn search_speaks_for_design(
     progress_measures_run(design, size, direction, points, first, last)
   }
 }
-
-pub proof fn pins_move_no_rows(design: Design, count: Size, point_rows: [List<Int>]) {
-  require design.are_placed(point_rows), count <= design.pins.size
-  claim design.with_first_pins(count).are_placed(point_rows)
-
-  spec fewer = design.with_first_pins(count)
-  prove every size, rows in point_rows { fewer.is_placed(size, rows) } by {
-    prove every point, row in rows { row == fewer.row_of(size, point) } by {
-      drawing_gives_row(design, fewer, size, point)
-    }
-  }
-}
-
-proof fn drawing_gives_row(one: Design, other: Design, size: Int, point: Int) {
-  require one.gauge == other.gauge, one.slopes == other.slopes, one.sizes == other.sizes
-  require one.has_every_point(size), 0 <= point <= one.slopes.size
-  claim one.row_of(size, point) == other.row_of(size, point)
-
-  if point > 0 { drawing_gives_row(one, other, size, point - 1) }
-}
