@@ -3,7 +3,7 @@
 import /src/chart { Chart }
 import /src/design { Design }
 import /stitches { grade }
-import ./designs { design_with_sizes, patterned_design, random_design }
+import ./designs { design_with_sizes, patterned_design, random_design, with_random_pins }
 import ./model { fewest_allowed, fits_patterns }
 
 test "no other counts have a smaller worst error" (seed: u64) {
@@ -25,11 +25,21 @@ test "the best fit is found where changing one size's parity at a time would mis
 test "over twelve sizes fit no better if all are odd, all are even, or one changes parity" (
   seed: u64,
 ) {
-  piece = design_with_sizes(seed, 13 + Int(seed % 4), 2)
+  expect_no_better_parities(design_with_sizes(seed, 13 + Int(seed % 4), 2))
+}
+
+test "so it is with pins, if each pinned size keeps its parity" (seed: u64) {
+  piece = with_random_pins(design_with_sizes(seed, 13 + Int(seed % 4), 2), seed, 3)
+  expect_no_better_parities(piece) catch :bad_pin(_) {}
+}
+
+fn expect_no_better_parities(piece: Design) {
   charts = grade(piece)
   choices = list_choices(piece, charts, worst_distance(piece, charts))
   for parity in 0..=1 {
-    expect not can_pick(piece, with_parities(choices, List.filled(charts.size, parity)))
+    var parities = List.filled(charts.size, parity)
+    for pin in piece.pins { parities[pin.size] = pin.stitches % 2 }
+    expect not can_pick(piece, with_parities(choices, parities))
   }
 
   for size in 0..charts.size {
@@ -45,6 +55,10 @@ test "of the counts with the smallest worst error, none have smaller lesser erro
 
 test "nor do they with several patterns, and filler" (seed: u64) {
   expect_least_errors(patterned_design(seed, 2, 1)) catch :patterns_clash(_, _) | :sizes_clash {}
+}
+
+test "nor do they with pins" (seed: u64) {
+  expect_least_errors(with_random_pins(design_with_sizes(seed, 2, 1), seed, 2)) catch :bad_pin(_) {}
 }
 
 fn expect_least_errors(piece: Design) {
@@ -99,10 +113,12 @@ fn list_choices(piece: Design, charts: [Chart], worst: Int) -> List<Choices> {
   List.filled_by(charts.size, size => {
     var ways: List<List<Int>> = [[]]
     for point in 0..=piece.slopes.size {
+      pins = piece.pins.filter(pin => pin.size == size and pin.point == point)
       var longer = List<List<Int>>()
       for count in fewest_allowed(piece)..60 + worst / 100_000_000 {
         if distance(piece, size, point, count) >= worst { continue }
         if not fits_patterns(piece, point, count) { continue }
+        if pins.any(pin => pin.stitches != count) { continue }
         for way in ways {
           if point == 0
               or can_change(piece, size, charts[size], point - 1, count - way[point - 1]) {
