@@ -46,12 +46,12 @@ Settled by the owner:
 16. A design with one pattern never clashes. With no filler, it keeps the rows, rhythms, errors and
     refusals that it had when a design had only one repeat, and is no slower to speak of.
 17. Whenever a design is graded, every pinned point has exactly the count that I pinned.
-18. A design with no pins keeps the answers that it had before there were pins, and is no slower to
-    speak of.
-19. `BadPin` names the first pin that can't be added: its size or point doesn't exist, or no counts
+18. `BadPin` names the first pin that can't be added: its size or point doesn't exist, or no counts
     of up to five million keep these rules with it and the pins before it. That holds for any
     number of sizes.
-20. A design that's refused without its pins gets the same refusal with them.
+19. A design that's refused without its pins gets the same refusal with them.
+20. A design with no pins keeps the answers that it had before there were pins, and is no slower to
+    speak of.
 
 ## Other rules
 - Of two counts that are equally far from the drawing, the larger is preferred, even if that makes
@@ -67,7 +67,6 @@ Settled by the owner:
 - If a design has several problems, only the first is reported. The marked points are checked first,
   pattern by pattern, and then each size in turn: its count of points, its cast-on, its heights, its
   slopes and its runs. Then come clashes, and last of all pins.
-- A pin excuses no rule. One that misses a pattern's repeat, or needs shaping on a side that's drawn
-  straight, is a `BadPin`.
-- A pin may be any distance from the drawing, and takes other points and sizes with it as far as the
-  rules require.
+- A pin may be any distance from the drawing.
+- With over twelve sizes, a pin changes where the quicker search starts. So even pinning the count
+  that a point already has may change other counts.

@@ -79,6 +79,31 @@ fn main() -> Result<(), Box<dyn std::error::Error>> {
 }
 ```
 
+If you've already knitted a count, pin it. This sample was cast on with 98 stitches, where the
+drawing alone would give 102:
+
+```rust
+use stet_stitches::{grade, Design, Gauge, Inches, Measurement, Pattern, Pin, Repeat, SlopeRule};
+
+fn main() -> Result<(), Box<dyn std::error::Error>> {
+    let rib = Repeat { stitches: 4, edge_stitches: 2 };
+    let inches = |whole: i64| Inches::from_units(whole * 10_000);
+    let at = |height, width| Measurement { height: inches(height), width: inches(width) };
+    let charts = grade(&Design {
+        gauge: Gauge { stitches_per_inch: "5".parse()?, rows_per_inch: "8".parse()? },
+        patterns: vec![Pattern { repeat: rib, max_filler: 0, marked_points: vec![0] }],
+        slopes: vec![SlopeRule { period: 2, offset: 1, max_step: 1 }],
+        sizes: [16, 20, 24].map(|hem| vec![at(0, hem), at(10, hem + 2)]).to_vec(),
+        pins: vec![Pin { size: 1, point: 0, stitches: 98 }],
+    })?;
+
+    let cast_ons = charts.iter().map(|chart| chart.rows[0].stitches);
+    assert_eq!(cast_ons.collect::<Vec<_>>(), [82, 98, 122]);
+    assert_eq!(charts[1].points[0].width_error, "-0.4".parse()?);
+    Ok(())
+}
+```
+
 ## What it does
 
 - **The matrix** is `charts[size].rows[row]`. Row 0 is the cast-on, which is point 0, at height 0.
@@ -102,7 +127,11 @@ fn main() -> Result<(), Box<dyn std::error::Error>> {
   rules below allow. With over twelve sizes, a quicker search may miss the very best fit. Errors have
   no upper limit, so read them: marked points that are too close to shape a repeat between them get
   the same count, and patterns that seldom agree may only do so far from the drawing.
-- **Counts above five million are disregarded,** both in choosing counts and in finding a clash.
+- **A pin gives one size exactly that count at one point.** It doesn't change the drawing, so every
+  point stays on its row, and errors are still measured from the drawn width. Other points and sizes
+  follow it as far as the rules require. Pins may be in any order, and may be given twice.
+- **Counts above five million are disregarded,** in choosing counts and in finding a clash or a bad
+  pin.
 - **A design is refused** with a `Problem` if an outline is malformed, a marked point doesn't exist,
   or a slope is drawn at least a whole stitch steeper, at each side, than its rows can shape.
 - **So is a run of slopes that's too steep as a whole.** A run is two or more consecutive slopes of
@@ -111,19 +140,27 @@ fn main() -> Result<(), Box<dyn std::error::Error>> {
   change in that direction from end to end, rounded down once, and `possible` is what the rows can
   shape on just the slopes that are drawn in that direction. It names the run where `needed` exceeds
   `possible` by most. Of those that tie, it takes the one that ends lowest, and then the shortest.
-- **Patterns may clash,** and leave no counts. That's checked last. `PatternsClash` names the first
+- **Patterns may clash,** and leave no counts. That's checked next. `PatternsClash` names the first
   size that can't be graded even alone, and the lowest `point` for which points 0 to `point` can't
   all be given counts. Otherwise `SizesClash` says that the sizes can't be graded together. With over
   twelve sizes, it's given whenever no counts that are all odd or all even will do.
+- **A pin excuses no rule.** `BadPin` names the first pin whose size or point doesn't exist, or that
+  leaves no counts when it's added to those before it. It might miss a repeat, need shaping that a
+  slope can't have, or put two sizes out of order. A design that's refused without its pins gets
+  that refusal instead.
 - **Lengths and gauges** have four decimal places. Lengths go up to 10,000 inches, gauges to 100 per
-  inch, and `max_filler` and the numbers in a repeat or a slope's rule to a million. Anything
-  outside its range is rejected as `InvalidArgument`.
+  inch, and `max_filler` and the numbers in a repeat or a slope's rule to a million. A pin has from
+  1 to a million stitches. Anything outside its range is rejected as `InvalidArgument`.
 
 Ten sizes of a sweater take some milliseconds, or up to about 0.15 seconds with three awkward
 patterns. The time grows faster than the design does: ten sizes with a thousand points can take 7
 seconds, and 400 sizes with seven points over a minute. A row takes 32 bytes during the call and 16
 after it, and a change of width may wait a whole `period` of rows, so a short design with huge
-periods can ask for gigabytes. If designs come from strangers, limit the call:
+periods can ask for gigabytes.
+
+A design with pins is graded without them first, and usually takes two or three times as long in
+all. With over twelve sizes that cross, pins can take far longer: a hundred sizes within a few
+stitches of each other went from 0.02 seconds to 9. If designs come from strangers, limit the call:
 
 ```rust
 use std::time::Duration;
@@ -156,11 +193,12 @@ These hold for every design, and for all charts that `grade` returns:
    point's own row if the slope is straight, or if its change is small and the permitted row is more
    than one period above the nearest.
 9. A design is refused if it's malformed, marks a missing point, or has a slope or a run that's too
-   steep, and otherwise only for a clash. Its first problem is reported, with the right size, point,
-   slope or run, and numbers.
+   steep, and otherwise only for a clash or a pin. Its first problem is reported, with the right
+   size, point, slope or run, and numbers.
 10. With up to twelve sizes, no counts that keep these rules have a smaller worst error in width.
-    With more, none that are all odd or all even do. And while each size stays odd or even, no count
-    can come nearer to the drawing unless another is changed to be at least as far off as it was.
+    With more, none do whose sizes without pins are all odd or all even. And while each size stays
+    odd or even, no count can come nearer to the drawing unless another is changed to be at least as
+    far off as it was.
 11. `grade` finishes, and doesn't panic on any design of up to 40,000 slopes and a trillion sizes.
     Beyond those, its only panic says that the charts would be too large for memory.
 12. A small change of width never leaves its point more than one period above its nearest row,
@@ -169,13 +207,17 @@ These hold for every design, and for all charts that `grade` returns:
 14. A point has one layout for each pattern that marks it, in order. Each adds up to exactly its
     row's count, with at least one repeat and at most `max_filler`, and no layout that fits has
     more repeats.
-15. A design is refused for a clash only if no counts keep these rules. With over twelve sizes,
-    `SizesClash` only shows that none that are all odd or all even do.
+15. A design is refused for a clash only if no counts keep these rules, even without its pins. With
+    over twelve sizes, `SizesClash` only shows that none that are all odd or all even do.
 16. A design with one pattern, or none, is never refused for a clash.
+17. Every pinned point has exactly the count that was pinned.
+18. When `BadPin` names a pin, some counts keep these rules with the pins before it, and none do with
+    that one too. That holds for any number of sizes.
+19. Whether a design is refused for anything else, and for what, doesn't depend on its pins.
 
 The proofs stop here:
 
-- Numbers 9, 10 and 15 disregard counts above five million.
+- Numbers 9, 10, 15 and 18 disregard counts above five million.
 - They compare counts with the points on the rows that 8 gives them. Moving a point to another row
   might allow a better width, or avoid a clash.
 - The proofs set no limit on time or memory, and assume that neither runs out.
@@ -190,8 +232,9 @@ The proofs stop here:
 - That ten sizes are graded quickly, even if they cross and are a million stitches wide, and so are
   thousands of points that share a few rows.
 - That ten sizes with three patterns are graded or refused quickly.
+- That pins are met or refused quickly, on twenty sizes that cross, or on 40,000 points.
 - That a design with one pattern and no filler gets the same answers as it did when a design had
-  only one repeat.
+  only one repeat, and one with no pins the same as before there were pins.
 - The wording of each `Problem`.
 - The Rust caller, and passing values to and from Rust. The ranges of its numbers are checked on
   every call.
@@ -204,10 +247,12 @@ The proofs stop here:
 | src/design.stet, src/refusals.stet | The input, the rows of its points, and refusals |
 | src/runs.stet | The search for a run that's too steep |
 | src/patterns.stet | The counts that fit a pattern, and their layouts |
-| src/grading.stet | What the counts have to meet, what makes them the best, and what a clash is |
+| src/grading.stet | What the counts have to meet, what makes them the best, and what a clash or a bad pin is |
 | src/counts.stet, src/solver.stet | The choice of counts at the measuring points |
+| src/backtracking.stet | The search for odd and even sizes that suit the pins |
 | src/bands.stet | Rounding to a count that fits several patterns |
 | src/clashes.stet | The search for the size and the point of a clash |
+| src/pins.stet | The search for the first pin that can't be used |
 | src/shaping.stet | A slope's rhythms |
 | src/chart.stet | The rows and the errors |
 | src/proofs/ | Lemmas |

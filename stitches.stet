@@ -26,10 +26,10 @@ export fn grade(piece: Design) -> List<Chart> fails Problem {
     if not piece.is_acceptable() {
       piece.has_first_problem(problem)
     } else if has_no_counts(piece.with_first_pins(0)) {
-      // 15, 16 and 20. A clash takes several patterns, and the pins make no difference to it.
+      // 15, 16 and 19. A clash takes several patterns, and the pins make no difference to it.
       has_clash(piece.with_first_pins(0), problem) and piece.patterns.size >= 2
     } else {
-      // 19. Any other refusal is for the first pin that can't be added.
+      // 18. Any other refusal is for the first pin that can't be added.
       problem is :bad_pin(pin) and is_first_bad_pin(piece, pin)
     }
   }
