@@ -80,6 +80,8 @@ pub fn Design.point_count(self) -> Size { @slopes.size + 1 }
 
 pub fn Design.with_first_pins(self, count: Size) -> Design {
   proved require count <= @pins.size
+  claim result.pins.size == count and result.pins.is_prefix_of(@pins)
+  claim Design { ..result, pins: @pins } == self
 
   Design { ..self, pins: @pins[..count] }
 }
