@@ -158,9 +158,10 @@ seconds, and 400 sizes with seven points over a minute. A row takes 32 bytes dur
 after it, and a change of width may wait a whole `period` of rows, so a short design with huge
 periods can ask for gigabytes.
 
-A design with pins is graded without them first, and usually takes two or three times as long in
-all. With over twelve sizes that cross, pins can take far longer: a hundred sizes within a few
-stitches of each other went from 0.02 seconds to 9. If designs come from strangers, limit the call:
+A design with pins is graded without them first, and usually takes two to ten times as long in all.
+With over twelve sizes that cross, the search for counts that suit the pins can take far longer, and
+at worst doubles with each size. A hundred sizes within a few stitches of each other went from 0.02
+seconds to 9. If designs come from strangers, limit the call:
 
 ```rust
 use std::time::Duration;
@@ -211,8 +212,8 @@ These hold for every design, and for all charts that `grade` returns:
     over twelve sizes, `SizesClash` only shows that none that are all odd or all even do.
 16. A design with one pattern, or none, is never refused for a clash.
 17. Every pinned point has exactly the count that was pinned.
-18. When `BadPin` names a pin, some counts keep these rules with the pins before it, and none do with
-    that one too. That holds for any number of sizes.
+18. When `BadPin` names a pin, some counts keep these rules with the pins before it, and none do
+    with that one too. That holds for any number of sizes.
 19. Whether a design is refused for anything else, and for what, doesn't depend on its pins.
 
 The proofs stop here:
