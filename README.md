@@ -124,9 +124,10 @@ fn main() -> Result<(), Box<dyn std::error::Error>> {
 - **A point's `layouts`** have one `Layout` for each pattern that marks it, in the patterns' order.
   Its `filler` is for one side. Where several layouts fit, it's the one with the most repeats.
 - **The counts are chosen for all sizes together,** to make the worst error in width as small as the
-  rules below allow. With over twelve sizes, a quicker search may miss the very best fit. Errors have
-  no upper limit, so read them: marked points that are too close to shape a repeat between them get
-  the same count, and patterns that seldom agree may only do so far from the drawing.
+  rules below allow. With over twelve sizes, a quicker search may miss the best fit, by inches if a
+  repeat is wide. Even pinning the count that a point already has can then make the fit worse. Errors
+  have no upper limit, so read them: marked points that are too close to shape a repeat between them
+  get the same count, and patterns that seldom agree may only do so far from the drawing.
 - **A pin gives one size exactly that count at one point.** It doesn't change the drawing, so every
   point stays on its row, and errors are still measured from the drawn width. Other points and sizes
   follow it as far as the rules require. Pins may be in any order, and may be given twice.
@@ -174,7 +175,8 @@ fn grade_with_limits(design: &Design) -> Result<Vec<Chart>, stet::Error<Problem>
 
 ## What's proved
 
-These hold for every design, and for all charts that `grade` returns:
+These hold for every design, and for all charts that `grade` returns. Shaping is the same on both
+sides, so one size's counts are all odd or all even. That's what an *odd* or *even* size means here.
 
 1. Each row's count is the previous count plus its shaping, once for each side. The cast-on has no
    shaping.
@@ -190,16 +192,18 @@ These hold for every design, and for all charts that `grade` returns:
 7. Each reported error is the knitted width or height less the drawn one, to the nearest
    ten-thousandth of an inch.
 8. Each point is on the row nearest to its height, or on the earliest row that it can have,
-   whichever is higher. The earliest is the next permitted row above the point below. But it's that
-   point's own row if the slope is straight, or if its change is small and the permitted row is more
-   than one period above the nearest.
+   whichever is higher. After a straight slope, the earliest is the row of the point below. After a
+   change of width, it's the next permitted row above that. But a small change counts as straight if
+   that permitted row is more than one period above the nearest.
 9. A design is refused if it's malformed, marks a missing point, or has a slope or a run that's too
    steep, and otherwise only for a clash or a pin. Its first problem is reported, with the right
    size, point, slope or run, and numbers.
-10. With up to twelve sizes, no counts that keep these rules have a smaller worst error in width.
-    With more, none do whose sizes without pins are all odd or all even. And while each size stays
-    odd or even, no count can come nearer to the drawing unless another is changed to be at least as
-    far off as it was.
+10. The counts are as near to the drawing as these rules and the pins allow, in this sense:
+    - With up to twelve sizes, the worst error in width is the smallest possible.
+    - With more, it's only proved to be no larger than if the sizes without pins were all odd, or
+      all even. If the pins rule out both, this sets no limit on it.
+    - To bring any count nearer, a size would have to change between odd and even, or another count
+      would have to move and be at least as far off as the first one was.
 11. `grade` finishes, and doesn't panic on any design of up to 40,000 slopes and a trillion sizes.
     Beyond those, its only panic says that the charts would be too large for memory.
 12. A small change of width never leaves its point more than one period above its nearest row,
@@ -208,19 +212,21 @@ These hold for every design, and for all charts that `grade` returns:
 14. A point has one layout for each pattern that marks it, in order. Each adds up to exactly its
     row's count, with at least one repeat and at most `max_filler`, and no layout that fits has
     more repeats.
-15. A design is refused for a clash only if no counts keep these rules, even without its pins. With
-    over twelve sizes, `SizesClash` only shows that none that are all odd or all even do.
+15. A design is refused for a clash only if no counts keep these rules, even without its pins. But
+    with over twelve sizes, `SizesClash` may refuse one that a mix of odd and even sizes would suit.
 16. A design with one pattern, or none, is never refused for a clash.
 17. Every pinned point has exactly the count that was pinned.
 18. When `BadPin` names a pin, some counts keep these rules with the pins before it, and none do
     with that one too. That holds for any number of sizes.
-19. Whether a design is refused for anything else, and for what, doesn't depend on its pins.
+19. Pins make no difference to any refusal other than `BadPin`.
 
 The proofs stop here:
 
 - Numbers 9, 10, 15 and 18 disregard counts above five million.
-- They compare counts with the points on the rows that 8 gives them. Moving a point to another row
-  might allow a better width, or avoid a clash.
+- They keep each point on the row that 8 gives it. Another row might allow a better width, avoid a
+  clash or make room for a pin.
+- The worst error in 10 may be a pinned point's own. Then which of the other sizes should be odd, and
+  which even, is decided by the lesser errors, and that's only tested.
 - The proofs set no limit on time or memory, and assume that neither runs out.
 - They take Stet's standard library, such as its sort, to work as it says.
 
@@ -233,7 +239,8 @@ The proofs stop here:
 - That ten sizes are graded quickly, even if they cross and are a million stitches wide, and so are
   thousands of points that share a few rows.
 - That ten sizes with three patterns are graded or refused quickly.
-- That pins are met or refused quickly, on twenty sizes that cross, or on 40,000 points.
+- That pins are met or refused quickly, on twenty sizes that cross, or on 40,000 points. Those tests
+  have no patterns. With two patterns, forty sizes that cross have taken nearly three minutes.
 - That a design with one pattern and no filler gets the same answers as it did when a design had
   only one repeat, and one with no pins the same as before there were pins.
 - The wording of each `Problem`.
