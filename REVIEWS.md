@@ -44,7 +44,7 @@ random designs of its kind. At about 30 sizes the slowest took 14 seconds, and a
 1. **With over twelve sizes, pinning the count that a point already has can put other sizes inches
    further off.** NOTES.md allows it, but only says that other counts "may change". It's what a
    designer does when she grades, knits her sample as graded, and pins it. It happened in about 1 in
-   400 random designs. Should a pin that's already met be allowed to make the fit worse?
+   500 random designs. Should a pin that's already met be allowed to make the fit worse?
 
    Take 4 stitches and 8 rows per inch, and one slope with period 2, offset 1 and `max_step` 1. A
    pattern of 5+2 marks point 0, and one of 21+1 marks point 1, with no filler. For k from 0 to 6,
