@@ -5,6 +5,8 @@ import /src/design { Design, Gauge, Inches, Length }
 import /src/samples { drawing }
 import /stitches { grade }
 import ./designs { traced_design }
+import ./patterns { Outline, counts_of }
+import ./refusals { refusal_of }
 
 test "a finely drawn sleeve cap ends within a period of its height" {
   var cap = traced(List.filled_by(49, point => {
@@ -66,6 +68,34 @@ test "a slope that adds only a fraction of a stitch to the trouble is left out o
   piece = traced([(0, 20), (0.25, 20.5), (0.5, 21.1), (0.75, 21.7)])
   expect grade(piece) fails :run_too_steep(0, 1, 2, 3, 2)
 }
+
+test "a ledge that's traced in twenty steps is refused, but not one that's drawn as one" {
+  steps: Outline = List.filled_by(21, step => (10, Inches.units(200_000 - 3000 * step)))
+  var fine = traced([(0, 20)] + steps + [(18, 14)])
+  max_step = each(1, 20)
+  for edit rule in fine.slopes { rule.max_step = max_step }
+  expect wording_of(fine) == "size 0: the ledge up to point 4 is drawn in too many steps"
+
+  var whole = traced([(0, 20), (10, 20), (10, 14), (18, 14)])
+  for edit rule in whole.slopes { rule.max_step = 20 }
+  expect counts_of(whole) == [[100, 100, 70, 70]]
+}
+
+test "a ledge is too fine only for a whole stitch at each side, at one height and on one row" {
+  start: Outline = [(0, 20), (10, 20), (10, 19.7), (10, 19.5)]
+  expect wording_of(traced(start + [(10, 19.3)]))
+    == "size 0: the ledge up to point 4 is drawn in too many steps"
+  expect counts_of(traced(start + [(10, 19.3001)])) == [[100, 100, 98, 98, 98]]
+  expect counts_of(traced(start + [(10.01, 19.3)])) == [[100, 100, 98, 98, 98]]
+  expect rows_of(traced([(0, 20), (10, 20), (10, 19.7), (10, 19.3)])) == [0, 80, 81, 83]
+}
+
+test "a ledge that turns back is measured from every earlier point on its row" {
+  expect wording_of(traced([(0, 20), (10, 20), (10, 19.7), (10, 20), (10, 19.8), (10, 19.6)]))
+    == "size 0: the ledge up to point 5 is drawn in too many steps"
+}
+
+fn wording_of(piece: Design) -> Text? { refusal_of(piece).map(problem => "{problem}") }
 
 // Returns one size, at 5 stitches and 8 rows to the inch.
 fn traced(outline: List<(Length, Length)>) -> Design {
