@@ -66,6 +66,11 @@ export fn grade(piece: Design) -> List<Chart> fails Problem {
     }
   }
 
+  // 21. No ledge is flattened onto one row.
+  claim if succeeds {
+    every size, graded in result { keeps_ledges(piece, size, graded) }
+  }
+
   // 14. Each pattern that marks a point has a layout, which adds up to the point's count.
   claim if succeeds {
     every graded in result {
@@ -167,6 +172,17 @@ spec fn is_small(piece: Design, size: Int, slope: Int) -> Bool {
 // The row is more than a period above the one that's nearest to the top of the slope.
 spec fn is_too_high(piece: Design, size: Int, slope: Int, row: Int) -> Bool {
   (row - piece.slopes[slope].period) * parts - piece.ideal_row(size, slope + 1) > parts / 2
+}
+
+// 21. Two points of one height that share a row are drawn less than a stitch apart at each side.
+spec fn keeps_ledges(piece: Design, size: Int, graded: Chart) -> Bool {
+  every point, drawn in piece.sizes[size] {
+    every other, beside in piece.sizes[size] {
+      if drawn.height == beside.height and graded.points[point].row == graded.points[other].row {
+        piece.ideal_count(size, point) - piece.ideal_count(size, other) < 2 * parts
+      }
+    }
+  }
 }
 
 proof fn rows_suit_heights(piece: Design, point_rows: [List<Int>]) {
