@@ -10,9 +10,8 @@ Settled by the owner:
 - A piece isn't refused for being taller than drawn, and there's no default limit on memory.
   README.md's advice is enough.
 - Over twelve sizes, the quicker search is enough.
-- A run keeps its definition, so a ledge that's traced in many small changes is flattened. Letting a
-  run end on a slope with no permitted row wouldn't catch one that has a large `max_step`.
-  README.md's warning is enough.
+- A ledge that's traced in small changes is refused if it's exactly level (rule 21). One that rises
+  at all can still be flattened, and README.md gives that limit.
 - Patterns that only agree far from the drawing are still graded. How far is too far depends on the
   garment, and her tool can read the width errors. README.md's warning stays.
 
@@ -52,6 +51,8 @@ Settled by the owner:
 19. A design that's refused without its pins gets the same refusal with them.
 20. A design with no pins keeps the answers that it had before there were pins, and is no slower to
     speak of.
+21. No graded size has two points of one height, on one row, that I drew a whole stitch or more apart
+    at each side.
 
 ## Other rules
 - Of two counts that are equally far from the drawing, the larger is preferred, even if that makes
@@ -66,7 +67,7 @@ Settled by the owner:
 - A pattern that marks no point still counts toward the fewest edge stitches.
 - If a design has several problems, only the first is reported. The marked points are checked first,
   pattern by pattern, and then each size in turn: its count of points, its cast-on, its heights, its
-  slopes and its runs. Then come clashes, and last of all pins.
+  slopes, its runs and its ledges. Then come clashes, and last of all pins.
 - A pin may be any distance from the drawing.
 - With over twelve sizes, a pin changes where the quicker search starts. So even pinning the count
   that a point already has may change other counts.

@@ -116,7 +116,12 @@ fn main() -> Result<(), Box<dyn std::error::Error>> {
   slope were straight, and the slope has no shaping. So a gentle curve stays within a period of its
   height, however finely it's drawn. But larger changes always wait, so **a steep curve can still
   grow,** as it does if more of its slopes change by a whole stitch at each side than it has
-  permitted rows. And a ledge that's traced in many small changes is flattened, so draw it as one.
+  permitted rows.
+- **Draw a ledge as one change.** Traced in many small ones, it would share a row and be flattened.
+  So `LedgeTooFine` refuses a size with two points of exactly the same height, on the same row, that
+  are drawn a whole stitch or more apart at each side. It names the lowest-numbered point that's so
+  far from an earlier one. **A ledge that rises at all can still be flattened,** even if each step
+  is only a ten-thousandth of an inch higher, and then only the errors show it.
 - **A point's count fits every pattern that marks it.** That's one or more whole repeats, plus the
   edge stitches, plus *filler*: equally many plain stitches at each side, up to `max_filler`. Filler
   may differ between sizes and between points, and is used freely if it gives a better width. A
@@ -141,10 +146,11 @@ fn main() -> Result<(), Box<dyn std::error::Error>> {
   change in that direction from end to end, rounded down once, and `possible` is what the rows can
   shape on just the slopes that are drawn in that direction. It names the run where `needed` exceeds
   `possible` by most. Of those that tie, it takes the one that ends lowest, and then the shortest.
-- **Patterns may clash,** and leave no counts. That's checked next. `PatternsClash` names the first
-  size that can't be graded even alone, and the lowest `point` for which points 0 to `point` can't
-  all be given counts. Otherwise `SizesClash` says that the sizes can't be graded together. With over
-  twelve sizes, it's given whenever no counts that are all odd or all even will do.
+- **Patterns may clash,** and leave no counts. That's checked after every size's runs and ledges.
+  `PatternsClash` names the first size that can't be graded even alone, and the lowest `point` for
+  which points 0 to `point` can't all be given counts. Otherwise `SizesClash` says that the sizes
+  can't be graded together. With over twelve sizes, it's given whenever no counts that are all odd
+  or all even will do.
 - **A pin excuses no rule.** `BadPin` names the first pin whose size or point doesn't exist, or that
   leaves no counts when it's added to those before it. It might miss a repeat, need shaping that a
   slope can't have, or put two sizes out of order. A design that's refused without its pins gets
@@ -195,9 +201,9 @@ sides, so one size's counts are all odd or all even. That's what an *odd* or *ev
    whichever is higher. After a straight slope, the earliest is the row of the point below. After a
    change of width, it's the next permitted row above that. But a small change counts as straight if
    that permitted row is more than one period above the nearest.
-9. A design is refused if it's malformed, marks a missing point, or has a slope or a run that's too
-   steep, and otherwise only for a clash or a pin. Its first problem is reported, with the right
-   size, point, slope or run, and numbers.
+9. A design is refused if it's malformed, marks a missing point, has a slope or a run that's too
+   steep, or has a ledge that's too fine, and otherwise only for a clash or a pin. Its first problem
+   is reported, with the right size, point, slope or run, and numbers.
 10. The counts are as near to the drawing as these rules and the pins allow, in this sense:
     - With up to twelve sizes, the worst error in width is the smallest possible.
     - With more, it's only proved to be no larger than if the sizes without pins were all odd, or
@@ -219,6 +225,8 @@ sides, so one size's counts are all odd or all even. That's what an *odd* or *ev
 18. When `BadPin` names a pin, some counts keep these rules with the pins before it, and none do
     with that one too. That holds for any number of sizes.
 19. Pins make no difference to any refusal other than `BadPin`.
+20. No size has two points of one height, on one row, that are drawn a whole stitch or more apart at
+    each side.
 
 The proofs stop here:
 

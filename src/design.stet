@@ -43,6 +43,8 @@ pub type Problem =
   // `needed` and `possible` count the stitches at one side.
   | too_steep(size: Size, slope: Size, needed: Int, possible: Int)
   | run_too_steep(size: Size, first_slope: Size, last_slope: Size, needed: Int, possible: Int)
+  // The point is a whole stitch, at each side, from an earlier one with its height and its row.
+  | ledge_too_fine(size: Size, point: Size)
   // Even alone, the size can't have counts at all of points 0 to `point`.
   | patterns_clash(size: Size, point: Size)
   // Each size can be graded alone, but they can't be together.
@@ -64,6 +66,8 @@ pub Problem is Shown {
       :run_too_steep(size, first_slope, last_slope, needed, possible) =>
         "size {size}: slopes {first_slope} to {last_slope} need {needed} stitches of shaping "
           + "at each side, but their rows allow {possible}"
+      :ledge_too_fine(size, point) =>
+        "size {size}: the ledge up to point {point} is drawn in too many steps"
       :patterns_clash(size, point) =>
         "size {size}: no stitch counts fit the patterns up to point {point}"
       :sizes_clash => "no stitch counts fit the patterns and keep the sizes in order"
@@ -175,6 +179,7 @@ pub fn Design.place_points(self) -> List<List<Int>> fails Problem {
     rows = @rows_of_points(size)
     @check_steepness(size, rows)
     @check_runs(size, rows)
+    @check_ledges(size, rows)
     point_rows.push(rows)
   }
 
@@ -277,6 +282,35 @@ fn Design.progress_toward(self, size: Size, direction: Int, rows: [Int]) -> List
   }
 
   points
+}
+
+// Points that share a row share a count, so a ledge whose small steps are on one row would be lost.
+fn Design.check_ledges(self, size: Size, rows: [Int]) fails Problem {
+  proved require @is_placed(size, rows), @is_acceptable_before(size)
+  proved require @is_gentle_before(size, @slopes.size), @has_gentle_runs(size)
+  claim succeeds == @keeps_ledges_before(size, @slopes.size + 1)
+  claim if fails problem { @has_first_problem(problem) }
+
+  outline = @sizes[size]
+
+  // Of the points so far that have the latest one's height and row.
+  var narrowest: Size = 0, widest: Size = 0
+  for point in 1..outline.size {
+    invariant @keeps_ledges_before(size, point)
+      and @are_extremes(size, narrowest, widest, point - 1)
+
+    proof levels_are_unbroken(self, size, rows, point)
+    if outline[point].height != outline[point - 1].height or rows[point] != rows[point - 1] {
+      (narrowest, widest) = (point, point)
+    }
+
+    drawn = @drawn_stitches(size, point)
+    if drawn < @drawn_stitches(size, narrowest) { narrowest = point }
+    if drawn > @drawn_stitches(size, widest) { widest = point }
+    if @drawn_stitches(size, widest) - @drawn_stitches(size, narrowest) >= 2 * parts {
+      fail :ledge_too_fine(size, point)
+    }
+  }
 }
 
 // The only panic that can be reached. It takes hundreds of gigabytes of design or of rows.

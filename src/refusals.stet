@@ -6,8 +6,8 @@ part of design
 pub spec fn Design.is_acceptable(self) -> Bool { @is_acceptable_before(@sizes.size) }
 
 // The problem is real, its numbers are right, and no other comes before it. The marked points come
-// first, and then each size in turn: its count of points, its cast-on, its heights, its slopes and
-// its runs.
+// first, and then each size in turn: its count of points, its cast-on, its heights, its slopes, its
+// runs and its ledges.
 pub spec fn Design.has_first_problem(self, problem: Problem) -> Bool {
   match problem {
     :no_such_point(point) => any position, pattern in @patterns {
@@ -37,6 +37,12 @@ pub spec fn Design.has_first_problem(self, problem: Problem) -> Bool {
       and needed == @run_needs(size, first, last)
       and possible == @run_allows(size, first, last)
       and needed > possible
+    :ledge_too_fine(size, point) => @is_acceptable_before(size)
+      and @is_gentle_before(size, @slopes.size)
+      and @has_gentle_runs(size)
+      and point <= @slopes.size
+      and @keeps_ledges_before(size, point)
+      and not @keeps_ledges_before(size, point + 1)
     :patterns_clash(_, _) | :sizes_clash | :bad_pin(_) => false
   }
 }
@@ -53,7 +59,9 @@ spec fn Design.has_marked_points_before(self, end: Int) -> Bool {
 // Nothing is wrong with the marked points, or with any size before `end`.
 spec fn Design.is_acceptable_before(self, end: Int) -> Bool {
   @has_marked_points_before(@patterns.size) and every size in 0..end {
-    @is_gentle_before(size, @slopes.size) and @has_gentle_runs(size)
+    @is_gentle_before(size, @slopes.size)
+      and @has_gentle_runs(size)
+      and @keeps_ledges_before(size, @slopes.size + 1)
   }
 }
 
@@ -141,4 +149,21 @@ spec fn Design.is_worst_run(self, size: Int, first: Int, last: Int) -> Bool {
       }
     }
   }
+}
+
+// No point before `end` is a whole stitch, at each side, from an earlier one on its level.
+spec fn Design.keeps_ledges_before(self, size: Int, end: Int) -> Bool {
+  @has_every_point(size) and end <= @slopes.size + 1 and every point in 0..end {
+    every earlier in 0..point {
+      if @are_level(size, earlier, point) {
+        (@ideal_count(size, point) - @ideal_count(size, earlier)).abs() < 2 * parts
+      }
+    }
+  }
+}
+
+// The points are drawn at exactly the same height, and belong on the same row.
+spec fn Design.are_level(self, size: Int, one: Int, other: Int) -> Bool {
+  @sizes[size][one].height.units == @sizes[size][other].height.units
+    and @row_of(size, one) == @row_of(size, other)
 }

@@ -27,13 +27,15 @@ pub fn random_design(seed: u64, most_sizes: Int, most_slopes: Int) -> Design {
   }
 }
 
-// Returns a design like those of `random_design`, with exactly `count` sizes, and none too steep.
+// Returns a design like those of `random_design`, with exactly `count` sizes, all soundly drawn.
 pub fn design_with_sizes(seed: u64, count: Int, most_slopes: Int) -> Design {
   var piece = random_design(seed, 1, most_slopes), rng = random.new(~seed)
   var sizes = List<List<Measurement>>()
   while sizes.size < count {
     piece.sizes = [random_outline(edit rng, piece.slopes.size)]
-    _ = piece.place_points() catch :too_steep(_, _, _, _) | :run_too_steep(_, _, _, _, _) {
+    _ = piece.place_points() catch :too_steep(_, _, _, _)
+        | :run_too_steep(_, _, _, _, _)
+        | :ledge_too_fine(_, _) {
       continue
     }
 
@@ -183,6 +185,16 @@ fn traced_outline(edit rng: random.Rng, slope_count: Int, swing: Int) -> List<Me
   }
 
   outline
+}
+
+// Raises each point by a ten-thousandth of an inch more than the one before, so that no two have
+// the same height, and no ledge is refused.
+pub fn with_rising_ledges(take piece: Design) -> Design {
+  for edit outline in piece.sizes {
+    for point in 0..outline.size { outline[point].height += Inches.units(point) }
+  }
+
+  piece
 }
 
 // Returns a design whose numbers come from the whole of their ranges, and use every decimal place.

@@ -8,7 +8,7 @@ import /src/shaping { Rhythm, SlopeRule }
 import /stitches { grade }
 import ./designs {
   extreme_design, extreme_patterned_design, patterned_design, random_design, traced_design,
-  with_random_pins,
+  with_random_pins, with_rising_ledges,
 }
 
 test "the charts keep every rule" (seed: u64) { expect_rules_kept(random_design(seed, 16, 4)) }
@@ -22,7 +22,9 @@ test "so do those of designs with up to a million rows" {
 }
 
 test "so do those of outlines that are traced in many short slopes" (seed: u64) {
-  expect_rules_kept(traced_design(seed, each(4, 6)))
+  piece = traced_design(seed, each(4, 6))
+  expect_rules_kept(piece)
+  expect_rules_kept(with_rising_ledges(piece))
 }
 
 // clashes.tests checks the designs whose patterns clash.
@@ -47,7 +49,12 @@ test "so do those of designs with pins" (seed: u64) {
 
 // refusals.tests checks the designs that are refused.
 fn expect_rules_kept(piece: Design) {
-  charts = grade(piece) catch :too_steep(_, _, _, _) | :run_too_steep(_, _, _, _, _) { return }
+  charts = grade(piece) catch :too_steep(_, _, _, _)
+      | :run_too_steep(_, _, _, _, _)
+      | :ledge_too_fine(_, _) {
+    return
+  }
+
   expect charts.size == piece.sizes.size
   for pin in piece.pins {
     expect charts[pin.size].points[pin.point].stitches == pin.stitches

@@ -1,9 +1,10 @@
 // Checks that a design with one pattern and no filler keeps its answers, even where others would
 // fit as well. The checksum was taken when a design had only one repeat.
 
-import /src/design { Design }
+import /src/design { Design, Inches }
 import /stitches { grade }
-import ./designs { extreme_design, random_design, traced_design }
+import ./designs { extreme_design, random_design, traced_design, with_rising_ledges }
+import ./refusals { refusal_of }
 
 test "one pattern with no filler keeps its rows, rhythms, errors and refusals" {
   var checksum = 0
@@ -20,13 +21,20 @@ test "one pattern with no filler keeps its rows, rhythms, errors and refusals" {
   expect checksum == 34_480_250
 }
 
+// A ledge that's too fine wasn't refused then, and gets the answer that it had if it rises a
+// little.
 fn describe(piece: Design) -> Text {
-  charts = grade(piece) catch problem { return "{problem}" }
+  is_raised = refusal_of(piece) is some(:ledge_too_fine(_, _))
+  charts = grade(if is_raised { with_rising_ledges(piece) } else { piece }) catch problem {
+    return "{problem}"
+  }
+
   var text = ""
   for graded in charts {
     text.add("{graded.rows} {graded.slopes}")
-    for point in graded.points {
-      text.add(" {point.row} {point.width_error} {point.height_error}")
+    for at, point in graded.points {
+      height_error = point.height_error + Inches.units(if is_raised { at } else { 0 })
+      text.add(" {point.row} {point.width_error} {height_error}")
     }
   }
 

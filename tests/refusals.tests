@@ -16,6 +16,28 @@ test "so it is for outlines that are traced in many short slopes" (seed: u64) {
   expect_same_outcome(traced_design(seed, each(4, 6, 8)))
 }
 
+test "so it is for outlines with ledges that are traced in small steps" (seed: u64) {
+  expect_same_outcome(terraced_design(seed))
+}
+
+test "those ledges are often refused, and often graded" {
+  problems = List.filled_by(100, seed => refusal_of(terraced_design(u64(seed))))
+  expect problems.count(problem => problem is none) >= 10
+  expect problems.count(problem => problem is some(:ledge_too_fine(_, _))) >= 10
+}
+
+// Each height is rounded down to a quarter of an inch, which is two rows.
+fn terraced_design(seed: u64) -> Design {
+  var piece = traced_design(seed, 4)
+  for edit outline in piece.sizes {
+    for edit drawn in outline {
+      drawn.height = Inches.units(drawn.height.units / 2500 * 2500)
+    }
+  }
+
+  piece
+}
+
 test "of several mistakes, the first is reported, with its numbers" (seed: u64) {
   for piece in spoiled_designs(seed) { expect_same_outcome(piece) }
 }
@@ -31,17 +53,20 @@ test "the spoiled designs have every kind of problem" {
         :height_goes_down(_, _) => 3
         :too_steep(_, _, _, _) => 4
         :run_too_steep(_, _, _, _, _) => 5
+        :ledge_too_fine(_, _) => 6
         :patterns_clash(_, _) | :sizes_clash => panic("one pattern can't clash")
         :bad_pin(_) => panic("there are no pins")
       })
     }
   }
 
-  expect kinds.size == 6
+  expect kinds.size == 7
 }
 
 fn spoiled_designs(seed: u64) -> List<Design> {
-  [spoil(random_design(seed, 3, 4), seed), spoil(traced_design(seed, 8), seed)]
+  [random_design(seed, 3, 4), traced_design(seed, 8), terraced_design(seed)].map(
+    piece => spoil(piece, seed)
+  )
 }
 
 // Makes up to five mistakes in a design.
@@ -129,6 +154,15 @@ fn walk_up(piece: Design, size: Size) -> List<Int> fails Problem {
   }
 
   try_every_run(piece, size, rooms)
+  for point, drawn in outline {
+    for earlier, below in outline[..point] {
+      apart = (drawn.width.units - below.width.units).abs() * piece.gauge.stitches_per_inch.units
+      if drawn.height == below.height and rows[point] == rows[earlier] and apart >= 200_000_000 {
+        fail :ledge_too_fine(size, point)
+      }
+    }
+  }
+
   rows
 }
 

@@ -5,7 +5,9 @@ import tasks
 import /src/design { Design, Inches, Length }
 import /src/samples { drawing, pattern_of }
 import /stitches { grade }
-import ./designs { crowded_design, knotted_design, tangled_design, with_random_pins }
+import ./designs {
+  crowded_design, knotted_design, tangled_design, with_random_pins, with_rising_ledges,
+}
 import ./refusals { refusal_of }
 
 test "ten sizes are graded quickly, however wide they are and whichever points are marked" (
@@ -17,9 +19,15 @@ test "ten sizes are graded quickly, however wide they are and whichever points a
 }
 
 test "thousands of points that share a few rows are graded quickly" (seed: u64) {
-  piece = crowded_design(seed)
+  piece = with_rising_ledges(crowded_design(seed))
   charts = tasks.isolated(limits: tasks.Limits { cpu: :total(1s) }, () => grade(piece))
   expect charts.size == 1
+}
+
+test "so they are at a few heights, unless a ledge is refused" (seed: u64) {
+  piece = crowded_design(seed)
+  problem = tasks.isolated(limits: tasks.Limits { cpu: :total(1s) }, () => refusal_of(piece))
+  expect problem is none | some(:ledge_too_fine(0, _))
 }
 
 test "ten sizes that cross are graded or refused quickly, with three patterns" (seed: u64) {

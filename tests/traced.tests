@@ -4,7 +4,7 @@ import math { pi }
 import /src/design { Design, Gauge, Inches, Length }
 import /src/samples { drawing }
 import /stitches { grade }
-import ./designs { traced_design }
+import ./designs { traced_design, with_rising_ledges }
 import ./patterns { Outline, counts_of }
 import ./refusals { refusal_of }
 
@@ -30,7 +30,7 @@ test "a second ledge waits only if it's a whole stitch at each side" {
 }
 
 test "the waits of small changes never add up to more than the longest period" (seed: u64) {
-  var piece = traced_design(seed, 4)
+  var piece = with_rising_ledges(traced_design(seed, 4))
   for edit rule in piece.slopes { rule.max_step = 20 }  // Then no run is too steep.
   for graded in grade(piece) {
     for point in graded.points {

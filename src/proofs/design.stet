@@ -112,3 +112,29 @@ proof fn search_speaks_for_design(
     progress_measures_run(design, size, direction, points, first, last)
   }
 }
+
+// No point up to `last` that's level with it is drawn narrower than the one, or wider than the
+// other.
+spec fn Design.are_extremes(self, size: Int, narrowest: Int, widest: Int, last: Int) -> Bool {
+  @has_every_point(size)
+    and 0 <= narrowest <= last <= @slopes.size
+    and 0 <= widest <= last
+    and @are_level(size, narrowest, last)
+    and @are_level(size, widest, last)
+    and every point in 0..last + 1 {
+      if @are_level(size, point, last) {
+        @ideal_count(size, narrowest) <= @ideal_count(size, point) <= @ideal_count(size, widest)
+      }
+    }
+}
+
+// Heights and rows never go down, so level points come one after another.
+proof fn levels_are_unbroken(design: Design, size: Int, rows: [Int], point: Int) {
+  require design.is_placed(size, rows), design.is_well_formed(size), 1 <= point < rows.size
+  claim every earlier in 0..point {
+    design.sizes[size][earlier].height.units <= design.sizes[size][point - 1].height.units
+      and rows[earlier] <= rows[point - 1]
+  }
+
+  if point > 1 { levels_are_unbroken(design, size, rows, point - 1) }
+}

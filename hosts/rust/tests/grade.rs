@@ -221,6 +221,12 @@ fn forty_thousand_points_on_one_row() {
     for (point, drawn) in (0..).zip(&mut piece.sizes[0]) {
         drawn.width = Inches::from_units(200_000 - point);
     }
+    assert_eq!(refusal(&piece), Problem::LedgeTooFine { size: 0, point: 4_001 });
+
+    piece.gauge.rows_per_inch = "0.1".parse().unwrap();
+    for (point, drawn) in (0..).zip(&mut piece.sizes[0]) {
+        drawn.height = Inches::from_units(point);
+    }
     let charts = stet::Limits::new().time(Duration::from_secs(10)).run(|| grade(&piece)).unwrap();
     assert_eq!(charts[0].rows.len(), 2);
 }
