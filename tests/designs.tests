@@ -104,6 +104,29 @@ pub fn close_design(seed: u64, count: Int) -> Design {
   }))
 }
 
+// Takes the widths of each size's hem, waist, chest and shoulders, in quarter inches.
+pub fn made_to_measure(sizes: [List<Int>], patterns: [Pattern]) -> Design {
+  var piece = drawing(sizes.map(widths => {
+    inches = widths.map(quarters => Inches.units(2500 * quarters))
+    (hem, waist, chest, shoulders) = (inches[0], inches[1], inches[2], inches[3])
+    [(0, hem), (2, hem), (7, waist), (12, chest), (14, chest), (14, shoulders), (21, shoulders)]
+  }))
+
+  piece.slopes[4].max_step = 30
+  Design { ..piece, gauge: Gauge { stitches_per_inch: 3, rows_per_inch: 6 }, patterns }
+}
+
+// Lists the same sizes in a random order, and renumbers the pins to suit.
+pub fn shuffled(piece: Design, seed: u64) -> Design {
+  var rng = random.new(seed ^ 3), order = List.filled_by(piece.sizes.size, size => size)
+  rng.shuffle(edit order)
+  Design {
+    ..piece,
+    sizes: order.map(size => piece.sizes[size]),
+    pins: piece.pins.map(pin => Pin { ..pin, size: order.find(pin.size) else pin.size }),
+  }
+}
+
 // Adds from one to `most` pins. Most are near the count that the point has without them, so that
 // they can often be used. A few are for a size or a point that doesn't exist.
 pub fn with_random_pins(piece: Design, seed: u64, most: Int) -> Design {

@@ -2,11 +2,12 @@
 // counts CPU time in steps, so the limit is the same on any machine.
 
 import tasks
-import /src/design { Design, Inches, Length }
+import /src/design { Design, Inches, Length, Pin }
 import /src/samples { drawing, pattern_of }
 import /stitches { grade }
 import ./designs {
-  crowded_design, knotted_design, tangled_design, with_random_pins, with_rising_ledges,
+  crowded_design, knotted_design, made_to_measure, shuffled, tangled_design, with_random_pins,
+  with_rising_ledges,
 }
 import ./refusals { refusal_of }
 
@@ -54,6 +55,26 @@ test "pins on twenty sizes that cross are met or refused quickly" (seed: u64) {
   piece = with_random_pins(Design { ..knotted_design(seed, 20), patterns: [] }, seed, 4)
   problem = tasks.isolated(limits: tasks.Limits { cpu: :total(1s) }, () => refusal_of(piece))
   expect problem is none | some(:bad_pin(_))
+}
+
+test "a pin on one of forty made-to-measure sizes is refused quickly, in any order" {
+  var piece = made_to_measure(forty_sizes(), [pattern_of(11, 1, [3]), pattern_of(15, 3, [2])])
+  sample = [59, 59, 63, 45, 45, 45, 45]
+  piece.pins = List.filled_by(each(7, 1), point => Pin { size: 2, point, stitches: sample[point] })
+  if each(none, some(0), some(1), some(2)) is some(seed) { piece = shuffled(piece, u64(seed)) }
+  problem = tasks.isolated(limits: tasks.Limits { cpu: :total(5s) }, () => refusal_of(piece))
+  expect problem == :bad_pin(0)
+}
+
+fn forty_sizes() -> List<List<Int>> {
+  listed = """
+    97,89,98,86 82,79,78,74 78,85,78,76 95,95,95,83 86,83,92,80 80,72,82,68 86,98,88,84 59,71,69,57
+    81,88,80,74 74,70,69,64 92,85,85,81 68,66,67,57 70,69,64,58 88,82,86,80 68,68,68,64 73,73,69,63
+    81,79,80,72 71,69,75,62 99,88,88,85 78,85,88,74 71,65,65,62 66,64,73,59 68,63,65,60 70,68,80,66
+    58,63,62,56 82,83,91,77 77,72,77,63 99,96,93,87 88,90,87,81 67,73,70,59 68,73,66,64 70,78,71,64
+    80,84,80,74 68,73,71,65 58,58,66,56 89,91,84,79 78,78,75,72 89,78,85,75 77,77,75,65 91,96,95,85
+    """
+  listed.words().map(size => size.split(',').filter_map(width => width.to_int()))
 }
 
 fn ten_rectangles() -> Design {
