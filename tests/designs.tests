@@ -116,6 +116,27 @@ pub fn made_to_measure(sizes: [List<Int>], patterns: [Pattern]) -> Design {
   Design { ..piece, gauge: Gauge { stitches_per_inch: 3, rows_per_inch: 6 }, patterns }
 }
 
+// Returns `count` made-to-measure sizes that often cross, with odd repeats at the waist and chest.
+pub fn fitted_design(seed: u64, count: Int) -> Design {
+  var rng = random.new(seed)
+  sizes: List<List<Int>> = List.filled_by(count, _ => {
+    chest = 64 + rng.below(31)
+    [chest + rng.below(15) - 7, chest + rng.below(13) - 6, chest, chest - 2 - rng.below(13)]
+  })
+
+  points: List<Size> = [2, 3]
+  made_to_measure(sizes, points.map(point => pattern_of(9 + 2 * rng.below(5), rng.below(4), [
+    point,
+  ])))
+}
+
+// Pins one size to the counts that it gets alone, as if it had been knitted as a sample.
+pub fn with_sample_pinned(piece: Design, size: Size) -> Design {
+  sample = grade(Design { ..piece, sizes: [piece.sizes[size]] })[0].points
+  pins = List.filled_by(sample.size, point => Pin { size, point, stitches: sample[point].stitches })
+  Design { ..piece, pins }
+}
+
 // Lists the same sizes in a random order, and renumbers the pins to suit.
 pub fn shuffled(piece: Design, seed: u64) -> Design {
   var rng = random.new(seed ^ 3), order = List.filled_by(piece.sizes.size, size => size)

@@ -6,8 +6,8 @@ import /src/design { Design, Inches, Length, Pin }
 import /src/samples { drawing, pattern_of }
 import /stitches { grade }
 import ./designs {
-  crowded_design, knotted_design, made_to_measure, shuffled, tangled_design, with_random_pins,
-  with_rising_ledges,
+  crowded_design, fitted_design, knotted_design, made_to_measure, shuffled, tangled_design,
+  with_random_pins, with_rising_ledges, with_sample_pinned,
 }
 import ./refusals { refusal_of }
 
@@ -64,6 +64,16 @@ test "a pin on one of forty made-to-measure sizes is refused quickly, in any ord
   if each(none, some(0), some(1), some(2)) is some(seed) { piece = shuffled(piece, u64(seed)) }
   problem = tasks.isolated(limits: tasks.Limits { cpu: :total(5s) }, () => refusal_of(piece))
   expect problem == :bad_pin(0)
+}
+
+// The search can't be quick on every design, so these seeds are fixed.
+test "so a sample's pins are met or refused quickly, among any forty such sizes" {
+  piece = with_sample_pinned(fitted_design(u64(each(0..40)), 40), 0) catch :patterns_clash(_, _) {
+    return
+  }
+
+  problem = tasks.isolated(limits: tasks.Limits { cpu: :total(2s) }, () => refusal_of(piece))
+  expect problem is none | some(:patterns_clash(_, _)) | some(:sizes_clash) | some(:bad_pin(_))
 }
 
 fn forty_sizes() -> List<List<Int>> {
