@@ -11,17 +11,29 @@ fn fit_any_parities(design: Design, solver: Solver, take parities: List<Int>) ->
   proved require is_for(design, solver), are_parities(design, parities)
   claim if result is some(found) { found.is_solved(design, solver) } else { not can_grade(design) }
 
+  order: List<Size> = List.filled_by(parities.size, size => size)
+
+  // The search often comes back to a dead end, and finding one is what takes the time.
+  var dead_ends = List<List<Int?>>()
+
   // For each size, the dead end that its other parity leads to, if that's known.
   var tried: List<List<Int?>?> = List.filled(parities.size, none)
   loop {
     // To keep this true, a dead end is forgotten when a later size that it blames is changed.
     invariant are_parities(design, parities) and are_tried(design, parities, tried)
+    invariant every known in dead_ends { is_dead_end(design, known, max_tolerance) }
     decreases choices_left(tried, tried.size)
 
-    if fit(design, solver, parities, max_tolerance) is some(found) { return found }
+    reached = dead_ends.find_where(known => leads_to(parities, known)) else dead_ends.size
+    if reached == dead_ends.size {
+      if fit(design, solver, parities, max_tolerance) is some(found) { return found }
 
-    Blame { size, dead_end } =
-      try back_up(design, parities, find_dead_end(design, solver, parities, max_tolerance), tried)
+      // Blaming the same sizes again keeps the search among a few, which have few choices.
+      suspects = order.sorted_by(size => dead_ends.count(known => known[size] is not none))
+      dead_ends.push(find_dead_end(design, solver, parities, max_tolerance, suspects))
+    }
+
+    Blame { size, dead_end } = try back_up(design, parities, dead_ends[reached], tried)
     spec before = tried
     parities[size] = 1 - parities[size]
     tried =
@@ -33,8 +45,7 @@ fn fit_any_parities(design: Design, solver: Solver, take parities: List<Int>) ->
 }
 
 // Finds the first size to blame that has a parity left to try. If both of a size's parities lead to
-// dead ends, its blame passes to the later sizes in either. It goes in the order in which
-// `find_dead_end` clears sizes of blame, since the other way takes far more tries.
+// dead ends, its blame passes to the later sizes in either.
 fn back_up(
   design: Design,
   parities: [Int],

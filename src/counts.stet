@@ -97,7 +97,11 @@ fn choose_parities(design: Design, solver: Solver) -> Candidate? {
   } else if design.sizes.size <= max_sizes_for_full_search {
     try_all_parities(design, solver)
   } else {
-    better_of(mix_parities(design, solver, 0), mix_parities(design, solver, 1))
+    from_even = mix_parities(design, solver, 0)
+
+    // With pins, that has already looked for any parities at all.
+    if from_even is none and not design.pins.is_empty() { return none }
+    better_of(from_even, mix_parities(design, solver, 1))
   }
 }
 
@@ -231,6 +235,7 @@ fn try_all_parities(design: Design, solver: Solver) -> Candidate? {
   claim if result is some(found) { found.is_solved(design, solver) } else { design.sizes.size > 0 }
   claim every rival: Grading { not is_rival(design, rival, worst_of(result)) }
 
+  order: List<Size> = List.filled_by(design.sizes.size, size => size)
   var best: Candidate? = none, dead_ends = List<List<Int?>>()
   for bits in 0..(1 << design.sizes.size) {
     invariant if best is some(found) { found.is_solved(design, solver) and bits > 0 }
@@ -247,7 +252,7 @@ fn try_all_parities(design: Design, solver: Solver) -> Candidate? {
     tolerance = if best is some(found) { found.misfits[0] + 1 } else { max_tolerance }
     match fit(design, solver, parities, tolerance) {
       some(found) => best = better_of(best, found)
-      none => dead_ends.push(find_dead_end(design, solver, parities, tolerance))
+      none => dead_ends.push(find_dead_end(design, solver, parities, tolerance, order))
     }
   }
 
@@ -256,22 +261,38 @@ fn try_all_parities(design: Design, solver: Solver) -> Candidate? {
 
 // Takes parities that have no counts within `tolerance`, and keeps just those of the sizes that are
 // to blame. A clash can be slow to find, and would otherwise be found again for each choice of the
-// others.
+// others. The sizes are cleared of blame in the given order, so it falls on the last ones.
 fn find_dead_end(
   design: Design,
   solver: Solver,
   parities: [Int],
   tolerance: Tolerance,
+  order: [Size],
 ) -> List<Int?> {
   proved require is_for(design, solver), are_parities(design, parities)
-  proved require rules_out(design, parities, tolerance)
+  proved require rules_out(design, parities, tolerance),
+    every size in order { size < parities.size }
   claim is_dead_end(design, result, tolerance)
 
   var blamed = parities.map(parity => some(parity))
-  for size in 0..parities.size {
+
+  // Few sizes are to blame, so it's quicker to clear many at once.
+  var done = 0, batch = max(1, order.size / 2)
+  while done < order.size {
+    invariant batch >= 1 and (done == order.size or done + batch <= order.size)
+    decreases (order.size - done, batch)
+
     var fewer = copy blamed
-    fewer[size] = none
-    if is_hopeless(design, solver, fewer, tolerance) { blamed = fewer }
+    for size in order[done..done + batch] { fewer[size] = none }
+    if is_hopeless(design, solver, fewer, tolerance) {
+      blamed = fewer
+    } else if batch > 1 {
+      batch /= 2
+      continue
+    }
+
+    done += batch
+    batch = min(2 * batch, max(1, (order.size - done) / 2))
   }
 
   blamed

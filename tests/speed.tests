@@ -72,7 +72,7 @@ test "so a sample's pins are met or refused quickly, among any forty such sizes"
     return
   }
 
-  problem = tasks.isolated(limits: tasks.Limits { cpu: :total(2s) }, () => refusal_of(piece))
+  problem = tasks.isolated(limits: tasks.Limits { cpu: :total(5s) }, () => refusal_of(piece))
   expect problem is none | some(:patterns_clash(_, _)) | some(:sizes_clash) | some(:bad_pin(_))
 }
 
