@@ -137,6 +137,15 @@ pub fn with_sample_pinned(piece: Design, size: Size) -> Design {
   Design { ..piece, pins }
 }
 
+// Takes each size's widths, in quarter inches, at the two ends of one slope.
+pub fn tapers(widths: [(Int, Int)], patterns: [Pattern]) -> Design {
+  piece = drawing(widths.map(((bottom, top)) => {
+    [(0, Inches.units(2500 * bottom)), (10, Inches.units(2500 * top))]
+  }))
+
+  Design { ..piece, gauge: Gauge { stitches_per_inch: 4, rows_per_inch: 8 }, patterns }
+}
+
 // Lists the same sizes in a random order, and renumbers the pins to suit.
 pub fn shuffled(piece: Design, seed: u64) -> Design {
   var rng = random.new(seed ^ 3), order = List.filled_by(piece.sizes.size, size => size)
