@@ -146,6 +146,28 @@ pub fn tapers(widths: [(Int, Int)], patterns: [Pattern]) -> Design {
   Design { ..piece, gauge: Gauge { stitches_per_inch: 4, rows_per_inch: 8 }, patterns }
 }
 
+// Returns 13 to 16 sizes with wide odd repeats at both ends, whose best fit the quicker search
+// often misses. Some sizes are copies of others, and some differ only in their height.
+pub fn awkward_design(seed: u64) -> Design {
+  var rng = random.new(seed)
+  points: List<Size> = [0, 1]
+  patterns = points.map(point => pattern_of(5 + 2 * rng.below(9), rng.below(4), [point]))
+  var piece = tapers(
+    List.filled_by(13 + rng.below(4), _ => {
+      bottom = 60 + rng.below(60)
+      (bottom, bottom + rng.below(17) - 8)
+    }),
+    patterns,
+  )
+
+  for size in 1..piece.sizes.size {
+    if rng.below(3) == 0 { piece.sizes[size] = piece.sizes[rng.below(size)] }
+    if rng.below(4) == 0 { piece.sizes[size][1].height = 1 }
+  }
+
+  piece
+}
+
 // Lists the same sizes in a random order, and renumbers the pins to suit.
 pub fn shuffled(piece: Design, seed: u64) -> Design {
   var rng = random.new(seed ^ 3), order = List.filled_by(piece.sizes.size, size => size)

@@ -3,13 +3,57 @@
 import /src/design { Design, Inches }
 import /src/samples { pattern_of }
 import /stitches { grade }
-import ./designs { tapers }
+import ./designs {
+  awkward_design, knotted_design, patterned_design, shuffled, tapers, with_random_pins,
+}
+import ./no_pins { add_answer }
 
 test "thirteen sizes fit as well in reverse" {
   var widths: List<(Int, Int)> = [(76, 77), (88, 96), (74, 73), (81, 79)]
   for k in 0..=8 { widths.push((104 + 8 * k, 128 + 8 * k)) }
   if each(false, true) { widths.reverse() }
   expect worst_error(tapers(widths, [pattern_of(5, 0, [0]), pattern_of(21, 3, [1])])) == 3.5
+}
+
+test "the order of the sizes changes neither the worst error nor whether they're graded" (
+  seed: u64,
+) {
+  count = 2 + Int(seed % 15)
+  for piece in [
+    awkward_design(seed),
+    patterned_design(seed, count, 3),
+    knotted_design(seed, count),
+  ] {
+    expect_any_order(piece, seed)
+  }
+}
+
+// Only a few designs in a hundred would show a difference.
+test "nor does it on hundreds of designs that are awkward for the quicker search" {
+  seed = u64(each(0..400))
+  expect_any_order(awkward_design(seed), seed)
+}
+
+fn expect_any_order(unpinned: Design, seed: u64) {
+  for piece in [unpinned, with_random_pins(unpinned, seed, 3)] {
+    expect worst_error(shuffled(piece, seed)) == worst_error(piece)
+  }
+}
+
+// The checksum was taken when the search took the sizes as they were listed.
+test "sizes that are each wider than the one before, at every point, keep their charts" {
+  var checksum = 0
+  for seed in u64(0)..200 {
+    var piece = awkward_design(seed)
+    for point in 0..=1 {
+      widths = piece.sizes.map(outline => outline[point].width).sorted()
+      for size, width in widths { piece.sizes[size][point].width = width + Inches.units(size) }
+    }
+
+    checksum = add_answer(checksum, piece)
+  }
+
+  expect checksum == 646_733_999
 }
 
 // Returns none if the design is refused.
