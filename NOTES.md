@@ -43,16 +43,19 @@ Settled by the owner:
 15. A design is refused for a clash only if no counts of up to five million keep the rules. With over
     twelve sizes, `SizesClash` may also mean that none that are all odd or all even do.
 16. A design with one pattern never clashes. With no filler, it keeps the rows, rhythms, errors and
-    refusals that it had when a design had only one repeat, and is no slower to speak of.
+    refusals that it had when a design had only one repeat, except as 21 and 22 require, and is no
+    slower to speak of.
 17. Whenever a design is graded, every pinned point has exactly the count that I pinned.
 18. `BadPin` names the first pin that can't be added: its size or point doesn't exist, or no counts
     of up to five million keep these rules with it and the pins before it. That holds for any
     number of sizes.
 19. A design that's refused without its pins gets the same refusal with them.
-20. A design with no pins keeps the answers that it had before there were pins, and is no slower to
-    speak of.
+20. A design with no pins keeps the answers that it had before there were pins, except as 21 and 22
+    require, and is no slower to speak of. Rule 22 changes no chart if each size is wider than the
+    one before at every point.
 21. No graded size has two points of one height, on one row, that I drew a whole stitch or more apart
     at each side.
+22. The order of my sizes never changes the worst error in width, or whether the design is graded.
 
 ## Other rules
 - Of two counts that are equally far from the drawing, the larger is preferred, even if that makes
@@ -68,6 +71,8 @@ Settled by the owner:
 - If a design has several problems, only the first is reported. The marked points are checked first,
   pattern by pattern, and then each size in turn: its count of points, its cast-on, its heights, its
   slopes, its runs and its ledges. Then come clashes, and last of all pins.
+- Where two choices of odd and even sizes have all the same errors, the order of the sizes may decide
+  which is given.
 - A pin may be any distance from the drawing.
 - With over twelve sizes, a pin changes where the quicker search starts. So even pinning the count
   that a point already has may change other counts.

@@ -107,7 +107,8 @@ fn main() -> Result<(), Box<dyn std::error::Error>> {
 ## What it does
 
 - **The matrix** is `charts[size].rows[row]`. Row 0 is the cast-on, which is point 0, at height 0.
-  Each size has as many rows as it needs. Sizes can be in any order, and their outlines may cross.
+  Each size has as many rows as it needs. Outlines may cross, and sizes can be in any order, which
+  changes neither the worst error in width nor whether the design is graded.
 - **Each measuring point goes on the nearest row,** except that a change of width waits for a
   permitted row. So draw an underarm as two widths at one height, and give that slope a large
   `max_step`.
@@ -244,6 +245,7 @@ The proofs stop here:
   decide between them. Here an error on the narrow side is worse than an equal one on the wide side.
 - With over twelve sizes, that making any one size odd instead of even, or the reverse, wouldn't
   lower the worst error.
+- That the order of the sizes changes neither the worst error nor whether a design is graded.
 - That ten sizes are graded quickly, even if they cross and are a million stitches wide, and so are
   thousands of points that share a few rows.
 - That ten sizes with three patterns are graded or refused quickly.

@@ -3,25 +3,26 @@
 
 part of counts
 
-// A dead end, and the first size that it blames.
-data Blame { size: Size, dead_end: List<Int?> }
+// A dead end, and the position in the search's order of the first size that it blames.
+data Blame { rank: Size, dead_end: List<Int?> }
 
 // Takes the parities to start from.
 fn fit_any_parities(design: Design, solver: Solver, take parities: List<Int>) -> Candidate? {
   proved require is_for(design, solver), are_parities(design, parities)
   claim if result is some(found) { found.is_solved(design, solver) } else { not can_grade(design) }
 
-  order: List<Size> = List.filled_by(parities.size, size => size)
+  order = search_order(design)
 
   // The search often comes back to a dead end, and finding one is what takes the time.
   var dead_ends = List<List<Int?>>()
 
-  // For each size, the dead end that its other parity leads to, if that's known.
+  // For each size in that order, the dead end that its other parity leads to, if that's known.
   var tried: List<List<Int?>?> = List.filled(parities.size, none)
   loop {
     // To keep this true, a dead end is forgotten when a later size that it blames is changed.
-    invariant are_parities(design, parities) and are_tried(design, parities, tried)
+    invariant are_parities(design, parities) and are_tried(design, order, parities, tried)
     invariant every known in dead_ends { is_dead_end(design, known, max_tolerance) }
+    invariant dead_ends.is_empty() or design.sizes.size > 0
     decreases choices_left(tried, tried.size)
 
     reached = dead_ends.find_where(known => leads_to(parities, known)) else dead_ends.size
@@ -33,14 +34,15 @@ fn fit_any_parities(design: Design, solver: Solver, take parities: List<Int>) ->
       dead_ends.push(find_dead_end(design, solver, parities, max_tolerance, suspects))
     }
 
-    Blame { size, dead_end } = try back_up(design, parities, dead_ends[reached], tried)
+    Blame { rank, dead_end } = try back_up(design, order, parities, dead_ends[reached], tried)
+    size = order[rank]
     spec before = tried
     parities[size] = 1 - parities[size]
     tried =
       tried.map(known => if known is some(other) and other[size] is none { known } else { none })
 
-    tried[size] = dead_end
-    proof trying_leaves_fewer(before, tried, size, tried.size)
+    tried[rank] = dead_end
+    proof trying_leaves_fewer(before, tried, rank, tried.size)
   }
 }
 
@@ -48,27 +50,30 @@ fn fit_any_parities(design: Design, solver: Solver, take parities: List<Int>) ->
 // dead ends, its blame passes to the later sizes in either.
 fn back_up(
   design: Design,
+  order: [Size],
   parities: [Int],
   take dead_end: List<Int?>,
   tried: [List<Int?>?],
 ) -> Blame? {
-  proved require are_parities(design, parities), are_tried(design, parities, tried)
-  proved require is_blocked_from(design, parities, dead_end, 0), design.sizes.size > 0
+  proved require lists_sizes(design, order), design.sizes.size > 0
+  proved require are_parities(design, parities), are_tried(design, order, parities, tried)
+  proved require is_blocked_from(design, order, parities, dead_end, 0)
   claim if result is none { not can_grade(design) }
   claim if result is some(blame) {
-    blame.size < tried.size
-      and tried[blame.size] is none
-      and is_blocked_from(design, parities, blame.dead_end, blame.size)
+    blame.rank < tried.size
+      and tried[blame.rank] is none
+      and blame.dead_end[order[blame.rank]] is not none
+      and is_blocked_from(design, order, parities, blame.dead_end, blame.rank)
   }
 
-  for size in 0..tried.size {
-    invariant is_blocked_from(design, parities, dead_end, size)
+  for rank, size in order {
+    invariant is_blocked_from(design, order, parities, dead_end, rank)
 
     if dead_end[size] is none { continue }
 
-    other = tried[size] else return Blame { size, dead_end }
+    other = tried[rank] else return Blame { rank, dead_end }
     dead_end =
-      List.filled_by(tried.size, at => if at > size { dead_end[at] else other[at] } else { none })
+      List.filled_by(tried.size, at => if at == size { none } else { dead_end[at] else other[at] })
   }
 
   none

@@ -118,6 +118,24 @@ fn forced_parity(design: Design) -> Int? {
   even.repeat.edge_stitches % 2
 }
 
+// Lists the sizes from the narrowest, so that no search depends on how the designer listed them.
+// Two only tie if they're drawn and pinned alike, and then it makes no difference which is first.
+fn search_order(design: Design) -> List<Size> {
+  proved require has_pinned_points(design)
+  claim lists_sizes(design, result)
+
+  var pins = List.filled(design.sizes.size, List<(Int, Int)>())
+  for pin in design.pins { pins[pin.size].push((pin.point, pin.stitches)) }
+  keys = List.filled_by(design.sizes.size, size => {
+    outline = design.sizes[size].map(drawn => (drawn.width.units, drawn.height.units))
+    (outline, pins[size].sorted())
+  })
+
+  var order: List<Size> = List.filled_by(keys.size, size => size)
+  order.sort_with((one, other) => keys[one] < keys[other])
+  order
+}
+
 fn cell_at(design: Design, size: Size, point: Size) -> Size {
   proved require cell_count(design) <= max_cells,
     size < design.sizes.size,
@@ -235,7 +253,7 @@ fn try_all_parities(design: Design, solver: Solver) -> Candidate? {
   claim if result is some(found) { found.is_solved(design, solver) } else { design.sizes.size > 0 }
   claim every rival: Grading { not is_rival(design, rival, worst_of(result)) }
 
-  order: List<Size> = List.filled_by(design.sizes.size, size => size)
+  order = search_order(design)
   var best: Candidate? = none, dead_ends = List<List<Int?>>()
   for bits in 0..(1 << design.sizes.size) {
     invariant if best is some(found) { found.is_solved(design, solver) and bits > 0 }
@@ -273,6 +291,7 @@ fn find_dead_end(
   proved require rules_out(design, parities, tolerance),
     every size in order { size < parities.size }
   claim is_dead_end(design, result, tolerance)
+  claim every size, given in result { given is none or given == parities[size] }
 
   var blamed = parities.map(parity => some(parity))
 
@@ -352,13 +371,14 @@ fn mix_parities(design: Design, solver: Solver, parity: Int) -> Candidate? {
   }
 
   var best = try start
+  order = search_order(design)
   var has_improved = true
   while has_improved {
     decreases (as_digits(best.misfits), Int(has_improved))
 
     spec before = as_digits(best.misfits)
     has_improved = false
-    for size in 0..design.sizes.size {
+    for size in order {
       invariant as_digits(best.misfits) <= before - Int(has_improved)
 
       var parities = copy best.parities

@@ -2,20 +2,45 @@
 
 part of counts
 
-// The parities lead to the dead end, which blames no size before `first`.
-spec fn is_blocked_from(design: Design, parities: [Int], dead_end: [Int?], first: Int) -> Bool {
+spec fn lists_sizes(design: Design, order: [Size]) -> Bool {
+  order.size == design.sizes.size
+    and (every size in order { size < design.sizes.size })
+    and every size in 0..design.sizes.size {
+      any listed in order { listed == size }
+    }
+}
+
+// The parities lead to the dead end, which blames no size that's before `first` in the order.
+spec fn is_blocked_from(
+  design: Design,
+  order: [Size],
+  parities: [Int],
+  dead_end: [Int?],
+  first: Int,
+) -> Bool {
   is_dead_end(design, dead_end, max_tolerance)
     and dead_end.size == parities.size
-    and every size, given in dead_end {
-      if given is some(parity) { size >= first and parity == parities[size] }
+    and (every size, given in dead_end {
+      if given is some(parity) { parity == parities[size] }
+    })
+    and every rank, size in order {
+      size < dead_end.size and (rank >= first or dead_end[size] is none)
     }
 }
 
 // Changing just one size's parity would lead to the dead end that's kept for it.
-spec fn are_tried(design: Design, parities: [Int], tried: [List<Int?>?]) -> Bool {
-  tried.size == parities.size and every size, known in tried {
+spec fn are_tried(design: Design, order: [Size], parities: [Int], tried: [List<Int?>?]) -> Bool {
+  tried.size == order.size and every rank, known in tried {
+    size = order[rank]
     if known is some(dead_end) {
-      is_blocked_from(design, parities.with_item_at(size, 1 - parities[size]), dead_end, size)
+      size < parities.size
+        and is_blocked_from(
+          design,
+          order,
+          parities.with_item_at(size, 1 - parities[size]),
+          dead_end,
+          rank,
+        )
     }
   }
 }
