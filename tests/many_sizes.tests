@@ -1,6 +1,6 @@
 // Checks that the quicker search's fit doesn't depend on things that shouldn't matter.
 
-import /src/design { Design, Inches }
+import /src/design { Design, Inches, Pin }
 import /src/samples { pattern_of }
 import /stitches { grade }
 import ./designs {
@@ -54,6 +54,13 @@ test "sizes that are each wider than the one before, at every point, keep their 
   }
 
   expect checksum == 646_733_999
+}
+
+test "pinning the cast-on that one of fourteen sizes was given spoils no other" {
+  widths = List.filled_by(14, size => (64 + 2 * size, 62 + size / 2 * 4 - size % 2 * 2))
+  piece = tapers(widths, [pattern_of(5, 2, [0]), pattern_of(21, 1, [1])])
+  expect grade(piece)[8].rows[0].stitches == 87 and worst_error(piece) == 2.5
+  expect worst_error(Design { ..piece, pins: [Pin { size: 8, point: 0, stitches: 87 }] }) == 2.5
 }
 
 // Returns none if the design is refused.
