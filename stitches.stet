@@ -108,6 +108,17 @@ export fn grade(piece: Design) -> List<Chart> fails Problem {
   charts
 }
 
+// 23. Pinning counts that a design was given without pins never makes its worst error larger.
+pub proof fn given_counts_can_be_pinned(piece: Design) {
+  claim if grade(piece.with_first_pins(0)) returns before {
+    if grade(piece) returns after {
+      if grading_of(before).keeps_pins(piece) {
+        not grading_of(before).beats(piece, grading_of(after))
+      }
+    }
+  }
+}
+
 // The numbers are those of the rules in NOTES.md.
 spec fn is_knittable(piece: Design, size: Int, graded: Chart) -> Bool {
   graded.is_complete(piece)

@@ -1,11 +1,13 @@
 // Checks that the quicker search's fit doesn't depend on things that shouldn't matter.
 
+import random
 import /src/design { Design, Inches, Pin }
 import /src/samples { pattern_of }
 import /stitches { grade }
 import ./designs {
   awkward_design, knotted_design, patterned_design, shuffled, tapers, with_random_pins,
 }
+import ./fit { worst_distance }
 import ./no_pins { add_answer }
 
 test "thirteen sizes fit as well in reverse" {
@@ -61,6 +63,27 @@ test "pinning the cast-on that one of fourteen sizes was given spoils no other" 
   piece = tapers(widths, [pattern_of(5, 2, [0]), pattern_of(21, 1, [1])])
   expect grade(piece)[8].rows[0].stitches == 87 and worst_error(piece) == 2.5
   expect worst_error(Design { ..piece, pins: [Pin { size: 8, point: 0, stitches: 87 }] }) == 2.5
+}
+
+test "nor does pinning any counts that any design was given" (seed: u64) {
+  expect_no_harm(patterned_design(seed, 2 + Int(seed % 15), 3), seed)
+}
+
+test "nor does it on hundreds of awkward designs" {
+  seed = u64(each(0..400))
+  expect_no_harm(awkward_design(seed), seed)
+}
+
+fn expect_no_harm(unpinned: Design, seed: u64) {
+  charts = grade(unpinned) catch :patterns_clash(_, _) | :sizes_clash { return }
+  var rng = random.new(~seed)
+  pins = List.filled_by(1 + rng.below(4), _ => {
+    (size, point) = (rng.below(charts.size), rng.below(unpinned.point_count()))
+    Pin { size, point, stitches: charts[size].points[point].stitches }
+  })
+
+  piece = Design { ..unpinned, pins }
+  expect worst_distance(piece, grade(piece)) <= worst_distance(piece, charts)
 }
 
 // Returns none if the design is refused.
