@@ -56,6 +56,7 @@ Settled by the owner:
 21. No graded size has two points of one height, on one row, that I drew a whole stitch or more apart
     at each side.
 22. The order of my sizes never changes the worst error in width, or whether the design is graded.
+23. Pinning counts that I was given without pins never makes the worst error in width larger.
 
 ## Other rules
 - Of two counts that are equally far from the drawing, the larger is preferred, even if that makes
@@ -74,5 +75,5 @@ Settled by the owner:
 - Where two choices of odd and even sizes have all the same errors, the order of the sizes may decide
   which is given.
 - A pin may be any distance from the drawing.
-- With over twelve sizes, a pin changes where the quicker search starts. So even pinning the count
-  that a point already has may change other counts.
+- With over twelve sizes, charts that already have every pinned count are kept, unless the quicker
+  search finds a better fit from where the pins start it.

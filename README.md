@@ -131,12 +131,13 @@ fn main() -> Result<(), Box<dyn std::error::Error>> {
   Its `filler` is for one side. Where several layouts fit, it's the one with the most repeats.
 - **The counts are chosen for all sizes together,** to make the worst error in width as small as the
   rules below allow. With over twelve sizes, a quicker search may miss the best fit, by inches if a
-  repeat is wide. Even pinning the count that a point already has can then make the fit worse. Errors
-  have no upper limit, so read them: marked points that are too close to shape a repeat between them
-  get the same count, and patterns that seldom agree may only do so far from the drawing.
+  repeat is wide. Errors have no upper limit, so read them: marked points that are too close to
+  shape a repeat between them get the same count, and patterns that seldom agree may only do so far
+  from the drawing.
 - **A pin gives one size exactly that count at one point.** It doesn't change the drawing, so every
   point stays on its row, and errors are still measured from the drawn width. Other points and sizes
   follow it as far as the rules require. Pins may be in any order, and may be given twice.
+  Pinning counts that you were given without pins never makes the worst error in width larger.
 - **Counts above five million are disregarded,** in choosing counts and in finding a clash or a bad
   pin.
 - **A design is refused** with a `Problem` if an outline is malformed, a marked point doesn't exist,
@@ -228,6 +229,8 @@ sides, so one size's counts are all odd or all even. That's what an *odd* or *ev
 19. Pins make no difference to any refusal other than `BadPin`.
 20. No size has two points of one height, on one row, that are drawn a whole stitch or more apart at
     each side.
+21. If a design's charts without pins have every pinned count, the pins don't make its worst error in
+    width larger.
 
 The proofs stop here:
 
@@ -236,6 +239,7 @@ The proofs stop here:
   clash or make room for a pin.
 - The worst error in 10 may be a pinned point's own. Then which of the other sizes should be odd, and
   which even, is decided by the lesser errors, and that's only tested.
+- Numbers 10 and 21 compare errors before they're rounded to a ten-thousandth of an inch.
 - The proofs set no limit on time or memory, and assume that neither runs out.
 - They take Stet's standard library, such as its sort, to work as it says.
 

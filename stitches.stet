@@ -87,6 +87,13 @@ export fn grade(piece: Design) -> List<Chart> fails Problem {
 
   claim if succeeds { grading_of(result).is_settled(piece) }
 
+  // 23 rests on this, which names the counts that are chosen without the pins.
+  claim if succeeds {
+    piece.place_points() returns rows
+      and choose_counts(piece.with_first_pins(0), rows) is some(counts)
+      and does_no_worse(piece, grading_of(result), Grading { counts })
+  }
+
   point_rows = piece.place_points()
 
   // A design that's refused without its pins gets the same refusal with them.
@@ -94,8 +101,8 @@ export fn grade(piece: Design) -> List<Chart> fails Problem {
   proof one_pattern_has_counts(unpinned)
   var point_counts = choose_counts(unpinned, point_rows) else fail find_clash(unpinned, point_rows)
   if not piece.pins.is_empty() {
-    point_counts =
-      choose_counts(piece, point_rows) else fail :bad_pin(find_bad_pin(piece, point_rows))
+    point_counts = choose_counts(piece, point_rows, point_counts)
+      else fail :bad_pin(find_bad_pin(piece, point_rows))
   }
 
   charts = List.filled_by(piece.sizes.size, size => {
@@ -116,6 +123,14 @@ pub proof fn given_counts_can_be_pinned(piece: Design) {
         not grading_of(before).beats(piece, grading_of(after))
       }
     }
+  }
+}
+
+spec fn does_no_worse(piece: Design, graded: Grading, unpinned: Grading) -> Bool {
+  if piece.pins.is_empty() {
+    graded == unpinned
+  } else {
+    not (unpinned.keeps_pins(piece) and unpinned.beats(piece, graded))
   }
 }
 

@@ -25,9 +25,14 @@ data Candidate {
 }
 
 // Takes the row of each measuring point, for each size, and returns the count there. Returns none
-// if the patterns or the pins leave no counts.
-pub fn choose_counts(design: Design, point_rows: [List<Int>]) -> List<List<Int>>? {
+// if the patterns or the pins leave no counts. `unpinned` has those that it chose without the pins.
+pub fn choose_counts(
+  design: Design,
+  point_rows: [List<Int>],
+  unpinned: List<List<Int>>? = none,
+) -> List<List<Int>>? {
   proved require design.are_placed(point_rows), design.has_marked_points()
+  proved require if unpinned is some(counts) { Grading { counts }.is_complete(design) }
   claim if result is some(counts) { Grading { counts }.keeps_rules(design) }
   claim if design.pins.is_empty() { (result is none) == has_no_counts(design) }
   claim if result is none and not design.pins.is_empty() { not can_grade(design) }
@@ -39,8 +44,19 @@ pub fn choose_counts(design: Design, point_rows: [List<Int>]) -> List<List<Int>>
     }
   }
 
+  claim if result is some(counts) and unpinned is some(earlier) {
+    not (Grading { counts: earlier }.keeps_rules(design)
+      and Grading { counts: earlier }.beats(design, Grading { counts }))
+  }
+
   solver = try make_solver(design, point_rows)
-  best = try choose_parities(design, solver)
+  var best = try choose_parities(design, solver)
+
+  // Pins change where the quicker search starts, so it may miss the counts that it found before.
+  if design.sizes.size > max_sizes_for_full_search and unpinned is some(counts) {
+    if refit(design, solver, counts) is some(kept) and kept.misfits <= best.misfits { best = kept }
+  }
+
   chosen = List.filled_by(design.sizes.size, size => {
     List.filled_by(design.point_count(), point => best.counts[cell_at(design, size, point)])
   })
@@ -103,6 +119,16 @@ fn choose_parities(design: Design, solver: Solver) -> Candidate? {
     if from_even is none and not design.pins.is_empty() { return none }
     better_of(from_even, mix_parities(design, solver, 1))
   }
+}
+
+// Takes the counts that were chosen without the pins, and finds them again if they meet every pin.
+fn refit(design: Design, solver: Solver, counts: [List<Int>]) -> Candidate? {
+  proved require is_for(design, solver), Grading { counts }.is_complete(design)
+  claim if result is some(found) { found.is_solved(design, solver) }
+  claim not is_rival(design, Grading { counts }, worst_of(result))
+
+  if design.pins.any(pin => counts[pin.size][pin.point] != pin.stitches) { return none }
+  fit(design, solver, counts.map(sized => sized[0].floor_mod(2)), max_tolerance)
 }
 
 // Any number of even repeats is even, so a pattern's edge stitches may leave no choice.
