@@ -168,6 +168,17 @@ pub fn awkward_design(seed: u64) -> Design {
   piece
 }
 
+// Returns twelve sizes of a straight taper, with a point on each row, and a pattern that marks them
+// all. The first is 8 inches wide, and gains `gain` ten-thousandths of an inch on each row.
+pub fn traced_sleeve(row_count: Int, gain: Int, stitches: Int, edge_stitches: Int) -> Design {
+  piece = drawing(List.filled_by(12, size => List.filled_by(row_count + 1, row => {
+    (Inches.units(1250 * row), Inches.units(10_000 * (8 + size) + row * (gain + 30 * size)))
+  })))
+
+  pattern = pattern_of(stitches, edge_stitches, List.filled_by(row_count + 1, point => point))
+  Design { ..piece, gauge: Gauge { stitches_per_inch: 5, rows_per_inch: 8 }, patterns: [pattern] }
+}
+
 // Lists the same sizes in a random order, and renumbers the pins to suit.
 pub fn shuffled(piece: Design, seed: u64) -> Design {
   var rng = random.new(seed ^ 3), order = List.filled_by(piece.sizes.size, size => size)

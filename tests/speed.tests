@@ -7,7 +7,7 @@ import /src/samples { drawing, pattern_of }
 import /stitches { grade }
 import ./designs {
   crowded_design, fitted_design, knotted_design, made_to_measure, shuffled, tangled_design,
-  with_random_pins, with_rising_ledges, with_sample_pinned,
+  traced_sleeve, with_random_pins, with_rising_ledges, with_sample_pinned,
 }
 import ./refusals { refusal_of }
 
@@ -85,6 +85,16 @@ fn forty_sizes() -> List<List<Int>> {
     80,84,80,74 68,73,71,65 58,58,66,56 89,91,84,79 78,78,75,72 89,78,85,75 77,77,75,65 91,96,95,85
     """
   listed.words().map(size => size.split(',').filter_map(width => width.to_int()))
+}
+
+test "a sleeve in twelve sizes, with a point on each row, is graded quickly" {
+  var piece = traced_sleeve(160, 300, 3, 1)
+  max_step = each(1, 2)
+  for edit rule in piece.slopes { rule.max_step = max_step }
+  charts = tasks.isolated(limits: tasks.Limits { cpu: :total(5s) }, () => grade(piece))
+  for size, count in [52, 58, 64, 70, 76, 82, 88, 94, 103, 109, 115, 121] {
+    expect charts[size].rows.all(row => row.stitches == count)
+  }
 }
 
 fn ten_rectangles() -> Design {
