@@ -2,7 +2,7 @@
 
 import random
 import /src/design { Design, Gauge, Inches, Measurement, PerInch, Pin }
-import /src/patterns { Pattern }
+import /src/patterns { Pattern, Repeat }
 import /src/samples { drawing, pattern_of }
 import /src/shaping { SlopeRule }
 import /stitches { grade }
@@ -188,6 +188,20 @@ pub fn shuffled(piece: Design, seed: u64) -> Design {
     sizes: order.map(size => piece.sizes[size]),
     pins: piece.pins.map(pin => Pin { ..pin, size: order.find(pin.size) else pin.size }),
   }
+}
+
+// Returns `count` sizes like those of `design_with_sizes`, but the first has no width. Its error is
+// far the worst, so the lesser errors decide which of the others are odd.
+pub fn outsized_design(seed: u64, count: Int) -> Design {
+  var piece = design_with_sizes(seed, count, 2)
+  piece.patterns[0].repeat = Repeat { stitches: 1 + 2 * Int(seed % 3), edge_stitches: 12 }
+  for size, edit outline in piece.sizes {
+    for edit drawn in outline {
+      drawn.width = if size == 0 { 0 } else { drawn.width + 12 }
+    }
+  }
+
+  piece
 }
 
 // Adds from one to `most` pins. Most are near the count that the point has without them, so that

@@ -3,8 +3,11 @@
 import /src/chart { Chart }
 import /src/design { Design }
 import /stitches { grade }
-import ./designs { design_with_sizes, patterned_design, random_design, with_random_pins }
+import ./designs {
+  design_with_sizes, outsized_design, patterned_design, random_design, with_random_pins,
+}
 import ./model { fewest_allowed, fits_patterns }
+import ./no_pins { add_answer }
 
 test "no other counts have a smaller worst error" (seed: u64) {
   expect_best_fit(random_design(seed, 6, 2)) catch :too_steep(_, _, _, _)
@@ -59,6 +62,17 @@ test "nor do they with several patterns, and filler" (seed: u64) {
 
 test "nor do they with pins" (seed: u64) {
   expect_least_errors(with_random_pins(design_with_sizes(seed, 2, 1), seed, 2)) catch :bad_pin(_) {}
+}
+
+// The checksum was taken when every choice of odd and even sizes within the worst error was solved.
+test "up to twelve sizes keep their charts where many choices are as good, or nearly" {
+  var checksum = 0
+  for seed in u64(0)..100 {
+    piece = outsized_design(seed, 5 + Int(seed % 8))
+    checksum = add_answer(add_answer(checksum, piece), with_random_pins(piece, seed, 2))
+  }
+
+  expect checksum == 141_960_504
 }
 
 fn expect_least_errors(piece: Design) {

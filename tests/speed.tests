@@ -1,6 +1,7 @@
 // Checks that very wide, very finely drawn and awkwardly patterned pieces are quick too. A test
 // counts CPU time in steps, so the limit is the same on any machine.
 
+import random
 import tasks
 import /src/design { Design, Inches, Length, Pin }
 import /src/samples { drawing, pattern_of }
@@ -95,6 +96,17 @@ test "a sleeve in twelve sizes, with a point on each row, is graded quickly" {
   for size, count in [52, 58, 64, 70, 76, 82, 88, 94, 103, 109, 115, 121] {
     expect charts[size].rows.all(row => row.stitches == count)
   }
+}
+
+test "so is any such sleeve, whatever its taper, its odd repeat and the order of its sizes" (
+  seed: u64,
+) {
+  var rng = random.new(seed)
+  sleeve =
+    traced_sleeve(20 + rng.below(21), 100 + rng.below(900), 3 + 2 * rng.below(3), rng.below(3))
+  piece = shuffled(sleeve, seed)
+  charts = tasks.isolated(limits: tasks.Limits { cpu: :total(1s) }, () => grade(piece))
+  expect charts.size == 12
 }
 
 fn ten_rectangles() -> Design {
