@@ -3,16 +3,21 @@
 // Shaping is the same on both sides, so a size's counts are all odd or all even. That's its parity,
 // which is 1 or 0. Once each size has one, the solver finds the best counts.
 
-part backtracking, proofs/counts, proofs/best_fit, proofs/backtracking
+part backtracking, floors, proofs/counts, proofs/best_fit, proofs/backtracking, proofs/floors
 
 import ./bands { Band, max_stitches }
 import ./design { Design }
 import ./grading { Grading, can_grade, can_shape, has_no_counts, suits_point, suits_size }
 import ./patterns { Pattern }
-import ./solver { Cell, Limit, Rival, Solver, Tolerance, fit_within, max_tolerance, misfit_of }
+import ./solver {
+  Cell, Limit, Rival, Solver, Tolerance, are_allowed, fit_within, max_tolerance, misfit_of,
+}
 
 // Each size doubles the time that it takes to try every choice of parities.
 const max_sizes_for_full_search = 12
+
+// Finding the sizes' floors takes about three solves, which only pays in a longer search.
+const solves_before_floors = 8
 
 // A cell's position has to fit in a Size.
 const max_cells = 1 << 56
@@ -281,10 +286,12 @@ fn try_all_parities(design: Design, solver: Solver) -> Candidate? {
 
   order = search_order(design)
   var best: Candidate? = none, dead_ends = List<List<Int?>>()
+  var solves = 0, floors: List<Floor>? = none
   for bits in 0..(1 << design.sizes.size) {
     invariant if best is some(found) { found.is_solved(design, solver) and bits > 0 }
     invariant if best is none and bits > 0 { design.sizes.size > 0 }
     invariant every dead_end in dead_ends { is_dead_end(design, dead_end, worst_of(best)) }
+    invariant solves <= bits and if floors is some(known) { are_floors(design, known) }
     invariant every rival: Grading {
       not is_rival(design, rival, worst_of(best)) or parity_bits(rival, 0) >= bits
     }
@@ -293,14 +300,46 @@ fn try_all_parities(design: Design, solver: Solver) -> Candidate? {
     proof bits_give_parities(design, bits)
     if dead_ends.any(dead_end => leads_to(parities, dead_end)) { continue }
 
+    if floors is some(known)
+        and best is some(found)
+        and not could_outrank(design, known, parities, found) {
+      continue
+    }
+
     tolerance = if best is some(found) { found.misfits[0] + 1 } else { max_tolerance }
-    match fit(design, solver, parities, tolerance) {
-      some(found) => best = better_of(best, found)
-      none => dead_ends.push(find_dead_end(design, solver, parities, tolerance, order))
+    solved = fit(design, solver, parities, tolerance) else {
+      dead_ends.push(find_dead_end(design, solver, parities, tolerance, order))
+      continue
+    }
+
+    best = first_of(best, solved)
+    solves += 1
+    if solves == solves_before_floors {
+      known = list_floors(design, solver)
+
+      // These parities are often the best, and then the floors rule out all the others.
+      likely = known.map(floor => floor.better_parity())
+      if fit(design, solver, likely, tolerance) is some(found) { best = first_of(best, found) }
+      floors = known
     }
   }
 
   best
+}
+
+fn first_of(take best: Candidate?, take found: Candidate) -> Candidate {
+  if best is some(kept) and not outranks(found.misfits, found.parities, kept) {
+    kept
+  } else {
+    found
+  }
+}
+
+// The better fit comes first. In a tie, it's the one that's even in the last size where they
+// differ.
+fn outranks(misfits: [Int], parities: [Int], other: Candidate) -> Bool {
+  misfits < other.misfits
+    or (misfits == other.misfits and parities.reversed() < other.parities.reversed())
 }
 
 // Takes parities that have no counts within `tolerance`, and keeps just those of the sizes that are
@@ -438,21 +477,39 @@ fn fit(design: Design, solver: Solver, parities: [Int], tolerance: Tolerance) ->
   claim rules_out(design, parities, if result is some(found) { found.worst() } else { tolerance })
   claim result is not none or design.sizes.size > 0
 
+  cells = make_cells(design, parities)
+  proof solver_speaks_for_design(design, solver, parities, cells, tolerance)
+  counts = try solver.solve(cells, tolerance)
+  found = Candidate { parities, counts, misfits: list_misfits(cells, counts) }
+  proof solution_is_sound(design, solver, cells, found)
+  proof solution_is_best(design, solver, cells, found)
+  proof solution_is_settled(design, solver, cells, found)
+  found
+}
+
+// The worst comes first.
+fn list_misfits(cells: [Cell], counts: [Int]) -> List<Int> {
+  proved require are_allowed(cells, counts)
+
+  var misfits = List.filled_by(cells.size, at => cells[at].misfit(counts[at]))
+  misfits.sort_by_int(misfit => -misfit)
+  misfits
+}
+
+fn make_cells(design: Design, parities: [Int]) -> List<Cell> {
+  proved require cell_count(design) <= max_cells,
+    has_pinned_points(design),
+    are_parities(design, parities)
+  proved require every size in 0..design.sizes.size { design.has_every_point(size) }
+  claim are_cells_for(design, parities, result)
+
   points = design.point_count()
   var cells = List.filled_by(design.sizes.size * points, at => {
     make_cell(design, at / points, at % points, parities[at / points])
   })
 
   pin_cells(design, edit cells)
-  proof solver_speaks_for_design(design, solver, parities, cells, tolerance)
-  counts = try solver.solve(cells, tolerance)
-  var misfits = List.filled_by(cells.size, at => cells[at].misfit(counts[at]))
-  misfits.sort_by_int(misfit => -misfit)
-  found = Candidate { parities, counts, misfits }
-  proof solution_is_sound(design, solver, cells, found)
-  proof solution_is_best(design, solver, cells, found)
-  proof solution_is_settled(design, solver, cells, found)
-  found
+  cells
 }
 
 fn pin_cells(design: Design, edit cells: List<Cell>) {

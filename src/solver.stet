@@ -176,6 +176,26 @@ pub fn Solver.new(cell_count: Size, take limits: List<Limit>) -> Solver {
   Solver { limits, limits_on, is_tied_to_next }
 }
 
+// Returns a solver for just the cells from `first` to `last`, as if there were no others.
+pub fn Solver.between(self, first: Size, last: Size) -> Solver {
+  proved require first <= last < @cell_count()
+  claim result.cell_count() == last - first + 1
+  claim every limit in result.limits {
+    any whole in @limits {
+      whole.cell == limit.cell + first
+        and whole.other == limit.other + first
+        and whole.slack == limit.slack
+    }
+  }
+
+  within = @limits.filter(limit => first <= limit.cell <= last and first <= limit.other <= last)
+  Solver.new(last - first + 1, within.map(limit => Limit {
+    ..limit,
+    cell: limit.cell - first,
+    other: limit.other - first,
+  }))
+}
+
 // Returns the lowest counts that meet the limits with every misfit below `tolerance`, if any do.
 pub fn Solver.find_lowest(self, cells: [Cell], tolerance: Tolerance) -> List<Int>? {
   proved require cells.size == @cell_count()
