@@ -101,8 +101,27 @@ export fn grade(piece: Design) -> List<Chart> fails Problem {
   proof one_pattern_has_counts(unpinned)
   var point_counts = choose_counts(unpinned, point_rows) else fail find_clash(unpinned, point_rows)
   if not piece.pins.is_empty() {
+    proof pins_are_the_only_difference(piece, unpinned, Grading { counts: point_counts })
     point_counts = choose_counts(piece, point_rows, point_counts)
       else fail :bad_pin(find_bad_pin(piece, point_rows))
+  }
+
+  proof rows_suit_heights(piece, point_rows)
+  make_charts(piece, point_rows, point_counts)
+}
+
+fn make_charts(piece: Design, point_rows: [List<Int>], point_counts: [List<Int>]) -> List<Chart> {
+  proved require piece.is_acceptable(), piece.are_placed(point_rows)
+  proved require Grading { counts: point_counts }.keeps_rules(piece)
+  claim grading_of(result).counts == point_counts
+  claim every size, graded in result { is_knittable(piece, size, graded) }
+  claim every size, graded in result { keeps_ledges(piece, size, graded) }
+  claim every size, graded in result {
+    every point, knitted in graded.points {
+      knitted.row == point_rows[size][point]
+        and knitted.stitches == point_counts[size][point]
+        and are_laid_out(knitted.layouts, piece.patterns, point, knitted.stitches)
+    }
   }
 
   charts = List.filled_by(piece.sizes.size, size => {
@@ -110,8 +129,6 @@ export fn grade(piece: Design) -> List<Chart> fails Problem {
   })
 
   prove every size, counts in point_counts { grading_of(charts).counts[size] == counts }
-  prove grading_of(charts).counts == point_counts
-  proof rows_suit_heights(piece, point_rows)
   charts
 }
 
@@ -209,6 +226,11 @@ spec fn keeps_ledges(piece: Design, size: Int, graded: Chart) -> Bool {
       }
     }
   }
+}
+
+proof fn pins_are_the_only_difference(piece: Design, unpinned: Design, graded: Grading) {
+  require Design { ..unpinned, pins: piece.pins } == piece, graded.keeps_rules(unpinned)
+  claim graded.keeps_rules(piece) == graded.keeps_pins(piece)
 }
 
 proof fn rows_suit_heights(piece: Design, point_rows: [List<Int>]) {

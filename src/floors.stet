@@ -18,26 +18,35 @@ fn list_floors(design: Design, solver: Solver) -> List<Floor> {
 
   even = make_cells(design, List.filled(design.sizes.size, 0))
   odd = make_cells(design, List.filled(design.sizes.size, 1))
-  List.filled_by(design.sizes.size, size => Floor {
-    even: fit_alone(design, solver, even, size),
-    odd: fit_alone(design, solver, odd, size),
+  List.filled_by(design.sizes.size, size => {
+    (first, last) = (cell_at(design, size, 0), cell_at(design, size, design.slopes.size))
+    alone = solver.between(first, last)
+    floor = Floor {
+      even: least_misfits(alone, even[first..last + 1]),
+      odd: least_misfits(alone, odd[first..last + 1]),
+    }
+
+    proof solver_speaks_for_size(
+      design,
+      solver,
+      alone,
+      size,
+      0,
+      even[first..last + 1],
+      floor.even[0],
+    )
+    proof solver_speaks_for_size(design, solver, alone, size, 1, odd[first..last + 1], floor.odd[0])
+    floor
   })
 }
 
-// Takes the cells of all the sizes, and returns the least misfits of one, with the worst first.
-fn fit_alone(design: Design, solver: Solver, cells: [Cell], size: Size) -> List<Int> {
-  proved require is_for(design, solver), cells.size == cell_count(design), size < design.sizes.size
-  claim result.size > 0
-  claim every parity in 0..2 {
-    if are_cells_of_size(design, size, parity, cells) { is_floor(design, size, parity, result[0]) }
-  }
-
-  (first, last) = (cell_at(design, size, 0), cell_at(design, size, design.slopes.size))
-  (alone, own) = (solver.between(first, last), cells[first..last + 1])
+fn least_misfits(solver: Solver, cells: [Cell]) -> List<Int> {
+  proved require cells.size == solver.cell_count(), cells.size > 0
+  claim result.size > 0 and solver.rules_out(cells, result[0])
 
   // Any counts at all fit better than none.
-  counts = alone.solve(own, max_tolerance) else return [max_tolerance]
-  list_misfits(own, counts)
+  counts = solver.solve(cells, max_tolerance) else return [max_tolerance]
+  list_misfits(cells, counts)
 }
 
 // Returns false if the floors show that counts with these parities can't come before `best`.
@@ -47,11 +56,15 @@ fn could_outrank(design: Design, floors: [Floor], parities: [Int], best: Candida
 
   // The worst misfits usually decide it, and are far quicker to compare than all of them.
   var worst = 0
-  for size, floor in floors { worst = max(worst, floor.misfits(parities[size])[0]) }
+  for size, floor in floors {
+    invariant rules_out(design, parities, worst)
+
+    worst = max(worst, floor.misfits(parities[size])[0])
+  }
+
   if worst != best.misfits[0] { return worst < best.misfits[0] }
 
   var misfits = List<Int>()
   for size, floor in floors { misfits.extend(floor.misfits(parities[size])) }
-  misfits.sort_by_int(misfit => -misfit)
-  outranks(misfits, parities, best)
+  outranks(misfits.sorted().reversed(), parities, best)
 }

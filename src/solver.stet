@@ -117,6 +117,17 @@ pub spec fn Solver.accepts(self, cells: [Cell], counts: [Int]) -> Bool {
   are_allowed(cells, counts) and every limit in @limits { limit.is_met(counts) }
 }
 
+// Each limit is one of the whole's, whose cell at `first` is this one's first.
+pub spec fn Solver.is_part_of(self, whole: Solver, first: Int) -> Bool {
+  every limit in @limits {
+    max(limit.cell, limit.other) < @cell_count() and any same in whole.limits {
+      same.cell == first + limit.cell
+        and same.other == first + limit.other
+        and same.slack == limit.slack
+    }
+  }
+}
+
 // Any other counts, to compare with those that the solver finds.
 pub spec data Rival { counts: List<Int> }
 
@@ -179,14 +190,7 @@ pub fn Solver.new(cell_count: Size, take limits: List<Limit>) -> Solver {
 // Returns a solver for just the cells from `first` to `last`, as if there were no others.
 pub fn Solver.between(self, first: Size, last: Size) -> Solver {
   proved require first <= last < @cell_count()
-  claim result.cell_count() == last - first + 1
-  claim every limit in result.limits {
-    any whole in @limits {
-      whole.cell == limit.cell + first
-        and whole.other == limit.other + first
-        and whole.slack == limit.slack
-    }
-  }
+  claim result.cell_count() == last - first + 1 and result.is_part_of(self, first)
 
   within = @limits.filter(limit => first <= limit.cell <= last and first <= limit.other <= last)
   Solver.new(last - first + 1, within.map(limit => Limit {

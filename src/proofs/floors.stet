@@ -15,8 +15,41 @@ spec fn are_floors(design: Design, floors: [Floor]) -> Bool {
   }
 }
 
-spec fn are_cells_of_size(design: Design, size: Int, parity: Int, cells: [Cell]) -> Bool {
-  cells.size == cell_count(design) and every at, cell in cells {
-    if size_at(design, at) == size { is_pinned_cell_for(design, at, parity, cell) }
+proof fn solver_speaks_for_size(
+  design: Design,
+  solver: Solver,
+  alone: Solver,
+  size: Int,
+  parity: Int,
+  cells: [Cell],
+  tolerance: Int,
+) {
+  require is_for(design, solver),
+    0 <= size < design.sizes.size,
+    cells.size == design.slopes.size + 1
+  require alone.is_part_of(solver, place(design, size, 0)), alone.cell_count() == cells.size
+  require every point, cell in cells {
+    is_pinned_cell_for(design, place(design, size, point), parity, cell)
+  }
+
+  require alone.rules_out(cells, tolerance)
+  claim is_floor(design, size, parity, tolerance)
+
+  prove every rival: Grading {
+    if is_rival(design, rival, tolerance) and rival.parity(size) == parity {
+      not alone.rules_out(cells, tolerance)
+    }
+  } by {
+    spec own = Rival { counts: rival.counts[size] }
+    prove every point, count in own.counts {
+      count == flatten(design, rival).counts[place(design, size, point)]
+    }
+
+    prove every point, cell in cells { cell.allows(own.counts[point]) } by {
+      parity_is_kept(design, size, own.counts, point)
+    }
+
+    prove every limit in alone.limits { limit.is_met(own.counts) }
+    prove alone.accepts(cells, own.counts) and fit_within(cells, own.counts, tolerance)
   }
 }
