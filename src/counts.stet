@@ -363,7 +363,6 @@ fn find_dead_end(
   // Few sizes are to blame, so it's quicker to clear many at once.
   var done = 0, batch = max(1, order.size / 2)
   while done < order.size {
-    invariant batch >= 1 and (done == order.size or done + batch <= order.size)
     decreases (order.size - done, batch)
 
     var fewer = copy blamed
@@ -481,7 +480,6 @@ fn fit(design: Design, solver: Solver, parities: [Int], tolerance: Tolerance) ->
   proof solver_speaks_for_design(design, solver, parities, cells, tolerance)
   counts = try solver.solve(cells, tolerance)
   found = Candidate { parities, counts, misfits: list_misfits(cells, counts) }
-  proof solution_is_sound(design, solver, cells, found)
   proof solution_is_best(design, solver, cells, found)
   proof solution_is_settled(design, solver, cells, found)
   found

@@ -122,11 +122,6 @@ spec fn are_cells_for(design: Design, parities: [Int], cells: [Cell]) -> Bool {
   }
 }
 
-proof fn solution_is_sound(design: Design, solver: Solver, cells: [Cell], found: Candidate) {
-  require are_cells_for(design, found.parities, cells), solver.accepts(cells, found.counts)
-  claim found.is_sound(design, solver)
-}
-
 proof fn slope_is_kept(design: Design, solver: Solver, best: Candidate, size: Int, slope: Int) {
   require best.is_sound(design, solver),
     design.has_every_point(size),

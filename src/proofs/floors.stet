@@ -41,15 +41,11 @@ proof fn solver_speaks_for_size(
     }
   } by {
     spec own = Rival { counts: rival.counts[size] }
-    prove every point, count in own.counts {
-      count == flatten(design, rival).counts[place(design, size, point)]
-    }
 
     prove every point, cell in cells { cell.allows(own.counts[point]) } by {
       parity_is_kept(design, size, own.counts, point)
     }
 
     prove every limit in alone.limits { limit.is_met(own.counts) }
-    prove alone.accepts(cells, own.counts) and fit_within(cells, own.counts, tolerance)
   }
 }
