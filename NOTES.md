@@ -9,7 +9,12 @@ Settled by the owner:
 - The marked rows are measuring points, the same in every size.
 - A piece isn't refused for being taller than drawn, and there's no default limit on memory.
   README.md's advice is enough.
-- Over twelve sizes, the quicker search is enough.
+- Over twelve sizes, the quicker search is enough, even where it gives `SizesClash` and a mix of odd
+  and even sizes would do.
+- Adding points along an outline can get it refused as too steep. README.md says so, and suggests
+  fewer points.
+- The fewest edge stitches hold on every row, even at a tip that no pattern marks, and even against a
+  pin. README.md says that a pattern of 1+0 that marks nothing lifts that floor.
 - A ledge that's traced in small changes is refused if it's exactly level (rule 21). One that rises
   at all can still be flattened, and README.md gives that limit.
 - Patterns that only agree far from the drawing are still graded. How far is too far depends on the
@@ -68,7 +73,6 @@ Settled by the owner:
   if its change is small and doesn't wait.
 - A design with no sizes gives no charts, even if its patterns could never agree. One with no slopes
   gives only cast-ons.
-- A pattern that marks no point still counts toward the fewest edge stitches.
 - If a design has several problems, only the first is reported. The marked points are checked first,
   pattern by pattern, and then each size in turn: its count of points, its cast-on, its heights, its
   slopes, its runs and its ledges. Then come clashes, and last of all pins.

@@ -127,6 +127,9 @@ fn main() -> Result<(), Box<dyn std::error::Error>> {
   edge stitches, plus *filler*: equally many plain stitches at each side, up to `max_filler`. Filler
   may differ between sizes and between points, and is used freely if it gives a better width. A
   design may have no patterns.
+- **Every row keeps the fewest edge stitches that any pattern has,** even at a tip that no pattern
+  marks, and even against a pin. To lift that floor, add a pattern of 1+0 (a repeat of one stitch,
+  with no edge stitches) that marks nothing.
 - **A point's `layouts`** have one `Layout` for each pattern that marks it, in the patterns' order.
   Its `filler` is for one side. Where several layouts fit, it's the one with the most repeats.
 - **The counts are chosen for all sizes together,** to make the worst error in width as small as the
@@ -148,6 +151,9 @@ fn main() -> Result<(), Box<dyn std::error::Error>> {
   change in that direction from end to end, rounded down once, and `possible` is what the rows can
   shape on just the slopes that are drawn in that direction. It names the run where `needed` exceeds
   `possible` by most. Of those that tie, it takes the one that ends lowest, and then the shortest.
+- **Adding points along an outline can get it refused as too steep,** even along a straight line that
+  could be knitted exactly, since each slope has only the permitted rows between its own two points.
+  If that happens, try fewer points.
 - **Patterns may clash,** and leave no counts. That's checked after every size's runs and ledges.
   `PatternsClash` names the first size that can't be graded even alone, and the lowest `point` for
   which points 0 to `point` can't all be given counts. Otherwise `SizesClash` says that the sizes
@@ -168,9 +174,19 @@ after it, and a change of width may wait a whole `period` of rows, so a short de
 periods can ask for gigabytes.
 
 A design with pins is graded without them first, and usually takes two to ten times as long in all.
-With over twelve sizes that cross, the search for counts that suit the pins can take far longer, and
-at worst doubles with each size. A hundred sizes within a few stitches of each other went from 0.02
-seconds to 9. If designs come from strangers, limit the call:
+Two searches can still be slow, and at worst double with each size:
+
+- **Up to twelve sizes with many points, where sizes push each other off their own best counts.**
+  The search for the best fit skips the choices of odd and even sizes that would be worse even with
+  each size graded alone, and may have to try all the rest. A sleeve in twelve sizes, with an odd
+  repeat on each of its 161 rows, takes under a second. But with a pin that pushes one wider size
+  along it took 13 seconds, and with a pin that pushes two, 77. An even repeat that marks a point
+  leaves only one choice, and so no search.
+- **Over twelve sizes that cross, with pins.** The search for counts that suit the pins has to be
+  complete. With two odd repeats, forty made-to-measure sizes usually take about a tenth of a
+  second. The slowest of 800 took 3 seconds, and the slowest of 60 with a hundred sizes took 6.
+
+If designs come from strangers, limit the call:
 
 ```rust
 use std::time::Duration;
@@ -253,10 +269,13 @@ The proofs stop here:
 - That ten sizes are graded quickly, even if they cross and are a million stitches wide, and so are
   thousands of points that share a few rows.
 - That ten sizes with three patterns are graded or refused quickly.
-- That pins are met or refused quickly, on twenty sizes that cross, or on 40,000 points. Those tests
-  have no patterns. With two patterns, forty sizes that cross have taken nearly three minutes.
+- That a sleeve in twelve sizes, with a point on each row, is graded quickly.
+- That pins are met or refused quickly, on forty sizes that cross and have two patterns, or on 40,000
+  points.
 - That a design with one pattern and no filler gets the same answers as it did when a design had
-  only one repeat, and one with no pins the same as before there were pins.
+  only one repeat, and one with no pins the same as before there were pins. That leaves out a ledge
+  that's too fine, and the counts of over twelve sizes, unless each is wider than the one before at
+  every point.
 - The wording of each `Problem`.
 - The Rust caller, and passing values to and from Rust. The ranges of its numbers are checked on
   every call.
@@ -271,6 +290,7 @@ The proofs stop here:
 | src/patterns.stet | The counts that fit a pattern, and their layouts |
 | src/grading.stet | What the counts have to meet, what makes them the best, and what a clash or a bad pin is |
 | src/counts.stet, src/solver.stet | The choice of counts at the measuring points |
+| src/floors.stet | How well each size fits alone, which shortens the search for the best fit |
 | src/backtracking.stet | The search for odd and even sizes that suit the pins |
 | src/bands.stet | Rounding to a count that fits several patterns |
 | src/clashes.stet | The search for the size and the point of a clash |

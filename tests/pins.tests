@@ -69,6 +69,15 @@ test "a pin can't break a repeat, lose the edge stitches or put the sizes out of
   expect grade(pinned(edged, [(0, 0, 5)])) fails :bad_pin(0)
 }
 
+test "a hem's edge stitches hold at the tip, even against a pin, until a pattern of 1+0 lifts them" {
+  var piece = piece_of([[(0, 17), (12, 0.6)]], [pattern_of(12, 13, [0])])
+  expect counts_of(piece) == [[85, 13]]
+  expect grade(pinned(piece, [(0, 1, 3)])) fails :bad_pin(0)
+
+  piece.patterns.push(pattern_of(1, 0, []))
+  expect counts_of(piece) == [[85, 3]] and counts_of(pinned(piece, [(0, 1, 3)])) == [[85, 3]]
+}
+
 test "a pin that breaks a rule is named before a later one for a missing size" {
   expect grade(pinned(three_ribs(), [(0, 0, 82), (1, 0, 100), (3, 0, 98)])) fails :bad_pin(1)
 }

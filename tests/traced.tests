@@ -45,6 +45,23 @@ test "a line that's too steep is refused, whether it's one slope or twenty" {
   expect grade(line(20, 0.25, -0.75)) fails :run_too_steep(0, 0, 19, 37, 20)
 }
 
+test "a line that can be knitted exactly may be refused once points are added along it" {
+  slope_count = each(1, 10)
+  var piece = traced(List.filled_by(slope_count + 1, point => {
+    (
+      Inches.units(60_000 * point / slope_count),
+      Inches.units(300_000 - 260_000 * point / slope_count),
+    )
+  }))
+
+  for edit rule in piece.slopes { rule.max_step = 3 }
+  if slope_count == 1 {
+    expect counts_of(piece) == [[150, 20]]
+  } else {
+    expect grade(piece) fails :run_too_steep(0, _, _, _, _)
+  }
+}
+
 test "a run's change is rounded down once" {
   expect grade(traced([(0, 20), (0.25, 19.4), (0.5, 18.8)])) fails :run_too_steep(0, 0, 1, 3, 2)
 
