@@ -1,12 +1,15 @@
 // Helpers that make small designs for tests.
 
-import ./design { Design, Gauge, Length, Measurement }
+import ./design { Design, Gauge, Length, Measurement, Pin }
 import ./patterns { Pattern, Repeat }
 import ./shaping { SlopeRule }
 
-// Takes each size's heights and widths. The gauge is one stitch and one row to the inch, and each
-// odd row may shape one stitch at each side.
-pub fn drawing(sizes: [List<(Length, Length)>]) -> Design {
+// One size's heights and widths, in inches.
+pub type Outline = List<(Length, Length)>
+
+// The gauge is one stitch and one row to the inch, and each odd row may shape one stitch at each
+// side.
+pub fn drawing(sizes: [Outline]) -> Design {
   Design {
     gauge: Gauge { stitches_per_inch: 1, rows_per_inch: 1 },
     patterns: [],
@@ -16,6 +19,11 @@ pub fn drawing(sizes: [List<(Length, Length)>]) -> Design {
   }
 }
 
+// Like `drawing`, but the gauge is 5 stitches and 8 rows to the inch.
+pub fn piece_of(sizes: [Outline], patterns: [Pattern] = []) -> Design {
+  Design { ..drawing(sizes), gauge: Gauge { stitches_per_inch: 5, rows_per_inch: 8 }, patterns }
+}
+
 pub fn pattern_of(
   stitches: Int,
   edge_stitches: Int,
@@ -23,4 +31,9 @@ pub fn pattern_of(
   max_filler: Int = 0,
 ) -> Pattern {
   Pattern { repeat: Repeat { stitches, edge_stitches }, max_filler, marked_points }
+}
+
+// Takes each pin's size, point and stitches.
+pub fn pinned(piece: Design, pins: [(Int, Int, Int)]) -> Design {
+  Design { ..piece, pins: pins.map(((size, point, stitches)) => Pin { size, point, stitches }) }
 }

@@ -3,10 +3,9 @@
 
 import /src/design { Design, Pin, Problem }
 import /stitches { grade }
+import ./answers { refusal_of }
 import ./designs { close_design, knotted_design, patterned_design, with_random_pins }
-import ./fit { distance, worst_distance }
-import ./model { fewest_allowed, fits_patterns }
-import ./refusals { refusal_of }
+import ./plain_rules { distance, fewest_allowed, fits_patterns, worst_distance }
 
 // This is 2,000 stitches. Such small patterns agree well within it, or else never.
 const any_distance = 2000 * 100_000_000

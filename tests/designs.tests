@@ -3,7 +3,7 @@
 import random
 import /src/design { Design, Gauge, Inches, Measurement, PerInch, Pin }
 import /src/patterns { Pattern, Repeat }
-import /src/samples { drawing, pattern_of }
+import /src/samples { Outline, drawing, pattern_of, piece_of }
 import /src/shaping { SlopeRule }
 import /stitches { grade }
 
@@ -171,12 +171,12 @@ pub fn awkward_design(seed: u64) -> Design {
 // Returns twelve sizes of a straight taper, with a point on each row, and a pattern that marks them
 // all. The first is 8 inches wide, and gains `gain` ten-thousandths of an inch on each row.
 pub fn traced_sleeve(row_count: Int, gain: Int, stitches: Int, edge_stitches: Int) -> Design {
-  piece = drawing(List.filled_by(12, size => List.filled_by(row_count + 1, row => {
+  sizes: List<Outline> = List.filled_by(12, size => List.filled_by(row_count + 1, row => {
     (Inches.units(1250 * row), Inches.units(10_000 * (8 + size) + row * (gain + 30 * size)))
-  })))
+  }))
 
   pattern = pattern_of(stitches, edge_stitches, List.filled_by(row_count + 1, point => point))
-  Design { ..piece, gauge: Gauge { stitches_per_inch: 5, rows_per_inch: 8 }, patterns: [pattern] }
+  piece_of(sizes, [pattern])
 }
 
 // Lists the same sizes in a random order, and renumbers the pins to suit.

@@ -3,11 +3,11 @@
 import /src/chart { Chart }
 import /src/design { Design }
 import /stitches { grade }
+import ./answers { Checksum, answer_of }
 import ./designs {
   design_with_sizes, outsized_design, patterned_design, random_design, with_random_pins,
 }
-import ./model { fewest_allowed, fits_patterns }
-import ./no_pins { add_answer }
+import ./plain_rules { distance, fewest_allowed, fits_patterns, worst_distance }
 
 test "no other counts have a smaller worst error" (seed: u64) {
   expect_best_fit(random_design(seed, 6, 2)) catch :too_steep(_, _, _, _)
@@ -66,13 +66,14 @@ test "nor do they with pins" (seed: u64) {
 
 // The checksum was taken when every choice of odd and even sizes within the worst error was solved.
 test "up to twelve sizes keep their charts where many choices are as good, or nearly" {
-  var checksum = 0
+  var checksum = Checksum()
   for seed in u64(0)..100 {
     piece = outsized_design(seed, 5 + Int(seed % 8))
-    checksum = add_answer(add_answer(checksum, piece), with_random_pins(piece, seed, 2))
+    checksum.add(answer_of(piece))
+    checksum.add(answer_of(with_random_pins(piece, seed, 2)))
   }
 
-  expect checksum == 141_960_504
+  expect checksum.value == 141_960_504
 }
 
 fn expect_least_errors(piece: Design) {
@@ -100,23 +101,6 @@ fn expect_best_fit(piece: Design) {
   worst = worst_distance(piece, charts)
   expect can_pick(piece, list_choices(piece, charts, worst + 1))
   expect not can_pick(piece, list_choices(piece, charts, worst))
-}
-
-pub fn worst_distance(piece: Design, charts: [Chart]) -> Int {
-  var worst = 0
-  for size, graded in charts {
-    for point, knitted in graded.points {
-      worst = max(worst, distance(piece, size, point, knitted.stitches))
-    }
-  }
-
-  worst
-}
-
-// Returns how far a count is from the drawing, in hundred-millionths of a stitch.
-pub fn distance(piece: Design, size: Int, point: Int, count: Int) -> Int {
-  drawn = piece.sizes[size][point].width.units * piece.gauge.stitches_per_inch.units
-  (count * 100_000_000 - drawn).abs()
 }
 
 // The ways to knit one size, each of which has a count for every point.

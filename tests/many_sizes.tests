@@ -4,11 +4,11 @@ import random
 import /src/design { Design, Inches, Pin }
 import /src/samples { pattern_of }
 import /stitches { grade }
+import ./answers { Checksum, answer_of, worst_error }
 import ./designs {
   awkward_design, knotted_design, patterned_design, shuffled, tapers, with_random_pins,
 }
-import ./fit { worst_distance }
-import ./no_pins { add_answer }
+import ./plain_rules { worst_distance }
 
 test "thirteen sizes fit as well in reverse" {
   var widths: List<(Int, Int)> = [(76, 77), (88, 96), (74, 73), (81, 79)]
@@ -44,7 +44,7 @@ fn expect_any_order(unpinned: Design, seed: u64) {
 
 // The checksum was taken when the search took the sizes as they were listed.
 test "sizes that are each wider than the one before, at every point, keep their charts" {
-  var checksum = 0
+  var checksum = Checksum()
   for seed in u64(0)..200 {
     var piece = awkward_design(seed)
     for point in 0..=1 {
@@ -52,10 +52,10 @@ test "sizes that are each wider than the one before, at every point, keep their 
       for size, width in widths { piece.sizes[size][point].width = width + Inches.units(size) }
     }
 
-    checksum = add_answer(checksum, piece)
+    checksum.add(answer_of(piece))
   }
 
-  expect checksum == 646_733_999
+  expect checksum.value == 646_733_999
 }
 
 test "pinning the cast-on that one of fourteen sizes was given spoils no other" {
@@ -84,10 +84,4 @@ fn expect_no_harm(unpinned: Design, seed: u64) {
 
   piece = Design { ..unpinned, pins }
   expect worst_distance(piece, grade(piece)) <= worst_distance(piece, charts)
-}
-
-// Returns none if the design is refused.
-fn worst_error(piece: Design) -> Inches? {
-  charts = grade(piece) catch _ { return none }
-  charts.flat_map(graded => graded.points.map(point => point.width_error.abs())).max()
 }

@@ -3,13 +3,14 @@
 
 import /src/chart { Chart }
 import /src/design { Design, Inches, Measurement, PerInch }
-import /src/patterns { Layout, Pattern }
-import /src/shaping { Rhythm, SlopeRule }
+import /src/patterns { Layout }
+import /src/shaping { Rhythm }
 import /stitches { grade }
 import ./designs {
   extreme_design, extreme_patterned_design, patterned_design, random_design, traced_design,
   with_random_pins, with_rising_ledges,
 }
+import ./plain_rules { fewest_allowed, try_fillers }
 
 test "the charts keep every rule" (seed: u64) { expect_rules_kept(random_design(seed, 16, 4)) }
 
@@ -131,28 +132,6 @@ fn expect_true_points(piece: Design, outline: [Measurement], graded: Chart) {
 
 fn measures(count: Int, per_inch: PerInch, length: Inches) -> Bool {
   (F64(count) * 1e8 / F64(per_inch.units) - F64(length.units)).abs() <= 0.5
-}
-
-pub fn fewest_allowed(piece: Design) -> Int {
-  max(1, piece.patterns.map(pattern => Int(pattern.repeat.edge_stitches)).min() else 0)
-}
-
-pub fn fits_patterns(piece: Design, point: Int, count: Int) -> Bool {
-  piece.patterns.all(
-    pattern => not pattern.marked_points.has(point) or try_fillers(0, pattern, count) is not none
-  )
-}
-
-// The least filler leaves room for the most repeats.
-fn try_fillers(position: Size, pattern: Pattern, count: Int) -> Layout? {
-  for filler in 0..=pattern.max_filler {
-    inside = count - pattern.repeat.edge_stitches - 2 * filler
-    if inside > 0 and inside % pattern.repeat.stitches == 0 {
-      return Layout { pattern: position, repeats: inside / pattern.repeat.stitches, filler }
-    }
-  }
-
-  none
 }
 
 test "most generated designs are graded, and not refused" {

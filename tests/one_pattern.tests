@@ -3,22 +3,22 @@
 
 import /src/design { Design, Inches }
 import /stitches { grade }
+import ./answers { Checksum, refusal_of }
 import ./designs { extreme_design, random_design, traced_design, with_rising_ledges }
-import ./refusals { refusal_of }
 
 test "one pattern with no filler keeps its rows, rhythms, errors and refusals" {
-  var checksum = 0
+  var checksum = Checksum()
   for seed in u64(0)..200 {
     for piece in [
       random_design(seed, 16, 4),
       extreme_design(seed, 16, 4, 200),
       traced_design(seed, 6),
     ] {
-      for byte in describe(piece).bytes { checksum = (checksum * 257 + Int(byte)) % 1_000_000_007 }
+      checksum.add(describe(piece))
     }
   }
 
-  expect checksum == 34_480_250
+  expect checksum.value == 34_480_250
 }
 
 // A ledge that's too fine wasn't refused then, and gets the answer that it had if it rises a

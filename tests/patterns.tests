@@ -1,10 +1,9 @@
 // Checks pieces with several patterns, or with filler, on worked examples.
 
-import /src/design { Design, Gauge, Inches, Length }
-import /src/patterns { Pattern }
-import /src/samples { drawing, pattern_of }
+import /src/design { Design, Inches }
+import /src/samples { Outline, pattern_of, piece_of }
 import /stitches { grade }
-import ./refusals { refusal_of }
+import ./answers { counts_of, layouts_of, refusal_of }
 
 test "filler gives each of ten sizes its own width in a large lace" {
   expect counts_of(ten_laces(4)).map(counts => counts[0])
@@ -81,8 +80,8 @@ test "a tip keeps the fewest edge stitches that any pattern has" {
   piece = piece_of([tip], [pattern_of(6, 9, [0]), pattern_of(2, 3, [0])])
   expect counts_of(piece) == [[45, 3]] and layouts_of(piece) == [[[(0, 6, 0), (1, 21, 0)], []]]
   expect counts_of(piece_of([tip], [pattern_of(6, 9, [0]), pattern_of(2, 4, [])])) == [[45, 5]]
-  expect counts_of(piece_of([tip], [])) == [[45, 1]]
-  expect layouts_of(piece_of([tip], [])) == [[[], []]]
+  expect counts_of(piece_of([tip])) == [[45, 1]]
+  expect layouts_of(piece_of([tip])) == [[[], []]]
 }
 
 test "patterns that first agree at five million stitches are graded, but none beyond that" {
@@ -95,13 +94,6 @@ test "patterns that first agree at five million stitches are graded, but none be
 test "patterns can't clash if there are no sizes" {
   piece = piece_of([[(0, 9)]], [pattern_of(4, 0, [0]), pattern_of(4, 1, [0])])
   expect grade(Design { ..piece, sizes: [] }).is_empty()
-}
-
-pub type Outline = List<(Length, Length)>
-
-// The gauge is 5 stitches and 8 rows to the inch.
-pub fn piece_of(sizes: [Outline], patterns: [Pattern]) -> Design {
-  Design { ..drawing(sizes), gauge: Gauge { stitches_per_inch: 5, rows_per_inch: 8 }, patterns }
 }
 
 // The sizes are rectangles, from 17 to 35 inches wide.
@@ -119,15 +111,4 @@ fn rib_under_cable(sizes: [Outline]) -> Design {
   var piece = piece_of(sizes, [pattern_of(4, 2, [0, 1]), pattern_of(8, 0, [2])])
   for edit rule in piece.slopes { rule.max_step = 3 }
   piece
-}
-
-pub fn counts_of(piece: Design) -> List<List<Int>> {
-  grade(piece).map(graded => graded.points.map(point => point.stitches))
-}
-
-// Gives each layout's pattern, repeats and filler, by size and then by point.
-pub fn layouts_of(piece: Design) -> List<List<List<(Int, Int, Int)>>> {
-  grade(piece).map(graded => graded.points.map(point => {
-    point.layouts.map(layout => (Int(layout.pattern), layout.repeats, layout.filler))
-  }))
 }

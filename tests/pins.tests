@@ -1,10 +1,10 @@
 // Checks pinned counts on worked examples.
 
-import /src/design { Design, Inches, Pin, Problem }
-import /src/samples { pattern_of }
+import /src/design { Design, Inches, Problem }
+import /src/samples { Outline, pattern_of, piece_of, pinned }
 import /src/shaping { Rhythm }
 import /stitches { grade }
-import ./patterns { Outline, counts_of, layouts_of, piece_of }
+import ./answers { counts_of, layouts_of }
 
 test "a pin sets its count, and the errors are still measured from the drawing" {
   expect counts_of(sleeve()) == [[40, 60]]
@@ -83,7 +83,7 @@ test "a pin that breaks a rule is named before a later one for a missing size" {
 }
 
 test "a design that's refused without its pins gets the same refusal with them" {
-  steep = piece_of([[(0, 8), (1, 12)]], [])
+  steep = piece_of([[(0, 8), (1, 12)]])
   expect grade(steep) fails :too_steep(0, 0, 10, 4)
   expect grade(pinned(steep, [(0, 2, 60)])) fails :too_steep(0, 0, 10, 4)
 
@@ -93,7 +93,7 @@ test "a design that's refused without its pins gets the same refusal with them" 
 
 test "over twelve sizes may have some pins that are odd, and some that are even" {
   sizes: List<Outline> = List.filled_by(13, size => [(0, Inches.units(10_000 * (10 + size)))])
-  expect counts_of(pinned(piece_of(sizes, []), [(2, 0, 61), (5, 0, 74)])).map(counts => counts[0])
+  expect counts_of(pinned(piece_of(sizes), [(2, 0, 61), (5, 0, 74)])).map(counts => counts[0])
     == [50, 55, 61, 65, 70, 74, 80, 85, 90, 95, 100, 105, 110]
 }
 
@@ -105,12 +105,7 @@ test "so they may where each pin holds another size to its count, and the rest s
   expect grade(pinned(pairs, [(0, 2, 51), (39, 2, 240), (38, 2, 241)])) fails :bad_pin(2)
 }
 
-// Takes each pin's size, point and stitches.
-fn pinned(piece: Design, pins: [(Int, Int, Int)]) -> Design {
-  Design { ..piece, pins: pins.map(((size, point, stitches)) => Pin { size, point, stitches }) }
-}
-
-fn sleeve() -> Design { piece_of([[(0, 8), (10, 12)]], []) }
+fn sleeve() -> Design { piece_of([[(0, 8), (10, 12)]]) }
 
 // The sizes of a pair cross on a slope that has no rows, so they have to end on the same count.
 fn twenty_pairs(fewest_stitches: Int) -> Design {
@@ -119,7 +114,7 @@ fn twenty_pairs(fewest_stitches: Int) -> Design {
     [-2, -1, 1].map(flares => (0, Inches.units(middle + flares * flare)))
   })
 
-  piece_of(sizes, [])
+  piece_of(sizes)
 }
 
 fn three_ribs() -> Design {

@@ -3,6 +3,7 @@
 import random
 import /src/design { Design, Inches, Measurement, Problem }
 import /stitches { grade }
+import ./answers { refusal_of }
 import ./designs { extreme_design, random_design, traced_design }
 
 test "points go on the right rows, and a design is refused exactly when it's too steep" (
@@ -97,11 +98,6 @@ fn expect_same_outcome(piece: Design) {
   }
 
   expect grade(piece).map(graded => graded.points.map(point => Int(point.row))) == expected
-}
-
-pub fn refusal_of(piece: Design) -> Problem? {
-  _ = grade(piece) catch problem { return problem }
-  none
 }
 
 fn walk_up_all(piece: Design) -> List<List<Int>> fails Problem {

@@ -3,14 +3,14 @@
 
 import random
 import tasks
-import /src/design { Design, Inches, Length, Pin }
-import /src/samples { drawing, pattern_of }
+import /src/design { Design, Inches, Pin }
+import /src/samples { Outline, drawing, pattern_of }
 import /stitches { grade }
+import ./answers { refusal_of }
 import ./designs {
   crowded_design, fitted_design, knotted_design, made_to_measure, shuffled, tangled_design,
   traced_sleeve, with_random_pins, with_rising_ledges, with_sample_pinned,
 }
-import ./refusals { refusal_of }
 
 test "ten sizes are graded quickly, however wide they are and whichever points are marked" (
   seed: u64,
@@ -113,7 +113,7 @@ fn ten_rectangles() -> Design {
   drawing(List.filled_by(10, size => rectangle(90 + 10 * size)))
 }
 
-fn rectangle(stitches: Int) -> List<(Length, Length)> {
+fn rectangle(stitches: Int) -> Outline {
   width = Inches.units(10_000 * stitches)
   [(0, width), (20, width), (100, width)]
 }

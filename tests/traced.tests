@@ -1,18 +1,18 @@
 // Checks outlines that are traced in many short slopes.
 
 import math { pi }
-import /src/design { Design, Gauge, Inches, Length }
-import /src/samples { drawing }
+import /src/design { Design, Inches, Length }
+import /src/samples { Outline, piece_of }
 import /stitches { grade }
+import ./answers { counts_of, wording_of }
 import ./designs { traced_design, with_rising_ledges }
-import ./patterns { Outline, counts_of }
-import ./refusals { refusal_of }
 
 test "a finely drawn sleeve cap ends within a period of its height" {
-  var cap = traced(List.filled_by(49, point => {
+  outline: Outline = List.filled_by(49, point => {
     (inches(F64(point) / 8.0), inches(7.5 + 4.5 * (pi * F64(point) / 48.0).cos()))
-  }))
+  })
 
+  var cap = piece_of([outline])
   cap.gauge.rows_per_inch = 7.5
   for edit rule in cap.slopes { rule.max_step = 2 }
   expect rows_of(cap).last() == 47
@@ -23,10 +23,10 @@ test "small changes share a row once the next permitted one is too far up" {
 }
 
 test "a second ledge waits only if it's a whole stitch at each side" {
-  small = traced([(0, 20), (1.125, 20), (1.125, 19.7), (1.125, each(19.4, 19.3001))])
+  small = piece_of([[(0, 20), (1.125, 20), (1.125, 19.7), (1.125, each(19.4, 19.3001))]])
   expect rows_of(small) == [0, 9, 11, 11]
   expect grade(small)[0].slopes[2].is_empty()
-  expect rows_of(traced([(0, 20), (1.125, 20), (1.125, 19.7), (1.125, 19.3)])) == [0, 9, 11, 13]
+  expect rows_of(piece_of([[(0, 20), (1.125, 20), (1.125, 19.7), (1.125, 19.3)]])) == [0, 9, 11, 13]
 }
 
 test "the waits of small changes never add up to more than the longest period" (seed: u64) {
@@ -47,13 +47,14 @@ test "a line that's too steep is refused, whether it's one slope or twenty" {
 
 test "a line that can be knitted exactly may be refused once points are added along it" {
   slope_count = each(1, 10)
-  var piece = traced(List.filled_by(slope_count + 1, point => {
+  outline: Outline = List.filled_by(slope_count + 1, point => {
     (
       Inches.units(60_000 * point / slope_count),
       Inches.units(300_000 - 260_000 * point / slope_count),
     )
-  }))
+  })
 
+  var piece = piece_of([outline])
   for edit rule in piece.slopes { rule.max_step = 3 }
   if slope_count == 1 {
     expect counts_of(piece) == [[150, 20]]
@@ -63,67 +64,62 @@ test "a line that can be knitted exactly may be refused once points are added al
 }
 
 test "a run's change is rounded down once" {
-  expect grade(traced([(0, 20), (0.25, 19.4), (0.5, 18.8)])) fails :run_too_steep(0, 0, 1, 3, 2)
+  expect grade(piece_of([[(0, 20), (0.25, 19.4), (0.5, 18.8)]])) fails :run_too_steep(0, 0, 1, 3, 2)
 
-  charts = grade(traced([(0, 20), (0.25, 19.4), (0.5, 18.8001)]))
+  charts = grade(piece_of([[(0, 20), (0.25, 19.4), (0.5, 18.8001)]]))
   expect charts[0].points.map(point => point.stitches) == [99, 97, 95]
 }
 
 test "a straight slope's rows don't count toward a run" {
-  piece = traced([(0, 20), (0.25, 19.25), (5, 19.25), (5.25, 18.5)])
+  piece = piece_of([[(0, 20), (0.25, 19.25), (5, 19.25), (5.25, 18.5)]])
   expect grade(piece) fails :run_too_steep(0, 0, 2, 3, 2)
 }
 
 test "of two runs that are as short, the lower is reported, but a steep slope comes before both" {
-  waist: List<(Length, Length)> = [(0, 20), (0.25, 19.4), (0.5, 18.8), (0.75, 19.4)]
-  expect grade(traced(waist + [(1, 20)])) fails :run_too_steep(0, 0, 1, 3, 2)
-  expect grade(traced(waist + [(1, 20.2)])) fails :too_steep(0, 3, 2, 1)
+  waist: Outline = [(0, 20), (0.25, 19.4), (0.5, 18.8), (0.75, 19.4)]
+  expect grade(piece_of([waist + [(1, 20)]])) fails :run_too_steep(0, 0, 1, 3, 2)
+  expect grade(piece_of([waist + [(1, 20.2)]])) fails :too_steep(0, 3, 2, 1)
 }
 
 test "a slope that adds only a fraction of a stitch to the trouble is left out of the run" {
   // Slopes 0 to 2 are 1.25 stitches short, and slopes 1 to 2 exactly one.
-  piece = traced([(0, 20), (0.25, 20.5), (0.5, 21.1), (0.75, 21.7)])
+  piece = piece_of([[(0, 20), (0.25, 20.5), (0.5, 21.1), (0.75, 21.7)]])
   expect grade(piece) fails :run_too_steep(0, 1, 2, 3, 2)
 }
 
 test "a ledge that's traced in twenty steps is refused, but not one that's drawn as one" {
   steps: Outline = List.filled_by(21, step => (10, Inches.units(200_000 - 3000 * step)))
-  var fine = traced([(0, 20)] + steps + [(18, 14)])
+  var fine = piece_of([[(0, 20)] + steps + [(18, 14)]])
   max_step = each(1, 20)
   for edit rule in fine.slopes { rule.max_step = max_step }
   expect wording_of(fine) == "size 0: the ledge up to point 4 is drawn in too many steps"
 
-  var whole = traced([(0, 20), (10, 20), (10, 14), (18, 14)])
+  var whole = piece_of([[(0, 20), (10, 20), (10, 14), (18, 14)]])
   for edit rule in whole.slopes { rule.max_step = 20 }
   expect counts_of(whole) == [[100, 100, 70, 70]]
 }
 
 test "a ledge is too fine only for a whole stitch at each side, at one height and on one row" {
   start: Outline = [(0, 20), (10, 20), (10, 19.7), (10, 19.5)]
-  expect wording_of(traced(start + [(10, 19.3)]))
+  expect wording_of(piece_of([start + [(10, 19.3)]]))
     == "size 0: the ledge up to point 4 is drawn in too many steps"
-  expect counts_of(traced(start + [(10, 19.3001)])) == [[100, 100, 98, 98, 98]]
-  expect counts_of(traced(start + [(10.01, 19.3)])) == [[100, 100, 98, 98, 98]]
-  expect rows_of(traced([(0, 20), (10, 20), (10, 19.7), (10, 19.3)])) == [0, 80, 81, 83]
+  expect counts_of(piece_of([start + [(10, 19.3001)]])) == [[100, 100, 98, 98, 98]]
+  expect counts_of(piece_of([start + [(10.01, 19.3)]])) == [[100, 100, 98, 98, 98]]
+  expect rows_of(piece_of([[(0, 20), (10, 20), (10, 19.7), (10, 19.3)]])) == [0, 80, 81, 83]
 }
 
 test "a ledge that turns back is measured from every earlier point on its row" {
-  expect wording_of(traced([(0, 20), (10, 20), (10, 19.7), (10, 20), (10, 19.8), (10, 19.6)]))
+  expect wording_of(piece_of([[(0, 20), (10, 20), (10, 19.7), (10, 20), (10, 19.8), (10, 19.6)]]))
     == "size 0: the ledge up to point 5 is drawn in too many steps"
-}
-
-fn wording_of(piece: Design) -> Text? { refusal_of(piece).map(problem => "{problem}") }
-
-// Returns one size, at 5 stitches and 8 rows to the inch.
-fn traced(outline: List<(Length, Length)>) -> Design {
-  Design { ..drawing([outline]), gauge: Gauge { stitches_per_inch: 5, rows_per_inch: 8 } }
 }
 
 // Starts 20 inches wide, and each slope adds `rise` to the height and `gain` to the width.
 fn line(slope_count: Int, rise: F64, gain: F64) -> Design {
-  traced(List.filled_by(slope_count + 1, point => {
+  outline: Outline = List.filled_by(slope_count + 1, point => {
     (inches(rise * F64(point)), inches(20.0 + gain * F64(point)))
-  }))
+  })
+
+  piece_of([outline])
 }
 
 fn inches(length: F64) -> Length {
