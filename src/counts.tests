@@ -70,7 +70,7 @@ test "of the quicker search's odd and even results, the better is kept" {
   expect chosen_counts(design).all(counts => counts == [count, count])
 }
 
-test "if those two have the same worst error, the lesser errors decide" {
+test "if the quicker search's odd and even results share a worst error, the lesser ones decide" {
   // The last size has the worst error either way, as it can't go below its 10 edge stitches.
   count = each(20, 21)
   outlines = List.filled_by(13, size => crossing_near(count, size)) + [[(0, 0), (20, 0)]]

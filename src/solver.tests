@@ -25,7 +25,7 @@ test "two counts that are tied share the error" {
   expect Solver.new(2, tied).solve(cells, max_tolerance) == [500_000, 500_000]
 }
 
-test "it gives up on an odd count that's tied to an even one" {
+test "the solver gives up on an odd count that's tied to an even one" {
   cells = [even_cell(40), stepped(40 * parts, 1, 2)]
   expect Solver.new(2, tied).solve(cells, each(20 * parts, max_tolerance)) is none
 }
@@ -44,7 +44,7 @@ test "tied counts that agree only far up aren't taken for a loop" {
   expect Solver.new(2, tied).solve(cells, max_tolerance) == [3_998_000, 3_998_000]
 }
 
-test "nor is time spent on trying to lower them" {
+test "no time is spent on trying to lower tied counts that agree only far up" {
   cells = [stepped(0, 1999, 1999), stepped(0, 2000, 2000)]
   found = tasks.isolated(limits: tasks.Limits { cpu: :total(4ms) }, () => {
     Solver.new(2, tied).solve(cells, max_tolerance)

@@ -13,7 +13,7 @@ test "the first pin that can't be added is refused, and otherwise the rest fit b
   expect_same_as_plain_search(with_random_pins(knotted_design(seed, 3), seed, 5))
 }
 
-test "those pins are often used, and often refused, and not only the first" {
+test "random pins are often used, and often refused, and not only the first" {
   problems = List.filled_by(200, seed => {
     refusal_of(with_random_pins(patterned_design(u64(seed), 3, 3), u64(seed), 5))
   })

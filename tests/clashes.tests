@@ -8,11 +8,11 @@ test "a design is refused just when its patterns clash, and otherwise fits best"
   expect_same_as_plain_search(patterned_design(seed, 1 + Int(seed % 5), 3))
 }
 
-test "so it is where the sizes cross and have little room" {
+test "sizes that cross with little room are refused just when they clash, and otherwise fit best" {
   expect_same_as_plain_search(knotted_design(u64(each(0..600)), 3))
 }
 
-test "those designs are graded, or have either clash" {
+test "knotted designs are often graded, and often have each kind of clash" {
   problems = List.filled_by(600, seed => refusal_of(knotted_design(u64(seed), 3)))
   expect problems.count(problem => problem is none) >= 100
   expect problems.count(problem => problem is some(:patterns_clash(1..=2, _))) >= 10

@@ -14,7 +14,7 @@ test "no other counts have a smaller worst error" (seed: u64) {
     | :run_too_steep(_, _, _, _, _) {}
 }
 
-test "nor do they for seven to twelve sizes" (seed: u64) {
+test "no other counts have a smaller worst error, with seven to twelve sizes" (seed: u64) {
   expect_best_fit(design_with_sizes(seed, 7 + Int(seed % 6), 2))
 }
 
@@ -31,7 +31,9 @@ test "over twelve sizes fit no better if all are odd, all are even, or one chang
   expect_no_better_parities(design_with_sizes(seed, 13 + Int(seed % 4), 2))
 }
 
-test "so it is with pins, if each pinned size keeps its parity" (seed: u64) {
+test "over twelve sizes with pins fit no better if the unpinned share a parity, or one changes" (
+  seed: u64,
+) {
   piece = with_random_pins(design_with_sizes(seed, 13 + Int(seed % 4), 2), seed, 3)
   expect_no_better_parities(piece) catch :bad_pin(_) {}
 }
@@ -56,11 +58,11 @@ test "of the counts with the smallest worst error, none have smaller lesser erro
   expect_least_errors(design_with_sizes(seed, 1 + Int(seed % 3), 2))
 }
 
-test "nor do they with several patterns, and filler" (seed: u64) {
+test "the lesser errors are the smallest possible with several patterns, and filler" (seed: u64) {
   expect_least_errors(patterned_design(seed, 2, 1)) catch :patterns_clash(_, _) | :sizes_clash {}
 }
 
-test "nor do they with pins" (seed: u64) {
+test "the lesser errors are the smallest possible with pins" (seed: u64) {
   expect_least_errors(with_random_pins(design_with_sizes(seed, 2, 1), seed, 2)) catch :bad_pin(_) {}
 }
 

@@ -31,7 +31,7 @@ test "the order of the sizes changes neither the worst error nor whether they're
 }
 
 // Only a few designs in a hundred would show a difference.
-test "nor does it on hundreds of designs that are awkward for the quicker search" {
+test "shuffling the sizes of hundreds of awkward designs changes no worst error" {
   seed = u64(each(0..400))
   expect_any_order(awkward_design(seed), seed)
 }
@@ -65,11 +65,11 @@ test "pinning the cast-on that one of fourteen sizes was given spoils no other" 
   expect worst_error(Design { ..piece, pins: [Pin { size: 8, point: 0, stitches: 87 }] }) == 2.5
 }
 
-test "nor does pinning any counts that any design was given" (seed: u64) {
+test "pinning counts that a design was given never makes its worst error larger" (seed: u64) {
   expect_no_harm(patterned_design(seed, 2 + Int(seed % 15), 3), seed)
 }
 
-test "nor does it on hundreds of awkward designs" {
+test "pinning counts that hundreds of awkward designs were given makes no worst error larger" {
   seed = u64(each(0..400))
   expect_no_harm(awkward_design(seed), seed)
 }

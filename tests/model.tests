@@ -14,22 +14,22 @@ import ./plain_rules { fewest_allowed, try_fillers }
 
 test "the charts keep every rule" (seed: u64) { expect_rules_kept(random_design(seed, 16, 4)) }
 
-test "so do those of designs with any gauge, repeat and widths" (seed: u64) {
+test "every rule is kept by designs with any gauge, repeat and widths" (seed: u64) {
   expect_rules_kept(extreme_design(seed, 16, 4, 200))
 }
 
-test "so do those of designs with up to a million rows" {
+test "every rule is kept by designs with up to a million rows" {
   expect_rules_kept(extreme_design(u64(each(0..10)), 2, 3, 1_000_000))
 }
 
-test "so do those of outlines that are traced in many short slopes" (seed: u64) {
+test "every rule is kept by outlines that are traced in many short slopes" (seed: u64) {
   piece = traced_design(seed, each(4, 6))
   expect_rules_kept(piece)
   expect_rules_kept(with_rising_ledges(piece))
 }
 
 // clashes.tests checks the designs whose patterns clash.
-test "so do those of designs with several patterns, and filler" (seed: u64) {
+test "every rule is kept by designs with several patterns, and filler" (seed: u64) {
   for piece in [patterned_design(seed, 1 + Int(seed % 16), 4), extreme_patterned_design(seed)] {
     expect_rules_kept(piece) catch :patterns_clash(_, _) | :sizes_clash {
       expect piece.patterns.size >= 2
@@ -38,7 +38,7 @@ test "so do those of designs with several patterns, and filler" (seed: u64) {
 }
 
 // clashes.tests checks the pins that can't be used.
-test "so do those of designs with pins" (seed: u64) {
+test "every rule is kept by designs with pins" (seed: u64) {
   for piece in [
     random_design(seed, 16, 4),
     extreme_design(seed, 16, 4, 200),

@@ -97,7 +97,7 @@ test "over twelve sizes may have some pins that are odd, and some that are even"
     == [50, 55, 61, 65, 70, 74, 80, 85, 90, 95, 100, 105, 110]
 }
 
-test "so they may where each pin holds another size to its count, and the rest stay as they were" {
+test "an odd pin and an even one each hold another of forty sizes, and the rest stay as they were" {
   pairs = twenty_pairs(each(50, 51))
   counts = counts_of(pinned(pairs, [(0, 2, 51), (39, 2, 240)]))
   expect counts[1][2] == 51 and counts[38][2] == 240

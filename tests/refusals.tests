@@ -13,15 +13,15 @@ test "points go on the right rows, and a design is refused exactly when it's too
   expect_same_outcome(extreme_design(seed, 6, 6, 200))
 }
 
-test "so it is for outlines that are traced in many short slopes" (seed: u64) {
+test "outlines that are traced in many short slopes get the right rows or refusal" (seed: u64) {
   expect_same_outcome(traced_design(seed, each(4, 6, 8)))
 }
 
-test "so it is for outlines with ledges that are traced in small steps" (seed: u64) {
+test "ledges that are traced in small steps get the right rows or refusal" (seed: u64) {
   expect_same_outcome(terraced_design(seed))
 }
 
-test "those ledges are often refused, and often graded" {
+test "terraced designs are often refused for a ledge, and often graded" {
   problems = List.filled_by(100, seed => refusal_of(terraced_design(u64(seed))))
   expect problems.count(problem => problem is none) >= 10
   expect problems.count(problem => problem is some(:ledge_too_fine(_, _))) >= 10

@@ -24,7 +24,7 @@ test "thousands of points that share a few rows are graded quickly" (seed: u64) 
   expect grade_quickly(piece).size == 1
 }
 
-test "so they are at a few heights, unless a ledge is refused" (seed: u64) {
+test "thousands of points at a few heights are quickly graded, or refused for a ledge" (seed: u64) {
   piece = crowded_design(seed)
   expect quick_refusal_of(piece) is none | some(:ledge_too_fine(0, _))
 }
@@ -61,7 +61,7 @@ test "a pin on one of forty made-to-measure sizes is refused quickly, in any ord
 }
 
 // The search can't be quick on every design, so these seeds are fixed.
-test "so a sample's pins are met or refused quickly, among any forty such sizes" {
+test "a sample's pins are met or refused quickly, among forty random made-to-measure sizes" {
   piece = with_sample_pinned(fitted_design(u64(each(0..40)), 40), 0) catch :patterns_clash(_, _) {
     return
   }
@@ -80,7 +80,7 @@ test "a sleeve in twelve sizes, with a point on each row, is graded quickly" {
   }
 }
 
-test "so is any such sleeve, whatever its taper, its odd repeat and the order of its sizes" (
+test "a traced sleeve is graded quickly, whatever its taper, its odd repeat and its sizes' order" (
   seed: u64,
 ) {
   var rng = random.new(seed)
