@@ -1,8 +1,8 @@
 import ./src/chart { Point }
 import ./src/design { Gauge }
 import ./src/patterns { Layout }
-import ./src/samples { drawing, pattern_of }
-import ./src/shaping { Rhythm }
+import ./src/samples { drawing, pattern_of, piece_of }
+import ./src/shaping { Rhythm, SlopeRule }
 
 test "each size has a count for every one of its rows" {
   charts = grade(drawing([[(0, 10), (4, 14), (6, 12)], [(0, 12), (6, 14), (8, 14)]]))
@@ -29,6 +29,24 @@ test "an underarm is bound off on one row" {
   var piece = drawing([[(0, 40), (10, 40), (10, 30)]])
   piece.slopes[1].max_step = 8
   expect grade(piece)[0].slopes == [[], [Rhythm { step: -5, first_row: 11, interval: 2, times: 1 }]]
+}
+
+test "each slope is shaped by its own rule" {
+  var piece = piece_of([[(0, 8), (5, 9.6), (7, 2)]])
+  piece.slopes[0] = SlopeRule { period: 4, offset: 0, max_step: 1 }
+  piece.slopes[1] = SlopeRule { period: 1, offset: 0, max_step: 2 }
+  graded = grade(piece)[0]
+  expect graded.points.map(point => (point.row, point.stitches)) == [(0, 40), (40, 48), (56, 10)]
+  expect graded.points.all(point => point.width_error == 0 and point.height_error == 0)
+  expect graded.slopes[0] == [
+    Rhythm { step: 1, first_row: 8, interval: 8, times: 2 },
+    Rhythm { step: 1, first_row: 28, interval: 12, times: 2 },
+  ]
+
+  expect graded.slopes[1] == [
+    Rhythm { step: -2, first_row: 41, interval: 1, times: 3 },
+    Rhythm { step: -1, first_row: 44, interval: 1, times: 13 },
+  ]
 }
 
 test "a design may have no sizes, or only a cast-on" {

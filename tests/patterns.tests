@@ -41,6 +41,14 @@ test "a narrower size that needs more stitches takes a wider one with it" {
   expect counts_of(piece_of([tapered, [(0, 20.8), (10, 20.8)]], both)) == [[111, 95], [111, 111]]
 }
 
+test "sizes that are drawn equally wide may get different counts" {
+  piece = piece_of([[(0, 8), (10, 12)], [(0, 8), (10, 13)]], [pattern_of(5, 0, [1])])
+  expect counts_of(piece) == [[40, 60], [41, 65]]
+  points = grade(piece).flat_map(graded => graded.points)
+  expect points.map(point => point.width_error) == [0, 0, 0.2, 0]
+  expect points.all(point => point.height_error == 0)
+}
+
 test "no filler joins an even pattern to an odd one, but a later size's mistake comes first" {
   both = [pattern_of(4, 2, [0]), pattern_of(18, 3, [1], max_filler: 8)]
   flared: Outline = [(0, 18), (10, 20), (12, 20)]
@@ -75,6 +83,19 @@ test "two sizes that can each be graded may clash together" {
   expect grade(piece_of([bulging] + List.filled(each(1, 12), tapered), both)) fails :sizes_clash
 }
 
+test "twelve sizes that need a mix of odd and even are graded, but thirteen clash" {
+  both = [pattern_of(3, 3, [0]), pattern_of(3, 2, [2])]
+  three: List<Outline> = [
+    [(0, 20.1), (0.25, 20), (0.5, 20.3)],
+    [(0, 20), (0.25, 20.3), (0.5, 20.2)],
+    [(0, 20.2), (0.25, 20.1), (0.5, 20)],
+  ]
+
+  counts = counts_of(piece_of(three + List.filled(each(0, 9), three[0]), both))
+  expect counts[..3] == [[99, 99, 101], [99, 101, 101], [102, 100, 98]]
+  expect grade(piece_of(three + List.filled(10, three[0]), both)) fails :sizes_clash
+}
+
 test "a tip keeps the fewest edge stitches that any pattern has" {
   tip: Outline = [(0, 9), (10, 0)]
   piece = piece_of([tip], [pattern_of(6, 9, [0]), pattern_of(2, 3, [0])])
@@ -94,6 +115,11 @@ test "patterns that first agree at five million stitches are graded, but none be
 test "patterns can't clash if there are no sizes" {
   piece = piece_of([[(0, 9)]], [pattern_of(4, 0, [0]), pattern_of(4, 1, [0])])
   expect grade(Design { ..piece, sizes: [] }).is_empty()
+}
+
+test "a marked point has to exist, even if there are no sizes" {
+  piece = piece_of([[(0, 9), (5, 9)]], [pattern_of(4, 2, [2])])
+  expect grade(Design { ..piece, sizes: [] }) fails :no_such_point(2)
 }
 
 // The sizes are rectangles, from 17 to 35 inches wide.

@@ -44,6 +44,14 @@ test "a pin takes other points and sizes with it, as far as the rules require" {
   expect counts_of(pinned(sleeve(), [(0, 1, 1_000_000)])) == [[999_920, 1_000_000]]
 }
 
+test "a pin pushes a wider size that's listed before it" {
+  sizes: List<Outline> = [[(0, 24), (10, 26)], [(0, 16), (10, 18)], [(0, 20), (10, 22)]]
+  piece = pinned(piece_of(sizes, [pattern_of(4, 2, [0])]), [(2, 0, 126)])
+  expect counts_of(piece) == [[126, 130], [82, 90], [126, 126]]
+  graded = grade(piece)[2]
+  expect graded.slopes == [[]] and graded.points.map(point => point.width_error) == [5.2, 3.2]
+}
+
 test "a point may be pinned twice, but only to the same count" {
   expect counts_of(pinned(sleeve(), [(0, 0, 44), (0, 0, 44)])) == [[44, 60]]
   expect grade(pinned(sleeve(), [(0, 0, 44), (0, 1, 60), (0, 0, 42)])) fails :bad_pin(2)

@@ -2,7 +2,7 @@
 
 import math { pi }
 import /src/design { Design, Inches, Length }
-import /src/samples { Outline, piece_of }
+import /src/samples { Outline, pattern_of, piece_of, pinned }
 import /stitches { grade }
 import ./answers { counts_of, wording_of }
 import ./designs { traced_design, with_rising_ledges }
@@ -111,6 +111,27 @@ test "a ledge is too fine only for a whole stitch at each side, at one height an
 test "a ledge that turns back is measured from every earlier point on its row" {
   expect wording_of(piece_of([[(0, 20), (10, 20), (10, 19.7), (10, 20), (10, 19.8), (10, 19.6)]]))
     == "size 0: the ledge up to point 5 is drawn in too many steps"
+}
+
+const widening_ledge: Outline = [(0, 20), (10, 20), (10, 20.3), (10, 20.5), (10, 20.7)]
+
+test "a widening ledge that's too fine is reported before an earlier size's clash, or a bad pin" {
+  straight: Outline = [(0, 20), (2, 20), (4, 20), (6, 20), (8, 20)]
+  expect grade(piece_of([straight, widening_ledge])) fails :ledge_too_fine(1, 4)
+
+  clashing = [pattern_of(4, 2, [0]), pattern_of(4, 1, [1])]
+  piece = pinned(piece_of([straight, widening_ledge], clashing), [(2, 0, 100)])
+  expect grade(piece) fails :ledge_too_fine(1, 4)
+  expect grade(pinned(piece_of([straight], clashing), [(2, 0, 100)])) fails :patterns_clash(0, 1)
+}
+
+test "a ledge is reported after its own size's run, but before a later size's steep slope" {
+  with_run: Outline = widening_ledge + [(12, 20.7), (12.25, 20.1), (12.5, 19.5)]
+  expect grade(piece_of([with_run])) fails :run_too_steep(0, 5, 6, 3, 2)
+
+  steep: Outline = [(0, 20), (2, 20), (4, 20), (6, 20), (8, 30)]
+  expect grade(piece_of([steep])) fails :too_steep(0, 3, _, _)
+  expect grade(piece_of([widening_ledge, steep])) fails :ledge_too_fine(0, 4)
 }
 
 // Starts 20 inches wide, and each slope adds `rise` to the height and `gain` to the width.
