@@ -3,7 +3,8 @@
 // Shaping is the same on both sides, so a size's counts are all odd or all even. That's its parity,
 // which is 1 or 0. Once each size has one, the solver finds the best counts.
 
-part backtracking, floors, proofs/counts, proofs/best_fit, proofs/backtracking, proofs/floors
+part counts/cells, counts/limits, counts/backtracking, counts/floors
+part proofs/counts, proofs/best_fit, proofs/backtracking, proofs/floors
 
 import ./bands { Band, max_stitches }
 import ./design { Design }
@@ -18,9 +19,6 @@ const max_sizes_for_full_search = 12
 
 // Finding the sizes' floors takes about three solves, which only pays in a longer search.
 const solves_before_floors = 8
-
-// A cell's position has to fit in a Size.
-const max_cells = 1 << 56
 
 data Candidate {
   parities: List<Int>,
@@ -80,23 +78,6 @@ pub fn has_counts(design: Design, point_rows: [List<Int>]) -> Bool {
   found = fit_any_parities(design, solver, one_parity(design, forced_parity(design) else 0))
   proof solution_is_grading(design, solver, found)
   found is not none
-}
-
-// Returns none if a pin's size or point doesn't exist.
-fn make_solver(design: Design, point_rows: [List<Int>]) -> Solver? {
-  proved require design.are_placed(point_rows)
-  claim if result is some(solver) {
-    is_for(design, solver) and limits_design(solver.limits, design)
-  }
-
-  claim if result is none { not design.pins.is_empty() and not can_grade(design) }
-
-  if design.sizes.size > max_cells / design.point_count() { design.exceeds_memory() }
-  if design.pins.any(pin => pin.size >= design.sizes.size or pin.point > design.slopes.size) {
-    return none
-  }
-
-  Solver.new(design.sizes.size * design.point_count(), list_limits(design, point_rows))
 }
 
 fn choose_parities(design: Design, solver: Solver) -> Candidate? {
@@ -165,83 +146,6 @@ fn search_order(design: Design) -> List<Size> {
   var order: List<Size> = List.filled_by(keys.size, size => size)
   order.sort_with((one, other) => keys[one] < keys[other])
   order
-}
-
-fn cell_at(design: Design, size: Size, point: Size) -> Size {
-  proved require cell_count(design) <= max_cells,
-    size < design.sizes.size,
-    point <= design.slopes.size
-  claim result == place(design, size, point)
-
-  size * design.point_count() + point
-}
-
-fn list_limits(design: Design, point_rows: [List<Int>]) -> List<Limit> {
-  proved require cell_count(design) <= max_cells, design.are_placed(point_rows)
-  claim every limit in result { is_needed(design, limit) }
-  claim every size in 0..design.sizes.size { limits_size(result, design, size, design.sizes.size) }
-
-  var limits = List<Limit>()
-  for size in 0..design.sizes.size {
-    limits.append(slope_limits(design, size, point_rows[size]))
-    for other in 0..design.sizes.size { limits.append(order_limits(design, size, other)) }
-  }
-
-  limits
-}
-
-fn slope_limits(design: Design, size: Size, rows: [Int]) -> List<Limit> {
-  proved require cell_count(design) <= max_cells, design.is_placed(size, rows)
-  claim every limit in result { is_needed(design, limit) }
-  claim every slope in 0..design.slopes.size { limits_slope(result, design, size, slope) }
-
-  var limits = List<Limit>()
-  for slope in 0..design.slopes.size {
-    (bottom, top) = (cell_at(design, size, slope), cell_at(design, size, slope + 1))
-    gain = most_change(design, size, rows, slope, 1)
-    loss = most_change(design, size, rows, slope, -1)
-    proof slope_limits_are_needed(design, size, slope)
-    limits.push(Limit { cell: top, other: bottom, slack: gain })
-    limits.push(Limit { cell: bottom, other: top, slack: loss })
-  }
-
-  limits
-}
-
-// Returns the most stitches that a slope may gain if `direction` is 1, or lose if it's -1. That's
-// as many as its rows can shape, but only in the direction that's drawn.
-pub fn most_change(design: Design, size: Size, rows: [Int], slope: Size, direction: Int) -> Size {
-  proved require design.is_placed(size, rows), slope < design.slopes.size
-  claim result
-    == if design.direction(size, slope) == direction {
-      2 * design.shaping_possible(size, slope)
-    } else {
-      0
-    }
-
-  outline = design.sizes[size]
-  if (outline[slope + 1].width.units - outline[slope].width.units).sign() != direction { return 0 }
-  2 * design.slopes[slope].capacity(rows[slope], rows[slope + 1])
-}
-
-// A size can't have more stitches than another, wherever it's drawn narrower.
-fn order_limits(design: Design, size: Size, other: Size) -> List<Limit> {
-  proved require cell_count(design) <= max_cells
-  proved require design.has_every_point(size), design.has_every_point(other)
-  claim every limit in result { is_needed(design, limit) }
-  claim every point in 0..design.slopes.size + 1 {
-    limits_order(result, design, size, other, point)
-  }
-
-  var limits = List<Limit>()
-  for point in 0..design.point_count() {
-    if design.sizes[size][point].width < design.sizes[other][point].width {
-      (narrower, wider) = (cell_at(design, size, point), cell_at(design, other, point))
-      limits.push(Limit { cell: narrower, other: wider, slack: 0 })
-    }
-  }
-
-  limits
 }
 
 fn fit_one_parity(design: Design, solver: Solver, parity: Int) -> Candidate? {
@@ -492,62 +396,4 @@ fn list_misfits(cells: [Cell], counts: [Int]) -> List<Int> {
   var misfits = List.filled_by(cells.size, at => cells[at].misfit(counts[at]))
   misfits.sort_by_int(misfit => -misfit)
   misfits
-}
-
-fn make_cells(design: Design, parities: [Int]) -> List<Cell> {
-  proved require cell_count(design) <= max_cells,
-    has_pinned_points(design),
-    are_parities(design, parities)
-  proved require every size in 0..design.sizes.size { design.has_every_point(size) }
-  claim are_cells_for(design, parities, result)
-
-  points = design.point_count()
-  var cells = List.filled_by(design.sizes.size * points, at => {
-    make_cell(design, at / points, at % points, parities[at / points])
-  })
-
-  pin_cells(design, edit cells)
-  cells
-}
-
-fn pin_cells(design: Design, edit cells: List<Cell>) {
-  proved require has_pinned_points(design), cells.size == cell_count(design)
-  claim cells.size == old cells.size
-  claim every at, cell in cells {
-    is_narrowed(design, at, (old cells)[at], cell, design.pins.size)
-  }
-
-  for position, pin in design.pins {
-    invariant every at, cell in cells { is_narrowed(design, at, (old cells)[at], cell, position) }
-
-    // With so long a step, the band has no other count.
-    only = Band { start: pin.stitches, step: max_stitches, spread: 0 }
-    cells[cell_at(design, pin.size, pin.point)].bands.push(only)
-  }
-}
-
-pub fn make_cell(design: Design, size: Size, point: Size, parity: Int) -> Cell {
-  proved require design.has_every_point(size), point <= design.slopes.size, 0 <= parity <= 1
-  claim is_cell_for(design, size, point, parity, result)
-
-  var cell = Cell {
-    ideal: design.drawn_stitches(size, point),
-    least: design.fewest_stitches(),
-    bands: [Band { start: parity, step: 2, spread: 0 }],
-  }
-
-  for position, pattern in design.patterns {
-    invariant every count: Int {
-      cell.allows(count) == (count % 2 == parity and suits_before(design, point, count, position))
-    }
-
-    if not pattern.marked_points.has(point) { continue }
-
-    // If no count of this parity fits the pattern, the cell allows none.
-    band = pattern.band(parity) else return Cell { ..cell, least: max_stitches + 1 }
-    cell.least = max(cell.least, band.start)
-    cell.bands.push(band)
-  }
-
-  cell
 }
