@@ -53,25 +53,6 @@ spec fn rules_out_parity(design: Design, parity: Int, tolerance: Int) -> Bool {
   }
 }
 
-// The same, for parities that are only given for some of the sizes.
-spec fn is_dead_end(design: Design, blamed: [Int?], tolerance: Int) -> Bool {
-  are_some_parities(design, blamed) and every rival: Grading {
-    not (is_rival(design, rival, tolerance) and follows(rival, blamed))
-  }
-}
-
-spec fn are_some_parities(design: Design, blamed: [Int?]) -> Bool {
-  blamed.size == design.sizes.size and every given in blamed {
-    if given is some(parity) { 0 <= parity <= 1 }
-  }
-}
-
-spec fn follows(rival: Grading, blamed: [Int?]) -> Bool {
-  blamed.size == rival.counts.size and every size, given in blamed {
-    if given is some(parity) { rival.parity(size) == parity }
-  }
-}
-
 spec fn has_parities(rival: Grading, parities: [Int]) -> Bool {
   parities.size == rival.counts.size
     and every size, parity in parities { rival.parity(size) == parity }
@@ -226,39 +207,6 @@ proof fn solver_speaks_for_design(
   }
 }
 
-proof fn solver_speaks_for_some_sizes(
-  design: Design,
-  solver: Solver,
-  given: [Int?],
-  cells: [Cell],
-  tolerance: Int,
-) {
-  require is_for(design, solver), are_some_parities(design, given), cells.size == cell_count(design)
-  require every at, cell in cells {
-    (size, point) = (size_at(design, at), point_at(design, at))
-    match given[size] {
-      some(parity) => is_pinned_cell_for(design, at, parity, cell)
-      none => cell.ideal == design.ideal_count(size, point) and every count in 1..max_stitches + 1 {
-        if meets_pins(design, at, count, design.pins.size) { cell.allows(count) }
-      }
-    }
-  }
-
-  claim if solver.rules_out(cells, tolerance) { is_dead_end(design, given, tolerance) }
-
-  prove every rival: Grading {
-    if is_rival(design, rival, tolerance) and follows(rival, given) {
-      not solver.rules_out(cells, tolerance)
-    }
-  } by {
-    spec counts = flatten(design, rival).counts
-    prove every at, cell in cells { cell.allows(counts[at]) } by {
-      spec size = size_at(design, at)
-      parity_is_kept(design, size, rival.counts[size], point_at(design, at))
-    }
-  }
-}
-
 // A smaller worst misfit would improve the count that fits worst, and that count is stuck.
 proof fn solution_is_best(design: Design, solver: Solver, cells: [Cell], found: Candidate) {
   require is_for(design, solver), are_cells_for(design, found.parities, cells)
@@ -321,38 +269,6 @@ proof fn rival_is_no_better(
   }
 }
 
-// The parities of the sizes from `first` on, as the bits of a number.
-spec fn parity_bits(rival: Grading, first: Int) -> Int {
-  require 0 <= first <= rival.counts.size
-  decreases rival.counts.size - first
-  claim 0 <= result < 1 << (rival.counts.size - first)
-
-  if first == rival.counts.size {
-    0
-  } else {
-    rival.parity(first) + 2 * parity_bits(rival, first + 1)
-  }
-}
-
-proof fn bits_are_shifted(rival: Grading, size: Int) {
-  require 0 <= size <= rival.counts.size
-  claim parity_bits(rival, 0) >> size == parity_bits(rival, size)
-
-  if size > 0 { bits_are_shifted(rival, size - 1) }
-}
-
-proof fn bits_give_parities(design: Design, bits: Int) {
-  claim every rival: Grading {
-    if rival.is_complete(design) and parity_bits(rival, 0) == bits {
-      every size in 0..design.sizes.size { rival.parity(size) == (bits >> size) % 2 }
-    }
-  } by {
-    prove every size in 0..design.sizes.size { rival.parity(size) == (bits >> size) % 2 } by {
-      bits_are_shifted(rival, size)
-    }
-  }
-}
-
 proof fn choice_is_best(design: Design, best: Candidate, chosen: Grading) {
   require best.is_measured(design), best.gives(design, chosen)
   require every rival: Grading {
@@ -360,25 +276,4 @@ proof fn choice_is_best(design: Design, best: Candidate, chosen: Grading) {
   }
 
   claim chosen.is_best(design)
-}
-
-// Reads misfits as the digits of a number. A better fit has a lower one, so the search has to end.
-spec fn as_digits(misfits: [Int]) -> Int {
-  opaque
-
-  claim if are_digits(misfits) { 0 <= result < max_tolerance.power(misfits.size) }
-
-  first = misfits.first() else return 0
-  first * max_tolerance.power(misfits.size - 1) + as_digits(misfits[1..])
-}
-
-spec fn are_digits(misfits: [Int]) -> Bool {
-  every misfit in misfits { 0 <= misfit < max_tolerance }
-}
-
-proof fn digits_keep_order(low: [Int], high: [Int]) {
-  require are_digits(low), are_digits(high), low.size == high.size
-  claim if low < high { as_digits(low) < as_digits(high) }
-
-  if low.size > 0 { digits_keep_order(low[1..], high[1..]) }
 }
