@@ -128,7 +128,7 @@ fn main() -> Result<(), Box<dyn std::error::Error>> {
   may differ between sizes and between points, and is used freely if it gives a better width. A
   design may have no patterns.
 - **Every row keeps the fewest edge stitches that any pattern has,** even at a tip that no pattern
-  marks, and even against a pin. To lift that floor, add a pattern of 1+0 (a repeat of one stitch,
+  marks, and even against a pin. To lift that minimum, add a pattern of 1+0 (a repeat of one stitch,
   with no edge stitches) that marks nothing.
 - **A point's `layouts`** have one `Layout` for each pattern that marks it, in the patterns' order.
   Its `filler` is for one side. Where several layouts fit, it's the one with the most repeats.
@@ -290,8 +290,8 @@ The proofs stop here:
 | src/patterns.stet | The counts that fit a pattern, and their layouts |
 | src/grading.stet | What the counts have to meet, what makes them the best, and what a clash or a bad pin is |
 | src/counts.stet, src/solver.stet | The choice of counts at the measuring points |
-| src/floors.stet | How well each size fits alone, which shortens the search for the best fit |
-| src/backtracking.stet | The search for odd and even sizes that suit the pins |
+| src/counts/solo_fits.stet | How well each size fits alone, which shortens the search for the best fit |
+| src/counts/backtracking.stet | The search for odd and even sizes that suit the pins |
 | src/bands.stet | Rounding to a count that fits several patterns |
 | src/clashes.stet | The search for the size and the point of a clash |
 | src/pins.stet | The search for the first pin that can't be used |

@@ -66,7 +66,7 @@ export fn grade(piece: Design) -> List<Chart> fails Problem {
     }
   }
 
-  // 21. No ledge is flattened onto one row.
+  // 21. No level ledge is flattened onto one row. One that rises at all may be.
   claim if succeeds {
     every size, graded in result { keeps_ledges(piece, size, graded) }
   }

@@ -2,7 +2,7 @@
 
 part proofs/bands
 
-// Any larger count is disregarded.
+// The largest count that can be chosen. Any larger one is disregarded.
 pub const max_stitches = 5_000_000
 
 pub type Stitches = Int where 0 <= it <= max_stitches

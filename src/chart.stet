@@ -7,7 +7,7 @@ import ./design { Density, Design, Gauge, Inches, Length, Measurement, parts }
 import ./grading { can_shape, suits_size }
 import ./patterns { Layout, are_laid_out, list_layouts }
 import ./shaping {
-  Rhythm, RowNumber, SlopeRule, are_easy_to_follow, are_even, max_count, max_row, spread,
+  Rhythm, RowNumber, SlopeRule, are_easy_to_follow, are_even, max_input, max_row, spread,
 }
 
 pub data Row {
@@ -169,7 +169,7 @@ fn work_rows(edit rows: List<Row>, rhythms: [Rhythm], last_row: RowNumber) {
   spec from = old rows.size - 1
   proved require 1 <= rows.size <= last_row + 1, add_up(rows), total_by(rhythms, rows.size - 1) == 0
   proved require rhythms.size <= 2,
-    every rhythm in rhythms { rhythm.is_in_range() and rhythm.step.abs() <= max_count }
+    every rhythm in rhythms { rhythm.is_in_range() and rhythm.step.abs() <= max_input }
   proved require 0 <= rows[rows.size - 1].stitches <= max_stitches
   proved require every row in rows.size..last_row + 1 {
     total_by(rhythms, row).abs() <= max_stitches
@@ -192,7 +192,7 @@ fn work_rows(edit rows: List<Row>, rhythms: [Rhythm], last_row: RowNumber) {
     step = rhythms.sum(rhythm => rhythm.shaping_on(row))
 
     // This rules out overflow, since the count is the slope's first one plus its shaping so far.
-    prove rows[row - 1].stitches.abs() <= 3 * max_stitches and step.abs() <= 2 * max_count
+    prove rows[row - 1].stitches.abs() <= 3 * max_stitches and step.abs() <= 2 * max_input
     rows.push(Row { stitches: rows[row - 1].stitches + 2 * step, shaping: step })
   }
 }

@@ -4,9 +4,17 @@
 // which is 1 or 0. Once each size has one, the solver finds the best counts.
 
 part counts/cells, counts/limits, counts/parities, counts/candidates
-part counts/full_search, counts/floors, counts/quick_search, counts/backtracking, counts/dead_ends
+part counts/full_search
+part counts/solo_fits
+part counts/quick_search
+part counts/backtracking
+part counts/dead_ends
 part proofs/counts, proofs/best_fit
-part proofs/full_search, proofs/floors, proofs/quick_search, proofs/backtracking, proofs/dead_ends
+part proofs/full_search
+part proofs/solo_fits
+part proofs/quick_search
+part proofs/backtracking
+part proofs/dead_ends
 
 import ./bands { Band, max_stitches }
 import ./design { Design }

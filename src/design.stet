@@ -4,7 +4,7 @@ part refusals, proofs/design
 
 import ./patterns { Pattern }
 import ./runs { Progress, Run, worse_of, worst_run }
-import ./shaping { PositiveCount, SlopeRule, max_count, max_row }
+import ./shaping { PositiveCount, SlopeRule, max_input, max_row }
 
 // Four places hold a sixteenth of an inch exactly.
 pub type Inches = Decimal(4)
@@ -122,7 +122,7 @@ pub spec fn Design.ideal_row(self, size: Int, point: Int) -> Int {
 // The row that a point belongs on.
 pub spec fn Design.row_of(self, size: Int, point: Int) -> Int {
   require 0 <= size < @sizes.size, 0 <= point < @sizes[size].size, point <= @slopes.size
-  claim 0 <= result <= point * max_count
+  claim 0 <= result <= point * max_input
 
   if point == 0 { return 0 }
   below = @row_of(size, point - 1)
@@ -219,7 +219,7 @@ fn Design.rows_of_points(self, size: Size) -> List<Int> {
     row = max(nearest, if needs_row { permitted } else { rows[slope] })
 
     // Without this, it takes a long search to show that only a huge design can panic here.
-    prove row <= (slope + 1) * max_count
+    prove row <= (slope + 1) * max_input
     if row > max_row { @exceeds_memory() }
     rows.push(row)
   }
@@ -270,7 +270,7 @@ fn Design.progress_toward(self, size: Size, direction: Int, rows: [Int]) -> List
 
   var points: List<Progress> = [Progress { drawn: direction * @drawn_stitches(size, 0), room: 0 }]
   for slope, rule in @slopes {
-    invariant points.size == slope + 1 and points[slope].room <= rows[slope] * max_count
+    invariant points.size == slope + 1 and points[slope].room <= rows[slope] * max_input
     invariant every point, reached in points {
       reached.drawn == direction * @ideal_count(size, point)
         and reached.room == @room_toward(size, direction, 0, point)

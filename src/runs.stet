@@ -2,7 +2,7 @@
 // many runs to try them all, so the search takes one pass up the outline, and part of one down.
 
 import ./design { parts }
-import ./shaping { max_count, max_row }
+import ./shaping { max_input, max_row }
 
 // How far the drawing has come at a measuring point, and how far the knitting could have.
 pub data Progress {
@@ -10,7 +10,7 @@ pub data Progress {
   drawn: Int,
   // What the slopes below can shape at each side, counting only those in the runs' direction.
   room: Int,
-} where -max_count * parts <= drawn <= max_count * parts and 0 <= room <= max_row * max_count
+} where -max_input * parts <= drawn <= max_input * parts and 0 <= room <= max_row * max_input
 
 // Slopes `first` to `last` are too steep. `needed` and `possible` count the stitches at one side.
 pub data Run { first: Size, last: Size, needed: Int, possible: Int } where 0 <= possible < needed

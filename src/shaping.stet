@@ -2,14 +2,19 @@
 
 part proofs/shaping
 
-// No count in a design comes near this. It keeps the arithmetic from overflowing.
-pub const max_count = 1_000_000
+// The largest number in a pattern, a slope's rule or a pin, and the most stitches or rows that can
+// be drawn. The counts that are chosen can be larger, up to `max_stitches`.
+pub const max_input = 1_000_000
+
+// This is its name in the Rust crate, whose documentation and `InvalidArgument` messages quote the
+// two types below.
+const max_count = max_input
 
 pub type Count = Int where 0 <= it <= max_count
 pub type PositiveCount = Int where 1 <= it <= max_count
 
 // A chart with this many rows would take 640 GB.
-pub const max_row = 40_000 * max_count
+pub const max_row = 40_000 * max_input
 
 pub type RowNumber = Int where 0 <= it <= max_row
 

@@ -8,16 +8,16 @@ part proofs/solver, proofs/progress
 
 import ./bands { Band, Period, Raised, Stitches, all_have, common_period, keeps_lead, max_stitches }
 import ./design { parts }
-import ./shaping { max_count }
+import ./shaping { max_input }
 
 // This allows an error of ten million stitches, which is more than any design needs.
-pub const max_tolerance = 20 * max_count * parts
+pub const max_tolerance = 20 * max_input * parts
 
 pub type Tolerance = Int where 0 <= it <= max_tolerance
 
 // A count to choose, of at least `least`, and in all the bands. `ideal` is in `parts` of a stitch.
 pub data Cell { ideal: Int, least: Size, bands: List<Band> }
-  where 0 <= ideal <= max_count * parts and least >= 1
+  where 0 <= ideal <= max_input * parts and least >= 1
 
 pub spec fn Cell.allows(self, count: Int) -> Bool {
   @least <= count <= max_stitches and all_have(@bands, count)
@@ -38,7 +38,7 @@ pub spec fn fit_within(cells: [Cell], counts: [Int], tolerance: Int) -> Bool {
 }
 
 pub fn Cell.misfit(self, count: Int) -> Int {
-  proved require 0 <= count <= 100 * max_count
+  proved require 0 <= count <= 100 * max_input
   claim result == misfit_of(@ideal, count)
 
   excess = count * parts - @ideal
@@ -139,7 +139,7 @@ pub spec fn Solver.rules_out(self, cells: [Cell], tolerance: Int) -> Bool {
 }
 
 // Any counts that meet the limits with every misfit below `tolerance` are at least these.
-pub spec fn Solver.is_floor(self, cells: [Cell], counts: [Int], tolerance: Int) -> Bool {
+pub spec fn Solver.is_lower_bound(self, cells: [Cell], counts: [Int], tolerance: Int) -> Bool {
   counts.size == cells.size and every rival: Rival {
     if @accepts(cells, rival.counts) and fit_within(cells, rival.counts, tolerance) {
       every at in 0..cells.size { counts[at] <= rival.counts[at] }
@@ -207,7 +207,7 @@ pub fn Solver.find_lowest(self, cells: [Cell], tolerance: Tolerance) -> List<Int
     @accepts(cells, found) and fit_within(cells, found, tolerance)
   }
 
-  claim if result is some(found) { @is_floor(cells, found, tolerance) }
+  claim if result is some(found) { @is_lower_bound(cells, found, tolerance) }
   claim if result is none { @rules_out(cells, tolerance) }
 
   var lowest = List<Int>()

@@ -5,8 +5,8 @@ part of counts
 // Each size doubles the time that it takes to try every choice of parities.
 const max_sizes_for_full_search = 12
 
-// Finding the sizes' floors takes about three solves, which only pays in a longer search.
-const solves_before_floors = 8
+// Finding the solo fits takes about three solves, which only pays in a longer search.
+const solves_before_solo_fits = 8
 
 fn try_all_parities(design: Design, solver: Solver) -> Candidate? {
   proved require is_for(design, solver), design.sizes.size <= max_sizes_for_full_search
@@ -15,12 +15,12 @@ fn try_all_parities(design: Design, solver: Solver) -> Candidate? {
 
   order = search_order(design)
   var best: Candidate? = none, dead_ends = List<List<Int?>>()
-  var solves = 0, floors: List<Floor>? = none
+  var solves = 0, solo_fits: List<SoloFit>? = none
   for bits in 0..(1 << design.sizes.size) {
     invariant if best is some(found) { found.is_solved(design, solver) and bits > 0 }
     invariant if best is none and bits > 0 { design.sizes.size > 0 }
     invariant every dead_end in dead_ends { is_dead_end(design, dead_end, worst_of(best)) }
-    invariant solves <= bits and if floors is some(known) { are_floors(design, known) }
+    invariant solves <= bits and if solo_fits is some(known) { are_solo_fits(design, known) }
     invariant every rival: Grading {
       not is_rival(design, rival, worst_of(best)) or parity_bits(rival, 0) >= bits
     }
@@ -29,7 +29,7 @@ fn try_all_parities(design: Design, solver: Solver) -> Candidate? {
     proof bits_give_parities(design, bits)
     if dead_ends.any(dead_end => leads_to(parities, dead_end)) { continue }
 
-    if floors is some(known)
+    if solo_fits is some(known)
         and best is some(found)
         and not could_outrank(design, known, parities, found) {
       continue
@@ -43,13 +43,13 @@ fn try_all_parities(design: Design, solver: Solver) -> Candidate? {
 
     best = first_of(best, solved)
     solves += 1
-    if solves == solves_before_floors {
-      known = list_floors(design, solver)
+    if solves == solves_before_solo_fits {
+      known = list_solo_fits(design, solver)
 
-      // These parities are often the best, and then the floors rule out all the others.
-      likely = known.map(floor => floor.better_parity())
+      // These parities are often the best, and then the solo fits rule out all the others.
+      likely = known.map(solo => solo.better_parity())
       if fit(design, solver, likely, tolerance) is some(found) { best = first_of(best, found) }
-      floors = known
+      solo_fits = known
     }
   }
 

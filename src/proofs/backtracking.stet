@@ -54,11 +54,11 @@ spec fn choices_left(tried: [List<Int?>?], end: Int) -> Int {
   choices_left(tried, end - 1) + if tried[end - 1] is none { 2.power(end - 1) } else { 0 }
 }
 
-proof fn trying_leaves_fewer(before: [List<Int?>?], after: [List<Int?>?], size: Int, end: Int) {
-  require 0 <= size < end <= before.size, after.size == before.size
-  require before[size] is none, after[size] is not none
-  require every later in size + 1..end { (after[later] is none) == (before[later] is none) }
+proof fn trying_leaves_fewer(before: [List<Int?>?], after: [List<Int?>?], rank: Int, end: Int) {
+  require 0 <= rank < end <= before.size, after.size == before.size
+  require before[rank] is none, after[rank] is not none
+  require every later in rank + 1..end { (after[later] is none) == (before[later] is none) }
   claim choices_left(after, end) < choices_left(before, end)
 
-  if end > size + 1 { trying_leaves_fewer(before, after, size, end - 1) }
+  if end > rank + 1 { trying_leaves_fewer(before, after, rank, end - 1) }
 }

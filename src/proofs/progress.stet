@@ -4,7 +4,7 @@ part of solver
 
 // No count can be pushed below zero, or up past the largest tolerance.
 spec fn room_to_push(counts: [Int], direction: Direction) -> Int {
-  counts.sum(count => if direction == :up { 100 * max_count - count } else { count })
+  counts.sum(count => if direction == :up { 100 * max_input - count } else { count })
 }
 
 // Any misfit that has grown is still below `tolerance`.

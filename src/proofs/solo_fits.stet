@@ -3,15 +3,15 @@
 part of counts
 
 // No counts that give the size this parity keep the rules with every misfit below `tolerance`.
-spec fn is_floor(design: Design, size: Int, parity: Int, tolerance: Int) -> Bool {
+spec fn rules_out_size(design: Design, size: Int, parity: Int, tolerance: Int) -> Bool {
   0 <= size < design.sizes.size and every rival: Grading {
     not (is_rival(design, rival, tolerance) and rival.parity(size) == parity)
   }
 }
 
-spec fn are_floors(design: Design, floors: [Floor]) -> Bool {
-  floors.size == design.sizes.size and every size, floor in floors {
-    is_floor(design, size, 0, floor.even[0]) and is_floor(design, size, 1, floor.odd[0])
+spec fn are_solo_fits(design: Design, solo_fits: [SoloFit]) -> Bool {
+  solo_fits.size == design.sizes.size and every size, solo in solo_fits {
+    rules_out_size(design, size, 0, solo.even[0]) and rules_out_size(design, size, 1, solo.odd[0])
   }
 }
 
@@ -33,7 +33,7 @@ proof fn solver_speaks_for_size(
   }
 
   require alone.rules_out(cells, tolerance)
-  claim is_floor(design, size, parity, tolerance)
+  claim rules_out_size(design, size, parity, tolerance)
 
   prove every rival: Grading {
     if is_rival(design, rival, tolerance) and rival.parity(size) == parity {
