@@ -4,7 +4,7 @@
 part of counts
 
 // A dead end, and the position in the search's order of the first size that it blames.
-data Blame { rank: Size, dead_end: List<Int?> }
+data Blame { rank: Size, dead_end: DeadEnd }
 
 // Takes the parities to start from.
 fn fit_any_parities(design: Design, solver: Solver, take parities: List<Int>) -> Candidate? {
@@ -14,23 +14,23 @@ fn fit_any_parities(design: Design, solver: Solver, take parities: List<Int>) ->
   order = search_order(design)
 
   // The search often comes back to a dead end, and finding one is what takes the time.
-  var dead_ends = List<List<Int?>>()
+  var dead_ends = List<DeadEnd>()
 
   // For each size in that order, the dead end that its other parity leads to, if that's known.
-  var tried: List<List<Int?>?> = List.filled(parities.size, none)
+  var tried: List<DeadEnd?> = List.filled(parities.size, none)
   loop {
     // To keep this true, a dead end is forgotten when a later size that it blames is changed.
     invariant are_parities(design, parities) and are_tried(design, order, parities, tried)
-    invariant every known in dead_ends { is_dead_end(design, known, max_tolerance) }
+    invariant every dead_end in dead_ends { is_dead_end(design, dead_end, max_tolerance) }
     invariant dead_ends.is_empty() or design.sizes.size > 0
     decreases choices_left(tried, tried.size)
 
-    reached = dead_ends.find_where(known => leads_to(parities, known)) else dead_ends.size
+    reached = dead_ends.find_where(dead_end => dead_end.is_reached_by(parities)) else dead_ends.size
     if reached == dead_ends.size {
       if fit(design, solver, parities, max_tolerance) is some(found) { return found }
 
       // Blaming the same sizes again keeps the search among a few, which have few choices.
-      suspects = order.sorted_by(size => dead_ends.count(known => known[size] is not none))
+      suspects = order.sorted_by(size => dead_ends.count(dead_end => dead_end.blames(size)))
       dead_ends.push(find_dead_end(design, solver, parities, max_tolerance, suspects))
     }
 
@@ -39,7 +39,7 @@ fn fit_any_parities(design: Design, solver: Solver, take parities: List<Int>) ->
     spec before = tried
     parities[size] = 1 - parities[size]
     tried =
-      tried.map(known => if known is some(other) and other[size] is none { known } else { none })
+      tried.map(entry => if entry is some(other) and not other.blames(size) { entry } else { none })
 
     tried[rank] = dead_end
     proof trying_leaves_fewer(before, tried, rank, tried.size)
@@ -52,8 +52,8 @@ fn back_up(
   design: Design,
   order: [Size],
   parities: [Int],
-  take dead_end: List<Int?>,
-  tried: [List<Int?>?],
+  take dead_end: DeadEnd,
+  tried: [DeadEnd?],
 ) -> Blame? {
   proved require lists_sizes(design, order), design.sizes.size > 0
   proved require are_parities(design, parities), are_tried(design, order, parities, tried)
@@ -62,18 +62,17 @@ fn back_up(
   claim if result is some(blame) {
     blame.rank < tried.size
       and tried[blame.rank] is none
-      and blame.dead_end[order[blame.rank]] is not none
+      and blame.dead_end.parities[order[blame.rank]] is not none
       and is_blocked_from(design, order, parities, blame.dead_end, blame.rank)
   }
 
   for rank, size in order {
     invariant is_blocked_from(design, order, parities, dead_end, rank)
 
-    if dead_end[size] is none { continue }
+    if not dead_end.blames(size) { continue }
 
     other = tried[rank] else return Blame { rank, dead_end }
-    dead_end =
-      List.filled_by(tried.size, at => if at == size { none } else { dead_end[at] else other[at] })
+    dead_end = dead_end.merge(other, size)
   }
 
   none

@@ -14,7 +14,7 @@ fn try_all_parities(design: Design, solver: Solver) -> Candidate? {
   claim every rival: Grading { not is_rival(design, rival, worst_of(result)) }
 
   order = search_order(design)
-  var best: Candidate? = none, dead_ends = List<List<Int?>>()
+  var best: Candidate? = none, dead_ends = List<DeadEnd>()
   var solves = 0, solo_fits: List<SoloFit>? = none
   for bits in 0..(1 << design.sizes.size) {
     invariant if best is some(found) { found.is_solved(design, solver) and bits > 0 }
@@ -27,7 +27,7 @@ fn try_all_parities(design: Design, solver: Solver) -> Candidate? {
 
     parities = List.filled_by(design.sizes.size, size => (bits >> size) % 2)
     proof bits_give_parities(design, bits)
-    if dead_ends.any(dead_end => leads_to(parities, dead_end)) { continue }
+    if dead_ends.any(dead_end => dead_end.is_reached_by(parities)) { continue }
 
     if solo_fits is some(known)
         and best is some(found)

@@ -15,24 +15,24 @@ spec fn is_blocked_from(
   design: Design,
   order: [Size],
   parities: [Int],
-  dead_end: [Int?],
+  dead_end: DeadEnd,
   first: Int,
 ) -> Bool {
   is_dead_end(design, dead_end, max_tolerance)
-    and dead_end.size == parities.size
-    and (every size, given in dead_end {
-      if given is some(parity) { parity == parities[size] }
+    and dead_end.parities.size == parities.size
+    and (every size, entry in dead_end.parities {
+      if entry is some(parity) { parity == parities[size] }
     })
     and every rank, size in order {
-      size < dead_end.size and (rank >= first or dead_end[size] is none)
+      size < dead_end.parities.size and (rank >= first or dead_end.parities[size] is none)
     }
 }
 
 // Changing just one size's parity would lead to the dead end that's kept for it.
-spec fn are_tried(design: Design, order: [Size], parities: [Int], tried: [List<Int?>?]) -> Bool {
-  tried.size == order.size and every rank, known in tried {
+spec fn are_tried(design: Design, order: [Size], parities: [Int], tried: [DeadEnd?]) -> Bool {
+  tried.size == order.size and every rank, entry in tried {
     size = order[rank]
-    if known is some(dead_end) {
+    if entry is some(dead_end) {
       size < parities.size
         and is_blocked_from(
           design,
@@ -46,7 +46,7 @@ spec fn are_tried(design: Design, order: [Size], parities: [Int], tried: [List<I
 }
 
 // Has a bit for each size before `end`, which is set if its other parity is still to try.
-spec fn choices_left(tried: [List<Int?>?], end: Int) -> Int {
+spec fn choices_left(tried: [DeadEnd?], end: Int) -> Int {
   require 0 <= end <= tried.size
   claim 0 <= result < 2.power(end)
 
@@ -54,7 +54,7 @@ spec fn choices_left(tried: [List<Int?>?], end: Int) -> Int {
   choices_left(tried, end - 1) + if tried[end - 1] is none { 2.power(end - 1) } else { 0 }
 }
 
-proof fn trying_leaves_fewer(before: [List<Int?>?], after: [List<Int?>?], rank: Int, end: Int) {
+proof fn trying_leaves_fewer(before: [DeadEnd?], after: [DeadEnd?], rank: Int, end: Int) {
   require 0 <= rank < end <= before.size, after.size == before.size
   require before[rank] is none, after[rank] is not none
   require every later in rank + 1..end { (after[later] is none) == (before[later] is none) }
