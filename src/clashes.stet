@@ -2,7 +2,7 @@
 
 part proofs/clashes
 
-import ./counts { is_cell_for, make_cell, most_change }
+import ./counts { is_cell_for, is_gain, is_loss, make_cell, slope_limits }
 import ./design { Design, Problem }
 import ./grading { Grading, Start, can_reach, can_shape, has_clash, has_no_counts, suits_point }
 import ./patterns { filler_fits }
@@ -44,15 +44,8 @@ fn has_counts_up_to(design: Design, size: Size, rows: [Int], last: Size) -> Bool
   proved require design.is_placed(size, rows), last <= design.slopes.size
   claim result == can_reach(design, size, last)
 
-  gains = List.filled_by(last, slope => {
-    Limit { cell: slope + 1, other: slope, slack: most_change(design, size, rows, slope, 1) }
-  })
-
-  losses = List.filled_by(last, slope => {
-    Limit { cell: slope, other: slope + 1, slack: most_change(design, size, rows, slope, -1) }
-  })
-
-  solver = Solver.new(last + 1, gains + losses)
+  slopes = List.filled_by(last, slope => slope_limits(design, size, rows, slope, slope))
+  solver = Solver.new(last + 1, slopes.map(slope => slope.gain) + slopes.map(slope => slope.loss))
   prove limits_slopes(design, size, last, solver.limits)
   for parity in 0..2 {
     invariant every start: Start {

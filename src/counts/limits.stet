@@ -26,45 +26,52 @@ fn list_limits(design: Design, point_rows: [List<Int>]) -> List<Limit> {
 
   var limits = List<Limit>()
   for size in 0..design.sizes.size {
-    limits.append(slope_limits(design, size, point_rows[size]))
+    limits.append(shaping_limits(design, size, point_rows[size]))
     for other in 0..design.sizes.size { limits.append(order_limits(design, size, other)) }
   }
 
   limits
 }
 
-fn slope_limits(design: Design, size: Size, rows: [Int]) -> List<Limit> {
+fn shaping_limits(design: Design, size: Size, rows: [Int]) -> List<Limit> {
   proved require cell_count(design) <= max_cells, design.is_placed(size, rows)
   claim every limit in result { is_needed(design, limit) }
   claim every slope in 0..design.slopes.size { limits_slope(result, design, size, slope) }
 
   var limits = List<Limit>()
   for slope in 0..design.slopes.size {
-    (bottom, top) = (cell_at(design, size, slope), cell_at(design, size, slope + 1))
-    gain = most_change(design, size, rows, slope, 1)
-    loss = most_change(design, size, rows, slope, -1)
+    bottom = cell_at(design, size, slope)
+    SlopeLimits { gain, loss } = slope_limits(design, size, rows, slope, bottom)
     proof slope_limits_are_needed(design, size, slope)
-    limits.push(Limit { cell: top, other: bottom, slack: gain })
-    limits.push(Limit { cell: bottom, other: top, slack: loss })
+    limits.push(gain)
+    limits.push(loss)
   }
 
   limits
 }
 
-// Returns the most stitches that a slope may gain if `direction` is 1, or lose if it's -1. That's
-// as many as its rows can shape, but only in the direction that's drawn.
-pub fn most_change(design: Design, size: Size, rows: [Int], slope: Size, direction: Int) -> Size {
-  proved require design.is_placed(size, rows), slope < design.slopes.size
-  claim result
-    == if design.direction(size, slope) == direction {
-      2 * design.shaping_possible(size, slope)
-    } else {
-      0
-    }
+// How many stitches a slope may gain from its bottom to its top, and how many it may lose.
+pub data SlopeLimits { gain: Limit, loss: Limit }
 
-  outline = design.sizes[size]
-  if (outline[slope + 1].width.units - outline[slope].width.units).sign() != direction { return 0 }
-  2 * design.slopes[slope].capacity(rows[slope], rows[slope + 1])
+// A slope may change by as many stitches as its rows can shape, but only in the direction that's
+// drawn. `bottom` is the cell of its lower point, and its upper point has the next one.
+pub fn slope_limits(
+  design: Design,
+  size: Size,
+  rows: [Int],
+  slope: Size,
+  bottom: Size,
+) -> SlopeLimits {
+  proved require design.is_placed(size, rows), slope < design.slopes.size, bottom < max_cells
+  claim is_gain(design, size, slope, bottom, result.gain)
+  claim is_loss(design, size, slope, bottom, result.loss)
+
+  (below, above) = (design.sizes[size][slope].width, design.sizes[size][slope + 1].width)
+  reach = 2 * design.slopes[slope].capacity(rows[slope], rows[slope + 1])
+  SlopeLimits {
+    gain: Limit { cell: bottom + 1, other: bottom, slack: if above > below { reach } else { 0 } },
+    loss: Limit { cell: bottom, other: bottom + 1, slack: if above < below { reach } else { 0 } },
+  }
 }
 
 // A size can't have more stitches than another, wherever it's drawn narrower.

@@ -101,21 +101,13 @@ proof fn slope_limits_are_needed(design: Design, size: Int, slope: Int) {
   require design.has_every_point(size), 0 <= slope < design.slopes.size
 
   spec bottom = place(design, size, slope)
-  spec top = place(design, size, slope + 1)
-  spec reach = 2 * design.shaping_possible(size, slope)
-  spec gain = if design.direction(size, slope) > 0 { reach } else { 0 }
-  spec loss = if design.direction(size, slope) < 0 { reach } else { 0 }
   claim every limit: Limit {
-    if limit.cell == top and limit.other == bottom and limit.slack == gain {
+    if is_gain(design, size, slope, bottom, limit) or is_loss(design, size, slope, bottom, limit) {
       is_needed(design, limit)
     }
   }
 
-  claim every limit: Limit {
-    if limit.cell == bottom and limit.other == top and limit.slack == loss {
-      is_needed(design, limit)
-    }
-  }
+  prove place(design, size, slope + 1) == bottom + 1
 }
 
 proof fn solver_accepts_rival(

@@ -2,31 +2,15 @@
 
 part of clashes
 
-spec fn is_gain(design: Design, size: Int, slope: Int, limit: Limit) -> Bool {
-  limit.cell == slope + 1 and limit.other == slope and limit.slack == room(design, size, slope, 1)
-}
-
-spec fn is_loss(design: Design, size: Int, slope: Int, limit: Limit) -> Bool {
-  limit.cell == slope and limit.other == slope + 1 and limit.slack == room(design, size, slope, -1)
-}
-
-spec fn room(design: Design, size: Int, slope: Int, direction: Int) -> Int {
-  if design.direction(size, slope) == direction {
-    2 * design.shaping_possible(size, slope)
-  } else {
-    0
-  }
-}
-
 spec fn limits_slopes(design: Design, size: Int, last: Int, limits: [Limit]) -> Bool {
   design.has_every_point(size)
     and 0 <= last <= design.slopes.size
     and limits.size == 2 * last
     and every at, limit in limits {
       if at < last {
-        is_gain(design, size, at, limit)
+        is_gain(design, size, at, at, limit)
       } else {
-        is_loss(design, size, at - last, limit)
+        is_loss(design, size, at - last, at - last, limit)
       }
     }
 }

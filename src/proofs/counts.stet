@@ -28,11 +28,31 @@ spec fn has_limit(limits: [Limit], cell: Int, other: Int, slack: Int) -> Bool {
   }
 }
 
+// The most stitches that a slope may gain if `direction` is 1, or lose if it's -1.
+spec fn most_change(design: Design, size: Int, slope: Int, direction: Int) -> Int {
+  if design.direction(size, slope) == direction {
+    2 * design.shaping_possible(size, slope)
+  } else {
+    0
+  }
+}
+
+pub spec fn is_gain(design: Design, size: Int, slope: Int, bottom: Int, limit: Limit) -> Bool {
+  limit.cell == bottom + 1
+    and limit.other == bottom
+    and limit.slack == most_change(design, size, slope, 1)
+}
+
+pub spec fn is_loss(design: Design, size: Int, slope: Int, bottom: Int, limit: Limit) -> Bool {
+  limit.cell == bottom
+    and limit.other == bottom + 1
+    and limit.slack == most_change(design, size, slope, -1)
+}
+
 spec fn limits_slope(limits: [Limit], design: Design, size: Int, slope: Int) -> Bool {
-  (bottom, top) = (place(design, size, slope), place(design, size, slope + 1))
-  reach = 2 * design.shaping_possible(size, slope)
-  has_limit(limits, top, bottom, if design.direction(size, slope) > 0 { reach } else { 0 })
-    and has_limit(limits, bottom, top, if design.direction(size, slope) < 0 { reach } else { 0 })
+  bottom = place(design, size, slope)
+  (any limit in limits { is_gain(design, size, slope, bottom, limit) })
+    and any limit in limits { is_loss(design, size, slope, bottom, limit) }
 }
 
 spec fn limits_order(limits: [Limit], design: Design, size: Int, other: Int, point: Int) -> Bool {
