@@ -54,7 +54,7 @@ pub fn choose_counts(
 
   // Pins change where the quicker search starts, so it may miss the counts that it found before.
   if design.sizes.size > max_sizes_for_full_search and unpinned is some(counts) {
-    if refit(design, solver, counts) is some(kept) and kept.misfits <= best.misfits { best = kept }
+    best = try better_of(refit(design, solver, counts), best, :keep_held)
   }
 
   chosen = List.filled_by(design.sizes.size, size => {
@@ -100,6 +100,6 @@ fn choose_parities(design: Design, solver: Solver) -> Candidate? {
 
     // With pins, that has already looked for any parities at all.
     if from_even is none and not design.pins.is_empty() { return none }
-    better_of(from_even, mix_parities(design, solver, 1))
+    better_of(from_even, mix_parities(design, solver, 1), :keep_held)
   }
 }

@@ -44,27 +44,29 @@ fn list_misfits(cells: [Cell], counts: [Int]) -> List<Int> {
   misfits
 }
 
-// The better fit comes first. In a tie, it's the one that's even in the last size where they
-// differ.
-fn outranks(misfits: [Int], parities: [Int], other: Candidate) -> Bool {
-  misfits < other.misfits
-    or (misfits == other.misfits and parities.reversed() < other.parities.reversed())
+// Which of two candidates wins, if they have all the same misfits.
+type Tie =
+  // The one that's already held. The quicker search ends because it never moves without a gain.
+  | keep_held
+  // The one that's even in the last size where they differ. That's the one that the full search
+  // lists first, so it can try a choice out of turn without changing its answer.
+  | prefer_even
+
+// Returns whether counts with these misfits and parities should replace those that are held. Every
+// choice between two candidates is made here.
+fn outranks(misfits: [Int], parities: [Int], held: Candidate, tie: Tie) -> Bool {
+  if misfits != held.misfits { return misfits < held.misfits }
+  match tie {
+    :keep_held => false
+    :prefer_even => parities.reversed() < held.parities.reversed()
+  }
 }
 
-// The first wins a tie.
-fn better_of(take first: Candidate?, take second: Candidate?) -> Candidate? {
-  is_better = match (first, second) {
-    (some(one), some(other)) => other.misfits < one.misfits
-    else => first is none
+fn better_of(take held: Candidate?, take found: Candidate?, tie: Tie) -> Candidate? {
+  is_better = match (held, found) {
+    (some(one), some(other)) => outranks(other.misfits, other.parities, one, tie)
+    else => held is none
   }
 
-  if is_better { second } else { first }
-}
-
-fn first_of(take best: Candidate?, take found: Candidate) -> Candidate {
-  if best is some(kept) and not outranks(found.misfits, found.parities, kept) {
-    kept
-  } else {
-    found
-  }
+  if is_better { found } else { held }
 }

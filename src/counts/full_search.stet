@@ -41,14 +41,17 @@ fn try_all_parities(design: Design, solver: Solver) -> Candidate? {
       continue
     }
 
-    best = first_of(best, solved)
+    best = better_of(best, solved, :prefer_even)
     solves += 1
     if solves == solves_before_solo_fits {
       known = list_solo_fits(design, solver)
 
       // These parities are often the best, and then the solo fits rule out all the others.
       likely = known.map(solo => solo.better_parity())
-      if fit(design, solver, likely, tolerance) is some(found) { best = first_of(best, found) }
+      if fit(design, solver, likely, tolerance) is some(found) {
+        best = better_of(best, found, :prefer_even)
+      }
+
       solo_fits = known
     }
   }

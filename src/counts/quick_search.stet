@@ -62,5 +62,5 @@ fn fit_better(design: Design, solver: Solver, parities: [Int], best: Candidate) 
 
   candidate = try fit(design, solver, parities, best.misfits[0] + 1)
   proof digits_keep_order(candidate.misfits, best.misfits)
-  if candidate.misfits < best.misfits { candidate } else { none }
+  if outranks(candidate.misfits, parities, best, :keep_held) { candidate } else { none }
 }

@@ -68,5 +68,5 @@ fn could_outrank(design: Design, solo_fits: [SoloFit], parities: [Int], best: Ca
 
   var misfits = List<Int>()
   for size, solo in solo_fits { misfits.extend(solo.misfits(parities[size])) }
-  outranks(misfits.sorted().reversed(), parities, best)
+  outranks(misfits.sorted().reversed(), parities, best, :prefer_even)
 }
