@@ -4,11 +4,10 @@ part proofs/shaping
 
 // The largest number in a pattern, a slope's rule or a pin, and the most stitches or rows that can
 // be drawn. The counts that are chosen can be larger, up to `max_stitches`.
-pub const max_input = 1_000_000
+pub const max_input = max_count
 
-// This is its name in the Rust crate, whose documentation and `InvalidArgument` messages quote the
-// two types below.
-const max_count = max_input
+// Rust's `InvalidArgument` messages quote this name and its value, so it has to stay as it is.
+const max_count = 1_000_000
 
 pub type Count = Int where 0 <= it <= max_count
 pub type PositiveCount = Int where 1 <= it <= max_count

@@ -125,6 +125,14 @@ fn a_number_out_of_range_is_rejected() {
 }
 
 #[test]
+fn a_rejected_count_is_worded_with_its_limit() {
+    let mut piece = design(2, 1, &[vec![(0, 8), (2, 10)]]);
+    piece.patterns[0].max_filler = 1_000_001;
+    let error = grade(&piece).unwrap_err().to_string();
+    assert!(error.contains("0 <= it <= max_count (max_count is 1000000)"), "{error}");
+}
+
+#[test]
 fn ten_sizes_at_the_largest_length_and_gauge() {
     let sizes: Vec<_> =
         (0..10).map(|size| vec![(0, 10_000 - size), (5_000, size), (10_000, 10_000)]).collect();
