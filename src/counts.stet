@@ -54,7 +54,7 @@ pub fn choose_counts(
 
   // Pins change where the quicker search starts, so it may miss the counts that it found before.
   if design.sizes.size > max_sizes_for_full_search and unpinned is some(counts) {
-    best = try better_of(refit(design, solver, counts), best, :keep_held)
+    best = try better_of(recover_given_counts(design, solver, counts), best, :keep_held)
   }
 
   chosen = List.filled_by(design.sizes.size, size => {
@@ -72,7 +72,7 @@ pub fn has_counts(design: Design, point_rows: [List<Int>]) -> Bool {
   claim result == can_grade(design)
 
   solver = make_solver(design, point_rows) else return false
-  found = fit_any_parities(design, solver, one_parity(design, forced_parity(design) else 0))
+  found = fit_any_parities(design, solver, default_parities(design, forced_parity(design) else 0))
   proof solution_is_grading(design, solver, found)
   found is not none
 }
@@ -82,7 +82,7 @@ fn choose_parities(design: Design, solver: Solver) -> Candidate? {
   claim if result is some(found) { found.is_solved(design, solver) } else { design.sizes.size > 0 }
   claim every rival: Grading {
     if is_rival(design, rival, worst_of(result)) {
-      design.sizes.size > 12 and not rival.has_one_parity(design)
+      design.sizes.size > 12 and not rival.unpinned_sizes_agree(design)
     }
   }
 
@@ -92,7 +92,7 @@ fn choose_parities(design: Design, solver: Solver) -> Candidate? {
   }
 
   if forced_parity(design) is some(parity) {
-    fit_one_parity(design, solver, parity)
+    fit_default_parities(design, solver, parity)
   } else if design.sizes.size <= max_sizes_for_full_search {
     try_all_parities(design, solver)
   } else {

@@ -102,7 +102,9 @@ pub spec fn is_first_bad_pin(design: Design, pin: Size) -> Bool {
 // No counts keep the rules. With over twelve sizes, none that are all odd or all even do.
 pub spec fn has_no_counts(design: Design) -> Bool {
   every rival: Grading {
-    if rival.keeps_rules(design) { design.sizes.size > 12 and not rival.has_one_parity(design) }
+    if rival.keeps_rules(design) {
+      design.sizes.size > 12 and not rival.unpinned_sizes_agree(design)
+    }
   }
 }
 
@@ -110,7 +112,8 @@ pub spec fn has_no_counts(design: Design) -> Bool {
 // promised of counts that are all odd or all even, apart from the pinned sizes.
 pub spec fn Grading.is_best(self, design: Design) -> Bool {
   every rival: Grading {
-    if rival.keeps_rules(design) and (design.sizes.size <= 12 or rival.has_one_parity(design)) {
+    if rival.keeps_rules(design)
+        and (design.sizes.size <= 12 or rival.unpinned_sizes_agree(design)) {
       not rival.beats(design, self)
     }
   }
@@ -168,11 +171,11 @@ pub spec fn Grading.misfit(self, design: Design, size: Int, point: Int) -> Int {
 }
 
 // The sizes that have no pins are all even, or all odd.
-pub spec fn Grading.has_one_parity(self, design: Design) -> Bool {
-  @has_parity(design, 0) or @has_parity(design, 1)
+pub spec fn Grading.unpinned_sizes_agree(self, design: Design) -> Bool {
+  @unpinned_sizes_have(design, 0) or @unpinned_sizes_have(design, 1)
 }
 
-pub spec fn Grading.has_parity(self, design: Design, parity: Int) -> Bool {
+pub spec fn Grading.unpinned_sizes_have(self, design: Design, parity: Int) -> Bool {
   every size in 0..@counts.size {
     @parity(size) == parity or any pin in design.pins { pin.size == size }
   }

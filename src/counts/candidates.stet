@@ -24,13 +24,13 @@ fn fit(design: Design, solver: Solver, parities: [Int], tolerance: Tolerance) ->
   found
 }
 
-fn fit_one_parity(design: Design, solver: Solver, parity: Int) -> Candidate? {
+fn fit_default_parities(design: Design, solver: Solver, parity: Int) -> Candidate? {
   proved require is_for(design, solver), 0 <= parity <= 1
   claim if result is some(found) { found.is_solved(design, solver) } else { design.sizes.size > 0 }
-  claim rules_out_parity(design, parity, worst_of(result))
+  claim rules_out_default(design, parity, worst_of(result))
   claim if result is not none { rules_out_clash(design, solver) }
 
-  solution = fit(design, solver, one_parity(design, parity), max_tolerance)
+  solution = fit(design, solver, default_parities(design, parity), max_tolerance)
   proof solution_is_grading(design, solver, solution)
   solution
 }

@@ -15,13 +15,13 @@ fn forced_parity(design: Design) -> Int? {
   even.repeat.edge_stitches % 2
 }
 
-// Gives the parity to every size that has no pin. A pin leaves its size no choice.
-fn one_parity(design: Design, parity: Int) -> List<Int> {
+// Gives a pinned size the parity of its pin, and every other size the default `parity`.
+fn default_parities(design: Design, parity: Int) -> List<Int> {
   proved require has_pinned_points(design), 0 <= parity <= 1
   claim are_parities(design, result)
   claim every rival: Grading {
     if rival.keeps_rules(design) {
-      rival.has_parity(design, parity) == has_parities(rival, result)
+      rival.unpinned_sizes_have(design, parity) == has_parities(rival, result)
     }
   }
 

@@ -4,7 +4,7 @@
 part of counts
 
 // Takes the counts that were chosen without the pins, and finds them again if they meet every pin.
-fn refit(design: Design, solver: Solver, counts: [List<Int>]) -> Candidate? {
+fn recover_given_counts(design: Design, solver: Solver, counts: [List<Int>]) -> Candidate? {
   proved require is_for(design, solver), Grading { counts }.is_complete(design)
   claim if result is some(found) { found.is_solved(design, solver) }
   claim not is_rival(design, Grading { counts }, worst_of(result))
@@ -18,15 +18,15 @@ fn refit(design: Design, solver: Solver, counts: [List<Int>]) -> Candidate? {
 fn mix_parities(design: Design, solver: Solver, parity: Int) -> Candidate? {
   proved require is_for(design, solver), 0 <= parity <= 1
   claim if result is some(found) { found.is_solved(design, solver) } else { design.sizes.size > 0 }
-  claim rules_out_parity(design, parity, worst_of(result))
+  claim rules_out_default(design, parity, worst_of(result))
   claim if result is none and not design.pins.is_empty() { not can_grade(design) }
   claim if result is not none and design.pins.is_empty() { rules_out_clash(design, solver) }
 
-  var start = fit_one_parity(design, solver, parity)
+  var start = fit_default_parities(design, solver, parity)
 
   // A pin can hold other sizes to its own parity, and mustn't be refused for that.
   if start is none and not design.pins.is_empty() {
-    start = fit_any_parities(design, solver, one_parity(design, parity))
+    start = fit_any_parities(design, solver, default_parities(design, parity))
   }
 
   var best = try start

@@ -47,9 +47,9 @@ spec fn rules_out(design: Design, parities: [Int], tolerance: Int) -> Bool {
   }
 }
 
-spec fn rules_out_parity(design: Design, parity: Int, tolerance: Int) -> Bool {
+spec fn rules_out_default(design: Design, parity: Int, tolerance: Int) -> Bool {
   every rival: Grading {
-    not (is_rival(design, rival, tolerance) and rival.has_parity(design, parity))
+    not (is_rival(design, rival, tolerance) and rival.unpinned_sizes_have(design, parity))
   }
 }
 
@@ -264,7 +264,9 @@ proof fn rival_is_no_better(
 proof fn choice_is_best(design: Design, best: Candidate, chosen: Grading) {
   require best.is_measured(design), best.gives(design, chosen)
   require every rival: Grading {
-    if best.loses_to(design, rival) { design.sizes.size > 12 and not rival.has_one_parity(design) }
+    if best.loses_to(design, rival) {
+      design.sizes.size > 12 and not rival.unpinned_sizes_agree(design)
+    }
   }
 
   claim chosen.is_best(design)

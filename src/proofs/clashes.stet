@@ -78,6 +78,6 @@ pub proof fn one_pattern_has_counts(design: Design) {
     }
 
     spec rectangle = Grading { counts: design.sizes.map(outline => outline.map(_ => count)) }
-    prove rectangle.keeps_rules(design) and rectangle.has_one_parity(design)
+    prove rectangle.keeps_rules(design) and rectangle.unpinned_sizes_agree(design)
   }
 }
