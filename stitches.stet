@@ -4,7 +4,7 @@ must only panic explicitly
 
 import ./src/chart { Chart, add_up, make_chart }
 import ./src/clashes { find_clash, one_pattern_has_counts }
-import ./src/counts { choose_counts }
+import ./src/counts { choose_counts, choose_pinned_counts }
 import ./src/design { Design, Problem, parts }
 import ./src/grading { Grading, has_clash, has_no_counts, is_first_bad_pin }
 import ./src/patterns { are_laid_out }
@@ -102,7 +102,7 @@ export fn grade(piece: Design) -> List<Chart> fails Problem {
   var point_counts = choose_counts(unpinned, point_rows) else fail find_clash(unpinned, point_rows)
   if not piece.pins.is_empty() {
     proof pins_are_the_only_difference(piece, unpinned, Grading { counts: point_counts })
-    point_counts = choose_counts(piece, point_rows, point_counts)
+    point_counts = choose_pinned_counts(piece, point_rows, point_counts)
       else fail :bad_pin(find_bad_pin(piece, point_rows))
   }
 

@@ -24,18 +24,12 @@ import ./solver {
   Cell, Limit, Rival, Solver, Tolerance, are_allowed, fit_within, max_tolerance, misfit_of,
 }
 
-// Takes the row of each measuring point, for each size, and returns the count there. Returns none
-// if the patterns or the pins leave no counts. `unpinned` has those that it chose without the pins.
-pub fn choose_counts(
-  design: Design,
-  point_rows: [List<Int>],
-  unpinned: List<List<Int>>? = none,
-) -> List<List<Int>>? {
-  proved require design.are_placed(point_rows), design.has_marked_points()
-  proved require if unpinned is some(counts) { Grading { counts }.is_complete(design) }
+// Takes a design with no pins, and the row of each measuring point, for each size. Returns the
+// count there, or none if the patterns clash.
+pub fn choose_counts(design: Design, point_rows: [List<Int>]) -> List<List<Int>>? {
+  proved require design.are_placed(point_rows), design.has_marked_points(), design.pins.is_empty()
+  claim (result is none) == has_no_counts(design)
   claim if result is some(counts) { Grading { counts }.keeps_rules(design) }
-  claim if design.pins.is_empty() { (result is none) == has_no_counts(design) }
-  claim if result is none and not design.pins.is_empty() { not can_grade(design) }
 
   // Without this `every`, the prover won't attempt the claim that `grade` never panics.
   claim every graded: Grading {
@@ -44,23 +38,49 @@ pub fn choose_counts(
     }
   }
 
-  claim if result is some(counts) and unpinned is some(earlier) {
-    not (Grading { counts: earlier }.keeps_rules(design)
-      and Grading { counts: earlier }.beats(design, Grading { counts }))
+  solver = make_solver(design, point_rows)
+  best = try if can_search_fully(design) {
+    search_fully(design, solver)
+  } else {
+    search_quickly(design, solver)
   }
 
-  solver = try make_solver(design, point_rows)
-  var best = try choose_parities(design, solver)
+  chosen = best.counts_by_size(design)
+  proof choice_keeps_rules(design, solver, best, Grading { counts: chosen })
+  proof choice_is_best(design, best, Grading { counts: chosen })
+  chosen
+}
 
-  // Pins change where the quicker search starts, so it may miss the counts that it found before.
-  if design.sizes.size > max_sizes_for_full_search and unpinned is some(counts) {
-    best = try better_of(recover_given_counts(design, solver, counts), best, :keep_held)
+// The same, for a design with pins. `given` has the counts that were chosen without them, and if
+// those meet the pins, these fit no worse. Returns none if no counts meet the pins.
+pub fn choose_pinned_counts(
+  design: Design,
+  point_rows: [List<Int>],
+  given: [List<Int>],
+) -> List<List<Int>>? {
+  proved require design.are_placed(point_rows), design.has_marked_points()
+  proved require Grading { counts: given }.is_complete(design)
+  claim if result is none { not can_grade(design) }
+  claim if result is some(counts) { Grading { counts }.keeps_rules(design) }
+  claim every graded: Grading {
+    if result is some(counts) and graded.counts == counts {
+      graded.is_best(design) and graded.is_settled(design)
+    }
   }
 
-  chosen = List.filled_by(design.sizes.size, size => {
-    List.filled_by(design.point_count(), point => best.counts[cell_at(design, size, point)])
-  })
+  claim if result is some(counts) and Grading { counts: given }.keeps_rules(design) {
+    not Grading { counts: given }.beats(design, Grading { counts })
+  }
 
+  if not pinned_points_exist(design) { return none }
+  solver = make_solver(design, point_rows)
+  best = try if can_search_fully(design) {
+    search_fully(design, solver)
+  } else {
+    search_quickly_with_pins(design, solver, given)
+  }
+
+  chosen = best.counts_by_size(design)
   proof choice_keeps_rules(design, solver, best, Grading { counts: chosen })
   proof choice_is_best(design, best, Grading { counts: chosen })
   chosen
@@ -71,35 +91,16 @@ pub fn has_counts(design: Design, point_rows: [List<Int>]) -> Bool {
   proved require design.are_placed(point_rows), design.has_marked_points()
   claim result == can_grade(design)
 
-  solver = make_solver(design, point_rows) else return false
-  found = fit_any_parities(design, solver, default_parities(design, forced_parity(design) else 0))
+  if not pinned_points_exist(design) { return false }
+  solver = make_solver(design, point_rows)
+  found = fit_any_parities(design, solver, forced_parity(design) else 0)
   proof solution_is_grading(design, solver, found)
   found is not none
 }
 
-fn choose_parities(design: Design, solver: Solver) -> Candidate? {
-  proved require is_for(design, solver), design.has_marked_points()
-  claim if result is some(found) { found.is_solved(design, solver) } else { design.sizes.size > 0 }
-  claim every rival: Grading {
-    if is_rival(design, rival, worst_of(result)) {
-      design.sizes.size > 12 and not rival.unpinned_sizes_agree(design)
-    }
-  }
+fn pinned_points_exist(design: Design) -> Bool {
+  claim result == has_pinned_points(design)
+  claim result or not can_grade(design)
 
-  claim if result is none and not design.pins.is_empty() { not can_grade(design) }
-  claim if result is not none and design.pins.is_empty() and design.sizes.size > 12 {
-    rules_out_clash(design, solver)
-  }
-
-  if forced_parity(design) is some(parity) {
-    fit_default_parities(design, solver, parity)
-  } else if design.sizes.size <= max_sizes_for_full_search {
-    try_all_parities(design, solver)
-  } else {
-    from_even = mix_parities(design, solver, 0)
-
-    // With pins, that has already looked for any parities at all.
-    if from_even is none and not design.pins.is_empty() { return none }
-    better_of(from_even, mix_parities(design, solver, 1), :keep_held)
-  }
+  design.pins.all(pin => pin.size < design.sizes.size and pin.point <= design.slopes.size)
 }

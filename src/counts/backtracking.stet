@@ -6,12 +6,15 @@ part of counts
 // A dead end, and the position in the search's order of the first size that it blames.
 data Blame { rank: Size, dead_end: DeadEnd }
 
-// Takes the parities to start from.
-fn fit_any_parities(design: Design, solver: Solver, take parities: List<Int>) -> Candidate? {
-  proved require is_for(design, solver), are_parities(design, parities)
+// Starts with `parity` for every size that has no pin.
+fn fit_any_parities(design: Design, solver: Solver, parity: Int) -> Candidate? {
+  proved require is_for(design, solver), 0 <= parity <= 1
   claim if result is some(found) { found.is_solved(design, solver) } else { not can_grade(design) }
+  claim rules_out_default(design, parity, worst_of(result))
 
   order = search_order(design)
+  var parities = default_parities(design, parity)
+  spec start = parities
 
   // The search often comes back to a dead end, and finding one is what takes the time.
   var dead_ends = List<DeadEnd>()
@@ -23,6 +26,8 @@ fn fit_any_parities(design: Design, solver: Solver, take parities: List<Int>) ->
     invariant are_parities(design, parities) and are_tried(design, order, parities, tried)
     invariant every dead_end in dead_ends { is_dead_end(design, dead_end, max_tolerance) }
     invariant dead_ends.is_empty() or design.sizes.size > 0
+    invariant (dead_ends.is_empty() and parities == start)
+      or rules_out(design, start, max_tolerance)
     decreases choices_left(tried, tried.size)
 
     reached = dead_ends.find_where(dead_end => dead_end.is_reached_by(parities)) else dead_ends.size

@@ -2,11 +2,23 @@
 
 part of counts
 
+// The best counts for one choice of parities.
 data Candidate {
+  // By size.
   parities: List<Int>,
+  // By cell.
   counts: List<Int>,
   // The worst comes first, so the lesser of two such lists is the better fit.
   misfits: List<Int>,
+}
+
+fn Candidate.counts_by_size(self, design: Design) -> List<List<Int>> {
+  proved require cell_count(design) <= max_cells, @is_measured(design)
+  claim @gives(design, Grading { counts: result })
+
+  List.filled_by(design.sizes.size, size => {
+    List.filled_by(design.point_count(), point => @counts[cell_at(design, size, point)])
+  })
 }
 
 fn fit(design: Design, solver: Solver, parities: [Int], tolerance: Tolerance) -> Candidate? {

@@ -8,6 +8,24 @@ const max_sizes_for_full_search = 12
 // Finding the solo fits takes about three solves, which only pays in a longer search.
 const solves_before_solo_fits = 8
 
+fn can_search_fully(design: Design) -> Bool {
+  proved require design.has_marked_points()
+
+  design.sizes.size <= max_sizes_for_full_search or forced_parity(design) is not none
+}
+
+fn search_fully(design: Design, solver: Solver) -> Candidate? {
+  proved require is_for(design, solver), design.has_marked_points(), can_search_fully(design)
+  claim if result is some(found) { found.is_solved(design, solver) } else { not can_grade(design) }
+  claim every rival: Grading { not is_rival(design, rival, worst_of(result)) }
+  claim if result is not none and design.sizes.size > 12 { rules_out_clash(design, solver) }
+
+  match forced_parity(design) {
+    some(parity) => fit_default_parities(design, solver, parity)
+    none => try_all_parities(design, solver)
+  }
+}
+
 fn try_all_parities(design: Design, solver: Solver) -> Candidate? {
   proved require is_for(design, solver), design.sizes.size <= max_sizes_for_full_search
   claim if result is some(found) { found.is_solved(design, solver) } else { design.sizes.size > 0 }

@@ -2,20 +2,11 @@
 
 part of counts
 
-// Returns none if a pin's size or point doesn't exist.
-fn make_solver(design: Design, point_rows: [List<Int>]) -> Solver? {
-  proved require design.are_placed(point_rows)
-  claim if result is some(solver) {
-    is_for(design, solver) and limits_design(solver.limits, design)
-  }
-
-  claim if result is none { not design.pins.is_empty() and not can_grade(design) }
+fn make_solver(design: Design, point_rows: [List<Int>]) -> Solver {
+  proved require design.are_placed(point_rows), has_pinned_points(design)
+  claim is_for(design, result) and limits_design(result.limits, design)
 
   if design.sizes.size > max_cells / design.point_count() { design.exceeds_memory() }
-  if design.pins.any(pin => pin.size >= design.sizes.size or pin.point > design.slopes.size) {
-    return none
-  }
-
   Solver.new(design.sizes.size * design.point_count(), list_limits(design, point_rows))
 }
 
