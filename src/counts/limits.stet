@@ -57,12 +57,15 @@ pub fn slope_limits(
   claim is_gain(design, size, slope, bottom, result.gain)
   claim is_loss(design, size, slope, bottom, result.loss)
 
+  var gain = Limit { cell: bottom + 1, other: bottom, slack: 0 }
+  var loss = Limit { cell: bottom, other: bottom + 1, slack: 0 }
   (below, above) = (design.sizes[size][slope].width, design.sizes[size][slope + 1].width)
-  reach = 2 * design.slopes[slope].capacity(rows[slope], rows[slope + 1])
-  SlopeLimits {
-    gain: Limit { cell: bottom + 1, other: bottom, slack: if above > below { reach } else { 0 } },
-    loss: Limit { cell: bottom, other: bottom + 1, slack: if above < below { reach } else { 0 } },
+  if above != below {
+    reach = 2 * design.slopes[slope].capacity(rows[slope], rows[slope + 1])
+    if above > below { gain.slack = reach } else { loss.slack = reach }
   }
+
+  SlopeLimits { gain, loss }
 }
 
 // A size can't have more stitches than another, wherever it's drawn narrower.
