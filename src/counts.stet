@@ -1,20 +1,15 @@
 // Chooses the stitch count at each measuring point, for all of the sizes together.
 //
 // Shaping is the same on both sides, so a size's counts are all odd or all even. That's its parity,
-// which is 1 or 0. Once each size has one, the solver finds the best counts.
+// which is 1 or 0. Once each size has one, the solver finds the best counts. So the searches here
+// are over parities: the full search where there are few choices, and otherwise the quicker one.
 
-part counts/cells, counts/limits, counts/parities, counts/candidates
-part counts/full_search
-part counts/solo_fits
-part counts/quick_search
-part counts/backtracking
-part counts/dead_ends
-part proofs/counts, proofs/best_fit
-part proofs/full_search
-part proofs/solo_fits
-part proofs/quick_search
-part proofs/backtracking
-part proofs/dead_ends
+part counts/cells, counts/limits, counts/parities, counts/candidates, counts/dead_ends
+part counts/full_search, counts/solo_fits
+part counts/quick_search, counts/backtracking
+part proofs/counts, proofs/best_fit, proofs/dead_ends
+part proofs/full_search, proofs/solo_fits
+part proofs/quick_search, proofs/backtracking
 
 import ./bands { Band, max_stitches }
 import ./design { Design }

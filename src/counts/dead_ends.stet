@@ -9,11 +9,7 @@ data DeadEnd {
   parities: List<Int?>,
 }
 
-fn DeadEnd.blames(self, size: Size) -> Bool {
-  proved require size < @parities.size
-
-  @parities[size] is not none
-}
+inline fn DeadEnd.blames(self, size: Size) -> Bool { @parities[size] is not none }
 
 fn DeadEnd.is_reached_by(self, parities: [Int]) -> Bool {
   proved require @parities.size == parities.size
