@@ -45,7 +45,7 @@ pub spec fn add_up(rows: [Row]) -> Bool {
 }
 
 // The rhythms lie between two rows, and give exactly the shaping of each row there.
-spec fn follow(rows: [Row], rhythms: [Rhythm], from: Int, to: Int) -> Bool {
+pub spec fn follow(rows: [Row], rhythms: [Rhythm], from: Int, to: Int) -> Bool {
   0 <= from <= to < rows.size
     and (every rhythm in rhythms { rhythm.lies_between(from, to) })
     and every row in from + 1..to + 1 { rows[row].shaping == step_on(rhythms, row) }
