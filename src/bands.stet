@@ -85,8 +85,6 @@ pub fn round_down(bands: [Band], from: Int, least: Size) -> Int? {
     missed = bands.first_where(band => band.phase(count) > band.spread) else return count
     prove every other in least..count + 1 {
       if missed.has(other) { other <= count - missed.phase(count) + missed.spread }
-    } by {
-      gap_is_skipped(missed, count, other)
     }
 
     count -= missed.phase(count) - missed.spread

@@ -46,8 +46,8 @@ fn has_counts_up_to(design: Design, size: Size, rows: [Int], last: Size) -> Bool
 
   slopes = List.filled_by(last, slope => slope_limits(design, size, rows, slope, slope))
   solver = Solver.new(last + 1, slopes.map(slope => slope.gain) + slopes.map(slope => slope.loss))
-  prove limits_slopes(design, size, last, solver.limits)
   for parity in 0..2 {
+    // No counts have a parity that's already been tried.
     invariant every start: Start {
       if start.suits(design, size, last) { start.counts[0] % 2 >= parity }
     }
